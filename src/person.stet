@@ -1,0 +1,70 @@
+// Who someone is, and which languages they've listed.
+import unicode
+
+// A language's name as `parse_languages` spells it, so that `==` can compare two of them.
+pub type Language = Text
+
+pub type Person {
+  pub readonly name: Text,
+  pub readonly speaks: List<Language>,
+  pub readonly practices: List<Language>,
+}
+
+pub type Invalid = no_name | no_language | listed_twice(Language)
+
+pub fn Invalid.message(self) -> Text {
+  match self {
+    :no_name => "A name is needed."
+    :no_language => "At least one language is needed."
+    :listed_twice(language) => "{language} can be spoken or practiced, but not both."
+  }
+}
+
+// Takes the details as the host types them, with commas between languages.
+pub fn Person.new(name: Str, speaks: Str, practices: Str) -> Person {
+  person = Person {
+    name: unicode.words(name).join(" "),
+    speaks: parse_languages(speaks),
+    practices: parse_languages(practices),
+  }
+
+  if person.name.is_empty() { fail Invalid.no_name }
+  if person.languages().is_empty() { fail Invalid.no_language }
+  for language in person.speaks {
+    if person.practices.has(language) { fail Invalid.listed_twice(language) }
+  }
+
+  person
+}
+
+pub fn Person.languages(self) -> List<Language> { @practices + @speaks }
+
+pub fn Person.lists(self, language: Language) -> Bool {
+  claim result == (@speaks.has(language) or @practices.has(language))
+
+  @practices.has(language) or @speaks.has(language)
+}
+
+pub fn Person.is_named(self, name: Str) -> Bool {
+  unicode.name_key(@name) == unicode.name_key(name)
+}
+
+fn parse_languages(typed: Str) -> List<Language> {
+  var languages = List<Language>()
+  for entry in typed.split(',') {
+    key = unicode.name_key(entry)
+    language = unicode.words(key).map(capitalized).join(" ")
+    if not language.is_empty() { languages.push_unique(language) }
+  }
+
+  languages
+}
+
+fn capitalized(word: Str) -> Text {
+  var text = ""
+  for char in word.chars {
+    text.push_char(if text.is_empty() { unicode.title_char(char) } else { char })
+  }
+
+  text
+}
