@@ -1,0 +1,135 @@
+// Who is here, and who sits where. The seating rules are claims on Room, so no planner and no key
+// can break them.
+import ./person { Language, Person }
+
+// A position in `Room.people`, which only grows.
+pub type PersonId = Size
+
+// The language for each half of a round. The two may be the same.
+pub data Turns { first: Language, second: Language }
+
+pub type Half = first | second
+
+pub fn Turns.during(self, half: Half) -> Language {
+  match half {
+    :first => @first
+    :second => @second
+  }
+}
+
+pub data Table { number: Size, members: List<PersonId>, turns: Turns }
+
+// Whoever is present and at none of the `tables` is with the host.
+pub type Room {
+  pub readonly people: List<Person> = [],
+  pub readonly present: Set<PersonId> = Set(),
+  pub readonly tables: List<Table> = [],
+}
+  claim every id in @present { id < @people.size }
+  // **Pairs and trios,** of people who are here.
+  claim every table in @tables { is_pair_or_trio(table.members) }
+  claim every table in @tables {
+    every id in table.members { @present.has(id) }
+  }
+  // **One table each,** and no number on two tables.
+  claim every i, one in @tables {
+    every j, other in @tables { i == j or are_apart(one, other) }
+  }
+  // **Listed languages only.**
+  claim every table in @tables {
+    every id in table.members { id < @people.size and can_follow(@people[id], table.turns) }
+  }
+
+fn is_pair_or_trio(members: [PersonId]) -> Bool {
+  match members {
+    [a, b] => a != b
+    [a, b, c] => a != b and a != c and b != c
+    else => false
+  }
+}
+
+fn are_apart(one: Table, other: Table) -> Bool {
+  one.number != other.number and one.members.all(id => not other.members.has(id))
+}
+
+fn can_follow(person: Person, turns: Turns) -> Bool {
+  person.lists(turns.first) and person.lists(turns.second)
+}
+
+pub table Refusal | message: Str {
+  name_taken      | "Someone has that name already. Add an initial."
+  language_in_use | "Their table is using a language that this would remove."
+}
+
+pub fn Room.new() -> Room { Room {} }
+
+pub fn Room.find(self, name: Str) -> PersonId? {
+  @people.find_where(person => person.is_named(name))
+}
+
+pub fn Room.table_of(self, id: PersonId) -> Table? {
+  @tables.first_where(table => table.members.has(id))
+}
+
+pub fn Room.with_host(self) -> Set<PersonId> {
+  // **Exactly one place** for everyone who is here, and none for anyone else.
+  claim every id: PersonId {
+    @tables.count(table => table.members.has(id)) + (if result.has(id) { 1 } else { 0 })
+      == (if @present.has(id) { 1 } else { 0 })
+  }
+
+  @present.filter(id => not @tables.any(table => table.members.has(id)))
+}
+
+pub fn Room.register(edit self, take person: Person) -> PersonId {
+  claim @tables == old @tables
+
+  if @find(person.name) is not none { fail Refusal.name_taken }
+  @people.push(person)
+  @people.size - 1
+}
+
+pub fn Room.amend(edit self, id: PersonId, take person: Person) {
+  require id < @people.size
+  claim @tables == old @tables
+
+  if @find(person.name) is some(other) and other != id { fail Refusal.name_taken }
+  if @tables.any(table => table.members.has(id) and not can_follow(person, table.turns)) {
+    fail Refusal.language_in_use
+  }
+
+  @people[id] = person
+}
+
+pub fn Room.arrive(edit self, id: PersonId) {
+  require id < @people.size
+  claim @present.has(id) and @tables == old @tables
+
+  @present.add(id)
+}
+
+// This closes their table, so their partners are then with the host.
+pub fn Room.leave(edit self, id: PersonId) {
+  claim not @present.has(id)
+  claim every table in old @tables { table.members.has(id) or @tables.has(table) }
+
+  if @tables.find_where(table => table.members.has(id)) is some(at) { @tables.remove(at) }
+  @present.swap_remove(id)
+}
+
+fn Room.can_open(self, table: Table) -> Bool {
+  is_pair_or_trio(table.members)
+    and table.members.all(id => @present.has(id) and can_follow(@people[id], table.turns))
+    and @tables.all(other => are_apart(table, other))
+}
+
+// The planner isn't proved, so each table that it proposes is checked here.
+pub fn Room.open_table(edit self, take table: Table) {
+  require @can_open(table)
+
+  claim @tables == old @tables + [old table]
+
+  @tables.push(table)
+}
+
+pub fn Room.close_tables(edit self) { @tables.clear() }
