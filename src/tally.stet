@@ -1,0 +1,86 @@
+// How long each person has practiced and helped, and who has met whom.
+import ./room { Half, PersonId, Room }
+
+// `practiced` and `helped` cover every evening, including this one.
+pub data Account {
+  practiced: Duration = 0s,
+  helped: Duration = 0s,
+  practiced_tonight: Duration = 0s,
+}
+
+// The practice that would make up for their help. It's negative for someone who is ahead.
+pub fn Account.owed(self) -> Duration { @helped - @practiced }
+
+pub data Tally {
+  accounts: Map<PersonId, Account> = Map(),
+  // How many rounds have begun, on all evenings.
+  rounds: Size = 0,
+  // The last round in which two people shared a table. The lower id comes first.
+  last_met: Map<(PersonId, PersonId), Size> = Map(),
+}
+
+pub fn Tally.account(self, id: PersonId) -> Account { @accounts.get(id) else Account {} }
+
+pub fn Tally.last_meeting(self, a: PersonId, b: PersonId) -> Size? {
+  @last_met.get((min(a, b), max(a, b)))
+}
+
+pub fn Tally.record_meeting(edit self, a: PersonId, b: PersonId, round: Size) {
+  @last_met[(min(a, b), max(a, b))] = round
+}
+
+// Counts a stretch of time for which the room was seated as it is now.
+pub fn Tally.credit(edit self, room: Room, half: Half, time: Duration) {
+  // Everyone at a table gets that time once, as practice or else as help.
+  claim every table in room.tables {
+    every id in table.members {
+      is_credited(
+        (old self).account(id),
+        @account(id),
+        time,
+        room.people[id].practices.has(table.turns.during(half)),
+      )
+    }
+  }
+
+  // Nobody else gets any.
+  claim every id: PersonId {
+    room.table_of(id) is not none or @account(id) == (old self).account(id)
+  }
+
+  for id in room.present {
+    invariant every other: PersonId {
+      if room.table_of(other) is some(seat) and not _rest.has(other) {
+        is_credited(
+          (old self).account(other),
+          @account(other),
+          time,
+          room.people[other].practices.has(seat.turns.during(half)),
+        )
+      } else {
+        @account(other) == (old self).account(other)
+      }
+    }
+
+    table = room.table_of(id) else continue
+    edit account = @accounts.get_or_insert(id, Account {})
+    if room.people[id].practices.has(table.turns.during(half)) {
+      account.practiced += time
+      account.practiced_tonight += time
+    } else {
+      account.helped += time
+    }
+
+    for partner in table.members {
+      if id < partner { @record_meeting(id, partner, @rounds) }
+    }
+  }
+}
+
+spec fn is_credited(before: Account, after: Account, time: Duration, is_learner: Bool) -> Bool {
+  if is_learner {
+    after.practiced == before.practiced + time and after.helped == before.helped
+  } else {
+    after.helped == before.helped + time and after.practiced == before.practiced
+  }
+}
