@@ -1,0 +1,128 @@
+// Which languages a group should use, and how much good that would do them.
+import ./person { Language, Person }
+import ./room { PersonId, Room, Turns }
+import ./tally { Account, Tally }
+
+pub data Guest { person: read Person, account: Account }
+
+pub fn guests(room: Room, tally: Tally, members: [PersonId]) -> List<Guest> {
+  members.map(id => Guest { person: room.people[id], account: tally.account(id) })
+}
+
+fn Guest.practices(self, language: Language) -> Bool { @person.practices.has(language) }
+
+// A group can use a language if all of them list it and at least one is practicing it.
+pub fn suits(group: [Guest], language: Language) -> Bool {
+  group.all(guest => guest.person.lists(language)) and group.any(guest => guest.practices(language))
+}
+
+fn suitable_languages(group: [Guest]) -> List<Language> {
+  claim every language: Language { result.has(language) == suits(group, language) }
+
+  anyone = group.first() else return []
+  anyone.person.languages().filter(language => suits(group, language))
+}
+
+// Returns none if no language suits the group. `half` is the length of half a round.
+pub fn choose_turns(group: [Guest], half: Duration) -> Turns? {
+  claim if result is some(turns) {
+    suits(group, turns.first) and suits(group, turns.second)
+  } else {
+    every language: Language { not suits(group, language) }
+  }
+
+  claim if group is [a, b] and result is some(turns) {
+    is_fair_to(a, b, turns, half) and is_fair_to(b, a, turns, half)
+  }
+
+  options = suitable_languages(group)
+  if options.first_where(language => repays(group, language, half)) is some(language) {
+    return Turns { first: language, second: language }
+  }
+
+  first = try options.max_by(language => benefit(group, language))
+  second = second_language(group, options, first)
+  prove if group is [a, b] {
+    every language in a.person.practices { not b.person.lists(language) or options.has(language) }
+  }
+
+  prove if group is [a, b] {
+    every language in b.person.practices { not a.person.lists(language) or options.has(language) }
+  }
+
+  prove if group is [a, b] { a.practices(first) or b.practices(first) }
+  Turns { first, second }
+}
+
+// The second half goes to someone who helped in the first, if there's a language for them.
+fn second_language(group: [Guest], options: [Language], first: Language) -> Language {
+  claim result == first or options.has(result)
+  claim returns_favor(group, first, result) or every guest in group {
+    guest.practices(first) or every language in options { not guest.practices(language) }
+  }
+
+  favors = options.filter(language => returns_favor(group, first, language))
+  favors.max_by(language => benefit(group, language))
+    else options.first_where(language => language != first)
+    else first
+}
+
+// **Each gets a turn.** Someone who could practice with their partner goes without only if they're
+// ahead by more than half a round, and the partner is owed more than that.
+spec fn is_fair_to(guest: Guest, partner: Guest, turns: Turns, half: Duration) -> Bool {
+  wanted = guest.person.practices
+  is_ahead = guest.account.helped - guest.account.practiced < -half
+  is_partner_owed = partner.account.helped - partner.account.practiced > half
+  wanted.has(turns.first)
+    or wanted.has(turns.second)
+    or (is_ahead and is_partner_owed)
+    or every language in wanted { not partner.person.lists(language) }
+}
+
+// A whole round in this language would bring each of its learners and helpers closer to even.
+fn repays(group: [Guest], language: Language, half: Duration) -> Bool {
+  has_helper(group, language) and group.all(guest => {
+    if guest.practices(language) {
+      guest.account.owed() > half
+    } else {
+      guest.account.owed() < -half
+    }
+  })
+}
+
+fn returns_favor(group: [Guest], first: Language, second: Language) -> Bool {
+  group.any(guest => guest.practices(second) and not guest.practices(first))
+}
+
+fn has_helper(group: [Guest], language: Language) -> Bool {
+  group.any(guest => not guest.practices(language))
+}
+
+// The good that a round does, in points. An exchange between two people who are even is about
+// 2,000.
+pub fn worth(group: [Guest], turns: Turns) -> Int {
+  first = benefit(group, turns.first)
+
+  // More of the same counts for less than a switch, and in a trio each gets less of the talking.
+  second = if turns.second == turns.first { first * 3 / 4 } else { benefit(group, turns.second) }
+  (first + second) * 2 / group.size
+}
+
+// Learners get less from each other than one of them would from a speaker.
+fn benefit(group: [Guest], language: Language) -> Int {
+  total = group.sum(guest => if guest.practices(language) { need(guest.account) } else { 0 })
+  if has_helper(group, language) { total } else { total / 3 }
+}
+
+// What half a round of practice is worth to someone. It's always positive.
+pub fn need(account: Account) -> Int {
+  1000
+    + taper(account.owed(), 600, 15m)
+    - taper(account.practiced_tonight, 250, 15m)
+    - taper(account.practiced, 100, 1h)
+}
+
+// Grows with `time` toward `limit`, so that years of history can't outweigh everything else.
+fn taper(time: Duration, limit: Int, halfway: Duration) -> Int {
+  limit * time.seconds() / (time.abs() + halfway).seconds()
+}
