@@ -16,3 +16,28 @@ pub fn room_with(lines: [Text]) -> Room {
   for line in lines { room.arrive(room.register(person_from(line))) }
   room
 }
+
+pub type Skill = lacks | speaks | practices
+
+// How well someone knows each of four languages.
+pub type Skills = [Skill; 4]
+pub type Crowd = List<Skills> where it.size <= 9
+
+pub fn person_with(name: Str, skills: Skills) -> Person {
+  var speaks = "Mime", practices = ""
+  for at, language in ["English", "Spanish", "Korean", "Arabic"] {
+    match skills[at] {
+      :lacks => {}
+      :speaks => speaks.add(",{language}")
+      :practices => practices.add(",{language}")
+    }
+  }
+
+  Person(name, speaks, practices)
+}
+
+pub fn room_of(crowd: [Skills]) -> Room {
+  var room = Room()
+  for id, skills in crowd { room.arrive(room.register(person_with("P{id}", skills))) }
+  room
+}

@@ -1,0 +1,77 @@
+import random
+import ./fixtures { Crowd, room_of, room_with }
+
+fn groups_of(lines: [Text]) -> List<Group> {
+  room = room_with(lines)
+  split(room, room.present.keys()).map(group => group.sorted()).sorted()
+}
+
+test "the obvious pair is passed over if it would strand two others" {
+  expect groups_of([
+    "Ana: Spanish > English",
+    "Ben: English > Spanish, Korean",
+    "Eun: Korean",
+    "Vi: English",
+  ]) == [[0, 3], [1, 2]]
+}
+
+test "an odd number makes a trio, and someone unmatched is left alone" {
+  expect groups_of(["Ana: Spanish > English", "Ben: English", "Ken: Japanese", "Vi: English"])
+    == [[0, 1, 3], [2]]
+  expect groups_of([]).is_empty()
+}
+
+test "two odd circles that share no language get a trio each" {
+  expect groups_of(["A: > Thai", "B: Thai", "C: Thai", "D: > Zulu", "E: Zulu", "F: > Zulu"])
+    == [[0, 1, 2], [3, 4, 5]]
+}
+
+fn can_talk(room: Room, group: [PersonId]) -> Bool {
+  group.any(learner => room.people[learner].practices.any(language => {
+    group.all(id => room.people[id].languages().has(language))
+  }))
+}
+
+// Tries every seating that has at most one trio, or none.
+fn most_seated(room: Room, ids: [PersonId], allows_trio: Bool) -> Int {
+  a = ids.first() else return 0
+  rest = ids[1..]
+  var best = most_seated(room, rest, allows_trio)
+  for b in rest.filter(id => can_talk(room, [a, id])) {
+    others = rest.filter(id => id != b)
+    best = max(best, 2 + most_seated(room, others, allows_trio))
+    for c in others.filter(id => allows_trio and b < id and can_talk(room, [a, b, id])) {
+      best = max(best, 3 + most_seated(room, others.filter(id => id != c), false))
+    }
+
+    if best == ids.size { break }
+  }
+
+  best
+}
+
+fn expect_best_split(room: Room) {
+  ids = room.present.keys()
+  groups = split(room, ids)
+  tables = groups.filter(group => group.size > 1)
+  expect groups.flatten().sorted() == ids
+  expect tables.all(group => group.size <= 3 and can_talk(room, group))
+  expect tables.size == most_seated(room, ids, false) / 2
+  expect tables.sum(group => group.size) >= most_seated(room, ids, true)
+}
+
+test "no seating has more tables, or seats more with one trio" (crowd: Crowd) {
+  expect_best_split(room_of(crowd))
+}
+
+test "the same holds where few people match" {
+  var rng = random.new(1)
+  for _ in 0..500 {
+    lines = List.filled_by(5 + rng.below(6), id => {
+      spoken = rng.below(7)
+      "P{id}: L{spoken} > L{(spoken + 1 + rng.below(6)) % 7}"
+    })
+
+    expect_best_split(room_with(lines))
+  }
+}
