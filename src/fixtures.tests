@@ -41,3 +41,12 @@ pub fn room_of(crowd: [Skills]) -> Room {
   for id, skills in crowd { room.arrive(room.register(person_with("P{id}", skills))) }
   room
 }
+
+// Even ids trade Spanish for English, and odd ids the other way around.
+pub fn exchange_room(size: Size) -> Room {
+  room_with(List.filled_by(size, id => if id % 2 == 0 {
+    "P{id}: Spanish > English"
+  } else {
+    "P{id}: English > Spanish"
+  }))
+}

@@ -1,0 +1,90 @@
+import ./fixtures { Crowd, exchange_room, room_of, room_with }
+import ./room { Turns }
+import ./tally { Account }
+
+fn plan(room: Room, tally: Tally, announced: [Table] = []) -> List<Group> {
+  Planner { room, tally, half: 6m, announced }.groups(room.present.keys())
+}
+
+// The groups of several rounds, one after another.
+fn plan_rounds(room: Room, rounds: Size) -> List<Group> {
+  var tally = Tally {}, all = List<Group>()
+  for round in 1..=rounds {
+    tally.rounds = round
+    for group in plan(room, tally) {
+      for at, a in group {
+        for b in group[at + 1..] { tally.record_meeting(a, b, round) }
+      }
+
+      all.push(group)
+    }
+  }
+
+  all
+}
+
+test "everyone gets a new partner to trade with in each round" {
+  (people, rounds) = each((4, 2), (6, 3), (8, 4), (10, 5), (12, 6), (20, 8))
+  groups = plan_rounds(exchange_room(people), rounds)
+  expect Set.of(groups).size == people / 2 * rounds
+  expect groups.all(group => group is [a, b] and a % 2 != b % 2)
+}
+
+test "a scarce helper goes to whoever is owed, or has practiced less" {
+  room = room_with(["Ken: Japanese", "A: > Japanese", "B: > Japanese", "C: > Japanese"])
+  usual = Account { practiced: 1h, helped: 1h, practiced_tonight: 12m }
+  var tally = Tally {}
+  for id in 1..4 { tally.accounts[id] = usual }
+
+  neediest = each(1..4)
+  tally.accounts[neediest] = each(
+    Account { ..usual, helped: 66m },
+    Account { ..usual, practiced_tonight: 6m },
+    Account { ..usual, practiced: 12m, helped: 12m },
+  )
+  expect plan(room, tally).has([0, neediest])
+}
+
+test "two people who need the same helper take turns with the host" {
+  room = room_with(["Ken: Japanese, Korean", "A: > Japanese", "B: > Korean"])
+  groups = plan_rounds(room, 6)
+  for round in 1..6 { expect groups[round] != groups[round - 1] }
+}
+
+test "pairs that were announced are kept, even when a fresher partner turns up" {
+  var tally = Tally { rounds: 2 }
+  tally.record_meeting(0, 3, 1)
+  turns = Turns { first: "Spanish", second: "English" }
+  announced = [
+    Table { number: 1, members: [0, 3], turns },
+    Table { number: 2, members: [1, 2], turns },
+  ]
+  expect plan(exchange_room(6), tally, announced) == [[0, 3], [1, 2], [4, 5]]
+}
+
+test "trading loses no table or seat, and leaves out nobody whom a pair could take" (
+  crowd: Crowd,
+  minutes: [(u8, u8); 9],
+) {
+  room = room_of(crowd)
+  var tally = Tally {}
+  for id, (practiced, helped) in minutes {
+    tally.accounts[id] = Account { practiced: 1m * practiced, helped: 1m * helped }
+  }
+
+  before = grouping.split(room, room.present.keys()).filter(group => group.size > 1)
+  groups = plan(room, tally)
+  seated = groups.flatten()
+  expect groups.size == before.size and seated.size >= before.flatten().size
+  expect Set.of(seated).size == seated.size
+  for group in groups {
+    expect group.size <= 3 and has_language(room, group)
+    for id in room.present {
+      if group.size == 2 and not seated.has(id) { expect not has_language(room, group + [id]) }
+    }
+  }
+}
+
+fn has_language(room: Room, group: Group) -> Bool {
+  fairness.choose_turns(fairness.guests(room, Tally {}, group), 6m) is not none
+}
