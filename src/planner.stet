@@ -17,7 +17,10 @@ pub data Planner {
 const table_bonus = 100_000_000
 const host_penalty = 1_000_000
 const announced_bonus = 10_000
-const repeat_penalty = 3_000
+const repeat_penalty = 1_000
+
+// After this many rounds apart, a repeat costs half as much.
+const rounds_to_fade = 3
 
 // The most people who change seats in one trade.
 const longest_trade = 3
@@ -54,7 +57,7 @@ fn Planner.partner_score(self, a: PersonId, b: PersonId) -> Int {
 
   met = @tally.last_meeting(a, b) else return 0
   rounds_since = @tally.rounds - met
-  -repeat_penalty / (rounds_since + 2)
+  -repeat_penalty * rounds_to_fade / (rounds_since + rounds_to_fade)
 }
 
 // A seat with no occupant is a pair's third chair.

@@ -10,7 +10,7 @@ fn plan(room: Room, tally: Tally, announced: [Table] = []) -> List<Group> {
 fn plan_rounds(room: Room, rounds: Size) -> List<Group> {
   var tally = Tally {}, all = List<Group>()
   for round in 1..=rounds {
-    tally.rounds = round
+    tally.rounds = round - 1
     for group in plan(room, tally) {
       for at, a in group {
         for b in group[at + 1..] { tally.record_meeting(a, b, round) }

@@ -1,0 +1,120 @@
+// The round clock, and what happens to the room and the tally as it runs. There are no ports here,
+// so the caller says how much time has passed.
+import ./planner { Planner }
+import ./room { Half, PersonId, Room, Table }
+import ./seating
+import ./tally { Tally }
+
+// How long before a round's end the next tables are shown.
+const notice = 1m
+
+pub type Phase = gathering | running | paused
+
+pub type Evening {
+  pub readonly room: Room,
+  pub readonly tally: Tally,
+  pub readonly round_length: Duration,
+  pub readonly phase: Phase = :gathering,
+  // Tonight's rounds count from 1.
+  pub readonly round: Size = 0,
+  pub readonly elapsed: Duration = 0s,
+  // The next round's tables. They're prepared while people gather, and near the end of each round.
+  pub readonly upcoming: List<Table>? = none,
+}
+
+pub fn Evening.new(take room: Room, take tally: Tally, round_length: Duration) -> Evening {
+  require round_length >= 1m
+
+  var evening = Evening { room, tally, round_length }
+  evening.prepare()
+  evening
+}
+
+pub fn Evening.half_length(self) -> Duration { @round_length / 2 }
+
+pub fn Evening.half(self) -> Half {
+  if @elapsed < @half_length() { :first } else { :second }
+}
+
+// The time until the languages switch, or else until the round ends.
+pub fn Evening.left_in_half(self) -> Duration {
+  match @half() {
+    :first => @half_length() - @elapsed
+    :second => @round_length - @elapsed
+  }
+}
+
+fn Evening.notice_time(self) -> Duration { @round_length - min(notice, @round_length / 4) }
+
+// The next point in the round at which something happens.
+fn Evening.next_mark(self) -> Duration {
+  [@half_length(), @notice_time()].first_where(mark => @elapsed < mark) else @round_length
+}
+
+pub fn Evening.start_or_pause(edit self) {
+  match @phase {
+    :gathering => @start_round()
+    :running => @phase = :paused
+    :paused => @phase = :running
+  }
+}
+
+pub fn Evening.advance(edit self, time: Duration) {
+  var left = time
+  while left > 0s and @phase is :running {
+    mark = @next_mark()
+    step = min(left, mark - @elapsed)
+    @tally.credit(@room, @half(), step)
+    @elapsed += step
+    left -= step
+    if @elapsed == mark { @reach_mark() }
+  }
+}
+
+// Jumps to the next mark. The time that's skipped isn't counted for anyone.
+pub fn Evening.skip(edit self) {
+  if @phase is :gathering { return }
+  @elapsed = @next_mark()
+  @reach_mark()
+}
+
+fn Evening.reach_mark(edit self) {
+  if @elapsed == @round_length { @start_round() } else { @prepare() }
+}
+
+// If there's no table to open, the clock stops until the host starts it again.
+fn Evening.start_round(edit self) {
+  tables = @upcoming else panic("a round is prepared before it starts")
+  @room.close_tables()
+  @elapsed = 0s
+  if tables.is_empty() {
+    @phase = :gathering
+    return
+  }
+
+  for table in tables { @room.open_table(table) }
+  @upcoming = none
+  @round += 1
+  @tally.rounds += 1
+  if @phase is :gathering { @phase = :running }
+}
+
+// Plans the next round, if it's time to.
+fn Evening.prepare(edit self) {
+  if @phase is :gathering {
+    @upcoming = seating.for_new_round(@planner(@tally), [])
+  } else if @elapsed >= @notice_time() {
+    @upcoming = @plan_next_round()
+  }
+}
+
+fn Evening.plan_next_round(self) -> List<Table> {
+  var at_end = copy @tally
+  at_end.credit(@room, :second, @left_in_half())
+  announced = @upcoming else return seating.for_new_round(@planner(at_end), @room.tables)
+  seating.for_new_round(Planner { ..@planner(at_end), announced }, announced)
+}
+
+fn Evening.planner(self, tally: Tally) -> Planner {
+  Planner { room: @room, tally, half: @half_length() }
+}
