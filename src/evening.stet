@@ -1,5 +1,6 @@
 // The round clock, and what happens to the room and the tally as it runs. There are no ports here,
 // so the caller says how much time has passed.
+import ./person { Person }
 import ./planner { Planner }
 import ./room { Half, PersonId, Room, Table }
 import ./seating
@@ -60,8 +61,14 @@ pub fn Evening.start_or_pause(edit self) {
 }
 
 pub fn Evening.advance(edit self, time: Duration) {
+  claim if old @elapsed + time < @round_length { @room.tables == old @room.tables }
+
   var left = time
   while left > 0s and @phase is :running {
+    invariant if old @elapsed + time < @round_length {
+      @room.tables == old @room.tables and @elapsed + left < @round_length
+    }
+
     mark = @next_mark()
     step = min(left, mark - @elapsed)
     @tally.credit(@room, @half(), step)
@@ -92,11 +99,60 @@ fn Evening.start_round(edit self) {
     return
   }
 
-  for table in tables { @room.open_table(table) }
+  @open_tables(tables)
   @upcoming = none
   @round += 1
   @tally.rounds += 1
   if @phase is :gathering { @phase = :running }
+}
+
+fn Evening.open_tables(edit self, tables: [Table]) {
+  // allow(slow-guard): this check is what keeps a planner's mistake out of the room.
+  for table in tables { @room.open_table(table) }
+}
+
+pub fn Evening.register(edit self, person: Person) -> PersonId {
+  claim @room.tables == old @room.tables
+
+  @room.register(person)
+}
+
+pub fn Evening.amend(edit self, id: PersonId, person: Person) {
+  @room.amend(id, person)
+  @adjust()
+}
+
+pub fn Evening.check_in(edit self, id: PersonId) {
+  claim @room.present.has(id)
+
+  // **A late arrival breaks nothing up.** Every table keeps its number, people and languages.
+  claim every table in old @room.tables { @room.tables.has(table) }
+  claim @elapsed == old @elapsed and @phase == old @phase
+
+  @room.arrive(id)
+  @adjust()
+}
+
+pub fn Evening.check_out(edit self, id: PersonId) {
+  claim not @room.present.has(id)
+  claim every table in old @room.tables { table.members.has(id) or @room.tables.has(table) }
+
+  seat = @room.table_of(id)
+  @room.leave(id)
+  if seat is some(table) and seating.after_leaving(@planner(@tally), table, id) is some(rest) {
+    @open_tables([rest])
+  }
+
+  @adjust()
+}
+
+// Brings the seating up to date after someone has come, gone or changed their languages.
+fn Evening.adjust(edit self) {
+  if @phase is not :gathering {
+    @open_tables(seating.for_those_waiting(@planner(@tally), @half()))
+  }
+
+  @prepare()
 }
 
 // Plans the next round, if it's time to.

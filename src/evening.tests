@@ -1,4 +1,4 @@
-import ./fixtures { exchange_room, room_with }
+import ./fixtures { Skills, exchange_room, person_from, person_with, room_of, room_with }
 import ./tally { Account }
 
 fn started(take room: Room, take tally: Tally = Tally {}) -> Evening {
@@ -72,4 +72,140 @@ test "the trio passes around the room" {
   }
 
   expect times_in_trio.size == 7 and times_in_trio.all((_, times) => times <= 5)
+}
+
+fn Evening.welcome(edit self, line: Str) { @check_in(@register(person_from(line))) }
+
+test "a late arrival waits with the host until there's someone to talk to" {
+  var evening = started(exchange_room(2))
+  talking = evening.room.tables[0]
+  evening.advance(2m)
+  evening.welcome("Ana: Spanish > English")
+  expect evening.room.tables == [talking] and evening.room.with_host().keys() == [2]
+  evening.welcome("Ben: English > Spanish")
+  expect evening.room.tables is [first, second]
+    and first == talking
+    and second.number == 2
+    and second.members == [2, 3]
+    and second.turns.first != second.turns.second
+}
+
+test "a table that opens after the switch uses the language that it needs most" {
+  var tally = Tally {}
+  tally.accounts[3] = Account { helped: 5m }
+  var evening = started(exchange_room(2), tally)
+  evening.advance(7m)
+  evening.welcome("Ana: Spanish > English")
+  evening.welcome("Ben: English > Spanish")
+  expect evening.room.tables[1].turns.second == "Spanish"
+}
+
+test "someone who comes in the last second is in the next round, and someone who goes isn't" {
+  var evening = started(exchange_room(3))
+  evening.advance(12m - 1s)
+  evening.welcome("Ana: Spanish > English")
+  evening.check_out(0)
+  evening.advance(1s)
+  expect evening.room.tables.map(table => table.members) == [[1, 2, 3]]
+}
+
+test "two of a trio carry on when the third leaves" {
+  var evening = started(exchange_room(3))
+  trio = evening.room.tables[0]
+  evening.check_out(2)
+  expect evening.room.tables == [Table { ..trio, members: [0, 1] }]
+}
+
+test "they drop a language that only the third was practicing" {
+  var evening = started(exchange_room(3))
+  evening.check_out(1)
+  expect evening.room.tables[0].turns.during(each(Half.all)) == "English"
+}
+
+test "someone whose partner leaves goes to whoever is waiting, or else to the host" {
+  var evening = started(exchange_room(2))
+  evening.welcome("Ana: Spanish > English")
+  evening.check_out(0)
+  expect evening.room.tables.map(table => table.members) == [[1, 2]]
+  evening.check_out(1)
+  expect evening.room.with_host().keys() == [2]
+  evening.advance(12m)
+  expect evening.phase is :gathering
+}
+
+test "mending a misspelled language finds someone a table" {
+  var evening = started(room_with(["A: Thai", "B: > Thai", "Ana: Spansh", "Ben: > Spanish"]))
+  evening.amend(2, person_from("Ana: Spanish"))
+  expect evening.room.with_host().is_empty()
+}
+
+type Step = come_or_go(u8) | amend(u8, Skills) | wait(u8) | start_or_pause | skip
+
+fn Evening.take_step(edit self, step: Step) {
+  count = @room.people.size
+  match step {
+    :come_or_go(n) => if @room.present.has(n % count) {
+      @check_out(n % count)
+    } else {
+      @check_in(n % count)
+    }
+    :amend(n, skills) => @amend(
+      n % count,
+      person_with("P{n % count}", skills),
+    ) catch :language_in_use {}
+    :wait(n) => @advance(5s * n)
+    :start_or_pause => @start_or_pause()
+    :skip => @skip()
+  }
+}
+
+test "whatever happens, no two people who could talk are both left with the host" (
+  crowd: [Skills; 9],
+  steps: List<Step>,
+) {
+  var evening = started(room_of(crowd))
+  for step in steps {
+    evening.take_step(step)
+    if evening.phase is :gathering { continue }
+
+    waiting = evening.room.with_host().map(id => evening.room.people[id])
+    for a in waiting {
+      for b in waiting {
+        expect a == b or not a.practices.any(language => b.lists(language))
+      }
+    }
+  }
+}
+
+test "the tally agrees with someone who watches the room" (crowd: [Skills; 5], steps: List<Step>) {
+  var evening = started(room_of(crowd)), watched = copy evening
+  var practiced = List.filled(5, 0s), helped = List.filled(5, 0s)
+  for step in steps {
+    evening.take_step(step)
+    :wait(ticks) = step else {
+      watched.take_step(step)
+      continue
+    }
+
+    for _ in 0..ticks {
+      if watched.phase is not :running { break }
+      for table in watched.room.tables {
+        language = if watched.elapsed < 6m { table.turns.first } else { table.turns.second }
+        for id in table.members {
+          if watched.room.people[id].speaks.has(language) {
+            helped[id] += 5s
+          } else {
+            practiced[id] += 5s
+          }
+        }
+      }
+
+      watched.advance(5s)
+    }
+  }
+
+  for id in 0..5 {
+    account = evening.tally.account(id)
+    expect (account.practiced, account.helped) == (practiced[id], helped[id])
+  }
 }

@@ -2,7 +2,7 @@
 import ./fairness
 import ./grouping { Group }
 import ./planner { Planner }
-import ./room { Table, Turns }
+import ./room { Half, PersonId, Table, Turns }
 
 // Seats the whole room. Where it can, a table keeps the number that one of its people had in
 // `previous`, so that fewer have to move.
@@ -19,6 +19,32 @@ pub fn for_new_round(planner: Planner, previous: [Table]) -> List<Table> {
 
   for group in groups { tables.push(table_for(planner, group, free_number(tables))) }
   tables
+}
+
+// Makes new tables of the people who are with the host, in the middle of a round.
+pub fn for_those_waiting(planner: Planner, half: Half) -> List<Table> {
+  var tables = copy planner.room.tables
+  for group in planner.groups(planner.room.with_host().keys()) {
+    var table = table_for(planner, group, free_number(tables))
+
+    // If they only get one half, it goes to the language that they need most.
+    if half is :second { table.turns.second = table.turns.first }
+    tables.push(table)
+  }
+
+  tables.split_off(planner.room.tables.size)
+}
+
+// Returns the table that's left when someone goes, if the others can carry on at it.
+pub fn after_leaving(planner: Planner, table: Table, leaver: PersonId) -> Table? {
+  members = table.members.filter(id => id != leaver)
+  if members.size < 2 { return none }
+
+  guests = fairness.guests(planner.room, planner.tally, members)
+  var turns = try fairness.choose_turns(guests, planner.half)
+  if fairness.suits(guests, table.turns.first) { turns.first = table.turns.first }
+  if fairness.suits(guests, table.turns.second) { turns.second = table.turns.second }
+  Table { number: table.number, members, turns }
 }
 
 fn table_for(planner: Planner, members: Group, number: Size) -> Table {
