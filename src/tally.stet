@@ -25,6 +25,16 @@ pub fn Tally.last_meeting(self, a: PersonId, b: PersonId) -> Size? {
   @last_met.get((min(a, b), max(a, b)))
 }
 
+// The last round in which someone was at a table, or 0 if they never have been.
+pub fn Tally.last_round(self, id: PersonId) -> Size {
+  var latest: Size = 0
+  for (a, b), round in @last_met {
+    if a == id or b == id { latest = max(latest, round) }
+  }
+
+  latest
+}
+
 pub fn Tally.record_meeting(edit self, a: PersonId, b: PersonId, round: Size) {
   @last_met[(min(a, b), max(a, b))] = round
 }
