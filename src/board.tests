@@ -1,0 +1,52 @@
+import ./fixtures { exchange_room, room_with }
+import ./room { Room }
+import ./tally { Tally }
+
+// `time` is how long the first round has run.
+fn board_text(room: Room, time: Duration, size: (Int, Int) = (80, 16)) -> Text {
+  var evening = Evening(room, Tally {}, 12m), keys = Keys(), session = ui.Session.new(size)
+  for id in room.present { keys.assign(id, room, evening.tally) }
+  evening.start_or_pause()
+  evening.advance(time)
+  session.advance(time)
+  session
+    .render((edit provider) => with ui.View = edit provider { Board { evening, keys }.show() })
+    .text()
+}
+
+fn pair_and_stranger() -> Room {
+  room_with(["Ana: Spanish > English", "Ben: English > Spanish", "Ken: Japanese"])
+}
+
+test "a card has the language, the one to come, and who is practicing" {
+  text = board_text(pair_and_stranger(), 1m)
+  expect text.contains(
+    each(
+      "Table 1",
+      "ENGLISH then Spanish",
+      "[a]Ana practices",
+      "[b]Ben helps",
+      "With the host:  [k]Ken",
+    )
+  )
+}
+
+test "the language and the roles change at the switch" {
+  text = board_text(pair_and_stranger(), 6m)
+  expect text.contains(each("SPANISH", "Ana helps", "Ben practices")) and not text.contains("then")
+}
+
+test "a table that doesn't switch says so" {
+  expect board_text(room_with(["A: Thai", "B: > Thai"]), each(1m, 6m)).contains("THAI all round")
+}
+
+test "the last minute shows where everyone goes next" {
+  expect board_text(pair_and_stranger(), 11m).contains(each("Ana → 1", "Ben → 1", "Ken → host"))
+}
+
+test "every table is shown within a few pages, however full the room is" {
+  size = each(12, 14, 30, 32, 70)
+  columns = each(60, 80, 130)
+  pages = [0s, 5s, 10s].map(time => board_text(exchange_room(size), time, (columns, 16))).join("\n")
+  for id in 0..size { expect pages.contains("P{id} ") }
+}
