@@ -1,5 +1,6 @@
 // Who is here, and who sits where. The seating rules are claims on Room, so no planner and no key
 // can break them.
+import unicode
 import ./person { Language, Person }
 
 // A position in `Room.people`, which only grows.
@@ -65,6 +66,11 @@ pub fn Room.new() -> Room { Room {} }
 
 pub fn Room.find(self, name: Str) -> PersonId? {
   @people.find_where(person => person.is_named(name))
+}
+
+pub fn Room.by_name(self) -> List<PersonId> {
+  ids = List.filled_by(@people.size, id => PersonId(id))
+  ids.sorted_by(id => unicode.nfd(unicode.name_key(@people[id].name)))
 }
 
 pub fn Room.table_of(self, id: PersonId) -> Table? {
