@@ -4,16 +4,23 @@ import ./keys { Keys }
 import ./person { Person }
 import ./room { PersonId }
 
-// Someone's details as they're being typed.
-pub data Form { name: Text = "", speaks: Text = "", practices: Text = "", problem: Text = "" }
+// Someone's details as they're being typed. `id` is none for someone new.
+pub data Form {
+  id: PersonId? = none,
+  name: Text = "",
+  speaks: Text = "",
+  practices: Text = "",
+  problem: Text = "",
+}
 
 // What's shown below the tables.
-pub type Desk = idle | form(Form) | confirm_leaving(PersonId) | confirm_quit
+pub type Desk = idle | tally | form(Form) | confirm_leaving(PersonId) | confirm_quit
 
 pub data App {
   evening: Evening,
   keys: Keys,
   desk: Desk = :idle,
+  selected_row: Size = 0,
   // The program's running time when the evening was last advanced.
   last_tick: Duration = 0s,
 }
@@ -35,6 +42,16 @@ pub fn App.check_in_or_out(edit self, id: PersonId) {
   }
 }
 
+pub fn App.open_form_for(edit self, id: PersonId) {
+  details = @evening.room.people[id]
+  @desk = :form(Form {
+    id,
+    name: details.name,
+    speaks: details.speaks.join(", "),
+    practices: details.practices.join(", "),
+  })
+}
+
 // The form stays open, with the reason, if it's refused.
 pub fn App.submit(edit self, form: Form) {
   @apply(form) catch e {
@@ -52,5 +69,9 @@ pub fn App.submit(edit self, form: Form) {
 
 fn App.apply(edit self, form: Form) {
   details = Person(form.name, form.speaks, form.practices)
-  @check_in_or_out(@evening.register(details))
+  if form.id is some(id) {
+    @evening.amend(id, details)
+  } else {
+    @check_in_or_out(@evening.register(details))
+  }
 }

@@ -6,6 +6,7 @@ import ./app { App, Form }
 import ./board { Board }
 import ./clock_face
 import ./evening { Phase }
+import ./tally_list
 
 const tick = 200ms
 
@@ -17,6 +18,7 @@ pub fn show(edit app: App) {
     Board { evening: app.evening, keys: app.keys }.show()
     match app.desk {
       :idle => idle_desk(edit app, rows)
+      :tally => tally_desk(edit app, rows)
       :form(_) => person_form(edit app)
       :confirm_leaving(id) => {
         name = app.evening.room.people[id].name
@@ -51,8 +53,23 @@ fn idle_desk(edit app: App, rows: Size) {
     app.evening.skip()
   }
 
-  if ui.is_pressed(:char('+'), help: "new person") { app.desk = :form(Form {}) }
+  check_in_keys(edit app)
+  if ui.is_pressed(:char('='), help: "tally and people") { app.desk = :tally }
   if ui.is_pressed(:escape, help: "quit") { app.desk = :confirm_quit }
+}
+
+fn tally_desk(edit app: App, rows: Size) {
+  if tally_list.show(edit app, rows / 2) is some(id) {
+    if ui.is_pressed(:enter, help: "check in or out") { app.check_in_or_out(id) }
+    if ui.is_pressed(:char('*'), help: "change details") { app.open_form_for(id) }
+  }
+
+  check_in_keys(edit app)
+  if ui.is_pressed(:escape, help: "close") or ui.is_pressed(:char('=')) { app.desk = :idle }
+}
+
+fn check_in_keys(edit app: App) {
+  if ui.is_pressed(:char('+'), help: "new person") { app.desk = :form(Form {}) }
   for key, id in copy app.keys.owners {
     if ui.is_pressed(:char(key)) { app.check_in_or_out(id) }
   }
@@ -75,7 +92,8 @@ fn is_confirmed(edit app: App, question: Str) -> Bool {
 fn person_form(edit app: App) {
   var is_submitted = false
   if edit app.desk is :form(form) {
-    ui.panel("New person", padding: (1, 0), () => {
+    title = if form.id is none { "New person" } else { "Change details" }
+    ui.panel(title, padding: (1, 0), () => {
       ui.autofocus("Name")
       if field("Name", edit form.name, "") { ui.focus("Speaks") }
       if field("Speaks", edit form.speaks, "can help with, as in: English, Polish") {

@@ -5,6 +5,7 @@ import ./room { Room }
 import ./tally { Tally }
 
 const escape = "\x1b"
+const down = "\x1b[B"
 const new_ana = "+Ana\rspanish\renglish\r"
 const new_ben = "+Ben\renglish\rspanish\r"
 
@@ -72,6 +73,20 @@ test "someone at a table is checked out only after Enter" {
   expect wall.press("aaa").contains("Is Ana leaving?")
   expect wall.press(escape).contains("Table 1")
   expect wall.press("a\r").contains("With the host:  [b]Ben")
+}
+
+test "the tally shows what each person is owed" {
+  var wall = Wall(new_ana + new_ben + " =")
+  text = wall.wait(8m).words().list().join(" ")
+  expect text.contains("[a] Ana yes Spanish → English 6 2 ahead 4")
+  expect text.contains("[b] Ben yes English → Spanish 2 6 owed 4")
+}
+
+test "someone can be checked out and have their details changed from the list" {
+  var wall = Wall(new_ben + new_ana + "=" + down + "\r")
+  expect wall.press("*").contains("Change details")
+  expect wall.press("ny\r, welsh\r\r").contains("Not here:  [b]Benny")
+  expect wall.app.evening.room.people[0].speaks == ["English", "Welsh"]
 }
 
 test "quitting is confirmed" {

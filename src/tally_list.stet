@@ -1,0 +1,54 @@
+// The list of everyone who has ever come, with their languages and their tally.
+import extra/term_ui as ui
+import ./app { App }
+import ./room { PersonId }
+
+table Column | title: Str           | width: ui.Length | align: ui.Align {
+  key        | "Key"                | :fixed(3)        | :left
+  name       | "Name"               | :at_most(24)     | :left
+  here       | "Here"               | :fixed(4)        | :left
+  languages  | "Speaks → practices" | :fill            | :left
+  practiced  | "Practiced"          | :fixed(9)        | :right
+  helped     | "Helped"             | :fixed(6)        | :right
+  balance    | "Balance"            | :fixed(10)       | :right
+}
+
+// Returns who is selected.
+pub fn show(edit app: App, height: Size) -> PersonId? {
+  ids = app.evening.room.by_name()
+  columns = Column.all.map(column => ui.TableColumn {
+    title: column.title,
+    width: column.width,
+    align: column.align,
+  })
+
+  ui.panel("Tally, in minutes", height: :fixed(height), padding: (1, 0), () => {
+    app.selected_row = ui.table_list("people", columns, ids.size, app.selected_row, (row, at) => {
+      column = Column.all[at]
+      ui.label(cell(app, ids[row], column), align: column.align)
+    })
+  })
+
+  ids.get(app.selected_row)
+}
+
+fn cell(app: App, id: PersonId, column: Column) -> Text {
+  person = app.evening.room.people[id]
+  account = app.evening.tally.account(id)
+  match column {
+    :key => if app.keys.key_of(id) is some(key) { "[{key}]" } else { "" }
+    :name => person.name
+    :here => if app.evening.room.present.has(id) { "yes" } else { "" }
+    :languages => "{person.speaks.join(", ")} → {person.practices.join(", ")}"
+    :practiced => "{minutes(account.practiced)}"
+    :helped => "{minutes(account.helped)}"
+    :balance => if person.practices.is_empty() { "volunteer" } else { balance(account.owed()) }
+  }
+}
+
+fn balance(owed: Duration) -> Text {
+  size = minutes(owed.abs())
+  if size == 0 { "even" } else if owed > 0s { "owed {size}" } else { "ahead {size}" }
+}
+
+fn minutes(time: Duration) -> Int { (time + 30s) / 1m }
