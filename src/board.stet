@@ -36,6 +36,12 @@ pub fn Board.show(self) {
   @names("With the host", unseated.keys())
 }
 
+// The rows that it would take to give every table a card.
+pub fn Board.height_wanted(self, columns: Size) -> Size {
+  tables = @tables()
+  tables.size.ceil_div(max(1, columns / @card_width(tables))) * card_height
+}
+
 // Lists people after a heading, with their keys.
 pub fn Board.names(self, heading: Str, ids: [PersonId]) {
   if ids.is_empty() { return }
@@ -134,7 +140,7 @@ fn Board.language_now(self, table: Table, min_width: Size) -> Run {
 
 fn Board.language_later(self, table: Table) -> Run {
   text = if table.turns.first == table.turns.second {
-    " all round"
+    " no switch"
   } else if @evening.half() is :first {
     " then {table.turns.second}"
   } else {

@@ -37,7 +37,7 @@ test "the language and the roles change at the switch" {
 }
 
 test "a table that doesn't switch says so" {
-  expect board_text(room_with(["A: Thai", "B: > Thai"]), each(1m, 6m)).contains("THAI all round")
+  expect board_text(room_with(["A: Thai", "B: > Thai"]), each(1m, 6m)).contains("THAI no switch")
 }
 
 test "the last minute shows where everyone goes next" {

@@ -30,12 +30,12 @@ fn current_call(evening: Evening) -> Call {
   }
 }
 
-// The digits grow with the screen, whose size is given.
+// The digits are as large as fit in this space, but never less than three rows tall.
 pub fn show(evening: Evening, columns: Size, rows: Size) {
   call = current_call(evening)
   is_gathering = evening.phase is :gathering
   time = countdown(if is_gathering { evening.round_length } else { evening.left_in_half() })
-  scale = max(1, min(rows / 15, columns / 20))
+  scale = max(1, min((rows - 1) * 2 / glyph_height, columns / width_in_dots))
   ui.canvas(height: :fixed(glyph_height * scale / 2 + 1), (edit frame) => {
     draw_large(edit frame, time, scale, Style { color: call.color })
   })
@@ -53,6 +53,9 @@ fn countdown(left: Duration) -> Text {
 }
 
 const glyph_height = 5
+
+// This is enough for 00:00 and a margin.
+const width_in_dots = 20
 
 table glyph(char: Char) -> [Str; glyph_height] {
   '0'  => ["###", "# #", "# #", "# #", "###"]

@@ -5,7 +5,7 @@ fn face_after(time: Duration) -> List<Text> {
   var evening = Evening(exchange_room(2), Tally {}, 12m), session = ui.Session.new((80, 4))
   evening.start_or_pause()
   evening.advance(time)
-  frame = session.render((edit provider) => with ui.View = edit provider { show(evening, 80, 24) })
+  frame = session.render((edit provider) => with ui.View = edit provider { show(evening, 80, 3) })
   frame.text().lines().map(line => "{line.trim()}")
 }
 
