@@ -1,0 +1,41 @@
+import ./evening { Evening }
+import ./fixtures { Crowd, room_of }
+
+fn restored(text: Str) -> (Room, Tally, Keys) { json.decode_saved<Saved>(text).restore() }
+
+test "next week has the same people, keys, times and meetings" (crowd: Crowd, seconds: u8) {
+  var evening = Evening(room_of(crowd), Tally {}, 1m), keys = Keys()
+  for id in evening.room.present { keys.assign(id, evening.room, evening.tally) }
+  evening.start_or_pause()
+  evening.advance(1s * seconds + 1us)
+
+  (room, tally, same_keys) = restored(Saved.of(evening.room, evening.tally, keys).to_json())
+  expect room.people == evening.room.people and room.present.is_empty() and same_keys == keys
+  expect tally.last_met == evening.tally.last_met and tally.rounds == evening.tally.rounds
+  for id in 0..crowd.size {
+    expect tally.account(id) == Account { ..evening.tally.account(id), practiced_tonight: 0s }
+  }
+}
+
+test "someone can be added to the file or deleted from it by hand" {
+  (room, tally, _) = restored(`{"people":[{"name":"Ana","speaks":["thai"],"last_met":{"Gone":4}}]}`)
+  expect room.people[0].speaks == ["Thai"] and tally.last_met.is_empty()
+}
+
+test "a file that breaks a rule is refused" {
+  ana = `{"name":"Ana","key":"a","speaks":["Thai"]}`
+  other = each(
+    `{"name":"ana","speaks":["Thai"]}`,
+    `{"name":"Ben"}`,
+    `{"name":"Ben","speaks":["Thai"],"key":"a"}`,
+    `{"name":"Ben","speaks":["Thai"],"key":"+"}`,
+  )
+  expect restored(`{"people":[` + ana + "," + other + "]}") fails Unusable { .. }
+}
+
+test "so is one with a negative time, or a field that the next save would lose" {
+  field = each(`"helped_seconds":-1`, `"phone":"555"`)
+  expect restored(`{"people":[{"name":"Ana","speaks":["Thai"],` + field + "}]}") fails json.Error {
+    ..,
+  }
+}
