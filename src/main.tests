@@ -1,9 +1,10 @@
 // These tests run the real main on a fake terminal. Time is simulated, so waiting takes no time.
 import sockets { FakeSignals }
-import system { FakeEnv, FakeLog, FakeStdin, FakeStdout }
+import system { FakeDisk, FakeEnv, FakeLog, FakeStdin, FakeStdout }
 import unix { FakeTerminal }
 
 with Env = FakeEnv.new(),
+  Fs, Disk, FileInfo, FileControl = FakeDisk.new(),
   Log = FakeLog.new(),
   Signals = FakeSignals.new(),
   Stdin = FakeStdin { input: [], stays_open: true },
@@ -25,14 +26,32 @@ test "Ctrl-C isn't a success" {
   expect main() == 130
 }
 
-test "the terminal is put back after SIGTERM" {
+test "the terminal is put back after SIGTERM, and the last change is saved" {
   run_as_written()  // If the signal were lost, the program would rightly keep running.
+  Stdin.after(500ms, "+Ana\rThai\r\r")
   Signals.after(1s, :term)
   _ = main()
   expect Terminal.mode is :normal and Signals.exit_signal == :term
+  expect Fs.files["language-table/tally.json"].contains("Ana")
 }
 
 test "it says so if there's no terminal" {
   Terminal.attached = false
   expect main() == 1 and Log.lines.any(line => line.contains("can't use the terminal"))
+}
+
+test "a tally that can't be saved gets a warning, and is printed at the end" {
+  run_as_written()
+  Fs.free_bytes = 0
+  Stdin.after(1s, "+Ana\rThai\r\r")
+  Stdin.after(7s, "\x1b\r")
+  expect main() == 1
+  expect Stdout.out.contains("being saved") and Stdout.out.contains(`"name": "Ana"`)
+}
+
+test "a damaged file is left alone" {
+  run_as_written()
+  Fs.files["language-table/tally.json"] = copy "shopping list".bytes
+  expect main() == 1 and Fs.files["language-table/tally.json"] == "shopping list"
+  expect Log.lines.any(line => line.contains("can't use tally.json"))
 }

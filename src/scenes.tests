@@ -1,0 +1,53 @@
+// These tests run whole copies of the program on a simulated machine.
+import extra/tui
+import server/scenarios { HostProcess, becomes_true, start_command }
+import ./main
+
+fn screen(clock: HostProcess) -> Text {
+  var pane = tui.Pane.new(80, 24, 0)
+  _ = pane.push(clock.terminal_output().bytes)
+  pane.frame(0).text()
+}
+
+// Types the keys, and waits for the screen to show the text.
+fn press(clock: HostProcess, keys: Str, expected: Str) {
+  clock.type_text(keys)
+  expect becomes_true(1s, () => screen(clock).contains(expected))
+}
+
+const ana_and_ben = "+Ana\rSpanish\rEnglish\r+Ben\rEnglish\rSpanish\r"
+
+test "however an evening is cut short, whoever missed their turn goes first next week"
+    with scenarios {
+  scenarios.run(main.main, autostart: false, () => {
+    this_week = start_command("", has_terminal: true)
+    press(this_week, ana_and_ben + " ", "ENGLISH then Spanish")
+    scenarios.wait(21s)
+    match each(0..3) {
+      0 => this_week.type_text("\x03")
+      1 => this_week.signal(:hup)
+      else => scenarios.main_host().power_loss()
+    }
+
+    _ = this_week.wait_for_exit(5s)
+    next_week = start_command("", has_terminal: true)
+    press(next_week, "ab ", "SPANISH then English")
+    next_week.signal(:kill)
+  })
+}
+
+test "a second clock can't share a tally, but can have its own" with scenarios {
+  scenarios.run(main.main, autostart: false, () => {
+    first = start_command("", has_terminal: true)
+    press(first, ana_and_ben, "Table 1")
+    second = start_command("", has_terminal: true)
+    expect second.wait_for_exit(1s) == 1 and screen(second).contains("another clock")
+
+    third = start_command("--folder upstairs --minutes 20", has_terminal: true)
+    press(third, ana_and_ben + " ", "Round 1 · 10:00")
+    for clock in [first, third] {
+      clock.type_text("\x1b\r")
+      expect clock.wait_for_exit(1s) == 0
+    }
+  })
+}
