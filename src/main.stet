@@ -57,12 +57,18 @@ fn load(folder: Path, round_length: Duration) -> State {
   State { app: App { evening: Evening(room, tally, round_length), keys }, saved }
 }
 
+// People who are talking don't watch the wall, so the bell rings at each new round and each switch.
+fn ring_at_changes(evening: Evening) {
+  if ui.has_changed("bell", "{evening.round} {evening.half()}") { ScreenIo.write("\x07") }
+}
+
 // Takes over the terminal, runs the view until it ends, and then puts the terminal back.
 fn run_on_screen(edit state: State, folder: Path) -> ui.Ending {
   screen_options = ui.Options { uses_mouse: false, uses_alt: false }
   (ending, received) = terminal.full_screen(time_to_stop, screen => with ScreenIo = screen.io() {
     ui.run(edit state, screen_options, (edit draft, edit provider) => with ui.View = edit provider {
       view.show(edit draft.app)
+      ring_at_changes(draft.app.evening)
       draft.autosave(folder)
     })
   })

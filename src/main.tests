@@ -55,3 +55,11 @@ test "a damaged file is left alone" {
   expect main() == 1 and Fs.files["language-table/tally.json"] == "shopping list"
   expect Log.lines.any(line => line.contains("can't use tally.json"))
 }
+
+test "the bell rings at the start, the switch and the next round" {
+  run_as_written()
+  Env.arguments = ["--minutes", "1"]
+  Stdin.after(1s, "+Ana\rThai\r\r+Ben\r\rThai\r ")
+  Stdin.after(65s, "\x1b\r")
+  expect main() == 0 and Stdout.out.count(byte => byte == 7) == 3
+}
