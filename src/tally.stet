@@ -1,5 +1,5 @@
 // How long each person has practiced and helped, and who has met whom.
-import ./room { Half, PersonId, Room }
+import ./room { Half, PersonId, Room, Table }
 
 // `practiced` and `helped` cover every evening, including this one.
 pub data Account {
@@ -41,15 +41,10 @@ pub fn Tally.record_meeting(edit self, a: PersonId, b: PersonId, round: Size) {
 
 // Counts a stretch of time for which the room was seated as it is now.
 pub fn Tally.credit(edit self, room: Room, half: Half, time: Duration) {
-  // Everyone at a table gets that time once, as practice or else as help.
+  // Everyone at a table is credited with that time, once.
   claim every table in room.tables {
     every id in table.members {
-      is_credited(
-        (old self).account(id),
-        @account(id),
-        time,
-        room.people[id].practices.has(table.turns.during(half)),
-      )
+      is_credited((old self).account(id), @account(id), time, role(room, table, half, id))
     }
   }
 
@@ -61,36 +56,46 @@ pub fn Tally.credit(edit self, room: Room, half: Half, time: Duration) {
   for id in room.present {
     invariant every other: PersonId {
       if room.table_of(other) is some(seat) and not _rest.has(other) {
-        is_credited(
-          (old self).account(other),
-          @account(other),
-          time,
-          room.people[other].practices.has(seat.turns.during(half)),
-        )
+        is_credited((old self).account(other), @account(other), time, role(room, seat, half, other))
       } else {
         @account(other) == (old self).account(other)
       }
     }
 
     table = room.table_of(id) else continue
-    edit account = @accounts.get_or_insert(id, Account {})
-    if room.people[id].practices.has(table.turns.during(half)) {
-      account.practiced += time
-      account.practiced_tonight += time
-    } else {
-      account.helped += time
-    }
-
+    @accounts.get_or_insert(id, Account {}).add(time, role(room, table, half, id))
     for partner in table.members {
       if id < partner { @record_meeting(id, partner, @rounds) }
     }
   }
 }
 
-spec fn is_credited(before: Account, after: Account, time: Duration, is_learner: Bool) -> Bool {
-  if is_learner {
-    after.practiced == before.practiced + time and after.helped == before.helped
+// Peers are learners with no speaker at their table. They help each other as they practice, so
+// their time counts as both. Otherwise they would run up a debt that is owed to nobody.
+type Role = learner | helper | peer
+
+fn role(room: Room, table: Table, half: Half, id: PersonId) -> Role {
+  language = table.turns.during(half)
+  if not room.people[id].practices.has(language) { return :helper }
+  if table.members.all(member => room.people[member].practices.has(language)) {
+    :peer
   } else {
-    after.helped == before.helped + time and after.practiced == before.practiced
+    :learner
+  }
+}
+
+fn Account.add(edit self, time: Duration, taken: Role) {
+  if taken is not :learner { @helped += time }
+  if taken is not :helper {
+    @practiced += time
+    @practiced_tonight += time
+  }
+}
+
+spec fn is_credited(before: Account, after: Account, time: Duration, taken: Role) -> Bool {
+  match taken {
+    :learner => after.practiced == before.practiced + time and after.helped == before.helped
+    :helper => after.practiced == before.practiced and after.helped == before.helped + time
+    :peer => after.practiced == before.practiced + time and after.helped == before.helped + time
   }
 }

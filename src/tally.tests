@@ -35,3 +35,15 @@ test "everyone in a trio has met both of the others" {
   (a, b) = each((0, 1), (1, 0), (0, 2), (2, 1))
   expect tally.last_meeting(a, b) == 7 and tally.last_meeting(a, 3) is none
 }
+
+test "learners with no speaker help each other, so neither gets ahead" {
+  var room = room_with(["A: > Thai", "B: > Thai"]), tally = Tally {}
+  room.open_table(Table {
+    number: 1,
+    members: [0, 1],
+    turns: Turns { first: "Thai", second: "Thai" },
+  })
+
+  tally.credit(room, :first, 6m)
+  expect tally.account(each(0, 1)) == Account { practiced: 6m, helped: 6m, practiced_tonight: 6m }
+}
