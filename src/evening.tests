@@ -53,11 +53,13 @@ test "the clock doesn't start without a table" {
   expect started(room_with(["Ana: Spanish > English", "Ken: Japanese"])).phase is :gathering
 }
 
-test "last week's debt is repaid, and then the turns are even again" {
+test "last week's debt is repaid after the first round, and then the turns are even again" {
   var tally = Tally {}
   tally.accounts[0] = Account { helped: 24m }
   tally.accounts[1] = Account { practiced: 24m }
   var evening = started(exchange_room(2), tally)
+  evening.advance(12m)
+  expect evening.tally.account(1).practiced_tonight == 6m
   evening.advance(each(24m, 36m, 48m))
   expect evening.tally.account(0).owed() == 0s and evening.tally.account(1).owed() == 0s
 }

@@ -68,14 +68,14 @@ fn second_language(group: [Guest], options: [Language], first: Language) -> Lang
 }
 
 // **Each gets a turn.** Someone who could practice with their partner goes without only if they're
-// ahead by more than half a round, and the partner is owed more than that.
+// ahead by more than half a round, have had a turn tonight, and the partner is owed more than half.
 spec fn is_fair_to(guest: Guest, partner: Guest, turns: Turns, half: Duration) -> Bool {
   wanted = guest.person.practices
   is_ahead = guest.account.helped - guest.account.practiced < -half
   is_partner_owed = partner.account.helped - partner.account.practiced > half
   wanted.has(turns.first)
     or wanted.has(turns.second)
-    or (is_ahead and is_partner_owed)
+    or (is_ahead and is_partner_owed and guest.account.practiced_tonight >= half)
     or every language in wanted { not partner.person.lists(language) }
 }
 
@@ -85,7 +85,7 @@ fn repays(group: [Guest], language: Language, half: Duration) -> Bool {
     if guest.practices(language) {
       guest.account.owed() > half
     } else {
-      guest.account.owed() < -half
+      guest.account.owed() < -half and guest.account.practiced_tonight >= half
     }
   })
 }
@@ -98,14 +98,21 @@ fn has_helper(group: [Guest], language: Language) -> Bool {
   group.any(guest => not guest.practices(language))
 }
 
-// The good that a round does, in points. An exchange between two people who are even is about
-// 2,000.
+// The good that a round does, in points. A pair's exchange comes to a few thousand.
 pub fn worth(group: [Guest], turns: Turns) -> Int {
   first = benefit(group, turns.first)
 
   // More of the same counts for less than a switch, and in a trio each gets less of the talking.
   second = if turns.second == turns.first { first * 3 / 4 } else { benefit(group, turns.second) }
-  (first + second) * 2 / group.size
+  total = first + second + group.sum(guest => early_practice_bonus(guest, turns))
+  total * 2 / group.size
+}
+
+// Any practice, even with another learner, counts for a lot until someone has had some tonight.
+// Without this, a person whose languages are in demand can spend a whole evening helping.
+fn early_practice_bonus(guest: Guest, turns: Turns) -> Int {
+  if not guest.practices(turns.first) and not guest.practices(turns.second) { return 0 }
+  1500 - taper(guest.account.practiced_tonight, 1500, 6m)
 }
 
 // Learners get less from each other than one of them would from a speaker.
@@ -116,9 +123,9 @@ fn benefit(group: [Guest], language: Language) -> Int {
 
 // What half a round of practice is worth to someone. It's always positive.
 pub fn need(account: Account) -> Int {
-  1000
-    + taper(account.owed(), 600, 15m)
-    - taper(account.practiced_tonight, 250, 15m)
+  1300
+    + taper(account.owed(), 600, 30m)
+    - taper(account.practiced_tonight, 550, 10m)
     - taper(account.practiced, 100, 1h)
 }
 

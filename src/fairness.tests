@@ -4,11 +4,11 @@ const ana = "Ana: Spanish > English"
 const ben = "Ben: English > Spanish"
 
 // The languages for a round of 12 minutes, when the first people are owed these times.
-fn turns_for(lines: [Text], owed: [Duration] = []) -> Text {
+fn turns_for(lines: [Text], owed: [Duration] = [], practiced_tonight: Duration = 6m) -> Text {
   room = room_with(lines)
   var tally = Tally {}
   for id, time in owed {
-    tally.accounts[id] = Account { practiced: 2h, helped: 2h + time }
+    tally.accounts[id] = Account { practiced: 2h, helped: 2h + time, practiced_tonight }
   }
 
   turns = choose_turns(guests(room, tally, room.present.keys()), 6m) else return "no match"
@@ -28,6 +28,10 @@ test "someone who is ahead gives a whole round to someone who is owed" {
 test "a debt isn't repaid if that would only reverse it" {
   expect turns_for([ana, ben], [6m, -7m]) == "English, Spanish"
   expect turns_for([ana, ben], [7m, -6m]) == "English, Spanish"
+}
+
+test "nobody gives up their half before they've had one tonight" {
+  expect turns_for([ana, ben], [1h, -1h], practiced_tonight: 5m) == "English, Spanish"
 }
 
 test "a newcomer doesn't pay for other people's debts" {

@@ -1,0 +1,101 @@
+// These tests run months of evenings, with people who miss weeks, come late and leave early, to see
+// what the planner's scores add up to.
+import random
+import ./evening { Evening }
+import ./fixtures { person_from }
+import ./keys { Keys }
+import ./room { PersonId, Room }
+import ./tally { Tally }
+import ./tally_file { Saved }
+
+const regulars: List<(Int, Text)> = [
+  (6, "English > Spanish"),
+  (5, "Spanish > English"),
+  (2, "English > French, Spanish"),
+  (2, "French > English"),
+  (2, "English > Japanese"),
+  (2, "Japanese > English"),
+  (1, "Spanish, English > French"),
+]
+
+// The times are minutes into the evening.
+type Visit { id: PersonId, comes: Int, goes: Int }
+
+fn new_club() -> Saved {
+  var room = Room()
+  for (count, languages) in regulars {
+    for _ in 0..count {
+      _ = room.register(person_from("P{room.people.size}: {languages}"))
+    }
+  }
+
+  Saved.of(room, Tally {}, Keys())
+}
+
+fn draw_visits(edit rng: random.Rng) -> List<Visit> {
+  everyone = List.filled_by(20, id => Visit {
+    id,
+    comes: max(0, rng.below(60) - 30),
+    goes: 60 + rng.below(70),
+  })
+
+  everyone.filter(_ => rng.below(4) > 0)
+}
+
+fn hold_evening(saved: Saved, visits: [Visit]) -> Evening {
+  (room, tally, _) = saved.restore()
+  var evening = Evening(room, tally, 12m)
+  for minute in 0..96 {
+    for visit in visits {
+      if visit.comes == minute { evening.check_in(visit.id) }
+      if visit.goes == minute { evening.check_out(visit.id) }
+    }
+
+    if evening.phase is :gathering { evening.start_or_pause() }
+    evening.advance(1m)
+  }
+
+  evening
+}
+
+// Whether someone else who lists a language of theirs was there with them for two rounds.
+fn had_a_chance(room: Room, visit: Visit, visits: [Visit]) -> Bool {
+  visits.any(other => {
+    other.id != visit.id
+      and min(visit.goes, other.goes) - max(visit.comes, other.comes) >= 24
+      and room.people[visit.id].practices.any(language => room.people[other.id].lists(language))
+  })
+}
+
+test "nobody who could have practiced goes home without" {
+  var rng = random.new(each(1..=60)), saved = new_club()
+  for _ in 0..20 {
+    visits = draw_visits(edit rng)
+    evening = hold_evening(saved, visits)
+    saved = Saved.of(evening.room, evening.tally, Keys())
+    for visit in visits.filter(one => had_a_chance(evening.room, one, visits)) {
+      expect evening.tally.account(visit.id).practiced_tonight > 0s
+    }
+  }
+}
+
+// How far everyone is from even after 20 weeks, added up.
+fn unfairness(seed: Int, keeps_tally: Bool) -> Duration {
+  var rng = random.new(seed), saved = new_club(), owed = List.filled(20, 0s)
+  for _ in 0..20 {
+    (_, before, _) = saved.restore()
+    evening = hold_evening(saved, draw_visits(edit rng))
+    for id in 0..20 {
+      owed[id] += evening.tally.account(id).owed() - before.account(id).owed()
+    }
+
+    if keeps_tally { saved = Saved.of(evening.room, evening.tally, Keys()) }
+  }
+
+  1s * owed.sum(time => time.abs().seconds())
+}
+
+test "carrying the tally over removes at least half of a season's unfairness" {
+  seed = each(1..=3)
+  expect unfairness(seed, true) < unfairness(seed, false) / 2
+}
