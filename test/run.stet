@@ -1,6 +1,4 @@
 // Types into the built program, PROGRAM, on a terminal of its own, and checks what it draws.
-//
-// Keep this to starting, a key or two and quitting. Test whole screens with a ui.Session.
 import exec
 import net
 import settings
@@ -15,7 +13,8 @@ fn wait_for(terminal: net.Conn, edit screen: tui.Pane, text: Str) {
   }
 }
 
-fn main() {
+// Runs the clock, types each step's keys and waits for its text, and then quits.
+fn hold_evening(steps: [(Text, Text)]) {
   program = settings.program("PROGRAM") else panic("PROGRAM isn't set")
   options = exec.Start {
     input: :terminal,
@@ -25,16 +24,35 @@ fn main() {
     input_permit: exec.any_input(),
   }
 
-  // To pass arguments, write "{program} ARG" in place of `program`.
   :started(child) = exec.start(program, options) else panic("it didn't start")
   terminal = Exec.stream(child, :input) else panic("it has no terminal")
   var screen = tui.Pane.new(80, 24, 0)
   wait_for(terminal, edit screen, "WELCOME")
-  terminal.add("+Ana\rSpanish\rEnglish\r+Ben\rEnglish\rSpanish\r ".bytes)
-  wait_for(terminal, edit screen, "Round 1 · 5:5")
+  for (keys, expected) in steps {
+    terminal.add(keys.bytes)
+    wait_for(terminal, edit screen, expected)
+  }
+
   terminal.add("\x1b\r".bytes)
 
   // Read to the end, since it can't end while the terminal's buffer is full.
   while tasks.limit_waits(10s, () => terminal.next()) is not none {}
   if not exec.wait_for_end(child) is :exited(0) { panic("it didn't end cleanly") }
+}
+
+fn main() {
+  // This is more people than there are keys, or lines on the screen.
+  var steps = List<(Text, Text)>()
+  for n in 0..101 {
+    languages = if n % 2 == 0 { "Spanish\rEnglish" } else { "English\rSpanish" }
+    steps.push(("+", "New person"))
+    steps.push(("Guest {n}\r{languages}\r", "escape quit"))
+  }
+
+  steps.push((" ", "Round 1 · 5:58"))
+  steps.push((">>>", "Round 2"))
+  hold_evening(steps)
+
+  // Next week, the first two guests have the same keys.
+  hold_evening([("gu", "Table 1")])
 }
