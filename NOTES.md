@@ -11,5 +11,19 @@
 3. A late arrival never breaks up a conversation in progress.
 4. A round starts with as many tables as the languages allow. The odd one out joins a trio, and is with the host only if no pair can take them.
 5. The tally counts the time that I really spent practicing and helping, and it's still there next week.
-6. If my partner and I can help each other, we each get half the round, unless I'm ahead on the tally and they're owed.
+6. If my partner and I can help each other, we each get half the round, unless I'm ahead on the tally, they're owed, and I've already had a turn tonight.
 7. Other things being equal, I get a fresh partner, and a scarce helper goes to whoever has had less practice.
+
+## Other rules
+- Someone is owed the time that they've helped, less the time that they've practiced. Learners with no speaker at their table help each other, so that time counts as both.
+- Time with the host, in a pause or skipped isn't counted. The host's table has no set language.
+- A whole round goes to one side only if they're owed, and the other is ahead, by more than half a round. A table with only one suitable language doesn't switch either.
+- The language that's needed more comes first. A table that opens after the switch uses that one.
+- When someone leaves a trio, the other two carry on if they have a language. Someone left alone joins the host, or anyone who is waiting and matches.
+- Checking out someone who is at a table has to be confirmed.
+- The next tables are shown for the last minute, or the last quarter of a round that's under four minutes. If someone comes or goes then, announced pairs are kept where they can be.
+- If a round would have no tables, the clock stops until the host starts it again.
+- Names have to differ by more than case. A language is spoken or practiced, not both, and can't be removed from someone whose table is using it.
+- There are 62 check-in keys. After that, an arrival takes the key of whoever has been away longest, and anyone without one is checked in from the list.
+- Who is present isn't saved, so the host checks people in again after a restart.
+- A damaged tally, or one that another clock is using, stops the program from starting. If a save fails, the evening goes on with a warning, and a tally that's still unsaved at the end is printed.
