@@ -19,7 +19,7 @@
 - Time with the host, in a pause or skipped isn't counted. The host's table has no set language.
 - A whole round goes to one side only if they're owed, and the other is ahead, by more than half a round. A table with only one suitable language doesn't switch either.
 - The language that's needed more comes first. A table that opens after the switch uses that one.
-- When someone leaves a trio, the other two carry on if they have a language. Someone left alone joins the host, or anyone who is waiting and matches.
+- When someone leaves a trio, the other two carry on if they have a language. They keep the trio's languages where they can, but if one of them would then have no turn, that one gets the other half, at once if it has begun. Someone left alone joins the host, or anyone who is waiting and matches.
 - Checking out someone who is at a table has to be confirmed.
 - The next tables are shown for the last minute, or the last quarter of a round that's under four minutes. If someone comes or goes then, announced pairs are kept where they can be.
 - If a round would have no tables, the clock stops until the host starts it again.

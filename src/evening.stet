@@ -139,7 +139,8 @@ pub fn Evening.check_out(edit self, id: PersonId) {
 
   seat = @room.table_of(id)
   @room.leave(id)
-  if seat is some(table) and seating.after_leaving(@planner(@tally), table, id) is some(rest) {
+  if seat is some(table)
+      and seating.after_leaving(@planner(@tally), table, id, @half()) is some(rest) {
     @open_tables([rest])
   }
 

@@ -124,6 +124,30 @@ test "they drop a language that only the third was practicing" {
   expect evening.room.tables[0].turns.during(each(Half.all)) == "English"
 }
 
+fn trio_in_english() -> Evening {
+  started(room_with(["Ana: Spanish > English", "Ben: English > Spanish", "Cy: Urdu > English"]))
+}
+
+test "two who are left of a trio that didn't switch each get a turn" {
+  var evening = trio_in_english()
+  time = each(0m, 3m, 6m, 8m)
+  evening.advance(time)
+  evening.check_out(2)
+  evening.advance(12m - time)
+  expect evening.tally.account(0).practiced == max(time, 6m)
+  expect evening.tally.account(1).practiced == 12m - max(time, 6m)
+}
+
+test "if they can keep neither language after the switch, they use the one that they need most" {
+  var tally = Tally {}
+  tally.accounts[1] = Account { helped: 5m }
+  lines: List<Text> = ["Ana: Spanish, Thai > Zulu", "Ben: Zulu, Thai > Spanish", "Cy: > Thai"]
+  var evening = started(room_with(lines), tally)
+  evening.advance(7m)
+  evening.check_out(2)
+  expect evening.room.tables[0].turns.second == "Spanish"
+}
+
 test "someone whose partner leaves goes to whoever is waiting, or else to the host" {
   var evening = started(exchange_room(2))
   evening.welcome("Ana: Spanish > English")

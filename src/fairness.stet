@@ -31,9 +31,7 @@ pub fn choose_turns(group: [Guest], half: Duration) -> Turns? {
     every language: Language { not suits(group, language) }
   }
 
-  claim if group is [a, b] and result is some(turns) {
-    is_fair_to(a, b, turns, half) and is_fair_to(b, a, turns, half)
-  }
+  claim if result is some(turns) { takes_turns(group, turns, half) }
 
   options = suitable_languages(group)
   if options.first_where(language => repays(group, language, half)) is some(language) {
@@ -41,7 +39,43 @@ pub fn choose_turns(group: [Guest], half: Duration) -> Turns? {
   }
 
   first = try options.max_by(language => benefit(group, language))
-  second = second_language(group, options, first)
+  Turns { first, second: other_language(group, options, first) }
+}
+
+// The languages for those who are left of a group that had `turns`. They keep what still suits
+// them, unless that would leave one without a turn. Returns none if neither language suits them.
+pub fn adapt_turns(group: [Guest], turns: Turns, half: Duration) -> Turns? {
+  claim if suits(group, turns.first) { result is some(adapted) and adapted.first == turns.first }
+  claim if result is some(adapted) {
+    suits(group, adapted.first)
+      and suits(group, adapted.second)
+      and takes_turns(group, adapted, half)
+  }
+
+  Turns { first, second } = turns
+  options = suitable_languages(group)
+  if not options.has(first) {
+    if not options.has(second) { return none }
+    return Turns { first: other_language(group, options, second), second }
+  }
+
+  other = other_language(group, options, first)
+  is_turn_missed = returns_favor(group, first, other)
+    and not returns_favor(group, first, second)
+    and not repays(group, first, half)
+  Turns { first, second: if options.has(second) and not is_turn_missed { second } else { other } }
+}
+
+// If one half is in `taken`, the other goes to someone who helps in it, if they have a language.
+fn other_language(group: [Guest], options: [Language], taken: Language) -> Language {
+  proved require every language: Language { options.has(language) == suits(group, language) }
+  proved require suits(group, taken)
+  claim suits(group, result)
+  claim if group is [a, b] {
+    has_turn(a, b, taken, result) and has_turn(b, a, taken, result)
+  }
+
+  favors = options.filter(language => returns_favor(group, taken, language))
   prove if group is [a, b] {
     every language in a.person.practices { not b.person.lists(language) or options.has(language) }
   }
@@ -50,32 +84,31 @@ pub fn choose_turns(group: [Guest], half: Duration) -> Turns? {
     every language in b.person.practices { not a.person.lists(language) or options.has(language) }
   }
 
-  prove if group is [a, b] { a.practices(first) or b.practices(first) }
-  Turns { first, second }
+  prove if group is [a, b] { a.practices(taken) or b.practices(taken) }
+  favors.max_by(language => benefit(group, language))
+    else options.first_where(language => language != taken)
+    else taken
 }
 
-// The second half goes to someone who helped in the first, if there's a language for them.
-fn second_language(group: [Guest], options: [Language], first: Language) -> Language {
-  claim result == first or options.has(result)
-  claim returns_favor(group, first, result) or every guest in group {
-    guest.practices(first) or every language in options { not guest.practices(language) }
-  }
-
-  favors = options.filter(language => returns_favor(group, first, language))
-  favors.max_by(language => benefit(group, language))
-    else options.first_where(language => language != first)
-    else first
+spec fn takes_turns(group: [Guest], turns: Turns, half: Duration) -> Bool {
+  [a, b] = group else return true
+  is_fair_to(a, b, turns, half) and is_fair_to(b, a, turns, half)
 }
 
 // **Each gets a turn.** Someone who could practice with their partner goes without only if they're
 // ahead by more than half a round, have had a turn tonight, and the partner is owed more than half.
 spec fn is_fair_to(guest: Guest, partner: Guest, turns: Turns, half: Duration) -> Bool {
-  wanted = guest.person.practices
   is_ahead = guest.account.helped - guest.account.practiced < -half
   is_partner_owed = partner.account.helped - partner.account.practiced > half
-  wanted.has(turns.first)
-    or wanted.has(turns.second)
+  has_turn(guest, partner, turns.first, turns.second)
     or (is_ahead and is_partner_owed and guest.account.practiced_tonight >= half)
+}
+
+// The guest practices one of these two languages, or else the partner lists none that they do.
+spec fn has_turn(guest: Guest, partner: Guest, one: Language, other: Language) -> Bool {
+  wanted = guest.person.practices
+  wanted.has(one)
+    or wanted.has(other)
     or every language in wanted { not partner.person.lists(language) }
 }
 

@@ -54,6 +54,30 @@ test "people match only on a language that all list and someone practices" {
   expect turns_for([ben, "Vi: English > French"]) == "no match"
 }
 
+// What becomes of a trio's languages when these two are left, and the first is owed this by the
+// other.
+fn adapted(lines: [Text], first: Language, second: Language, owed: Duration = 0s) -> Text {
+  room = room_with(lines)
+  var tally = Tally {}
+  tally.accounts[0] = Account { helped: owed }
+  tally.accounts[1] = Account { practiced: owed, practiced_tonight: 6m }
+  turns =
+    adapt_turns(guests(room, tally, [0, 1]), Turns { first, second }, 6m) else return "neither"
+  "{turns.first}, {turns.second}"
+}
+
+test "two who are left of a trio keep its languages, as far as that gives each a turn" {
+  pair: List<Text> = [
+    "Ana: Spanish, Thai, Urdu > English, Zulu",
+    "Ben: English, Thai, Zulu > Spanish, Urdu",
+  ]
+  expect adapted(pair, "Zulu", "Urdu") == "Zulu, Urdu"
+  expect adapted(pair, "Zulu", each("Zulu", "English", "Thai")) == "Zulu, Spanish"
+  expect adapted(pair, "Thai", "Zulu") == "Spanish, Zulu"
+  expect adapted(pair, "Thai", "Thai") == "neither"
+  expect adapted(pair, "Zulu", "Zulu", owed: 7m) == "Zulu, Zulu"
+}
+
 test "everyone's practice is worth something" (
   practiced: Duration,
   helped: Duration,

@@ -25,26 +25,27 @@ pub fn for_new_round(planner: Planner, previous: [Table]) -> List<Table> {
 pub fn for_those_waiting(planner: Planner, half: Half) -> List<Table> {
   var tables = copy planner.room.tables
   for group in planner.groups(planner.room.with_host().keys()) {
-    var table = table_for(planner, group, free_number(tables))
-
-    // If they only get one half, it goes to the language that they need most.
-    if half is :second { table.turns.second = table.turns.first }
-    tables.push(table)
+    table = table_for(planner, group, free_number(tables))
+    tables.push(Table { ..table, turns: for_rest_of_round(table.turns, half) })
   }
 
   tables.split_off(planner.room.tables.size)
 }
 
 // Returns the table that's left when someone goes, if the others can carry on at it.
-pub fn after_leaving(planner: Planner, table: Table, leaver: PersonId) -> Table? {
+pub fn after_leaving(planner: Planner, table: Table, leaver: PersonId, half: Half) -> Table? {
   members = table.members.filter(id => id != leaver)
   if members.size < 2 { return none }
 
   guests = fairness.guests(planner.room, planner.tally, members)
-  var turns = try fairness.choose_turns(guests, planner.half)
-  if fairness.suits(guests, table.turns.first) { turns.first = table.turns.first }
-  if fairness.suits(guests, table.turns.second) { turns.second = table.turns.second }
+  turns = fairness.adapt_turns(guests, table.turns, planner.half)
+    else for_rest_of_round(try fairness.choose_turns(guests, planner.half), half)
   Table { number: table.number, members, turns }
+}
+
+// If a table only gets one half, that goes to the language that it needs most.
+fn for_rest_of_round(turns: Turns, half: Half) -> Turns {
+  if half is :second { Turns { first: turns.first, second: turns.first } } else { turns }
 }
 
 fn table_for(planner: Planner, members: Group, number: Size) -> Table {
