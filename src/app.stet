@@ -32,6 +32,8 @@ pub fn App.tick(edit self, running_time: Duration) {
 
 // A slip of the finger mustn't end a conversation, so that case waits to be confirmed.
 pub fn App.check_in_or_out(edit self, id: PersonId) {
+  claim evening.is_undisturbed(old @evening, @evening)
+
   if not @evening.room.present.has(id) {
     @evening.check_in(id)
     @keys.assign(id, @evening.room, @evening.tally)
@@ -54,6 +56,9 @@ pub fn App.open_form_for(edit self, id: PersonId) {
 
 // The form stays open, with the reason, if it's refused.
 pub fn App.submit(edit self, form: Form) {
+  // **No form breaks anything up,** whether it adds someone, changes their details or is refused.
+  claim evening.is_undisturbed(old @evening, @evening)
+
   @apply(form) catch e {
     problem: Text = match e {
       person.Invalid(reason) => reason.message()

@@ -111,23 +111,32 @@ fn Evening.open_tables(edit self, tables: [Table]) {
   for table in tables { @room.open_table(table) }
 }
 
+// **Nothing is broken up.** Every table keeps its number, people and languages, and the clock
+// hasn't moved or stopped.
+pub spec fn is_undisturbed(before: Evening, after: Evening) -> Bool {
+  after.phase == before.phase
+    and after.round == before.round
+    and after.elapsed == before.elapsed
+    and every table in before.room.tables { after.room.tables.has(table) }
+}
+
 pub fn Evening.register(edit self, person: Person) -> PersonId {
-  claim @room.tables == old @room.tables
+  claim is_undisturbed(old self, self)
+  claim if succeeds { not @room.present.has(result) }
 
   @room.register(person)
 }
 
 pub fn Evening.amend(edit self, id: PersonId, person: Person) {
+  claim is_undisturbed(old self, self)
+
   @room.amend(id, person)
   @adjust()
 }
 
 pub fn Evening.check_in(edit self, id: PersonId) {
   claim @room.present.has(id)
-
-  // **A late arrival breaks nothing up.** Every table keeps its number, people and languages.
-  claim every table in old @room.tables { @room.tables.has(table) }
-  claim @elapsed == old @elapsed and @phase == old @phase
+  claim is_undisturbed(old self, self)
 
   @room.arrive(id)
   @adjust()

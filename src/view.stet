@@ -69,6 +69,8 @@ fn idle_desk(edit app: App, rows: Size) {
 }
 
 fn tally_desk(edit app: App, rows: Size) {
+  claim evening.is_undisturbed(old app.evening, app.evening)
+
   if tally_list.show(edit app, rows / 2) is some(id) {
     if ui.is_pressed(:enter, help: "check in or out") { app.check_in_or_out(id) }
     if ui.is_pressed(:char('*'), help: "change details") { app.open_form_for(id) }
@@ -79,6 +81,8 @@ fn tally_desk(edit app: App, rows: Size) {
 }
 
 fn check_in_keys(edit app: App) {
+  claim evening.is_undisturbed(old app.evening, app.evening)
+
   if ui.is_pressed(:char('+'), help: "new person") { app.desk = :form(Form {}) }
   for key, id in copy app.keys.owners {
     if ui.is_pressed(:char(key)) { app.check_in_or_out(id) }
@@ -100,6 +104,8 @@ fn is_confirmed(edit app: App, question: Str) -> Bool {
 }
 
 fn person_form(edit app: App) {
+  claim evening.is_undisturbed(old app.evening, app.evening)
+
   var is_submitted = false
   if edit app.desk is :form(form) {
     title = if form.id is none { "New person" } else { "Change details" }

@@ -60,6 +60,22 @@ test "typing in the form triggers no keys, and the clock and the tables carry on
   expect wall.app.evening.room.present.size == 2
 }
 
+test "a form that's filled in during a round leaves the table and the clock as they were" {
+  var wall = Wall(new_ana + new_ben + " ")
+  _ = wall.wait(each(1m, 7m, 11m + 30s))
+  before = wall.app.evening
+  (keys, outcome) = each(
+    ("+Cy\renglish\rspanish\r", "With the host:  [c]Cy"),
+    ("+Cy\rthai\r\r+Di\r\rthai\r", "Table 2"),
+    ("=*bel\r, welsh\r, thai\r", "[a]Anabel"),
+    ("=*\rh\r\r", "Their table is using a language"),
+  )
+  expect wall.press(keys).contains(outcome)
+  after = wall.app.evening
+  expect after.room.tables[0] == before.room.tables[0]
+  expect after.phase is :running and after.elapsed == before.elapsed
+}
+
 test "a form that's refused says why, and can be mended" {
   var wall = Wall(new_ana)
   expect wall.press(new_ana).contains("Someone has that name already")
