@@ -218,6 +218,7 @@ test "the tally agrees with someone who watches the room" (crowd: [Skills; 5], s
       for table in watched.room.tables {
         language = if watched.elapsed < 6m { table.turns.first } else { table.turns.second }
         speakers = table.members.filter(id => watched.room.people[id].speaks.has(language))
+        if speakers == table.members { continue }
         for id in table.members {
           if speakers.has(id) or speakers.is_empty() { helped[id] += 5s }
           if not speakers.has(id) { practiced[id] += 5s }

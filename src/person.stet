@@ -9,6 +9,7 @@ pub type Person {
   pub readonly speaks: List<Language>,
   pub readonly practices: List<Language>,
 }
+  claim every language in @speaks { not @practices.has(language) }
 
 pub type Invalid = no_name | no_language | listed_twice(Language)
 
@@ -22,19 +23,16 @@ pub fn Invalid.message(self) -> Text {
 
 // Takes the details as the host types them, with commas between languages.
 pub fn Person.new(name: Str, speaks: Str, practices: Str) -> Person {
-  person = Person {
-    name: unicode.words(name).join(" "),
-    speaks: parse_languages(speaks),
-    practices: parse_languages(practices),
+  tidy_name = unicode.words(name).join(" ")
+  spoken = parse_languages(speaks)
+  practiced = parse_languages(practices)
+  if tidy_name.is_empty() { fail Invalid.no_name }
+  if spoken.is_empty() and practiced.is_empty() { fail Invalid.no_language }
+  for language in spoken {
+    if practiced.has(language) { fail Invalid.listed_twice(language) }
   }
 
-  if person.name.is_empty() { fail Invalid.no_name }
-  if person.languages().is_empty() { fail Invalid.no_language }
-  for language in person.speaks {
-    if person.practices.has(language) { fail Invalid.listed_twice(language) }
-  }
-
-  person
+  Person { name: tidy_name, speaks: spoken, practices: practiced }
 }
 
 pub fn Person.languages(self) -> List<Language> { @practices + @speaks }

@@ -1,4 +1,5 @@
 // How long each person has practiced and helped, and who has met whom.
+import ./person { Language }
 import ./room { Half, PersonId, Room, Table }
 
 // `practiced` and `helped` cover every evening, including this one.
@@ -41,22 +42,25 @@ pub fn Tally.record_meeting(edit self, a: PersonId, b: PersonId, round: Size) {
 
 // Counts a stretch of time for which the room was seated as it is now.
 pub fn Tally.credit(edit self, room: Room, half: Half, time: Duration) {
-  // Everyone at a table is credited with that time, once.
-  claim every table in room.tables {
-    every id in table.members {
-      is_credited((old self).account(id), @account(id), time, role(room, table, half, id))
-    }
-  }
-
-  // Nobody else gets any.
+  // **Time is counted as it's spent,** and for nobody who isn't at a table.
   claim every id: PersonId {
-    room.table_of(id) is not none or @account(id) == (old self).account(id)
+    is_credited(
+      (old self).account(id),
+      @account(id),
+      practice_in(room, half, id, time),
+      help_in(room, half, id, time),
+    )
   }
 
   for id in room.present {
     invariant every other: PersonId {
-      if room.table_of(other) is some(seat) and not _rest.has(other) {
-        is_credited((old self).account(other), @account(other), time, role(room, seat, half, other))
+      if room.present.has(other) and not _rest.has(other) {
+        is_credited(
+          (old self).account(other),
+          @account(other),
+          practice_in(room, half, other, time),
+          help_in(room, half, other, time),
+        )
       } else {
         @account(other) == (old self).account(other)
       }
@@ -71,31 +75,65 @@ pub fn Tally.credit(edit self, room: Room, half: Half, time: Duration) {
 }
 
 // Peers are learners with no speaker at their table. They help each other as they practice, so
-// their time counts as both. Otherwise they would run up a debt that is owed to nobody.
-type Role = learner | helper | peer
+// their time counts as both. Otherwise they would run up a debt that is owed to nobody. A change of
+// details can leave a table with no learner, and its people are then just chatting.
+table Role | is_practice: Bool | is_help: Bool {
+  learner  | true              | false
+  helper   | false             | true
+  peer     | true              | true
+  chatting | false             | false
+}
 
 fn role(room: Room, table: Table, half: Half, id: PersonId) -> Role {
   language = table.turns.during(half)
-  if not room.people[id].practices.has(language) { return :helper }
-  if table.members.all(member => room.people[member].practices.has(language)) {
-    :peer
+  is_learner = room.people[id].practices.has(language)
+  if table.members.all(member => room.people[member].practices.has(language) == is_learner) {
+    if is_learner { :peer } else { :chatting }
   } else {
-    :learner
+    if is_learner { :learner } else { :helper }
   }
 }
 
 fn Account.add(edit self, time: Duration, taken: Role) {
-  if taken is not :learner { @helped += time }
-  if taken is not :helper {
+  if taken.is_help { @helped += time }
+  if taken.is_practice {
     @practiced += time
     @practiced_tonight += time
   }
 }
 
-spec fn is_credited(before: Account, after: Account, time: Duration, taken: Role) -> Bool {
-  match taken {
-    :learner => after.practiced == before.practiced + time and after.helped == before.helped
-    :helper => after.practiced == before.practiced and after.helped == before.helped + time
-    :peer => after.practiced == before.practiced + time and after.helped == before.helped + time
-  }
+pub spec fn is_credited(
+  before: Account,
+  after: Account,
+  practice: Duration,
+  help: Duration,
+) -> Bool {
+  after.practiced == before.practiced + practice
+    and after.practiced_tonight == before.practiced_tonight + practice
+    and after.helped == before.helped + help
+}
+
+// Someone practices while their table is using a language that they're learning.
+pub spec fn practice_in(room: Room, half: Half, id: PersonId, time: Duration) -> Duration {
+  table = room.tables.first_where(table => table.members.has(id)) else return 0s
+  language = if half is :first { table.turns.first } else { table.turns.second }
+  if is_learning(room, id, language) { time } else { 0s }
+}
+
+// They help while someone else there is practicing, if they speak the language or nobody there
+// does.
+pub spec fn help_in(room: Room, half: Half, id: PersonId, time: Duration) -> Duration {
+  table = room.tables.first_where(table => table.members.has(id)) else return 0s
+  language = if half is :first { table.turns.first } else { table.turns.second }
+  has_learner = any other in table.members { other != id and is_learning(room, other, language) }
+  has_speaker = any member in table.members { is_speaker(room, member, language) }
+  if has_learner and (is_speaker(room, id, language) or not has_speaker) { time } else { 0s }
+}
+
+spec fn is_learning(room: Room, id: PersonId, language: Language) -> Bool {
+  id < room.people.size and room.people[id].practices.has(language)
+}
+
+spec fn is_speaker(room: Room, id: PersonId, language: Language) -> Bool {
+  id < room.people.size and room.people[id].speaks.has(language)
 }

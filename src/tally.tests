@@ -1,4 +1,4 @@
-import ./fixtures { room_with }
+import ./fixtures { person_from, room_with }
 import ./room { Table, Turns }
 
 fn trio_and_bystander() -> Room {
@@ -46,4 +46,12 @@ test "learners with no speaker help each other, so neither gets ahead" {
 
   tally.credit(room, :first, 6m)
   expect tally.account(each(0, 1)) == Account { practiced: 6m, helped: 6m, practiced_tonight: 6m }
+}
+
+test "nobody is helping if a change of details leaves their table with no learner" {
+  var room = trio_and_bystander(), tally = Tally {}
+  room.amend(1, person_from("Ben: English, Spanish"))
+  room.amend(2, person_from("Cy: Spanish > English"))
+  tally.credit(room, :first, 6m)
+  expect tally.account(each(0..3)) == Account {}
 }
