@@ -4,7 +4,7 @@ import ./person { Person }
 import ./planner { Planner }
 import ./room { Half, PersonId, Room, Table }
 import ./seating
-import ./tally { Tally }
+import ./tally { Tally, help_in, is_credited, practice_in }
 
 // How long before a round's end the next tables are shown.
 const notice = 1m
@@ -22,6 +22,9 @@ pub type Evening {
   // The next round's tables. They're prepared while people gather, and near the end of each round.
   pub readonly upcoming: List<Table>? = none,
 }
+  claim @round_length >= 1m and 0s <= @elapsed <= @round_length
+  // Only time on the clock changes anyone's tally.
+  claim every method except [advance] { identical(@tally.accounts, old @tally.accounts) }
 
 pub fn Evening.new(take room: Room, take tally: Tally, round_length: Duration) -> Evening {
   require round_length >= 1m
@@ -61,13 +64,26 @@ pub fn Evening.start_or_pause(edit self) {
 }
 
 pub fn Evening.advance(edit self, time: Duration) {
-  claim if old @elapsed + time < @round_length { @room.tables == old @room.tables }
+  spec is_within_round = (old @elapsed) + time < (old @round_length)
+  claim if old @phase is not :running { identical(self, old self) }
+  claim if is_within_round { identical(@room, old @room) and is_tallied(old self, self) }
+  claim if is_within_round and old @phase is :running and time >= 0s {
+    @elapsed == old @elapsed + time
+  }
 
   var left = time
   while left > 0s and @phase is :running {
-    invariant if old @elapsed + time < @round_length {
-      @room.tables == old @room.tables and @elapsed + left < @round_length
+    invariant @round_length == old @round_length
+    invariant if old @phase is not :running { identical(self, old self) }
+    invariant if is_within_round {
+      identical(@room, old @room)
+        and @phase == old @phase
+        and @elapsed >= old @elapsed
+        and @elapsed + left == old @elapsed + time
+        and (left >= 0s or left == time)
     }
+
+    invariant if is_within_round { is_tallied(old self, self) }
 
     mark = @next_mark()
     step = min(left, mark - @elapsed)
@@ -75,6 +91,22 @@ pub fn Evening.advance(edit self, time: Duration) {
     @elapsed += step
     left -= step
     if @elapsed == mark { @reach_mark() }
+  }
+}
+
+// **The tally keeps up with the clock.** The time between these two points in a round has been
+// counted in the first language up to halfway, and in the second from there.
+spec fn is_tallied(before: Evening, after: Evening) -> Bool {
+  halfway = before.round_length / 2
+  first = min(after.elapsed, halfway) - min(before.elapsed, halfway)
+  second = max(after.elapsed, halfway) - max(before.elapsed, halfway)
+  every id: PersonId {
+    is_credited(
+      before.tally.account(id),
+      after.tally.account(id),
+      practice_in(before.room, :first, id, first) + practice_in(before.room, :second, id, second),
+      help_in(before.room, :first, id, first) + help_in(before.room, :second, id, second),
+    )
   }
 }
 
