@@ -51,7 +51,9 @@ fn parse_languages(typed: Str) -> List<Language> {
   var languages = List<Language>()
   for entry in typed.split(',') {
     key = unicode.name_key(entry)
-    language = unicode.words(key).map(capitalized).join(" ")
+
+    // A capital may combine with an accent that its small letter doesn't.
+    language = unicode.nfc(unicode.words(key).map(capitalized).join(" "))
     if not language.is_empty() { languages.push_unique(language) }
   }
 

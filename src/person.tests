@@ -18,6 +18,6 @@ test "details that can't be used are refused" {
 }
 
 test "a language keeps its spelling when it's entered again" (typed: Text) {
-  languages = parse_languages(each(typed, "ısık", "İngilizce", "ßa", "ǆ", "ΐ"))
+  languages = parse_languages(each(typed, "ısık", "İngilizce", "ßa", "ǆ", "ΐ", "ı\u{301}"))
   expect parse_languages(languages.join(", ")) == languages
 }

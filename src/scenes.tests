@@ -1,7 +1,9 @@
 // These tests run whole copies of the program on a simulated machine.
+import json
 import extra/tui
 import server/scenarios { HostProcess, becomes_true, start_command }
 import ./main
+import ./tally_file { Saved }
 
 fn screen(clock: HostProcess) -> Text {
   var pane = tui.Pane.new(80, 24, 0)
@@ -33,6 +35,31 @@ test "however an evening is cut short, whoever missed their turn goes first next
     next_week = start_command("", has_terminal: true)
     press(next_week, "ab ", "SPANISH then English")
     next_week.signal(:kill)
+  })
+}
+
+// Ana's practice and Ben's help, as the file has them.
+fn saved_times() -> (Duration, Duration) {
+  text = scenarios.read_file("language-table/tally.json") else panic("there's no tally")
+  (_, tally, _) = json.decode_saved<Saved>(text).restore()
+  (tally.account(0).practiced, tally.account(1).helped)
+}
+
+test "the file has the time that has passed, less at most five seconds after a power loss"
+    with scenarios {
+  scenarios.run(main.main, autostart: false, () => {
+    clock = start_command("", has_terminal: true)
+    press(clock, ana_and_ben + " ", "ENGLISH then Spanish")
+    time = each(7s, 9s, 11s, 19s)
+    scenarios.wait(time)
+    is_power_lost = each(false, true)
+    if is_power_lost { scenarios.main_host().power_loss() } else { clock.type_text("\x1b\r") }
+    _ = clock.wait_for_exit(5s)
+
+    // The clock ticks five times a second, and can be a tick out at each end.
+    (practiced, helped) = saved_times()
+    most_lost = if is_power_lost { 5s } else { 0s }
+    expect practiced == helped and time - most_lost - 200ms <= practiced <= time + 200ms
   })
 }
 

@@ -24,7 +24,28 @@ pub Saved is Json { is_saved = true }
 
 pub data Unusable { reason: Text }
 
+// **The tally comes back as it was saved.** If the file is accepted, it has as many people, in the
+// same order, each with the same practice and help.
+// - That it's accepted, and that names, languages, keys and meetings come back, are only tested.
+pub proof fn comes_back(room: Room, tally: Tally, keys: Keys) {
+  claim if Saved.of(room, tally, keys) returns saved
+      and saved.to_json() returns text
+      and from_json(text) returns read_back
+      and read_back.restore() returns (next_room, next_tally, _) {
+    next_room.people.size == room.people.size and every id in 0..room.people.size {
+      next_tally.account(id) == Account { ..tally.account(id), practiced_tonight: 0s }
+    }
+  }
+}
+
 pub fn Saved.of(room: Room, tally: Tally, keys: Keys) -> Saved {
+  claim result.people.size == room.people.size
+  claim every id, entry in result.people {
+    entry.name == room.people[id].name
+      and entry.practiced_seconds == tally.account(id).practiced
+      and entry.helped_seconds == tally.account(id).helped
+  }
+
   var people = List<Entry>()
   for id, details in room.people {
     people.push(Entry {
@@ -44,8 +65,17 @@ pub fn Saved.of(room: Room, tally: Tally, keys: Keys) -> Saved {
 // Nobody is present in the room that's returned. The file may have been edited, so everyone is
 // checked as if the host had just typed them in.
 pub fn Saved.restore(self) -> (Room, Tally, Keys) {
+  claim if succeeds {
+    result.0.people.size == @people.size and every id, entry in @people {
+      result.1.account(id)
+        == Account { practiced: entry.practiced_seconds, helped: entry.helped_seconds }
+    }
+  }
+
   var room = Room(), tally = Tally {}, keys = Keys()
-  for entry in @people {
+  for done, entry in @people {
+    invariant room.people.size == done
+
     id = register(edit room, entry)
     tally.accounts[id] = Account {
       practiced: entry.practiced_seconds,
@@ -72,6 +102,10 @@ pub fn Saved.restore(self) -> (Room, Tally, Keys) {
 }
 
 fn register(edit room: Room, entry: Entry) -> PersonId {
+  claim if succeeds {
+    result == old room.people.size and room.people.size == result + 1
+  }
+
   details = Person(entry.name, entry.speaks.join(","), entry.practices.join(",")) catch e {
     fail Unusable { reason: "{entry.name}: {e.message()}" }
   }
@@ -80,14 +114,42 @@ fn register(edit room: Room, entry: Entry) -> PersonId {
 }
 
 pub fn load(folder: Path) -> Saved {
+  // The tally only starts afresh if there's no file.
+  claim if succeeds {
+    (io.read failed io.Error { reason: :missing, .. } and result.people.is_empty())
+      or any io.read(_, _) returned bytes { result == from_json(bytes) }
+  }
+
   bytes = io.read("{folder}/tally.json") catch e {
     if e.reason is :missing { return Saved { people: [] } }
     fail Unusable { reason: "{e}" }
   }
 
+  from_json(bytes)
+}
+
+fn from_json(bytes: [u8]) -> Saved {
+  claim every saved: Saved {
+    if is_json_of(bytes, saved) { succeeds and result == saved }
+  }
+
   json.decode_saved<Saved>(bytes) catch e { fail Unusable { reason: "{e}" } }
 }
 
-pub fn Saved.to_json(self) -> Text { json.pretty(json.encode(self)) }
+pub fn Saved.to_json(self) -> Text {
+  claim is_json_of(result, self)
 
-pub fn Saved.save(self, folder: Path) { io.save("{folder}/tally.json", @to_json()) }
+  json.pretty(json.encode(self))
+}
+
+spec fn is_json_of(bytes: [u8], saved: Saved) -> Bool {
+  is_utf8(bytes) and json.means_as_saved(bytes, saved)
+}
+
+pub fn Saved.save(self, folder: Path) {
+  claim if succeeds {
+    any io.save(_, bytes, is_durable) returned _ { bytes == @to_json() and is_durable }
+  }
+
+  io.save("{folder}/tally.json", @to_json())
+}

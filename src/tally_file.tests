@@ -1,3 +1,4 @@
+import unicode
 import ./evening { Evening }
 import ./fixtures { Crowd, room_of }
 
@@ -14,6 +15,32 @@ test "next week has the same people, keys, times and meetings" (crowd: Crowd, se
   expect tally.last_met == evening.tally.last_met and tally.rounds == evening.tally.rounds
   for id in 0..crowd.size {
     expect tally.account(id) == Account { ..evening.tally.account(id), practiced_tonight: 0s }
+  }
+}
+
+fn expect_back_next_week(name: Str, speaks: Str, practices: Str) {
+  var room = Room(), tally = Tally { rounds: 1 }
+  ana = room.register(Person("Ana", "Thai", ""))
+  id = room.register(Person(name, speaks, practices)) catch _ { return }
+  tally.record_meeting(ana, id, 1)
+  (next_room, next_tally, _) = restored(Saved.of(room, tally, Keys()).to_json())
+  expect next_room.people == room.people and next_tally.last_met == tally.last_met
+}
+
+test "whatever the form accepts is accepted from the file, unchanged" (
+  name: Text,
+  speaks: Text,
+  practices: Text,
+) {
+  expect_back_next_week(name, speaks, practices)
+}
+
+test "that holds for every letter that has a case or an accent" {
+  for code in 0..0x20000 {
+    char = Char.of(u32(code)) else continue
+    typed = "{char}"
+    if unicode.upper(typed) == unicode.lower(typed) and unicode.nfd(typed) == typed { continue }
+    expect_back_next_week("{char} {char}", "{char}", "{char}a{char} {char}\u{301}")
   }
 }
 
