@@ -1,4 +1,6 @@
 // Splits people into pairs and trios, going by their languages alone.
+part proofs/grouping
+
 import graph
 import ./person { Language }
 import ./room { PersonId, Room }
@@ -6,32 +8,76 @@ import ./room { PersonId, Room }
 pub type Group = List<PersonId>
 
 // Two people who could share a table.
-type Link = (Int, Int)
+type Link = (PersonId, PersonId)
+
+// Nobody has two seats or comes from outside `waiting`, and every group could be seated.
+pub spec fn is_split(room: Room, waiting: [PersonId], groups: [Group]) -> Bool {
+  (every group in groups { is_workable(room, group) }) and every id: PersonId {
+    seat_count(groups, id) <= if waiting.has(id) { 1 } else { 0 }
+  }
+}
+
+pub spec fn seat_count(groups: [Group], id: PersonId) -> Int {
+  groups.sum(group => group.count_of(id))
+}
+
+// A group of one is with the host, so it needs no language.
+pub spec fn is_workable(room: Room, group: [PersonId]) -> Bool {
+  group.size <= 3 and room.knows(group) and (group.size < 2 or room.can_talk(group))
+}
 
 // Returns each of `waiting` in one group. There are as many tables as the languages allow, those
 // who are left over make trios of them where they can, and the rest are in groups of one.
 pub fn split(room: Room, waiting: [PersonId]) -> List<Group> {
+  proved require room.knows(waiting) and are_different(waiting)
+  claim is_split(room, waiting, result)
+
   var links = links_among(room, waiting)
   var pairs = most_pairs(room, links), groups = List<Group>()
   for learner in waiting {
+    invariant is_split(room, waiting, groups) and is_matching(pairs, links)
+    invariant are_links(room, waiting, links) and avoids(links, groups)
+
     for language in room.people[learner].practices {
+      invariant is_split(room, waiting, groups) and is_matching(pairs, links)
+      invariant are_links(room, waiting, links) and avoids(links, groups)
+
       if not is_anyone_left_over(links, pairs) { break }
       (trio, other_pairs) = make_trio(room, links, pairs.size, learner, language) else continue
+      prove every id in trio { waiting.has(id) and seat_count(groups, id) == 0 }
+      proof add_group(room, waiting, groups, trio)
       links.retain(link => not trio.any(id => touches(link, id)))
       pairs = other_pairs
       groups.push(trio)
     }
   }
 
-  for (a, b) in pairs { groups.push([a, b]) }
+  for done, (a, b) in pairs {
+    invariant is_split(room, waiting, groups) and avoids(pairs[done..], groups)
+
+    proof add_group(room, waiting, groups, [a, b])
+    groups.push([a, b])
+  }
+
   for id in waiting {
+    invariant is_split(room, waiting, groups)
+
     if not groups.any(group => group.has(id)) { groups.push([id]) }
   }
 
   groups
 }
 
+pub spec fn are_different(ids: [PersonId]) -> Bool {
+  every i, a in ids {
+    every j, b in ids { i == j or a != b }
+  }
+}
+
 fn links_among(room: Room, waiting: [PersonId]) -> List<Link> {
+  proved require room.knows(waiting) and are_different(waiting)
+  claim are_links(room, waiting, result)
+
   var links = List<Link>()
   for at, a in waiting {
     for b in waiting[at + 1..] {
@@ -56,34 +102,95 @@ fn make_trio(
   learner: PersonId,
   language: Language,
 ) -> (Group, List<Link>)? {
+  proved require learner < room.people.size and room.people[learner].practices.has(language)
+  proved require every link in links {
+    link.0 != link.1 and link.0 < room.people.size and link.1 < room.people.size
+  }
+
+  claim if result is some((trio, others)) {
+    trio is [a, b, c]
+      and a != b
+      and a != c
+      and b != c
+      and room.can_talk(trio)
+      and is_matching(others, links)
+  }
+
+  claim if result is some((trio, others)) {
+    every id in trio {
+      links.any(link => touches(link, id)) and not others.any(pair => touches(pair, id))
+    }
+  }
+
   twin = room.people.size
+  pairs = most_pairs(room, try links_with_twin(room, links, learner, language))
+  if pairs.size <= pair_count { return none }
+
+  second = try partner_in(pairs, learner)
+  third = try partner_in(pairs, twin)
+  prove is_partner(room, links, learner, language, second)
+  prove is_partner(room, links, learner, language, third)
+  prove room.all_list([learner, second, third], language)
+  (
+    [learner, second, third],
+    pairs.filter(pair => not touches(pair, learner) and not touches(pair, twin)),
+  )
+}
+
+// The twin's id is the next that's free. Returns none if there aren't two people to choose from.
+fn links_with_twin(
+  room: Room,
+  links: [Link],
+  learner: PersonId,
+  language: Language,
+) -> List<Link>? {
+  proved require every link in links {
+    link.0 != link.1 and link.0 < room.people.size and link.1 < room.people.size
+  }
+
+  claim if result is some(candidates) {
+    every link in candidates {
+      (links.has(link) and not touches(link, learner))
+        or ((link.0 == learner or link.0 == room.people.size)
+          and is_partner(room, links, learner, language, link.1))
+    }
+  }
+
   partners =
     links.filter_map(link => other_end(link, learner)).filter(id => room.people[id].lists(language))
   if partners.size < 2 { return none }
 
+  prove every id in partners { is_partner(room, links, learner, language, id) }
   var candidates = links.filter(link => not touches(link, learner))
-  for id in partners { candidates.extend([(learner, id), (twin, id)]) }
-  pairs = most_pairs(room, candidates)
-  if pairs.size <= pair_count { return none }
-
-  var trio: Group = [learner], others = List<Link>()
-  for pair in pairs {
-    partner = other_end(pair, learner) else other_end(pair, twin)
-    if partner is some(id) { trio.push(id) } else { others.push(pair) }
-  }
-
-  (trio, others)
+  for id in partners { candidates.extend([(learner, id), (room.people.size, id)]) }
+  candidates
 }
 
 fn most_pairs(room: Room, links: [Link]) -> List<Link> {
+  claim is_matching(result, links)
+
   // The extra node is for the twin in `make_trio`.
-  network = graph.Network.undirected(room.people.size + 1, links) else panic("links join known ids")
+  edges = links.map(((a, b)) => (Int(a), Int(b)))
+  network = graph.Network.undirected(room.people.size + 1, edges) else panic("links join known ids")
+  partners = network.maximum_matching()
+
+  // The library claims nothing of its answer, so that only chooses among links that are still free.
   var pairs = List<Link>()
-  for id, partner in network.maximum_matching() {
-    if partner is some(other) and id < other { pairs.push((id, other)) }
+  for link in links {
+    if partners[link.0] is some(partner)
+        and partner == link.1
+        and not pairs.any(pair => overlap(pair, link)) {
+      pairs.push(link)
+    }
   }
 
   pairs
+}
+
+fn partner_in(pairs: [Link], id: PersonId) -> PersonId? {
+  claim if result is some(partner) { pairs.has((id, partner)) or pairs.has((partner, id)) }
+
+  other_end(try pairs.first_where(pair => touches(pair, id)), id)
 }
 
 fn is_anyone_left_over(links: [Link], pairs: [Link]) -> Bool {
@@ -93,6 +200,8 @@ fn is_anyone_left_over(links: [Link], pairs: [Link]) -> Bool {
 
 fn touches(link: Link, id: PersonId) -> Bool { link.0 == id or link.1 == id }
 
-fn other_end(link: Link, id: PersonId) -> Int? {
+fn overlap(one: Link, other: Link) -> Bool { touches(one, other.0) or touches(one, other.1) }
+
+fn other_end(link: Link, id: PersonId) -> PersonId? {
   if link.0 == id { link.1 } else if link.1 == id { link.0 } else { none }
 }

@@ -27,6 +27,8 @@ const longest_trade = 3
 
 // Returns the pairs and trios to make of these people. Anyone who is left out is unmatched.
 pub fn Planner.groups(self, waiting: [PersonId]) -> List<Group> {
+  proved require @room.knows(waiting) and grouping.are_different(waiting)
+
   var search = Search {
     planner: self,
     groups: grouping.split(@room, waiting).map(group => group.sorted()),

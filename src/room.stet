@@ -87,6 +87,22 @@ pub fn Room.with_host(self) -> Set<PersonId> {
   @present.filter(id => not @tables.any(table => table.members.has(id)))
 }
 
+pub spec fn Room.knows(self, ids: [PersonId]) -> Bool {
+  every id in ids { id < @people.size }
+}
+
+// These people match: they all list a language that one of them is practicing.
+pub spec fn Room.can_talk(self, ids: [PersonId]) -> Bool {
+  any learner in ids {
+    learner < @people.size
+      and any language in @people[learner].practices { @all_list(ids, language) }
+  }
+}
+
+pub spec fn Room.all_list(self, ids: [PersonId], language: Language) -> Bool {
+  every id in ids { id < @people.size and @people[id].lists(language) }
+}
+
 pub fn Room.register(edit self, take person: Person) -> PersonId {
   claim @tables == old @tables
 
