@@ -6,6 +6,9 @@ import ./tally { Account, Tally }
 pub data Guest { person: read Person, account: Account }
 
 pub fn guests(room: Room, tally: Tally, members: [PersonId]) -> List<Guest> {
+  proved require room.knows(members)
+  claim every language: Language { suits(result, language) == room.can_use(members, language) }
+
   members.map(id => Guest { person: room.people[id], account: tally.account(id) })
 }
 

@@ -130,7 +130,7 @@ fn make_trio(
   third = try partner_in(pairs, twin)
   prove is_partner(room, links, learner, language, second)
   prove is_partner(room, links, learner, language, third)
-  prove room.all_list([learner, second, third], language)
+  prove room.can_use([learner, second, third], language)
   (
     [learner, second, third],
     pairs.filter(pair => not touches(pair, learner) and not touches(pair, twin)),

@@ -1,7 +1,10 @@
 // Decides who sits with whom. It starts from groups that seat as many as they can, and has people
 // trade seats for as long as that gives fresher partners or more practice to those who need it.
+part proofs/planner
+
 import ./fairness
-import ./grouping { Group }
+import ./grouping { Group, is_split, is_workable, seat_count }
+import ./person { Language }
 import ./room { PersonId, Room, Table }
 import ./tally { Tally }
 
@@ -28,18 +31,34 @@ const longest_trade = 3
 // Returns the pairs and trios to make of these people. Anyone who is left out is unmatched.
 pub fn Planner.groups(self, waiting: [PersonId]) -> List<Group> {
   proved require @room.knows(waiting) and grouping.are_different(waiting)
+  claim is_split(@room, waiting, result) and every group in result { group.size >= 2 }
 
-  var search = Search {
-    planner: self,
-    groups: grouping.split(@room, waiting).map(group => group.sorted()),
+  var search = Search { planner: self, groups: each_sorted(@room, grouping.split(@room, waiting)) }
+  while search.improve() {
+    invariant identical(search.planner.room, @room) and is_split(@room, waiting, search.groups)
   }
 
-  while search.improve() {}
   search.groups.filter(group => group.size > 1).sorted()
+}
+
+fn each_sorted(room: Room, groups: [Group]) -> List<Group> {
+  proved require every group in groups { is_workable(room, group) }
+  claim every group in result { is_workable(room, group) }
+  claim every id: PersonId { seat_count(result, id) == seat_count(groups, id) }
+
+  sorted = groups.map(group => group.sorted())
+  prove every at in 0..groups.size { is_workable(room, sorted[at]) } by {
+    order_is_ignored(room, sorted[at], groups[at])
+  }
+
+  sorted
 }
 
 // Returns none if the group has no language.
 fn Planner.score(self, group: Group) -> Int? {
+  proved require @room.knows(group)
+  claim (result is not none) == (group.size < 2 or @room.can_talk(group))
+
   if group.is_empty() { return 0 }
   if group is [alone] { return -host_penalty - fairness.need(@tally.account(alone)) }
 
@@ -67,11 +86,19 @@ type Seat { group: Size, occupant: PersonId? }
 
 // Each group is kept sorted, so that it has one entry in `known_scores`.
 type Search { planner: Planner, groups: List<Group>, known_scores: Map<Group, Int?> = Map() }
+  claim every group in @groups { is_workable(@planner.room, group) }
+  claim every group, score in @known_scores {
+    (score is not none) == (group.size < 2 or @planner.room.can_talk(group))
+  }
 
 // Tries a trade from each seat, and returns whether any was made.
 fn Search.improve(edit self) -> Bool {
+  claim identical(@planner, old @planner) and has_no_new_seats(old @groups, @groups)
+
   var has_improved = false
   for group in 0..@groups.size {
+    invariant identical(@planner, old @planner) and has_no_new_seats(old @groups, @groups)
+
     for seat in @seats(group) {
       @trade(@find_trade([seat], 0) else continue)
       has_improved = true
@@ -86,6 +113,10 @@ fn Search.improve(edit self) -> Bool {
 // is from the moves so far. A trade that gains overall has a starting seat from which it's ahead
 // after every move, so a chain can be dropped as soon as it isn't.
 fn Search.find_trade(edit self, chain: [Seat], gain: Int) -> List<Seat>? {
+  proved require is_chain(@planner.room, @groups, chain)
+  claim identical(@planner, old @planner) and @groups == old @groups
+  claim if result is some(trade) { is_trade(@planner.room, @groups, trade) }
+
   if chain.size == longest_trade { return none }
 
   mover = chain[chain.size - 1].occupant
@@ -105,32 +136,62 @@ fn Search.find_trade(edit self, chain: [Seat], gain: Int) -> List<Seat>? {
 }
 
 fn Search.trade(edit self, chain: [Seat]) {
-  for at, seat in chain {
-    next = chain[(at + 1) % chain.size]
-    @groups[next.group] = @after_move(next, seat.occupant)
+  proved require is_trade(@planner.room, @groups, chain)
+  claim identical(@planner, old @planner) and has_no_new_seats(old @groups, @groups)
+
+  spec first_mover = chain[chain.size - 1].occupant
+  var mover = chain[chain.size - 1].occupant
+  for done, seat in chain {
+    invariant mover == if done == 0 { first_mover } else { chain[done - 1].occupant }
+    invariant @groups.size == old @groups.size
+    invariant every later in chain[done..] { @groups[later.group] == (old @groups)[later.group] }
+    invariant every each_group in @groups { is_workable(@planner.room, each_group) }
+    invariant every id: PersonId {
+      seat_count(@groups, id) + one_if(mover == id)
+        <= seat_count(old @groups, id) + one_if(first_mover == id)
+    }
+
+    group = after_move(@groups[seat.group], seat.occupant, mover)
+    proof order_is_ignored(@planner.room, group, moved(@groups[seat.group], seat.occupant, mover))
+    @groups[seat.group] = group
+    mover = seat.occupant
   }
 }
 
 fn Search.seats(self, group: Size) -> List<Seat> {
+  claim every seat in result { seat.group == group and is_seat(@groups, seat) }
+
   var seats = @groups[group].map(id => Seat { group, occupant: id })
   if seats.size == 2 { seats.push(Seat { group, occupant: none }) }
   seats
 }
 
-fn Search.after_move(self, seat: Seat, mover: PersonId?) -> Group {
-  var group = @groups[seat.group].filter(id => seat.occupant != id)
-  if mover is some(id) { group.push(id) }
-  group.sort()
-  group
+fn after_move(group: Group, leaver: PersonId?, mover: PersonId?) -> Group {
+  claim is_permutation(result, moved(group, leaver, mover))
+
+  var after = group.filter(id => leaver != id)
+  if mover is some(id) { after.push(id) }
+  after.sort()
+  after
 }
 
 // Returns none if the move would leave the seat's group without a language.
 fn Search.gain(edit self, seat: Seat, mover: PersonId?) -> Int? {
-  after = try @score(@after_move(seat, mover))
+  proved require is_seat(@groups, seat) and if mover is some(id) { id < @planner.room.people.size }
+  claim identical(@planner, old @planner) and @groups == old @groups
+  claim if result is not none { can_take(@planner.room, @groups, seat, mover) }
+
+  group = after_move(@groups[seat.group], seat.occupant, mover)
+  proof order_is_ignored(@planner.room, group, moved(@groups[seat.group], seat.occupant, mover))
+  after = try @score(group)
   before = @score(@groups[seat.group]) else panic("every table has a language")
   after - before
 }
 
 fn Search.score(edit self, group: Group) -> Int? {
+  proved require @planner.room.knows(group)
+  claim identical(@planner, old @planner) and @groups == old @groups
+  claim (result is not none) == (group.size < 2 or @planner.room.can_talk(group))
+
   @known_scores.get_or_insert_by(group, () => @planner.score(group))
 }

@@ -91,16 +91,15 @@ pub spec fn Room.knows(self, ids: [PersonId]) -> Bool {
   every id in ids { id < @people.size }
 }
 
-// These people match: they all list a language that one of them is practicing.
+// These people match, since there's a language that they can use.
 pub spec fn Room.can_talk(self, ids: [PersonId]) -> Bool {
-  any learner in ids {
-    learner < @people.size
-      and any language in @people[learner].practices { @all_list(ids, language) }
-  }
+  any language: Language { @can_use(ids, language) }
 }
 
-pub spec fn Room.all_list(self, ids: [PersonId], language: Language) -> Bool {
-  every id in ids { id < @people.size and @people[id].lists(language) }
+// They all list this language, and one of them is practicing it.
+pub spec fn Room.can_use(self, ids: [PersonId], language: Language) -> Bool {
+  (every id in ids { id < @people.size and @people[id].lists(language) })
+    and any id in ids { id < @people.size and @people[id].practices.has(language) }
 }
 
 pub fn Room.register(edit self, take person: Person) -> PersonId {

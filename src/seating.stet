@@ -34,6 +34,8 @@ pub fn for_those_waiting(planner: Planner, half: Half) -> List<Table> {
 
 // Returns the table that's left when someone goes, if the others can carry on at it.
 pub fn after_leaving(planner: Planner, table: Table, leaver: PersonId, half: Half) -> Table? {
+  proved require planner.room.knows(table.members)
+
   members = table.members.filter(id => id != leaver)
   if members.size < 2 { return none }
 
@@ -49,6 +51,8 @@ fn for_rest_of_round(turns: Turns, half: Half) -> Turns {
 }
 
 fn table_for(planner: Planner, members: Group, number: Size) -> Table {
+  proved require planner.room.knows(members)
+
   guests = fairness.guests(planner.room, planner.tally, members)
   turns = fairness.choose_turns(guests, planner.half) else panic("a planned group has a language")
   Table { number, members, turns }

@@ -1,0 +1,60 @@
+part of planner
+
+spec fn one_if(condition: Bool) -> Int {
+  if condition { 1 } else { 0 }
+}
+
+spec fn has_no_new_seats(before: [Group], after: [Group]) -> Bool {
+  after.size == before.size
+    and every id: PersonId { seat_count(after, id) <= seat_count(before, id) }
+}
+
+spec fn is_seat(groups: [Group], seat: Seat) -> Bool {
+  group = groups.get(seat.group) else return false
+  if seat.occupant is some(id) { group.has(id) } else { group.size == 2 }
+}
+
+spec fn moved(group: [PersonId], leaver: PersonId?, mover: PersonId?) -> [PersonId] {
+  claim every id: PersonId {
+    result.has(id) == (mover == id or (leaver != id and group.has(id)))
+  }
+
+  claim every id: PersonId {
+    result.count_of(id) == one_if(mover == id) + if leaver == id { 0 } else { group.count_of(id) }
+  }
+
+  claim result.size <= group.size + 1 - one_if(leaver is some(id) and group.has(id))
+
+  staying = group.filter(id => leaver != id)
+  prove every id: PersonId {
+    staying.count_of(id) == if leaver == id { 0 } else { group.count_of(id) }
+  }
+
+  if mover is some(id) { staying + [id] } else { staying }
+}
+
+proof fn order_is_ignored(room: Room, one: [PersonId], other: [PersonId]) {
+  require is_permutation(one, other)
+  claim is_workable(room, one) == is_workable(room, other)
+
+  prove every id: PersonId { one.has(id) == other.has(id) }
+  prove every language: Language { room.can_use(one, language) == room.can_use(other, language) }
+}
+
+spec fn can_take(room: Room, groups: [Group], seat: Seat, mover: PersonId?) -> Bool {
+  seat.group < groups.size and is_workable(room, moved(groups[seat.group], seat.occupant, mover))
+}
+
+// The seats are in different groups, and each can take the occupant of the one before it.
+spec fn is_chain(room: Room, groups: [Group], chain: [Seat]) -> Bool {
+  chain.size > 0
+    and (every seat in chain { is_seat(groups, seat) })
+    and (every i, one in chain {
+      every j, other in chain { i == j or one.group != other.group }
+    })
+    and every i in 1..chain.size { can_take(room, groups, chain[i], chain[i - 1].occupant) }
+}
+
+spec fn is_trade(room: Room, groups: [Group], chain: [Seat]) -> Bool {
+  is_chain(room, groups, chain) and can_take(room, groups, chain[0], chain[chain.size - 1].occupant)
+}
