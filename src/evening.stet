@@ -2,7 +2,7 @@
 // so the caller says how much time has passed.
 import ./person { Person }
 import ./planner { Planner }
-import ./room { Half, PersonId, Room, Table }
+import ./room { Half, PersonId, Room, Table, are_apart }
 import ./seating
 import ./tally { Tally, help_in, is_credited, practice_in }
 
@@ -23,6 +23,8 @@ pub type Evening {
   pub readonly upcoming: List<Table>? = none,
 }
   claim @round_length >= 1m and 0s <= @elapsed <= @round_length
+  // **The next tables can be opened,** whoever has come or gone since they were first planned.
+  claim if @upcoming is some(tables) { @room.can_seat(tables) }
   // Only time on the clock changes anyone's tally.
   claim every method except [advance] { identical(@tally.accounts, old @tally.accounts) }
 
@@ -30,7 +32,7 @@ pub fn Evening.new(take room: Room, take tally: Tally, round_length: Duration) -
   require round_length >= 1m
 
   var evening = Evening { room, tally, round_length }
-  evening.prepare()
+  evening.prepare(none)
   evening
 }
 
@@ -118,12 +120,12 @@ pub fn Evening.skip(edit self) {
 }
 
 fn Evening.reach_mark(edit self) {
-  if @elapsed == @round_length { @start_round() } else { @prepare() }
+  if @elapsed == @round_length { @start_round() } else { @prepare(none) }
 }
 
 // If there's no table to open, the clock stops until the host starts it again.
 fn Evening.start_round(edit self) {
-  tables = @upcoming else panic("a round is prepared before it starts")
+  tables = @upcoming else @plan_next_round(none)
   @room.close_tables()
   @elapsed = 0s
   if tables.is_empty() {
@@ -139,8 +141,14 @@ fn Evening.start_round(edit self) {
 }
 
 fn Evening.open_tables(edit self, tables: [Table]) {
-  // allow(slow-guard): this check is what keeps a planner's mistake out of the room.
-  for table in tables { @room.open_table(table) }
+  proved require @room.can_add(tables)
+
+  for done, table in tables {
+    invariant @room.can_add(tables[done..])
+
+    // allow(slow-guard): it's proved to pass, and there are few tables.
+    @room.open_table(table)
+  }
 }
 
 // **Nothing is broken up.** Every table keeps its number, people and languages, and the clock
@@ -163,7 +171,7 @@ pub fn Evening.amend(edit self, id: PersonId, person: Person) {
   claim is_undisturbed(old self, self)
 
   @room.amend(id, person)
-  @adjust()
+  @adjust(@upcoming.take())
 }
 
 pub fn Evening.check_in(edit self, id: PersonId) {
@@ -171,46 +179,51 @@ pub fn Evening.check_in(edit self, id: PersonId) {
   claim is_undisturbed(old self, self)
 
   @room.arrive(id)
-  @adjust()
+  @adjust(@upcoming.take())
 }
 
 pub fn Evening.check_out(edit self, id: PersonId) {
   claim not @room.present.has(id)
   claim every table in old @room.tables { table.members.has(id) or @room.tables.has(table) }
 
+  announced = @upcoming.take()
   seat = @room.table_of(id)
   @room.leave(id)
   if seat is some(table)
       and seating.after_leaving(@planner(@tally), table, id, @half()) is some(rest) {
+    prove @room.is_good_table(rest)
+    prove every other in @room.tables { are_apart(table, other) }
+    prove every other in @room.tables { are_apart(rest, other) }
     @open_tables([rest])
   }
 
-  @adjust()
+  @adjust(announced)
 }
 
 // Brings the seating up to date after someone has come, gone or changed their languages.
-fn Evening.adjust(edit self) {
+// `announced` is what `upcoming` had before that, which may no longer fit the room.
+fn Evening.adjust(edit self, announced: List<Table>?) {
   if @phase is not :gathering {
     @open_tables(seating.for_those_waiting(@planner(@tally), @half()))
   }
 
-  @prepare()
+  @prepare(announced)
 }
 
 // Plans the next round, if it's time to.
-fn Evening.prepare(edit self) {
+fn Evening.prepare(edit self, announced: List<Table>?) {
   if @phase is :gathering {
     @upcoming = seating.for_new_round(@planner(@tally), [])
   } else if @elapsed >= @notice_time() {
-    @upcoming = @plan_next_round()
+    @upcoming = @plan_next_round(announced)
   }
 }
 
-fn Evening.plan_next_round(self) -> List<Table> {
+fn Evening.plan_next_round(self, announced: List<Table>?) -> List<Table> {
   var at_end = copy @tally
   at_end.credit(@room, :second, @left_in_half())
-  announced = @upcoming else return seating.for_new_round(@planner(at_end), @room.tables)
-  seating.for_new_round(Planner { ..@planner(at_end), announced }, announced)
+  tables = announced else return seating.for_new_round(@planner(at_end), @room.tables)
+  seating.for_new_round(Planner { ..@planner(at_end), announced: tables }, tables)
 }
 
 fn Evening.planner(self, tally: Tally) -> Planner {

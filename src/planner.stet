@@ -5,7 +5,7 @@ part proofs/planner
 import ./fairness
 import ./grouping { Group, is_split, is_workable, seat_count }
 import ./person { Language }
-import ./room { PersonId, Room, Table }
+import ./room { PersonId, Room, Table, is_pair_or_trio }
 import ./tally { Tally }
 
 pub data Planner {
@@ -31,14 +31,28 @@ const longest_trade = 3
 // Returns the pairs and trios to make of these people. Anyone who is left out is unmatched.
 pub fn Planner.groups(self, waiting: [PersonId]) -> List<Group> {
   proved require @room.knows(waiting) and grouping.are_different(waiting)
-  claim is_split(@room, waiting, result) and every group in result { group.size >= 2 }
+  claim can_have_tables(@room, waiting, result)
 
   var search = Search { planner: self, groups: each_sorted(@room, grouping.split(@room, waiting)) }
   while search.improve() {
     invariant identical(search.planner.room, @room) and is_split(@room, waiting, search.groups)
   }
 
-  search.groups.filter(group => group.size > 1).sorted()
+  groups = search.groups.filter(group => group.size > 1).sorted()
+  proof split_has_tables(@room, waiting, groups)
+  groups
+}
+
+// Each group is a pair or a trio of `waiting` that has a language, and nobody is in two of them.
+pub spec fn can_have_tables(room: Room, waiting: [PersonId], groups: [Group]) -> Bool {
+  (every group in groups {
+    is_pair_or_trio(group) and room.can_talk(group) and every id in group { waiting.has(id) }
+  })
+    and every i, one in groups {
+      every j, other in groups {
+        i == j or every id in one { not other.has(id) }
+      }
+    }
 }
 
 fn each_sorted(room: Room, groups: [Group]) -> List<Group> {

@@ -41,7 +41,7 @@ pub type Room {
     every id in table.members { id < @people.size and can_follow(@people[id], table.turns) }
   }
 
-fn is_pair_or_trio(members: [PersonId]) -> Bool {
+pub fn is_pair_or_trio(members: [PersonId]) -> Bool {
   match members {
     [a, b] => a != b
     [a, b, c] => a != b and a != c and b != c
@@ -49,7 +49,7 @@ fn is_pair_or_trio(members: [PersonId]) -> Bool {
   }
 }
 
-fn are_apart(one: Table, other: Table) -> Bool {
+pub fn are_apart(one: Table, other: Table) -> Bool {
   one.number != other.number and one.members.all(id => not other.members.has(id))
 }
 
@@ -133,6 +133,7 @@ pub fn Room.arrive(edit self, id: PersonId) {
 pub fn Room.leave(edit self, id: PersonId) {
   claim not @present.has(id)
   claim every table in old @tables { table.members.has(id) or @tables.has(table) }
+  claim every table in @tables { (old @tables).has(table) and not table.members.has(id) }
 
   if @tables.find_where(table => table.members.has(id)) is some(at) { @tables.remove(at) }
   @present.swap_remove(id)
@@ -144,9 +145,32 @@ fn Room.can_open(self, table: Table) -> Bool {
     and @tables.all(other => are_apart(table, other))
 }
 
-// The planner isn't proved, so each table that it proposes is checked here.
+// These tables could all be opened, once the room's own were closed.
+pub spec fn Room.can_seat(self, tables: [Table]) -> Bool {
+  (every table in tables { @is_good_table(table) }) and every i, one in tables {
+    every j, other in tables { i == j or are_apart(one, other) }
+  }
+}
+
+// These tables could all be opened beside the room's own.
+pub spec fn Room.can_add(self, tables: [Table]) -> Bool {
+  @can_seat(tables) and every table in tables {
+    every other in @tables { are_apart(table, other) }
+  }
+}
+
+pub spec fn Room.is_good_table(self, table: Table) -> Bool {
+  is_pair_or_trio(table.members)
+    and (every id in table.members { @present.has(id) })
+    and @can_use(table.members, table.turns.first)
+    and @can_use(table.members, table.turns.second)
+}
+
 pub fn Room.open_table(edit self, take table: Table) {
   require @can_open(table)
+
+  // **That check never fails,** so it can't stop the clock.
+  proved require @can_open(table)
 
   claim @tables == old @tables + [old table]
 

@@ -1,15 +1,24 @@
 // Turns groups into tables, by giving each a number and its languages.
 import ./fairness
 import ./grouping { Group }
-import ./planner { Planner }
-import ./room { Half, PersonId, Table, Turns }
+import ./planner { Planner, can_have_tables }
+import ./room { Half, PersonId, Table, Turns, are_apart, is_pair_or_trio }
 
 // Seats the whole room. Where it can, a table keeps the number that one of its people had in
 // `previous`, so that fewer have to move.
 pub fn for_new_round(planner: Planner, previous: [Table]) -> List<Table> {
-  var tables = List<Table>(), groups = planner.groups(planner.room.present.keys())
+  claim planner.room.can_seat(result)
+
+  waiting = planner.room.present.keys()
+  var tables = List<Table>(), groups = planner.groups(waiting)
   for staying in [2, 1] {
+    invariant planner.room.can_seat(tables) and are_unseated(groups, tables)
+    invariant can_have_tables(planner.room, waiting, groups)
+
     for earlier in previous {
+      invariant planner.room.can_seat(tables) and are_unseated(groups, tables)
+      invariant can_have_tables(planner.room, waiting, groups)
+
       if tables.any(table => table.number == earlier.number) { continue }
       at = groups.find_where(group => group.count(id => earlier.members.has(id)) >= staying)
         else continue
@@ -17,24 +26,54 @@ pub fn for_new_round(planner: Planner, previous: [Table]) -> List<Table> {
     }
   }
 
-  for group in groups { tables.push(table_for(planner, group, free_number(tables))) }
+  for done, group in groups {
+    invariant planner.room.can_seat(tables) and are_unseated(groups[done..], tables)
+
+    tables.push(table_for(planner, group, free_number(tables)))
+  }
+
   tables
 }
 
 // Makes new tables of the people who are with the host, in the middle of a round.
 pub fn for_those_waiting(planner: Planner, half: Half) -> List<Table> {
-  var tables = copy planner.room.tables
-  for group in planner.groups(planner.room.with_host().keys()) {
-    table = table_for(planner, group, free_number(tables))
-    tables.push(Table { ..table, turns: for_rest_of_round(table.turns, half) })
+  claim planner.room.can_add(result)
+
+  groups = planner.groups(planner.room.with_host().keys())
+  prove are_unseated(groups, planner.room.tables)
+  var tables = List<Table>()
+  for done, group in groups {
+    invariant planner.room.can_add(tables) and are_unseated(groups[done..], tables)
+
+    var table = table_for(planner, group, free_number(tables, planner.room.tables))
+    table.turns = for_rest_of_round(table.turns, half)
+    prove planner.room.is_good_table(table)
+    prove every other in tables { are_apart(table, other) and are_apart(other, table) }
+    prove every other in planner.room.tables { are_apart(table, other) }
+    tables.push(table)
   }
 
-  tables.split_off(planner.room.tables.size)
+  tables
+}
+
+spec fn are_unseated(groups: [Group], tables: [Table]) -> Bool {
+  every group in groups {
+    every table in tables {
+      every id in group { not table.members.has(id) }
+    }
+  }
 }
 
 // Returns the table that's left when someone goes, if the others can carry on at it.
 pub fn after_leaving(planner: Planner, table: Table, leaver: PersonId, half: Half) -> Table? {
-  proved require planner.room.knows(table.members)
+  proved require planner.room.knows(table.members) and is_pair_or_trio(table.members)
+  claim if result is some(rest) {
+    rest.number == table.number
+      and is_pair_or_trio(rest.members)
+      and (every id in rest.members { id != leaver and table.members.has(id) })
+      and planner.room.can_use(rest.members, rest.turns.first)
+      and planner.room.can_use(rest.members, rest.turns.second)
+  }
 
   members = table.members.filter(id => id != leaver)
   if members.size < 2 { return none }
@@ -51,15 +90,24 @@ fn for_rest_of_round(turns: Turns, half: Half) -> Turns {
 }
 
 fn table_for(planner: Planner, members: Group, number: Size) -> Table {
-  proved require planner.room.knows(members)
+  proved require planner.room.can_talk(members)
+  claim result.number == number and result.members == members
+  claim planner.room.can_use(members, result.turns.first)
+    and planner.room.can_use(members, result.turns.second)
 
   guests = fairness.guests(planner.room, planner.tally, members)
   turns = fairness.choose_turns(guests, planner.half) else panic("a planned group has a language")
   Table { number, members, turns }
 }
 
-fn free_number(tables: [Table]) -> Size {
+fn free_number(planned: [Table], open: [Table] = []) -> Size {
+  claim every table in planned { table.number != result }
+  claim every table in open { table.number != result }
+
   var number = 1
-  while tables.any(table => table.number == number) { number += 1 }
+  while planned.any(table => table.number == number) or open.any(table => table.number == number) {
+    number += 1
+  }
+
   number
 }

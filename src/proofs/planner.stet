@@ -58,3 +58,26 @@ spec fn is_chain(room: Room, groups: [Group], chain: [Seat]) -> Bool {
 spec fn is_trade(room: Room, groups: [Group], chain: [Seat]) -> Bool {
   is_chain(room, groups, chain) and can_take(room, groups, chain[0], chain[chain.size - 1].occupant)
 }
+
+proof fn split_has_tables(room: Room, waiting: [PersonId], groups: [Group]) {
+  require is_split(room, waiting, groups), every group in groups { group.size > 1 }
+  claim can_have_tables(room, waiting, groups)
+
+  prove every group in groups {
+    every id: PersonId { group.count_of(id) <= seat_count(groups, id) }
+  }
+
+  prove every group in groups {
+    every id in group { waiting.has(id) and group.count_of(id) == 1 }
+  }
+
+  prove every group in groups { is_pair_or_trio(group) }
+  prove every j in 0..groups.size {
+    every i in 0..j {
+      every id in groups[i] { not groups[j].has(id) }
+    }
+  } by {
+    prove seat_count(groups[..j], id) + groups[j].count_of(id) <= seat_count(groups, id)
+    prove seat_count(groups[..j], id) >= 1
+  }
+}
