@@ -1,5 +1,6 @@
 // The round clock, and what happens to the room and the tally as it runs. There are no ports here,
 // so the caller says how much time has passed.
+import ./fairness
 import ./person { Person }
 import ./planner { Planner }
 import ./room { Half, PersonId, Room, Table, are_apart }
@@ -133,22 +134,31 @@ fn Evening.start_round(edit self) {
     return
   }
 
-  @open_tables(tables)
+  @open_tables(seating.at_start(@planner(@tally), tables))
   @upcoming = none
   @round += 1
   @tally.rounds += 1
   if @phase is :gathering { @phase = :running }
 }
 
+// Every table is opened here, whether at a round's start or after someone has come or gone.
 fn Evening.open_tables(edit self, tables: [Table]) {
   proved require @room.can_add(tables)
+  claim @room.tables == old @room.tables + tables
+
+  // **Each of a pair gets a turn,** if both halves are still to be had.
+  proved require @elapsed >= @round_length / 2 or every table in tables { @is_fair(table) }
 
   for done, table in tables {
-    invariant @room.can_add(tables[done..])
+    invariant @room.can_add(tables[done..]) and @room.tables == old @room.tables + tables[..done]
 
     // allow(slow-guard): it's proved to pass, and there are few tables.
     @room.open_table(table)
   }
+}
+
+spec fn Evening.is_fair(self, table: Table) -> Bool {
+  fairness.is_fair(@room, @tally, table.members, table.turns, @round_length / 2)
 }
 
 // **Nothing is broken up.** Every table keeps its number, people and languages, and the clock
@@ -186,6 +196,15 @@ pub fn Evening.check_out(edit self, id: PersonId) {
   claim not @room.present.has(id)
   claim every table in old @room.tables { table.members.has(id) or @room.tables.has(table) }
 
+  // Even after the switch, if one of the two who are left of a trio has had the first half, the
+  // other gets what's left of the second.
+  claim if (old @room).table_of(id) is some(trio) {
+    others = trio.members.filter(member => member != id)
+    others.size < 2 or not @room.can_use(others, trio.turns.first) or any table in @room.tables {
+      table.members == others and table.turns.first == trio.turns.first and @is_fair(table)
+    }
+  }
+
   announced = @upcoming.take()
   seat = @room.table_of(id)
   @room.leave(id)
@@ -203,6 +222,9 @@ pub fn Evening.check_out(edit self, id: PersonId) {
 // Brings the seating up to date after someone has come, gone or changed their languages.
 // `announced` is what `upcoming` had before that, which may no longer fit the room.
 fn Evening.adjust(edit self, announced: List<Table>?) {
+  claim is_undisturbed(old self, self) and @room.people == old @room.people
+  claim identical(@tally, old @tally)
+
   if @phase is not :gathering {
     @open_tables(seating.for_those_waiting(@planner(@tally), @half()))
   }

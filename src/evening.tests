@@ -64,6 +64,17 @@ test "last week's debt is repaid after the first round, and then the turns are e
   expect evening.tally.account(0).owed() == 0s and evening.tally.account(1).owed() == 0s
 }
 
+test "a turn that was cut short by skipping doesn't count as a whole one" {
+  var tally = Tally {}
+  tally.accounts[0] = Account { helped: 24m }
+  tally.accounts[1] = Account { practiced: 24m }
+  var evening = started(exchange_room(2), tally)
+  evening.advance(11m)
+  evening.skip()
+  expect evening.tally.account(1).practiced_tonight == 5m
+  expect evening.round == 2 and evening.room.tables[0].turns.second == "Spanish"
+}
+
 test "the trio passes around the room" {
   var evening = started(exchange_room(7)), times_in_trio = Map<PersonId, Int>()
   for _ in 0..7 {

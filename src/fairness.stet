@@ -8,6 +8,11 @@ pub data Guest { person: read Person, account: Account }
 pub fn guests(room: Room, tally: Tally, members: [PersonId]) -> List<Guest> {
   proved require room.knows(members)
   claim every language: Language { suits(result, language) == room.can_use(members, language) }
+  claim every turns: Turns {
+    every half: Duration {
+      takes_turns(result, turns, half) == is_fair(room, tally, members, turns, half)
+    }
+  }
 
   members.map(id => Guest { person: room.people[id], account: tally.account(id) })
 }
@@ -91,6 +96,21 @@ fn other_language(group: [Guest], options: [Language], taken: Language) -> Langu
   favors.max_by(language => benefit(group, language))
     else options.first_where(language => language != taken)
     else taken
+}
+
+// If these people are a pair, each of them gets a turn, going by the tally as it is.
+pub spec fn is_fair(
+  room: Room,
+  tally: Tally,
+  members: [PersonId],
+  turns: Turns,
+  half: Duration,
+) -> Bool {
+  [a, b] = members else return true
+  if a >= room.people.size or b >= room.people.size { return false }
+  one = Guest { person: room.people[a], account: tally.account(a) }
+  other = Guest { person: room.people[b], account: tally.account(b) }
+  is_fair_to(one, other, turns, half) and is_fair_to(other, one, turns, half)
 }
 
 spec fn takes_turns(group: [Guest], turns: Turns, half: Duration) -> Bool {

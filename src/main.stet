@@ -9,8 +9,12 @@ import terminal
 import extra/term_ui as ui
 import ./app { App }
 import ./evening { Evening }
+import ./room
 import ./tally_file { Saved }
 import ./view
+
+// No table gets round what's proved of the ones that the evening opens.
+claim never uses room.Room.open_table except [evening.Evening.open_tables]
 
 type Minutes = Int where it >= 1
 

@@ -35,15 +35,34 @@ pub fn for_new_round(planner: Planner, previous: [Table]) -> List<Table> {
   tables
 }
 
+// Chooses the languages again as a round starts. They were planned for the tally that the last
+// round would have left if none of it had been skipped.
+pub fn at_start(planner: Planner, planned: [Table]) -> List<Table> {
+  proved require planner.room.can_seat(planned)
+  claim planner.room.can_seat(result) and every table in result { is_fair(planner, table) }
+  claim result.size == planned.size
+  claim every at, table in result {
+    table.number == planned[at].number and table.members == planned[at].members
+  }
+
+  planned.map(table => table_for(planner, table.members, table.number))
+}
+
+pub spec fn is_fair(planner: Planner, table: Table) -> Bool {
+  fairness.is_fair(planner.room, planner.tally, table.members, table.turns, planner.half)
+}
+
 // Makes new tables of the people who are with the host, in the middle of a round.
 pub fn for_those_waiting(planner: Planner, half: Half) -> List<Table> {
   claim planner.room.can_add(result)
+  claim half is :second or every table in result { is_fair(planner, table) }
 
   groups = planner.groups(planner.room.with_host().keys())
   prove are_unseated(groups, planner.room.tables)
   var tables = List<Table>()
   for done, group in groups {
     invariant planner.room.can_add(tables) and are_unseated(groups[done..], tables)
+    invariant half is :second or every table in tables { is_fair(planner, table) }
 
     var table = table_for(planner, group, free_number(tables, planner.room.tables))
     table.turns = for_rest_of_round(table.turns, half)
@@ -75,6 +94,15 @@ pub fn after_leaving(planner: Planner, table: Table, leaver: PersonId, half: Hal
       and planner.room.can_use(rest.members, rest.turns.second)
   }
 
+  claim if result is some(rest) { half is :second or is_fair(planner, rest) }
+  spec others = table.members.filter(id => id != leaver)
+  claim if others.size >= 2 and planner.room.can_use(others, table.turns.first) {
+    result is some(rest)
+      and rest.members == others
+      and rest.turns.first == table.turns.first
+      and is_fair(planner, rest)
+  }
+
   members = table.members.filter(id => id != leaver)
   if members.size < 2 { return none }
 
@@ -91,7 +119,7 @@ fn for_rest_of_round(turns: Turns, half: Half) -> Turns {
 
 fn table_for(planner: Planner, members: Group, number: Size) -> Table {
   proved require planner.room.can_talk(members)
-  claim result.number == number and result.members == members
+  claim result.number == number and result.members == members and is_fair(planner, result)
   claim planner.room.can_use(members, result.turns.first)
     and planner.room.can_use(members, result.turns.second)
 
