@@ -1,6 +1,8 @@
 // The round clock, and what happens to the room and the tally as it runs. There are no ports here,
 // so the caller says how much time has passed.
+import graph
 import ./fairness
+import ./grouping
 import ./person { Person }
 import ./planner { Planner }
 import ./room { Half, PersonId, Room, Table, are_apart }
@@ -67,6 +69,21 @@ pub fn Evening.start_or_pause(edit self) {
 }
 
 pub fn Evening.advance(edit self, time: Duration) {
+  // **No slip in planning stops the clock,** apart from these.
+  claim never panics except [
+    // These count rounds and table numbers, and divide by the rounds since a meeting.
+    Evening.start_round,
+    seating.free_number,
+    planner.Planner.partner_score,
+    // The graph library is trusted to take the room's links and to match them.
+    grouping.network_of,
+    graph.Matcher.add_even,
+    graph.Matcher.merge_blossoms,
+    graph.Matcher.augment,
+    // A trade recurses at most three deep.
+    "deep recursion",
+  ]
+
   spec is_within_round = (old @elapsed) + time < (old @round_length)
   claim if old @phase is not :running { identical(self, old self) }
   claim if is_within_round { identical(@room, old @room) and is_tallied(old self, self) }

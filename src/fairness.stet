@@ -156,6 +156,9 @@ fn has_helper(group: [Guest], language: Language) -> Bool {
 
 // The good that a round does, in points. A pair's exchange comes to a few thousand.
 pub fn worth(group: [Guest], turns: Turns) -> Int {
+  proved require 2 <= group.size <= 3
+  claim 0 <= result <= 27_000
+
   first = benefit(group, turns.first)
 
   // More of the same counts for less than a switch, and in a trio each gets less of the talking.
@@ -167,18 +170,24 @@ pub fn worth(group: [Guest], turns: Turns) -> Int {
 // Any practice, even with another learner, counts for a lot until someone has had some tonight.
 // Without this, a person whose languages are in demand can spend a whole evening helping.
 fn early_practice_bonus(guest: Guest, turns: Turns) -> Int {
+  claim 0 <= result <= 3000
+
   if not guest.practices(turns.first) and not guest.practices(turns.second) { return 0 }
   1500 - taper(guest.account.practiced_tonight, 1500, 6m)
 }
 
 // Learners get less from each other than one of them would from a speaker.
 fn benefit(group: [Guest], language: Language) -> Int {
+  claim 0 <= result <= 3000 * group.size
+
   total = group.sum(guest => if guest.practices(language) { need(guest.account) } else { 0 })
   if has_helper(group, language) { total } else { total / 3 }
 }
 
 // What half a round of practice is worth to someone. It's always positive.
 pub fn need(account: Account) -> Int {
+  claim 0 < result < 3000
+
   1300
     + taper(account.owed(), 600, 30m)
     - taper(account.practiced_tonight, 550, 10m)
@@ -187,5 +196,8 @@ pub fn need(account: Account) -> Int {
 
 // Grows with `time` toward `limit`, so that years of history can't outweigh everything else.
 fn taper(time: Duration, limit: Int, halfway: Duration) -> Int {
+  proved require 0 <= limit <= 1500 and halfway >= 1s
+  claim -limit <= result <= limit
+
   limit * time.seconds() / (time.abs() + halfway).seconds()
 }

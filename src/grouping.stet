@@ -131,10 +131,8 @@ fn make_trio(
   prove is_partner(room, links, learner, language, second)
   prove is_partner(room, links, learner, language, third)
   prove room.can_use([learner, second, third], language)
-  (
-    [learner, second, third],
-    pairs.filter(pair => not touches(pair, learner) and not touches(pair, twin)),
-  )
+  others = pairs.filter(pair => not touches(pair, learner) and not touches(pair, twin))
+  ([learner, second, third], others)
 }
 
 // The twin's id is the next that's free. Returns none if there aren't two people to choose from.
@@ -167,12 +165,10 @@ fn links_with_twin(
 }
 
 fn most_pairs(room: Room, links: [Link]) -> List<Link> {
+  proved require every link in links { link.0 <= room.people.size }
   claim is_matching(result, links)
 
-  // The extra node is for the twin in `make_trio`.
-  edges = links.map(((a, b)) => (Int(a), Int(b)))
-  network = graph.Network.undirected(room.people.size + 1, edges) else panic("links join known ids")
-  partners = network.maximum_matching()
+  partners = network_of(room, links).maximum_matching()
 
   // The library claims nothing of its answer, so that only chooses among links that are still free.
   var pairs = List<Link>()
@@ -185,6 +181,14 @@ fn most_pairs(room: Room, links: [Link]) -> List<Link> {
   }
 
   pairs
+}
+
+// The extra node is for the twin in `make_trio`.
+fn network_of(room: Room, links: [Link]) -> graph.Network {
+  claim result.graph.node_count == room.people.size + 1
+
+  edges = links.map(((a, b)) => (Int(a), Int(b)))
+  graph.Network.undirected(room.people.size + 1, edges) else panic("links join known ids")
 }
 
 fn partner_in(pairs: [Link], id: PersonId) -> PersonId? {

@@ -70,7 +70,8 @@ fn each_sorted(room: Room, groups: [Group]) -> List<Group> {
 
 // Returns none if the group has no language.
 fn Planner.score(self, group: Group) -> Int? {
-  proved require @room.knows(group)
+  proved require @room.knows(group) and group.size <= 3
+  claim is_in_range(result)
   claim (result is not none) == (group.size < 2 or @room.can_talk(group))
 
   if group.is_empty() { return 0 }
@@ -79,13 +80,21 @@ fn Planner.score(self, group: Group) -> Int? {
   guests = fairness.guests(@room, @tally, group)
   var score = table_bonus + fairness.worth(guests, try fairness.choose_turns(guests, @half))
   for at, a in group {
-    for b in group[at + 1..] { score += @partner_score(a, b) }
+    invariant (score - table_bonus).abs() <= 30_000 * (at + 1)
+
+    for done, b in group[at + 1..] {
+      invariant (score - table_bonus).abs() <= 30_000 * (at + 1) + 10_000 * done
+
+      score += @partner_score(a, b)
+    }
   }
 
   score
 }
 
 fn Planner.partner_score(self, a: PersonId, b: PersonId) -> Int {
+  claim -10_000 <= result <= 10_000
+
   if @announced.any(table => table.members.has(a) and table.members.has(b)) {
     return announced_bonus
   }
@@ -102,7 +111,7 @@ type Seat { group: Size, occupant: PersonId? }
 type Search { planner: Planner, groups: List<Group>, known_scores: Map<Group, Int?> = Map() }
   claim every group in @groups { is_workable(@planner.room, group) }
   claim every group, score in @known_scores {
-    (score is not none) == (group.size < 2 or @planner.room.can_talk(group))
+    is_in_range(score) and (score is not none) == (group.size < 2 or @planner.room.can_talk(group))
   }
 
 // Tries a trade from each seat, and returns whether any was made.
@@ -127,7 +136,8 @@ fn Search.improve(edit self) -> Bool {
 // is from the moves so far. A trade that gains overall has a starting seat from which it's ahead
 // after every move, so a chain can be dropped as soon as it isn't.
 fn Search.find_trade(edit self, chain: [Seat], gain: Int) -> List<Seat>? {
-  proved require is_chain(@planner.room, @groups, chain)
+  proved require is_chain(@planner.room, @groups, chain) and chain.size <= longest_trade
+  proved require 0 <= gain <= 2 * max_score * chain.size
   claim identical(@planner, old @planner) and @groups == old @groups
   claim if result is some(trade) { is_trade(@planner.room, @groups, trade) }
 
@@ -193,7 +203,9 @@ fn after_move(group: Group, leaver: PersonId?, mover: PersonId?) -> Group {
 fn Search.gain(edit self, seat: Seat, mover: PersonId?) -> Int? {
   proved require is_seat(@groups, seat) and if mover is some(id) { id < @planner.room.people.size }
   claim identical(@planner, old @planner) and @groups == old @groups
-  claim if result is not none { can_take(@planner.room, @groups, seat, mover) }
+  claim if result is some(points) {
+    can_take(@planner.room, @groups, seat, mover) and -2 * max_score <= points <= 2 * max_score
+  }
 
   group = after_move(@groups[seat.group], seat.occupant, mover)
   proof order_is_ignored(@planner.room, group, moved(@groups[seat.group], seat.occupant, mover))
@@ -203,7 +215,8 @@ fn Search.gain(edit self, seat: Seat, mover: PersonId?) -> Int? {
 }
 
 fn Search.score(edit self, group: Group) -> Int? {
-  proved require @planner.room.knows(group)
+  proved require @planner.room.knows(group) and group.size <= 3
+  claim is_in_range(result)
   claim identical(@planner, old @planner) and @groups == old @groups
   claim (result is not none) == (group.size < 2 or @planner.room.can_talk(group))
 

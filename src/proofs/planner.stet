@@ -4,6 +4,13 @@ spec fn one_if(condition: Bool) -> Int {
   if condition { 1 } else { 0 }
 }
 
+// This is only to show that adding scores can't overflow.
+const max_score = 2 * table_bonus
+
+spec fn is_in_range(score: Int?) -> Bool {
+  if score is some(points) { -max_score <= points <= max_score } else { true }
+}
+
 spec fn has_no_new_seats(before: [Group], after: [Group]) -> Bool {
   after.size == before.size
     and every id: PersonId { seat_count(after, id) <= seat_count(before, id) }
