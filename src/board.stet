@@ -32,8 +32,7 @@ pub fn Board.show(self) {
     }
   })
 
-  unseated = @evening.room.present.filter(id => not tables.any(table => table.members.has(id)))
-  @names("With the host", unseated.keys())
+  @names("With the host", @evening.places().with_host.keys())
 }
 
 // The rows that it would take to give every table a card.
@@ -54,11 +53,7 @@ pub fn Board.names(self, heading: Str, ids: [PersonId]) {
   ui.styled_text(runs)
 }
 
-// Before the clock starts, these are the tables that it will start with.
-fn Board.tables(self) -> List<Table> {
-  if @evening.phase is :gathering and @evening.upcoming is some(planned) { return planned }
-  @evening.room.tables.sorted_by(table => table.number)
-}
+fn Board.tables(self) -> List<Table> { @evening.places().tables.sorted_by(table => table.number) }
 
 fn Board.card_width(self, tables: [Table]) -> Size {
   var width: Size = min_card_width

@@ -39,6 +39,20 @@ pub fn Evening.new(take room: Room, take tally: Tally, round_length: Duration) -
   evening
 }
 
+pub data Places { tables: List<Table>, with_host: Set<PersonId> }
+
+// Where the wall says that people are. Before the clock starts, it's where they will be then.
+pub fn Evening.places(self) -> Places {
+  claim @room.has_one_place_each(result.tables, result.with_host)
+  claim @phase is :gathering or result.tables == @room.tables
+
+  if @phase is :gathering and @upcoming is some(tables) {
+    return Places { tables, with_host: @room.left_out_of(tables) }
+  }
+
+  Places { tables: @room.tables, with_host: @room.with_host() }
+}
+
 pub fn Evening.half_length(self) -> Duration { @round_length / 2 }
 
 pub fn Evening.half(self) -> Half {

@@ -54,6 +54,10 @@ pub fn are_apart(one: Table, other: Table) -> Bool {
 }
 
 fn can_follow(person: Person, turns: Turns) -> Bool {
+  claim result == every language in [turns.first, turns.second] {
+    person.speaks.has(language) or person.practices.has(language)
+  }
+
   person.lists(turns.first) and person.lists(turns.second)
 }
 
@@ -78,13 +82,28 @@ pub fn Room.table_of(self, id: PersonId) -> Table? {
 }
 
 pub fn Room.with_host(self) -> Set<PersonId> {
-  // **Exactly one place** for everyone who is here, and none for anyone else.
+  claim @has_one_place_each(@tables, result)
+
+  @left_out_of(@tables)
+}
+
+// Who would be with the host if these were the tables.
+pub fn Room.left_out_of(self, tables: [Table]) -> Set<PersonId> {
   claim every id: PersonId {
-    @tables.count(table => table.members.has(id)) + (if result.has(id) { 1 } else { 0 })
-      == (if @present.has(id) { 1 } else { 0 })
+    result.has(id) == (@present.has(id) and every table in tables { not table.members.has(id) })
   }
 
-  @present.filter(id => not @tables.any(table => table.members.has(id)))
+  claim if @can_seat(tables) { @has_one_place_each(tables, result) }
+
+  @present.filter(id => not tables.any(table => table.members.has(id)))
+}
+
+// **Exactly one place** for everyone who is here, and none for anyone else.
+pub spec fn Room.has_one_place_each(self, tables: [Table], with_host: Set<PersonId>) -> Bool {
+  every id: PersonId {
+    tables.count(table => table.members.has(id)) + (if with_host.has(id) { 1 } else { 0 })
+      == (if @present.has(id) { 1 } else { 0 })
+  }
 }
 
 pub spec fn Room.knows(self, ids: [PersonId]) -> Bool {
