@@ -23,6 +23,7 @@
 - Checking out someone who is at a table has to be confirmed.
 - The next tables are shown for the last minute, or the last quarter of a round that's under four minutes. If someone comes or goes then, announced pairs are kept where they can be.
 - If a round would have no tables, the clock stops until the host starts it again.
+- The clock shrinks to leave room for the tables. Tables or people with the host that still don't fit are shown in pages of five seconds.
 - Names have to differ by more than case. A language is spoken or practiced, not both, and can't be removed from someone whose table is using it.
 - There are 62 check-in keys. After that, an arrival takes the key of whoever has been away longest, and anyone without one is checked in from the list.
 - Who is present isn't saved, so the host checks people in again after a restart.

@@ -20,40 +20,52 @@ const strong = Style { bold: true }
 const faint = Style { dim: true }
 const next_style = Style { color: :yellow, bold: true }
 
+// One row of the screen, or a part of one.
+type Line = List<Run>
+
 pub fn Board.show(self) {
   tables = @tables()
   ui.with_size((columns, rows) => {
-    if tables.is_empty() { return }
-    across = min(columns / @card_width(tables), tables.size)
-    if across > 0 and tables.size.ceil_div(across) * card_height <= rows {
-      @cards(tables, across)
-    } else {
-      @pages(tables, columns, rows)
-    }
-  })
+    host_lines = @host_lines(columns)
 
-  @names("With the host", @evening.places().with_host.keys())
+    // A crowd with the host mustn't push the tables off the wall.
+    host_rows = min(host_lines.size, max(rows - tables.size, max(1, rows / 3)))
+    ui.column(height: :fill, () => @show_tables(tables, columns, max(0, rows - host_rows)))
+    show_pages(host_lines, host_rows)
+  })
 }
 
-// The rows that it would take to give every table a card.
+// The rows that it would take to give every table a card, and list those with the host.
 pub fn Board.height_wanted(self, columns: Size) -> Size {
   tables = @tables()
-  tables.size.ceil_div(max(1, columns / @card_width(tables))) * card_height
+  card_rows = tables.size.ceil_div(max(1, columns / @card_width(tables))) * card_height
+  card_rows + @host_lines(columns).size
 }
 
 // Lists people after a heading, with their keys.
 pub fn Board.names(self, heading: Str, ids: [PersonId]) {
   if ids.is_empty() { return }
-  var runs: List<Run> = [Run { text: "{heading}:" }]
-  for id in ids {
-    runs.push(Run { text: "  " })
-    runs.append(@name_tag(id))
-  }
-
+  var runs: Line = [Run { text: "{heading}:" }]
+  for id in ids { runs.append(@listed_name(id)) }
   ui.styled_text(runs)
 }
 
 fn Board.tables(self) -> List<Table> { @evening.places().tables.sorted_by(table => table.number) }
+
+fn Board.host_lines(self, columns: Size) -> List<Line> {
+  guests = @evening.places().with_host.map(id => @listed_name(id))
+  fill_lines([Run { text: "With the host:" }], guests, columns)
+}
+
+fn Board.show_tables(self, tables: [Table], columns: Size, rows: Size) {
+  if tables.is_empty() { return }
+  across = min(columns / @card_width(tables), tables.size)
+  if across > 0 and tables.size.ceil_div(across) * card_height <= rows {
+    @cards(tables, across)
+  } else {
+    show_pages(@table_lines(tables, columns, rows), rows)
+  }
+}
 
 fn Board.card_width(self, tables: [Table]) -> Size {
   var width: Size = min_card_width
@@ -78,9 +90,9 @@ fn Board.cards(self, tables: [Table], across: Size) {
   }
 }
 
-fn Board.card_lines(self, table: Table) -> List<List<Run>> {
+fn Board.card_lines(self, table: Table) -> List<Line> {
   language = table.turns.during(@evening.half())
-  var lines: List<List<Run>> = [[@language_now(table, 0), @language_later(table)]]
+  var lines: List<Line> = [[@language_now(table, 0), @language_later(table)]]
   for id in table.members {
     role = if @evening.room.people[id].practices.has(language) { "practices" } else { "helps" }
     var line = @name_tag(id)
@@ -91,41 +103,56 @@ fn Board.card_lines(self, table: Table) -> List<List<Run>> {
   lines
 }
 
-// Gives each table one line, for when the cards don't fit.
-fn Board.pages(self, tables: [Table], columns: Size, rows: Size) {
+// Gives each table a line, for when the cards don't fit, or more than one if its names need that.
+fn Board.table_lines(self, tables: [Table], columns: Size, rows: Size) -> List<Line> {
   language_width =
-    tables.map(table => tui.display_width(@language_now(table, 0).text)).max() else return
-  lines = tables.map(table => @table_line(table, language_width))
-  widest = lines.map(line => tui.row_width(line)).max() else return
-  across = if lines.size <= rows { 1 } else { max(1, columns / (widest + 1)) }
-  per_page = if lines.size <= across * rows { lines.size } else { across * max(1, rows - 1) }
-  page_count = lines.size.ceil_div(per_page)
-  page = ui.elapsed() / page_time % page_count
-  for row in lines[page * per_page..].first_items(per_page).chunks(across) {
-    ui.row(() => {
-      for line in row {
-        ui.styled_text(copy line, wraps: false, width: :fixed(columns / across))
-      }
-    })
-  }
+    tables.map(table => tui.display_width(@language_now(table, 0).text)).max() else return []
+  lines = tables.flat_map(table => {
+    heading: Line = [
+      Run { text: "Table {table.number} ".pad_end(10) },
+      @language_now(table, language_width),
+    ]
+    var parts = table.members.map(id => @listed_name(id))
+    parts.push([@language_later(table)])
+    fill_lines(heading, parts, columns)
+  })
 
-  if page_count > 1 {
-    ui.label("page {page + 1} of {page_count}", style: faint, align: :center)
-  }
+  widest = lines.map(line => tui.row_width(line)).max() else return []
+  across = columns / (widest + 1)
+  if lines.size <= rows or across < 2 { return lines }
+  lines.chunks(across).map(row => row.flat_map(line => padded(line, columns / across)))
 }
 
-fn Board.table_line(self, table: Table, language_width: Size) -> List<Run> {
-  var runs: List<Run> = [
-    Run { text: "Table {table.number} ".pad_end(10) },
-    @language_now(table, language_width),
-  ]
-  for id in table.members {
-    runs.push(Run { text: "  " })
-    runs.append(@name_tag(id))
+// Puts as many parts on each line as fit. Each line has the heading, since a page may start there.
+fn fill_lines(heading: Line, parts: [Line], columns: Size) -> List<Line> {
+  var lines = List<Line>()
+  for part in parts {
+    has_room = lines.last() is some(line) and tui.row_width(line) + tui.row_width(part) <= columns
+    if not has_room { lines.push(heading) }
+    lines[lines.size - 1].extend(part)
   }
 
-  runs.push(@language_later(table))
-  runs
+  lines
+}
+
+fn padded(line: Line, width: Size) -> Line {
+  line + [Run { text: " ".repeat(width - tui.row_width(line)) }]
+}
+
+fn show_pages(lines: [Line], rows: Size) {
+  if lines.is_empty() or rows == 0 { return }
+  per_page = if lines.size <= rows { lines.size } else { max(1, rows - 1) }
+  page_count = lines.size.ceil_div(per_page)
+  page = ui.elapsed() / page_time % page_count
+  ui.column(height: :fixed(rows), () => {
+    for line in lines[page * per_page..].first_items(per_page) {
+      ui.styled_text(copy line, wraps: false)
+    }
+
+    if page_count > 1 and rows > 1 {
+      ui.label("page {page + 1} of {page_count}", style: faint, align: :center)
+    }
+  })
 }
 
 fn Board.language_now(self, table: Table, min_width: Size) -> Run {
@@ -149,8 +176,13 @@ fn Board.shows_next(self) -> Bool {
   @evening.phase is not :gathering and @evening.upcoming is not none
 }
 
+fn Board.listed_name(self, id: PersonId) -> Line {
+  gap: Line = [Run { text: "  " }]
+  gap + @name_tag(id)
+}
+
 // Someone's key and name, and near the end of a round, where they go next.
-fn Board.name_tag(self, id: PersonId) -> List<Run> {
+fn Board.name_tag(self, id: PersonId) -> Line {
   var runs = List<Run>()
   if @keys.key_of(id) is some(key) {
     runs.push(Run { text: "[{key}]", style: Style { color: :cyan } })

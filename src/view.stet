@@ -10,14 +10,14 @@ import ./tally_list
 
 const tick = 200ms
 
-// What the call, the host's table and the host's strip usually need.
-const other_rows = 9
+// The call is below the clock's digits.
+const call_rows = 1
 
 // This runs again after every key or timer, so the state changes only inside a handler.
 pub fn show(edit app: App) {
   if ui.every("tick", tick) { app.tick(ui.elapsed()) }
-  ui.with_size((columns, rows) => {
-    clock_and_tables(app, columns, rows)
+  ui.with_size((_, rows) => {
+    clock_and_tables(app, rows)
     match app.desk {
       :idle => idle_desk(edit app, rows)
       :tally => tally_desk(edit app, rows)
@@ -33,12 +33,15 @@ pub fn show(edit app: App) {
   })
 }
 
-// The clock gets the space that the tables can spare, up to half of the screen.
-fn clock_and_tables(app: App, columns: Size, rows: Size) {
+// These share what the host's desk leaves. The clock gets the part of that which the tables can
+// spare, up to half of the screen.
+fn clock_and_tables(app: App, screen_rows: Size) {
   tables = Board { evening: app.evening, keys: app.keys }
-  spare = rows - tables.height_wanted(columns) - other_rows
-  clock_face.show(app.evening, columns, spare.clamp(0, rows / 2))
-  tables.show()
+  ui.with_size((columns, rows) => {
+    spare = rows - tables.height_wanted(columns) - call_rows
+    clock_face.show(app.evening, columns, spare.clamp(0, screen_rows / 2))
+    tables.show()
+  })
 }
 
 table space_help(phase: Phase) -> Str {

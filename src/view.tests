@@ -1,7 +1,8 @@
 // A Session runs the view with no terminal.
 import ./evening { Evening }
+import ./fixtures { room_with }
 import ./keys { Keys }
-import ./room { Room }
+import ./room { PersonId, Room, Table }
 import ./tally { Tally }
 
 const escape = "\x1b"
@@ -118,4 +119,90 @@ test "any keys can be pressed on a screen of any size" (columns: u8, rows: u8, c
     wall.session.send_event(events[choice % events.size])
     _ = wall.wait(1s * choice)
   }
+}
+
+// A round has begun, with this many tables and this many people with the host. With long names,
+// there's a trio too. Each name ends in a dot, so that none is the start of another.
+fn Wall.full(
+  size: (Int, Int),
+  tables: Size,
+  unmatched: Size,
+  has_long_names: Bool = false,
+) -> Wall {
+  surname = if has_long_names { " de la Cruz y Fernández" } else { "" }
+  var lines = List.filled_by(2 * tables + if has_long_names { 1 } else { 0 }, id => {
+    "P{id}{surname}.: " + if id % 2 == 0 { "Spanish > English" } else { "English > Spanish" }
+  })
+
+  for id in 0..unmatched { lines.push("H{id}{surname}.: Mime") }
+
+  var app = App { evening: Evening(room_with(lines), Tally {}, 12m), keys: Keys() }
+  for id in 0..lines.size { app.keys.assign(id, app.evening.room, app.evening.tally) }
+  app.evening.start_or_pause()
+  Wall { app, session: ui.Session.new(size) }
+}
+
+// The part of the screen that's above the host's desk.
+fn above_desk(screen: Str) -> Str { screen.cut_text("Tally, in minutes").0 }
+
+test "the tally list leaves room for the tables, the host's table and the help" {
+  (size, tables) = each(((100, 30), 3), ((120, 40), 8), ((80, 24), 3))
+  screen = Wall.full(size, tables, 1).press("=")
+  for number in 1..=tables { expect above_desk(screen).contains("Table {number} ") }
+  expect above_desk(screen).contains("With the host:  [h]H0.") and not screen.contains("page")
+  expect screen.contains("Practiced")
+    and screen.lines().last() is some(help)
+    and help.contains("close")
+}
+
+// Reads the screen as a guest would, to find the number of their table, or else "host".
+fn place_on_screen(screen: Str, name: Str) -> Text? {
+  lines = screen.lines()
+  at = try lines.find_where(line => line.contains(name))
+  left = lines[at].cut_text(name).0
+  if left.starts_with("With the host:") { return "host" }
+
+  heading = if left.starts_with("│") {
+    borders = try lines[..at].last_where(line => line.starts_with("╭"))
+    try borders.split_text("Table ").get(left.count("│") / 2 + 1)
+  } else {
+    try left.split_text("Table ").last()
+  }
+
+  "{try heading.words().first()}"
+}
+
+fn place_among(tables: [Table], id: PersonId) -> Text {
+  table = tables.first_where(table => table.members.has(id)) else return "host"
+  "{table.number}"
+}
+
+test "everyone finds their own place, and their next, whatever the screen, the crowd and the desk" {
+  size = each((60, 20), (80, 24), (100, 30), (120, 40), (200, 50))
+  (tables, unmatched) = each((0, 3), (1, 0), (3, 1), (8, 1), (20, 4), (2, 40))
+  var wall = Wall.full(size, tables, unmatched, has_long_names: each(false, true))
+  (keys, last_help) = each(("", "quit"), (">>", "quit"), ("=", "close"), ("+", "cancel"))
+  _ = wall.press(" " + keys)
+
+  room = wall.app.evening.room
+  var unseen = copy room.present
+  for _ in 0..=room.present.size {
+    screen = wall.wait(5s)
+    expect screen.contains(last_help)
+    for id in room.present {
+      board = above_desk(screen)
+      name = room.people[id].name
+      if not board.contains(name) { continue }
+      expect board.count(name) == 1 and place_on_screen(board, name) == place_among(room.tables, id)
+      if tables > 0 and keys == ">>" {
+        expect board.contains("{name} → {place_among(try wall.app.evening.upcoming, id)}")
+      }
+
+      unseen.swap_remove(id)
+    }
+
+    if unseen.is_empty() { break }
+  }
+
+  expect unseen.is_empty()
 }
