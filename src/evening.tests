@@ -1,4 +1,5 @@
 import ./fixtures { Skills, exchange_room, person_from, person_with, room_of, room_with }
+import ./seating_model { can_talk, most_seated }
 import ./tally { Account }
 
 fn started(take room: Room, take tally: Tally = Tally {}) -> Evening {
@@ -211,6 +212,31 @@ test "whatever happens, no two people who could talk are both left with the host
         expect a == b or not a.practices.any(language => b.lists(language))
       }
     }
+  }
+}
+
+test "whatever has happened, a round starts with all the tables and trios that it can have" (
+  crowd: [Skills; 8],
+  steps: List<Step>,
+  last_minute: [Step; 3],
+) {
+  var evening = started(room_of(crowd))
+  for step in steps { evening.take_step(step) }
+
+  // People who come and go after the tables are announced are the hardest to fit in.
+  while evening.upcoming is none { evening.skip() }
+  for step in last_minute.filter(one => one is :come_or_go(_) | :amend(_, _)) {
+    evening.take_step(step)
+  }
+
+  if evening.phase is :gathering { evening.start_or_pause() } else { evening.skip() }
+
+  room = evening.room
+  ids = room.present.keys()
+  expect evening.elapsed == 0s and room.tables.size == most_seated(room, ids, false) / 2
+  expect room.tables.sum(table => table.members.size) >= most_seated(room, ids, true)
+  for table in room.tables.filter(one => one.members.size == 2) {
+    for id in room.with_host() { expect not can_talk(room, table.members + [id]) }
   }
 }
 

@@ -1,5 +1,6 @@
 import random
 import ./fixtures { Crowd, room_of, room_with }
+import ./seating_model { can_talk, most_seated }
 
 fn groups_of(lines: [Text]) -> List<Group> {
   room = room_with(lines)
@@ -24,30 +25,6 @@ test "an odd number makes a trio, and someone unmatched is left alone" {
 test "two odd circles that share no language get a trio each" {
   expect groups_of(["A: > Thai", "B: Thai", "C: Thai", "D: > Zulu", "E: Zulu", "F: > Zulu"])
     == [[0, 1, 2], [3, 4, 5]]
-}
-
-fn can_talk(room: Room, group: [PersonId]) -> Bool {
-  group.any(learner => room.people[learner].practices.any(language => {
-    group.all(id => room.people[id].languages().has(language))
-  }))
-}
-
-// Tries every seating that has at most one trio, or none.
-fn most_seated(room: Room, ids: [PersonId], allows_trio: Bool) -> Int {
-  a = ids.first() else return 0
-  rest = ids[1..]
-  var best = most_seated(room, rest, allows_trio)
-  for b in rest.filter(id => can_talk(room, [a, id])) {
-    others = rest.filter(id => id != b)
-    best = max(best, 2 + most_seated(room, others, allows_trio))
-    for c in others.filter(id => allows_trio and b < id and can_talk(room, [a, b, id])) {
-      best = max(best, 3 + most_seated(room, others.filter(id => id != c), false))
-    }
-
-    if best == ids.size { break }
-  }
-
-  best
 }
 
 fn expect_best_split(room: Room) {

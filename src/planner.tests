@@ -1,4 +1,4 @@
-import ./fixtures { Crowd, exchange_room, room_of, room_with }
+import ./fixtures { Crowd, Skills, exchange_room, room_of, room_with }
 import ./room { Turns }
 import ./tally { Account }
 
@@ -43,6 +43,40 @@ test "a scarce helper goes to whoever is owed, or has practiced less" {
     Account { ..usual, practiced: 12m, helped: 12m },
   )
   expect plan(room, tally).has([0, neediest])
+}
+
+test "of two who are alike, the one who is owed isn't the one who is left out" (
+  others: Crowd,
+  skills: Skills,
+) {
+  twins = each([0, 1], [1, 0])
+  room = room_of([skills, skills] + others)
+  var tally = Tally {}
+  tally.accounts[twins[0]] = Account { helped: 10m }
+  seated = plan(room, tally).flatten()
+  expect seated.has(twins[0]) or not seated.has(twins[1])
+}
+
+test "no two pairs could trade partners and have fewer repeats" (has_met: [[Bool; 4]; 4]) {
+  var tally = Tally { rounds: 1 }
+  for a in 0..4 {
+    for b in 0..4 {
+      if has_met[a][b] { tally.record_meeting(2 * a, 2 * b + 1, 1) }
+    }
+  }
+
+  pairs = plan(exchange_room(8), tally).map(group => group.sorted_by(id => id % 2))
+  exchanges = pairs.filter(pair => pair[0] % 2 != pair[1] % 2)
+  for one in exchanges {
+    for other in exchanges {
+      expect repeats(tally, [one, other])
+        <= repeats(tally, [[one[0], other[1]], [other[0], one[1]]])
+    }
+  }
+}
+
+fn repeats(tally: Tally, pairs: [Group]) -> Int {
+  pairs.count(pair => tally.last_meeting(pair[0], pair[1]) is not none)
 }
 
 test "two people who need the same helper take turns with the host" {
