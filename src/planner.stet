@@ -177,6 +177,11 @@ fn Search.trade(edit self, chain: [Seat]) {
 
     group = after_move(@groups[seat.group], seat.occupant, mover)
     proof order_is_ignored(@planner.room, group, moved(@groups[seat.group], seat.occupant, mover))
+    prove every id: PersonId {
+      group.count_of(id) + one_if(seat.occupant == id)
+        <= @groups[seat.group].count_of(id) + one_if(mover == id)
+    }
+
     @groups[seat.group] = group
     mover = seat.occupant
   }

@@ -2,7 +2,7 @@
 import ./fairness
 import ./grouping { Group }
 import ./planner { Planner, can_have_tables }
-import ./room { Half, PersonId, Table, Turns, are_apart, is_pair_or_trio }
+import ./room { Half, PersonId, Room, Table, Turns, are_apart, is_pair_or_trio }
 
 // Seats the whole room. Where it can, a table keeps the number that one of its people had in
 // `previous`, so that fewer have to move.
@@ -22,14 +22,18 @@ pub fn for_new_round(planner: Planner, previous: [Table]) -> List<Table> {
       if tables.any(table => table.number == earlier.number) { continue }
       at = groups.find_where(group => group.count(id => earlier.members.has(id)) >= staying)
         else continue
-      tables.push(table_for(planner, groups.remove(at), earlier.number))
+      table = table_for(planner, groups.remove(at), earlier.number)
+      proof add_table(planner.room, tables, table)
+      tables.push(table)
     }
   }
 
   for done, group in groups {
     invariant planner.room.can_seat(tables) and are_unseated(groups[done..], tables)
 
-    tables.push(table_for(planner, group, free_number(tables)))
+    table = table_for(planner, group, free_number(tables))
+    proof add_table(planner.room, tables, table)
+    tables.push(table)
   }
 
   tables
@@ -66,13 +70,18 @@ pub fn for_those_waiting(planner: Planner, half: Half) -> List<Table> {
 
     var table = table_for(planner, group, free_number(tables, planner.room.tables))
     table.turns = for_rest_of_round(table.turns, half)
-    prove planner.room.is_good_table(table)
-    prove every other in tables { are_apart(table, other) and are_apart(other, table) }
+    proof add_table(planner.room, tables, table)
     prove every other in planner.room.tables { are_apart(table, other) }
     tables.push(table)
   }
 
   tables
+}
+
+proof fn add_table(room: Room, tables: [Table], table: Table) {
+  require room.can_seat(tables), room.is_good_table(table)
+  require every other in tables { are_apart(table, other) }
+  claim room.can_seat(tables + [table])
 }
 
 spec fn are_unseated(groups: [Group], tables: [Table]) -> Bool {
