@@ -107,8 +107,6 @@ pub fn Evening.advance(edit self, time: Duration) {
 
   var left = time
   while left > 0s and @phase is :running {
-    invariant @round_length == old @round_length
-    invariant if old @phase is not :running { identical(self, old self) }
     invariant if is_within_round {
       identical(@room, old @room)
         and @phase == old @phase

@@ -92,7 +92,6 @@ fn other_language(group: [Guest], options: [Language], taken: Language) -> Langu
     every language in b.person.practices { not a.person.lists(language) or options.has(language) }
   }
 
-  prove if group is [a, b] { a.practices(taken) or b.practices(taken) }
   favors.max_by(language => benefit(group, language))
     else options.first_where(language => language != taken)
     else taken

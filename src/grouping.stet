@@ -130,7 +130,6 @@ fn make_trio(
   third = try partner_in(pairs, twin)
   prove is_partner(room, links, learner, language, second)
   prove is_partner(room, links, learner, language, third)
-  prove room.can_use([learner, second, third], language)
   others = pairs.filter(pair => not touches(pair, learner) and not touches(pair, twin))
   ([learner, second, third], others)
 }
@@ -158,7 +157,6 @@ fn links_with_twin(
     links.filter_map(link => other_end(link, learner)).filter(id => room.people[id].lists(language))
   if partners.size < 2 { return none }
 
-  prove every id in partners { is_partner(room, links, learner, language, id) }
   var candidates = links.filter(link => not touches(link, learner))
   for id in partners { candidates.extend([(learner, id), (room.people.size, id)]) }
   candidates

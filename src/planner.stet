@@ -4,7 +4,6 @@ part proofs/planner
 
 import ./fairness
 import ./grouping { Group, is_split, is_workable, seat_count }
-import ./person { Language }
 import ./room { PersonId, Room, Table, is_pair_or_trio }
 import ./tally { Tally }
 
@@ -33,7 +32,11 @@ pub fn Planner.groups(self, waiting: [PersonId]) -> List<Group> {
   proved require @room.knows(waiting) and grouping.are_different(waiting)
   claim can_have_tables(@room, waiting, result)
 
-  var search = Search { planner: self, groups: each_sorted(@room, grouping.split(@room, waiting)) }
+  var search = Search {
+    planner: self,
+    groups: grouping.split(@room, waiting).map(group => group.sorted()),
+  }
+
   while search.improve() {
     invariant identical(search.planner.room, @room) and is_split(@room, waiting, search.groups)
   }
@@ -55,19 +58,6 @@ pub spec fn can_have_tables(room: Room, waiting: [PersonId], groups: [Group]) ->
     }
 }
 
-fn each_sorted(room: Room, groups: [Group]) -> List<Group> {
-  proved require every group in groups { is_workable(room, group) }
-  claim every group in result { is_workable(room, group) }
-  claim every id: PersonId { seat_count(result, id) == seat_count(groups, id) }
-
-  sorted = groups.map(group => group.sorted())
-  prove every at in 0..groups.size { is_workable(room, sorted[at]) } by {
-    order_is_ignored(room, sorted[at], groups[at])
-  }
-
-  sorted
-}
-
 // Returns none if the group has no language.
 fn Planner.score(self, group: Group) -> Int? {
   proved require @room.knows(group) and group.size <= 3
@@ -80,8 +70,6 @@ fn Planner.score(self, group: Group) -> Int? {
   guests = fairness.guests(@room, @tally, group)
   var score = table_bonus + fairness.worth(guests, try fairness.choose_turns(guests, @half))
   for at, a in group {
-    invariant (score - table_bonus).abs() <= 30_000 * (at + 1)
-
     for done, b in group[at + 1..] {
       invariant (score - table_bonus).abs() <= 30_000 * (at + 1) + 10_000 * done
 
@@ -120,8 +108,6 @@ fn Search.improve(edit self) -> Bool {
 
   var has_improved = false
   for group in 0..@groups.size {
-    invariant identical(@planner, old @planner) and has_no_new_seats(old @groups, @groups)
-
     for seat in @seats(group) {
       @trade(@find_trade([seat], 0) else continue)
       has_improved = true

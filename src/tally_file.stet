@@ -73,9 +73,7 @@ pub fn Saved.restore(self) -> (Room, Tally, Keys) {
   }
 
   var room = Room(), tally = Tally {}, keys = Keys()
-  for done, entry in @people {
-    invariant room.people.size == done
-
+  for entry in @people {
     id = register(edit room, entry)
     tally.accounts[id] = Account {
       practiced: entry.practiced_seconds,

@@ -43,12 +43,4 @@ proof fn add_group(room: Room, waiting: [PersonId], groups: [Group], group: Grou
   claim every id: PersonId {
     group.has(id) or seat_count(groups + [group], id) == seat_count(groups, id)
   }
-
-  prove every id: PersonId {
-    seat_count(groups + [group], id) == seat_count(groups, id) + group.count_of(id)
-  }
-
-  prove every id: PersonId {
-    group.count_of(id) == if group.has(id) { 1 } else { 0 }
-  }
 }

@@ -43,9 +43,6 @@ spec fn moved(group: [PersonId], leaver: PersonId?, mover: PersonId?) -> [Person
 proof fn order_is_ignored(room: Room, one: [PersonId], other: [PersonId]) {
   require is_permutation(one, other)
   claim is_workable(room, one) == is_workable(room, other)
-
-  prove every id: PersonId { one.has(id) == other.has(id) }
-  prove every language: Language { room.can_use(one, language) == room.can_use(other, language) }
 }
 
 spec fn can_take(room: Room, groups: [Group], seat: Seat, mover: PersonId?) -> Bool {
@@ -72,19 +69,5 @@ proof fn split_has_tables(room: Room, waiting: [PersonId], groups: [Group]) {
 
   prove every group in groups {
     every id: PersonId { group.count_of(id) <= seat_count(groups, id) }
-  }
-
-  prove every group in groups {
-    every id in group { waiting.has(id) and group.count_of(id) == 1 }
-  }
-
-  prove every group in groups { is_pair_or_trio(group) }
-  prove every j in 0..groups.size {
-    every i in 0..j {
-      every id in groups[i] { not groups[j].has(id) }
-    }
-  } by {
-    prove seat_count(groups[..j], id) + groups[j].count_of(id) <= seat_count(groups, id)
-    prove seat_count(groups[..j], id) >= 1
   }
 }
