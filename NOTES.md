@@ -4,6 +4,8 @@
 - **What counts as a match?** Here, people match if they all list a language that at least one of them is practicing. Two learners may practice together. Two people who only share a language that both speak don't match.
 - **May an even room have trios?** Here it may, if the languages leave someone over, as with three people for Spanish and three for Japanese. A trio never replaces a possible pair.
 - **May a late arrival join a pair as its third?** Here, not until the next round. They sit with the host, or start a new table with someone else who is waiting.
+- **What is half of a round that's already under way?** Here, every table switches with the room's bell. So at a pair that forms during the first half, the first turn is only what's left of that half, and a pair that forms after the switch has time for one turn. The tally carries the difference.
+- **Should a change of details alter a table's languages in the middle of a round?** Here, rule 3 comes before rule 6, so a language that's added then isn't used until the person's next table.
 
 ## Rules that must always hold
 1. Everyone who is here has exactly one place: a pair, a trio or the host's table. Nobody who has left has one.
