@@ -63,3 +63,12 @@ test "the bell rings at the start, the switch and the next round" {
   Stdin.after(65s, "\x1b\r")
   expect main() == 0 and Stdout.out.count(byte => byte == 7) == 3
 }
+
+test "a file whose rounds can't be counted on from is refused before the evening starts" {
+  run_as_written()
+  ana = `{"name":"Ana","key":"a","speaks":["Thai"],"last_met":{"Ben":72057594037927936}}`
+  ben = `{"name":"Ben","key":"b","practices":["Thai"]}`
+  Fs.files["language-table/tally.json"] = concat([`{"people":[`, ana, ",", ben, "]}"])
+  Stdin.after(1s, "ab \x03")
+  expect main() == 1 and Log.lines.any(line => line.contains("Ana: A round's number is too large."))
+}
