@@ -72,6 +72,11 @@ pub fn Saved.restore(self) -> (Room, Tally, Keys) {
     }
   }
 
+  // The rounds can be counted on from here for ages, and no meeting is in one that's still to come.
+  claim if succeeds {
+    result.1.rounds < 1 << 55 and every _, round in result.1.last_met { round <= result.1.rounds }
+  }
+
   var room = Room(), tally = Tally {}, keys = Keys()
   for entry in @people {
     id = register(edit room, entry)
