@@ -24,6 +24,9 @@ pub Saved is Json { is_saved = true }
 
 pub data Unusable { reason: Text }
 
+// Only a damaged file gets this far. It's thousands of years of the shortest rounds.
+const max_round = 1 << 32
+
 // **The tally comes back as it was saved.** If the file is accepted, it has as many people, in the
 // same order, each with the same practice and help.
 // - That it's accepted, and that names, languages, keys and meetings come back, are only tested.
@@ -95,6 +98,10 @@ pub fn Saved.restore(self) -> (Room, Tally, Keys) {
   ids = Map.of(room.by_name(), id => (@people[id].name, id))
   for id, entry in @people {
     for name, round in entry.last_met {
+      if round > max_round {
+        fail Unusable { reason: "{entry.name}: A round's number is too large." }
+      }
+
       // A partner who isn't found has been deleted from the file.
       if ids.get(name) is some(partner) { tally.record_meeting(id, partner, round) }
       tally.rounds = max(tally.rounds, round)
