@@ -114,6 +114,17 @@ test "a table that opens after the switch uses the language that it needs most" 
   expect evening.room.tables[1].turns.second == "Spanish"
 }
 
+test "a table that opens just before the switch saves that language for the whole half" {
+  var tally = Tally {}
+  tally.accounts[3] = Account { helped: 30m }
+  var evening = started(exchange_room(2), tally)
+  evening.advance(6m - 10s)
+  evening.welcome("Ana: Spanish > English")
+  evening.welcome("Ben: English > Spanish")
+  evening.advance(6m + 10s)
+  expect evening.tally.account(2).practiced == 10s and evening.tally.account(3).practiced == 6m
+}
+
 test "someone who comes in the last second is in the next round, and someone who goes isn't" {
   var evening = started(exchange_room(3))
   evening.advance(12m - 1s)
