@@ -125,6 +125,38 @@ test "a table that opens just before the switch saves that language for the whol
   expect evening.tally.account(2).practiced == 10s and evening.tally.account(3).practiced == 6m
 }
 
+test "however and whenever a pair forms, whoever is owed more gets no less of its time" (
+  owed: (u8, u8),
+  seconds: u16,
+) {
+  pair: List<Text> = ["Ana: Spanish, Thai, Urdu > Zulu", "Ben: Zulu, Thai, Welsh > Spanish"]
+
+  // They arrive late, or each loses a partner, or they lose their trio's only learner.
+  leavers: List<Text> = match each(0..3) {
+    0 => []
+    1 => ["Cy: > Urdu", "Di: > Welsh"]
+    else => ["Cy: > Thai"]
+  }
+
+  var room = room_with(pair + leavers + ["Y: Mime", "Z: > Mime"]), tally = Tally {}
+
+  // Beyond an hour or so, debts that are a minute apart may count as equal.
+  tally.accounts[0] = Account { helped: 1m * (owed.0 % 60) }
+  tally.accounts[1] = Account { helped: 1m * (owed.1 % 60) }
+  if leavers.is_empty() { room.leave(0) }
+  var evening = started(room, tally)
+  time = 1s * (seconds % 720)
+  evening.advance(time)
+  if leavers.is_empty() { evening.check_in(0) }
+  for at in 0..leavers.size { evening.check_out(2 + at) }
+  evening.advance(12m - time)
+
+  (ana, ben) = (evening.tally.account(0).practiced, evening.tally.account(1).practiced)
+  expect ana + ben == 12m - time
+  if tally.account(0).owed() > tally.account(1).owed() { expect ana >= ben }
+  if tally.account(1).owed() > tally.account(0).owed() { expect ben >= ana }
+}
+
 test "someone who comes in the last second is in the next round, and someone who goes isn't" {
   var evening = started(exchange_room(3))
   evening.advance(12m - 1s)
