@@ -238,7 +238,7 @@ pub fn Evening.check_out(edit self, id: PersonId) {
   seat = @room.table_of(id)
   @room.leave(id)
   if seat is some(table)
-      and seating.after_leaving(@planner(@tally), table, id, @half()) is some(rest) {
+      and seating.after_leaving(@planner(@tally), table, id, @elapsed) is some(rest) {
     prove @room.is_good_table(rest)
     prove every other in @room.tables { are_apart(table, other) }
     prove every other in @room.tables { are_apart(rest, other) }
@@ -255,7 +255,7 @@ fn Evening.adjust(edit self, announced: List<Table>?) {
   claim identical(@tally, old @tally)
 
   if @phase is not :gathering {
-    @open_tables(seating.for_those_waiting(@planner(@tally), @half()))
+    @open_tables(seating.for_those_waiting(@planner(@tally), @elapsed))
   }
 
   @prepare(announced)

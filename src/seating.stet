@@ -2,7 +2,7 @@
 import ./fairness
 import ./grouping { Group }
 import ./planner { Planner, can_have_tables }
-import ./room { Half, PersonId, Room, Table, Turns, are_apart, is_pair_or_trio }
+import ./room { PersonId, Room, Table, Turns, are_apart, is_pair_or_trio }
 
 // Seats the whole room. Where it can, a table keeps the number that one of its people had in
 // `previous`, so that fewer have to move.
@@ -57,19 +57,19 @@ pub spec fn is_fair(planner: Planner, table: Table) -> Bool {
 }
 
 // Makes new tables of the people who are with the host, in the middle of a round.
-pub fn for_those_waiting(planner: Planner, half: Half) -> List<Table> {
+pub fn for_those_waiting(planner: Planner, elapsed: Duration) -> List<Table> {
   claim planner.room.can_add(result)
-  claim half is :second or every table in result { is_fair(planner, table) }
+  claim elapsed >= planner.half or every table in result { is_fair(planner, table) }
 
   groups = planner.groups(planner.room.with_host().keys())
   prove are_unseated(groups, planner.room.tables)
   var tables = List<Table>()
   for done, group in groups {
     invariant planner.room.can_add(tables) and are_unseated(groups[done..], tables)
-    invariant half is :second or every table in tables { is_fair(planner, table) }
+    invariant elapsed >= planner.half or every table in tables { is_fair(planner, table) }
 
     var table = table_for(planner, group, free_number(tables, planner.room.tables))
-    table.turns = for_rest_of_round(table.turns, half)
+    table.turns = for_rest_of_round(table.turns, elapsed, planner.half)
     proof add_table(planner.room, tables, table)
     prove every other in planner.room.tables { are_apart(table, other) }
     tables.push(table)
@@ -93,7 +93,12 @@ spec fn are_unseated(groups: [Group], tables: [Table]) -> Bool {
 }
 
 // Returns the table that's left when someone goes, if the others can carry on at it.
-pub fn after_leaving(planner: Planner, table: Table, leaver: PersonId, half: Half) -> Table? {
+pub fn after_leaving(
+  planner: Planner,
+  table: Table,
+  leaver: PersonId,
+  elapsed: Duration,
+) -> Table? {
   proved require planner.room.knows(table.members) and is_pair_or_trio(table.members)
   claim if result is some(rest) {
     rest.number == table.number
@@ -103,7 +108,7 @@ pub fn after_leaving(planner: Planner, table: Table, leaver: PersonId, half: Hal
       and planner.room.can_use(rest.members, rest.turns.second)
   }
 
-  claim if result is some(rest) { half is :second or is_fair(planner, rest) }
+  claim if result is some(rest) { elapsed >= planner.half or is_fair(planner, rest) }
   spec others = table.members.filter(id => id != leaver)
   claim if others.size >= 2 and planner.room.can_use(others, table.turns.first) {
     result is some(rest)
@@ -117,13 +122,15 @@ pub fn after_leaving(planner: Planner, table: Table, leaver: PersonId, half: Hal
 
   guests = fairness.guests(planner.room, planner.tally, members)
   turns = fairness.adapt_turns(guests, table.turns, planner.half)
-    else for_rest_of_round(try fairness.choose_turns(guests, planner.half), half)
+    else for_rest_of_round(try fairness.choose_turns(guests, planner.half), elapsed, planner.half)
   Table { number: table.number, members, turns }
 }
 
-// If a table only gets one half, that goes to the language that it needs most.
-fn for_rest_of_round(turns: Turns, half: Half) -> Turns {
-  if half is :second { Turns { first: turns.first, second: turns.first } } else { turns }
+// Once a round is under way, the second half is the longer, so it goes to the language that's
+// needed most.
+fn for_rest_of_round(turns: Turns, elapsed: Duration, half: Duration) -> Turns {
+  if elapsed == 0s { return turns }
+  Turns { first: if elapsed < half { turns.second } else { turns.first }, second: turns.first }
 }
 
 fn table_for(planner: Planner, members: Group, number: Size) -> Table {
