@@ -76,6 +76,17 @@ test "a turn that was cut short by skipping doesn't count as a whole one" {
   expect evening.round == 2 and evening.room.tables[0].turns.second == "Spanish"
 }
 
+test "a new volunteer is as fresh a partner as one who has helped for years" {
+  var tally = Tally {}
+  tally.accounts[1] = Account { helped: 20h }
+  var evening = started(room_with(["Ken: > English, Thai", "Vi: English", "Noi: Thai"]), tally)
+  for _ in 0..8 {
+    pair = evening.room.tables[0].members
+    evening.advance(12m)
+    expect evening.room.tables[0].members != pair
+  }
+}
+
 test "the trio passes around the room" {
   var evening = started(exchange_room(7)), times_in_trio = Map<PersonId, Int>()
   for _ in 0..7 {
