@@ -1,4 +1,5 @@
 // Rooms for the other modules' tests.
+import random
 import ./person { Person }
 import ./room { Room }
 
@@ -40,6 +41,15 @@ pub fn room_of(crowd: [Skills]) -> Room {
   var room = Room()
   for id, skills in crowd { room.arrive(room.register(person_with("P{id}", skills))) }
   room
+}
+
+// Each speaks one language and practices another, so fewer people match than in a Crowd.
+pub fn sparse_room(edit rng: random.Rng, size: Size) -> Room {
+  count = 3 + rng.below(5)
+  room_with(List.filled_by(size, id => {
+    spoken = rng.below(count)
+    "P{id}: L{spoken} > L{(spoken + 1 + rng.below(count - 1)) % count}"
+  }))
 }
 
 // Even ids trade Spanish for English, and odd ids the other way around.

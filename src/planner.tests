@@ -1,4 +1,5 @@
-import ./fixtures { Crowd, Skills, exchange_room, room_of, room_with }
+import random
+import ./fixtures { Crowd, Skills, exchange_room, room_of, room_with, sparse_room }
 import ./room { Turns }
 import ./tally { Account }
 
@@ -55,6 +56,18 @@ test "of two who are alike, the one who is owed isn't the one who is left out" (
   tally.accounts[twins[0]] = Account { helped: 10m }
   seated = plan(room, tally).flatten()
   expect seated.has(twins[0]) or not seated.has(twins[1])
+}
+
+test "the tally of those who can only help tonight makes no difference to the seating" (seed: Int) {
+  var rng = random.new(seed), tally = Tally {}
+  room = sparse_room(edit rng, each(3, 6, 9))
+  for id, person in room.people {
+    others = room.people.filter(other => other != person)
+    if person.practices.any(language => others.any(other => other.lists(language))) { continue }
+    tally.accounts[id] = Account { practiced: 1m * rng.below(600), helped: 1m * rng.below(600) }
+  }
+
+  expect plan(room, tally) == plan(room, Tally {})
 }
 
 test "no two pairs could trade partners and have fewer repeats" (has_met: [[Bool; 4]; 4]) {
