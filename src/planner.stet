@@ -65,7 +65,7 @@ fn Planner.score(self, group: Group) -> Int? {
   claim (result is not none) == (group.size < 2 or @room.can_talk(group))
 
   if group.is_empty() { return 0 }
-  if group is [alone] { return -host_penalty - fairness.need(@tally.account(alone)) }
+  if group.size == 1 { return -host_penalty }
 
   guests = fairness.guests(@room, @tally, group)
   var score = table_bonus + fairness.worth(guests, try fairness.choose_turns(guests, @half))

@@ -46,7 +46,7 @@ test "a scarce helper goes to whoever is owed, or has practiced less" {
   expect plan(room, tally).has([0, neediest])
 }
 
-test "of two who are alike, the one who is owed isn't the one who is left out" (
+test "of two who are alike, the one who is owed isn't left out while the other practices" (
   others: Crowd,
   skills: Skills,
 ) {
@@ -54,8 +54,22 @@ test "of two who are alike, the one who is owed isn't the one who is left out" (
   room = room_of([skills, skills] + others)
   var tally = Tally {}
   tally.accounts[twins[0]] = Account { helped: 10m }
-  seated = plan(room, tally).flatten()
-  expect seated.has(twins[0]) or not seated.has(twins[1])
+  groups = plan(room, tally)
+  expect groups.flatten().has(twins[0]) or not would_practice(room, tally, groups, twins[1])
+}
+
+fn would_practice(room: Room, tally: Tally, groups: [Group], id: PersonId) -> Bool {
+  group = groups.first_where(one => one.has(id)) else return false
+  turns = fairness.choose_turns(fairness.guests(room, tally, group), 6m) else panic("no language")
+  [turns.first, turns.second].any(language => room.people[id].practices.has(language))
+}
+
+test "of two who need the same helper, the one who is owed isn't sent to the host" {
+  room = room_with(["Ken: Japanese, Korean", "A: > Japanese", "B: > Korean"])
+  owed = each(1, 2)
+  var tally = Tally {}
+  tally.accounts[owed] = Account { helped: 1m }
+  expect plan(room, tally) == [[0, owed]]
 }
 
 test "the tally of those who can only help tonight makes no difference to the seating" (seed: Int) {
