@@ -65,6 +65,16 @@ test "last week's debt is repaid after the first round, and then the turns are e
   expect evening.tally.account(0).owed() == 0s and evening.tally.account(1).owed() == 0s
 }
 
+test "a debt is repaid even if a volunteer makes the two a trio" {
+  var tally = Tally {}
+  tally.accounts[0] = Account { helped: 24m }
+  tally.accounts[1] = Account { practiced: 24m }
+  lines: List<Text> = ["Ana: Spanish > English", "Ben: English > Spanish", "Vi: English, Spanish"]
+  var evening = started(room_with(lines), tally)
+  evening.advance(96m)
+  expect evening.tally.account(each(0, 1)).owed() == 0s
+}
+
 test "a turn that was cut short by skipping doesn't count as a whole one" {
   var tally = Tally {}
   tally.accounts[0] = Account { helped: 24m }
