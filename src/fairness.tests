@@ -38,6 +38,15 @@ test "a newcomer doesn't pay for other people's debts" {
   expect turns_for([ana, ben], [100h]) == "English, Spanish"
 }
 
+test "a third who has nothing to practice at the table makes no difference to its languages" (
+  minutes: [i8; 3],
+) {
+  owed = minutes.map(count => 1m * (count / 4))
+  tonight = each(0m, 6m)
+  third = each("Vi: English, Spanish", "Vi: English, Spanish > Korean")
+  expect turns_for([ana, ben, third], owed, tonight) == turns_for([ana, ben], owed[..2], tonight)
+}
+
 test "the helper's turn comes before the learner's second language" {
   expect turns_for(["Ben: English > Spanish, French", "Ana: Spanish, French > English"], [1h])
     == "Spanish, English"
