@@ -19,7 +19,7 @@
 ## Other rules
 - Someone is owed the time that they've helped, less the time that they've practiced. Learners with no speaker at their table help each other, so that time counts as both.
 - Time with the host, in a pause or skipped isn't counted, and nor is time at a table where a change of details has left nobody practicing. The host's table has no set language.
-- A whole round goes to one side only if they're owed, and the other is ahead, by more than half a round. A table with only one suitable language doesn't switch either.
+- A whole round goes to one side only if they're owed, and the other is ahead, by more than half a round. In a trio, that's asked of everyone who has something to practice there. A table with only one suitable language doesn't switch either.
 - At the start of a round, the language that's needed more comes first. At a table that opens later, it gets the second half, which is then the longer.
 - When someone leaves a trio, the other two carry on if they have a language. They keep the trio's languages where they can, but if one of them would then have no turn, that one gets the other half, at once if it has begun. Someone left alone joins the host, or anyone who is waiting and matches.
 - Checking out someone who is at a table has to be confirmed.

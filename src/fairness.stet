@@ -135,8 +135,10 @@ spec fn has_turn(guest: Guest, partner: Guest, one: Language, other: Language) -
 }
 
 // A whole round in this language would bring each of its learners and helpers closer to even.
+// Anyone with nothing to practice here has no turn to lose, so their tally doesn't come into it.
 fn repays(group: [Guest], language: Language, half: Duration) -> Bool {
-  has_helper(group, language) and group.all(guest => {
+  sharing = group.filter(guest => guest.person.practices.any(wanted => suits(group, wanted)))
+  has_helper(sharing, language) and sharing.all(guest => {
     if guest.practices(language) {
       guest.account.owed() > half
     } else {
