@@ -187,6 +187,18 @@ test "someone who comes in the last second is in the next round, and someone who
   expect evening.room.tables.map(table => table.members) == [[1, 2, 3]]
 }
 
+test "an arrival who matches nobody changes nobody's next table" {
+  var evening = started(room_with([
+    "P0: Zulu > Irish", "P1: Urdu > Czech", "P2: Zulu > Greek", "P3: Greek > Urdu",
+    "P4: Greek > Thai", "P5: Czech > Greek", "P6: Czech > Urdu", "P7: Zulu > Irish",
+    "P8: Irish > Czech", "P9: Thai > Zulu", "P10: Thai > Urdu", "P11: Czech > Urdu",
+  ]))
+  evening.advance(11m + 30s)
+  announced = evening.upcoming
+  evening.welcome("Ken: Japanese")
+  expect evening.upcoming == announced
+}
+
 test "two of a trio carry on when the third leaves" {
   var evening = started(exchange_room(3))
   trio = evening.room.tables[0]
