@@ -1,4 +1,7 @@
-import ./fixtures { Skills, exchange_room, person_from, person_with, room_of, room_with }
+import random
+import ./fixtures {
+  Skills, exchange_room, person_from, person_with, room_of, room_with, sparse_room,
+}
 import ./seating_model { can_talk, most_seated }
 import ./tally { Account }
 
@@ -197,6 +200,22 @@ test "an arrival who matches nobody changes nobody's next table" {
   announced = evening.upcoming
   evening.welcome("Ken: Japanese")
   expect evening.upcoming == announced
+}
+
+test "announced tables stand while people come and go who share no language with them" {
+  var rng = random.new(each(1..=15))
+  for _ in 0..100 {
+    size = 6 + rng.below(15)
+    var evening = started(sparse_room(edit rng, size))
+    evening.advance(11m + 30s)
+    announced = try evening.upcoming
+    evening.welcome("Ken: Japanese")
+    expect evening.upcoming is some(tables) and Set.of(tables) == Set.of(announced)
+    evening.welcome("Lu: > Japanese")
+    expect evening.upcoming is some(more) and announced.all(table => more.has(table))
+    evening.check_out(size)
+    expect evening.upcoming is some(fewer) and Set.of(fewer) == Set.of(announced)
+  }
 }
 
 test "two of a trio carry on when the third leaves" {
