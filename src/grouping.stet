@@ -8,7 +8,7 @@ import ./room { PersonId, Room }
 pub type Group = List<PersonId>
 
 // Two people who could share a table.
-type Link = (PersonId, PersonId)
+pub type Link = (PersonId, PersonId)
 
 // Nobody has two seats or comes from outside `waiting`, and every group could be seated.
 pub spec fn is_split(room: Room, waiting: [PersonId], groups: [Group]) -> Bool {
@@ -28,12 +28,28 @@ pub spec fn is_workable(room: Room, group: [PersonId]) -> Bool {
 
 // Returns each of `waiting` in one group. There are as many tables as the languages allow, those
 // who are left over make trios of them where they can, and the rest are in groups of one.
-pub fn split(room: Room, waiting: [PersonId]) -> List<Group> {
+// Each of the `wanted` pairs is made in turn, if both are still free and it doesn't cost a table.
+pub fn split(room: Room, waiting: [PersonId], wanted: [Link] = []) -> List<Group> {
   proved require room.knows(waiting) and are_different(waiting)
   claim is_split(room, waiting, result)
 
   var links = links_among(room, waiting)
   var pairs = most_pairs(room, links), groups = List<Group>()
+  for (a, b) in wanted {
+    invariant is_split(room, waiting, groups) and is_matching(pairs, links)
+    invariant are_links(room, waiting, links) and avoids(links, groups)
+
+    if not links.has((a, b)) and not links.has((b, a)) { continue }
+    other_links = links.filter(link => not overlap(link, (a, b)))
+    other_pairs = most_pairs(room, other_links)
+    if other_pairs.size + 1 < pairs.size { continue }
+
+    proof add_group(room, waiting, groups, [a, b])
+    links = other_links
+    pairs = other_pairs
+    groups.push([a, b])
+  }
+
   for learner in waiting {
     invariant is_split(room, waiting, groups) and is_matching(pairs, links)
     invariant are_links(room, waiting, links) and avoids(links, groups)

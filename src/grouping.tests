@@ -52,3 +52,17 @@ test "the same holds where few people match" {
     expect_best_split(room_with(lines))
   }
 }
+
+test "a wanted pair is made unless it would cost a table" (crowd: Crowd, picks: [(u8, u8); 4]) {
+  room = room_of(crowd)
+  ids = room.present.keys()
+  wanted = picks.map(((a, b)) => (PersonId(a % 9), PersonId(b % 9)))
+  tables = split(room, ids, wanted).filter(group => group.size > 1)
+  expect tables.size == most_seated(room, ids, false) / 2
+
+  (a, b) = wanted[0]
+  others = ids.filter(id => id != a and id != b)
+  if others.size + 2 == ids.size and can_talk(room, [a, b]) {
+    expect tables.has([a, b]) == (most_seated(room, others, false) / 2 + 1 == tables.size)
+  }
+}

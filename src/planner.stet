@@ -3,7 +3,7 @@
 part proofs/planner
 
 import ./fairness
-import ./grouping { Group, is_split, is_workable, seat_count }
+import ./grouping { Group, Link, is_split, is_workable, seat_count }
 import ./room { PersonId, Room, Table, is_pair_or_trio }
 import ./tally { Tally }
 
@@ -32,18 +32,51 @@ pub fn Planner.groups(self, waiting: [PersonId]) -> List<Group> {
   proved require @room.knows(waiting) and grouping.are_different(waiting)
   claim can_have_tables(@room, waiting, result)
 
+  var best = @search_from(waiting, @announced_pairs())
+
+  // A fresh start may find someone a seat that the announced pairs leave no way to.
+  if not @announced.is_empty() {
+    fresh = @search_from(waiting, [])
+    if @total(fresh) > @total(best) { best = fresh }
+  }
+
+  groups = best.filter(group => group.size > 1).sorted()
+  proof split_has_tables(@room, waiting, groups)
+  groups
+}
+
+fn Planner.announced_pairs(self) -> List<Link> {
+  var pairs = List<Link>()
+  for table in @announced {
+    for at, a in table.members {
+      for b in table.members[at + 1..] { pairs.push((a, b)) }
+    }
+  }
+
+  pairs
+}
+
+// Starts with those of the `wanted` pairs that cost no table, and trades until no trade helps.
+fn Planner.search_from(self, waiting: [PersonId], wanted: [Link]) -> List<Group> {
+  proved require @room.knows(waiting) and grouping.are_different(waiting)
+  claim is_split(@room, waiting, result)
+
   var search = Search {
     planner: self,
-    groups: grouping.split(@room, waiting).map(group => group.sorted()),
+    groups: grouping.split(@room, waiting, wanted).map(group => group.sorted()),
   }
 
   while search.improve() {
     invariant identical(search.planner.room, @room) and is_split(@room, waiting, search.groups)
   }
 
-  groups = search.groups.filter(group => group.size > 1).sorted()
-  proof split_has_tables(@room, waiting, groups)
-  groups
+  search.groups
+}
+
+fn Planner.total(self, groups: [Group]) -> i128 {
+  proved require every group in groups { is_workable(@room, group) }
+
+  groups.sum(group => i128(@score(group) else panic("every table has a language")))
 }
 
 // Each group is a pair or a trio of `waiting` that has a language, and nobody is in two of them.
