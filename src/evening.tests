@@ -100,6 +100,15 @@ test "a new volunteer is as fresh a partner as one who has helped for years" {
   }
 }
 
+test "partners change even if that takes everyone moving at once" {
+  // Each can help one neighbor, and be helped by the other.
+  size = each(6, 8, 14)
+  ring = List.filled_by(size, id => "P{id}: L{id} > L{(id + 1) % size}")
+  var evening = started(room_with(ring))
+  evening.advance(48m)
+  for id in 0..size { expect evening.tally.account(id).practiced == 24m }
+}
+
 test "the trio passes around the room" {
   var evening = started(exchange_room(7)), times_in_trio = Map<PersonId, Int>()
   for _ in 0..7 {
