@@ -2,9 +2,10 @@
 // what the planner's scores add up to.
 import random
 import ./evening { Evening }
-import ./fixtures { person_from }
+import ./fixtures { person_from, sparse_room }
 import ./keys { Keys }
 import ./room { PersonId, Room }
+import ./seating_model { fullest, fullest_with, groups_around }
 import ./tally { Tally }
 import ./tally_file { Saved }
 
@@ -75,6 +76,24 @@ test "nobody who could have practiced goes home without" {
     saved = Saved.of(evening.room, evening.tally, Keys())
     for visit in visits.filter(one => had_a_chance(evening.room, one, visits)) {
       expect evening.tally.account(visit.id).practiced_tonight > 0s
+    }
+  }
+}
+
+test "where few people match, someone goes without only if their turn would cost a table or a seat" {
+  var rng = random.new(each(1..=20))
+  for _ in 0..100 {
+    room = sparse_room(edit rng, 4 + rng.below(7))
+    var evening = Evening(room, Tally {}, 12m)
+    evening.start_or_pause()
+    evening.advance(96m)
+
+    ids = room.present.keys()
+    for id in ids.filter(one => evening.tally.account(one).practiced == 0s) {
+      language = room.people[id].practices[0]
+      for group in groups_around(id, ids.filter(other => room.people[other].lists(language))) {
+        expect fullest_with(room, ids, group) < fullest(room, ids)
+      }
     }
   }
 }

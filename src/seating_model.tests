@@ -24,3 +24,31 @@ pub fn most_seated(room: Room, ids: [PersonId], allows_trio: Bool) -> Int {
 
   best
 }
+
+// Tries every seating, for the most tables and then the most people at them.
+pub fn fullest(room: Room, ids: [PersonId]) -> (Int, Int) {
+  a = ids.first() else return (0, 0)
+  var best = fullest(room, ids[1..])
+  for group in groups_around(a, ids).filter(one => can_talk(room, one)) {
+    best = max(best, fullest_with(room, ids, group))
+  }
+
+  best
+}
+
+pub fn fullest_with(room: Room, ids: [PersonId], group: [PersonId]) -> (Int, Int) {
+  (tables, seated) = fullest(room, ids.filter(id => not group.has(id)))
+  (tables + 1, seated + group.size)
+}
+
+// Every pair and trio that has `a` in it.
+pub fn groups_around(a: PersonId, ids: [PersonId]) -> List<List<PersonId>> {
+  others = ids.filter(id => id != a)
+  var groups = List<List<PersonId>>()
+  for at, b in others {
+    groups.push([a, b])
+    for c in others[at + 1..] { groups.push([a, b, c]) }
+  }
+
+  groups
+}
