@@ -109,6 +109,15 @@ test "partners change even if that takes everyone moving at once" {
   for id in 0..size { expect evening.tally.account(id).practiced == 24m }
 }
 
+test "someone gets a turn with their second helper, if the first would cost another a seat" {
+  var evening = started(room_with([
+    "P0: Urdu > Czech", "P1: Zulu > Irish", "P2: Zulu > Greek", "P3: Urdu > Irish",
+    "P4: Greek > Urdu", "P5: Czech > Zulu", "P6: Czech > Thai",
+  ]))
+  evening.advance(36m)
+  expect evening.tally.account(4).practiced > 0s
+}
+
 test "the trio passes around the room" {
   var evening = started(exchange_room(7)), times_in_trio = Map<PersonId, Int>()
   for _ in 0..7 {

@@ -186,7 +186,7 @@ fn benefit(group: [Guest], language: Language) -> Int {
 }
 
 // What half a round of practice is worth to someone. It's always positive.
-fn need(account: Account) -> Int {
+pub fn need(account: Account) -> Int {
   claim 0 < result < 3000
 
   1300

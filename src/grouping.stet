@@ -104,7 +104,7 @@ fn links_among(room: Room, waiting: [PersonId]) -> List<Link> {
   links
 }
 
-fn can_practice_with(room: Room, learner: PersonId, partner: PersonId) -> Bool {
+pub fn can_practice_with(room: Room, learner: PersonId, partner: PersonId) -> Bool {
   room.people[learner].practices.any(language => room.people[partner].lists(language))
 }
 

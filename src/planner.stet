@@ -27,17 +27,20 @@ const rounds_to_fade = 3
 // The most people who change seats in one trade.
 const longest_trade = 3
 
+// The most people in one plan for whom the search starts again, since each takes as long.
+const most_restarts = 4
+
 // Returns the pairs and trios to make of these people. Anyone who is left out is unmatched.
 pub fn Planner.groups(self, waiting: [PersonId]) -> List<Group> {
   proved require @room.knows(waiting) and grouping.are_different(waiting)
   claim can_have_tables(@room, waiting, result)
 
   var best = @search_from(waiting, @announced_pairs())
+  for wanted in @other_starts(waiting, best) {
+    invariant is_split(@room, waiting, best)
 
-  // A fresh start may find someone a seat that the announced pairs leave no way to.
-  if not @announced.is_empty() {
-    fresh = @search_from(waiting, [])
-    if @total(fresh) > @total(best) { best = fresh }
+    other = @search_from(waiting, wanted)
+    if @total(other) > @total(best) { best = other }
   }
 
   groups = best.filter(group => group.size > 1).sorted()
@@ -54,6 +57,36 @@ fn Planner.announced_pairs(self) -> List<Link> {
   }
 
   pairs
+}
+
+// Trades only reach seatings that are much like the first. So the search starts again without the
+// announced pairs, and with a partner to practice with for each of the neediest who have no turn.
+fn Planner.other_starts(self, waiting: [PersonId], groups: [Group]) -> List<List<Link>> {
+  proved require @room.knows(waiting) and is_split(@room, waiting, groups)
+
+  var starts = List<List<Link>>()
+  for learner in waiting.sorted_by(id => -fairness.need(@tally.account(id))) {
+    if groups.any(group => @gives_turn(group, learner)) { continue }
+    partners =
+      waiting.filter(id => id != learner and grouping.can_practice_with(@room, learner, id))
+    if partners.is_empty() { continue }
+
+    // A partner may leave someone else without a seat, so each round tries a different one first.
+    first = @tally.rounds % partners.size
+    starts.push((partners[first..] + partners[..first]).map(id => (learner, id)))
+  }
+
+  starts.truncate(most_restarts)
+  if not @announced.is_empty() { starts.push([]) }
+  starts
+}
+
+fn Planner.gives_turn(self, group: Group, id: PersonId) -> Bool {
+  proved require @room.knows(group)
+
+  if group.size < 2 or not group.has(id) { return false }
+  turns = fairness.choose_turns(fairness.guests(@room, @tally, group), @half) else return false
+  @room.people[id].practices.any(language => language == turns.first or language == turns.second)
 }
 
 // Starts with those of the `wanted` pairs that cost no table, and trades until no trade helps.
