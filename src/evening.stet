@@ -30,6 +30,9 @@ pub type Evening {
   claim if @upcoming is some(tables) { @room.can_seat(tables) }
   // Only time on the clock changes anyone's tally.
   claim every method except [advance] { identical(@tally.accounts, old @tally.accounts) }
+  // Nobody comes or goes, or has their details changed, unless the host says so.
+  claim every method except [check_in, check_out] { @room.present == old @room.present }
+  claim every method except [register, amend] { @room.people == old @room.people }
 
 pub fn Evening.new(take room: Room, take tally: Tally, round_length: Duration) -> Evening {
   require round_length >= 1m
@@ -201,20 +204,30 @@ pub spec fn is_undisturbed(before: Evening, after: Evening) -> Bool {
 
 pub fn Evening.register(edit self, person: Person) -> PersonId {
   claim is_undisturbed(old self, self)
-  claim if succeeds { not @room.present.has(result) }
+  claim if succeeds {
+    not @room.present.has(result) and result == old @room.people.size
+  }
+
+  claim @room.people == if succeeds { old @room.people + [person] } else { old @room.people }
 
   @room.register(person)
 }
 
 pub fn Evening.amend(edit self, id: PersonId, person: Person) {
   claim is_undisturbed(old self, self)
+  claim @room.people.size == old @room.people.size and every at, details in @room.people {
+    details == if succeeds and at == id { person } else { (old @room.people)[at] }
+  }
 
   @room.amend(id, person)
   @adjust(@upcoming.take())
 }
 
 pub fn Evening.check_in(edit self, id: PersonId) {
-  claim @room.present.has(id)
+  claim every other: PersonId {
+    @room.present.has(other) == (other == id or (old @room.present).has(other))
+  }
+
   claim is_undisturbed(old self, self)
 
   @room.arrive(id)
@@ -222,7 +235,11 @@ pub fn Evening.check_in(edit self, id: PersonId) {
 }
 
 pub fn Evening.check_out(edit self, id: PersonId) {
-  claim not @room.present.has(id)
+  claim every other: PersonId {
+    @room.present.has(other) == (other != id and (old @room.present).has(other))
+  }
+
+  claim @phase == old @phase and @round == old @round and @elapsed == old @elapsed
   claim every table in old @room.tables { table.members.has(id) or @room.tables.has(table) }
 
   // Even after the switch, if one of the two who are left of a trio has had the first half, the
