@@ -1,6 +1,7 @@
 # Notes
 
 ## Open questions
+- **May people who match be sent to the host, so that someone else gets a turn?** Here, never: rule 4 comes before the tally. So someone can help all evening, every week, with a speaker of their own language in the room. If Ana (speaks Spanish, practices English) and Ben (the reverse) are joined by Cy (practices English, has no Spanish), the trio only ever uses English, and Ben never practices. The same goes for two helpers who could help each other, but each have a learner with nobody else. The alternative is for Cy to sit out a round once Ben is owed enough.
 - **What counts as a match?** Here, people match if they all list a language that at least one of them is practicing. Two learners may practice together. Two people who only share a language that both speak don't match.
 - **May an even room have trios?** Here it may, if the languages leave someone over, as with three people for Spanish and three for Japanese. A trio never replaces a possible pair.
 - **May a late arrival join a pair as its third?** Here, not until the next round. They sit with the host, or start a new table with someone else who is waiting.
@@ -18,7 +19,7 @@
 
 ## Other rules
 - Someone is owed the time that they've helped, less the time that they've practiced. Learners with no speaker at their table help each other, so that time counts as both.
-- Time with the host, in a pause or skipped isn't counted, and nor is time at a table where a change of details has left nobody practicing. The host's table has no set language.
+- Time with the host, in a pause, suspended by Ctrl-Z or skipped isn't counted, and nor is time at a table where a change of details has left nobody practicing. The host's table has no set language.
 - A whole round goes to one side only if they're owed, and the other is ahead, by more than half a round. In a trio, that's asked of everyone who has something to practice there. A table with only one suitable language doesn't switch either.
 - At the start of a round, the language that's needed more comes first. At a table that opens later, it gets the second half, which is then the longer.
 - When someone leaves a trio, the other two carry on if they have a language. They keep the trio's languages where they can, but if one of them would then have no turn, that one gets the other half, at once if it has begun. Someone left alone joins the host, or anyone who is waiting and matches.
@@ -26,7 +27,7 @@
 - The next tables are shown for the last minute, or the last quarter of a round that's under four minutes. If someone comes or goes then, announced pairs are kept where they can be.
 - If a round would have no tables, the clock stops until the host starts it again.
 - The clock shrinks to leave room for the tables. Tables or people with the host that still don't fit are shown in pages of five seconds.
-- Names have to differ by more than case. A language is spoken or practiced, not both, and can't be removed from someone whose table is using it.
-- There are 62 check-in keys. After that, an arrival takes the key of whoever has been away longest, and anyone without one is checked in from the list.
+- Names have to differ by more than case. Only the ASCII comma separates languages. A language is spoken or practiced, not both, and can't be removed from someone whose table is using it.
+- There are 62 check-in keys. After that, an arrival takes the key of the absent person who has gone longest without a table, and anyone without one is checked in from the list.
 - Who is present isn't saved, so the host checks people in again after a restart.
 - A damaged tally, or one that another clock is using, stops the program from starting. If a save fails, the evening goes on with a warning, and a tally that's still unsaved at the end is printed.

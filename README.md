@@ -20,19 +20,21 @@ The tally is saved in the folder's tally.json every five seconds, and at the end
 ## What's proved
 The numbers are those of the rules in NOTES.md. `stet prove --list-claims` lists the claims.
 
-- **One place each (1).** Everyone here is in one pair or trio, or with the host, and nobody who has left has a place. That also holds of the places that the wall is given to draw, and of the next round's tables. Drawing them is only tested.
+- **One place each (1).** Everyone here is in one pair or trio, or with the host, and nobody who has left has a place. That also holds of the places that the wall is given to draw, and of the next round's tables. Only a check-in or a check-out changes who is here, and only for that person. Drawing the places, and which key is whose, are only tested.
 - **Listed languages (2).** Everyone at a table lists both of its languages, even after a change of details. When a table opens, each of its languages is practiced by someone there.
 - **Planning doesn't stop the clock (1, 2).** Every table that's planned can be opened. Nothing panics as time passes, apart from what the claim on `Evening.advance` lists: the counts of rounds and table numbers, a division by the rounds since two people met, the depth of a trade, and the graph library. That planning ends, and soon, is only tested.
-- **Nothing is broken up (3).** No key in the form or the tally list, and no check-in key, changes an open table's number, people or languages, or moves or stops the clock. That covers adding someone and changing their details. A confirmed check-out leaves the other tables as they were, and time passing changes no table before the round ends. That the form's changes take effect is only tested.
+- **Nothing is broken up (3).** No key in the form or the tally list, and no check-in key, changes an open table's number, people or languages, or moves or stops the clock. That covers adding someone and changing their details. A confirmed check-out leaves the other tables as they were, and time passing changes no table before the round ends. Details that the evening accepts are stored for that person alone. Getting them there from the form is only tested.
 - **Time is counted as it's spent (5).** As the clock runs within a round, each person is credited with practice while their table uses a language that they're learning, and with help while someone else there is learning one that they speak, or that nobody there speaks. The languages switch at halfway. Nothing else changes anyone's times, and a stopped clock doesn't either. Reading the real time, and the one tick that spans two rounds, are only tested.
 - **The times come back (5).** If the text that was saved is accepted, it has as many people, in the same order, each with the same practice and help. The tally only starts afresh if there's no file. That the file is accepted, that names, languages, keys and meetings come back, and when and where it's saved, are only tested.
-- **Each gets a turn (6).** At every pair's table that opens before the switch, each one who could practice with the other has one of its two halves. That includes the start of a round, late arrivals and two who are left of a trio. The exception is someone who is ahead by more than half a round and has practiced for half a round tonight, with a partner who is owed more than half. After the switch, if one of the two who are left of a trio had its first language, the other gets the rest, with the same exception. This goes by the details and the tally at the moment when the table opens, and a half that has begun is only what's left of it.
+- **Each gets a turn (6).** At every pair's table that opens before the switch, each one who could practice with the other has one of its two halves. That includes the start of a round, late arrivals and two who are left of a trio. The exception is someone who is ahead by more than half a round and has practiced for half a round tonight, with a partner who is owed more than half. After the switch, if one of the two who are left of a trio had its first language, the other gets the rest, with the same exception. This goes by the details and the tally at the moment when the table opens, and a half that has begun is only what's left of it, which may be seconds. A language that both are learning counts as a turn for both. Nothing is proved of turns in a trio.
 
 ## What's checked as it runs
-Each table is still checked against rules 1 and 2 as it opens, though that's proved to pass. The graph library's matching is only used to choose among pairs that are known to be good. The people and keys in tally.json are checked as they're read.
+Each table is still checked against rules 1 and 2 as it opens, though that's proved to pass. The graph library's matching is only used to choose among pairs that are known to be good. The people, keys and round numbers in tally.json are checked as they're read.
 
 ## What's only tested
-- **As many tables as can be (4).** The proofs would allow a planner that left everyone with the host. Its tables and trios are compared with a search of every seating in rooms of up to ten, and at the start of a round after people have come and gone.
+- **As many tables as can be (4).** The proofs would allow a planner that left everyone with the host. It's compared with a search of every seating that has at most one trio, in rooms of up to ten, and at the start of a round after people have come and gone. Where seating everyone takes several trios, it may miss a way to.
 - **Fresh partners and scarce helpers (7),** and repaid debts, by examples, generated rooms and simulated seasons. The planner looks for a good seating, which may not be the best.
+- **Nobody helps all evening needlessly.** In 2,000 generated rooms of up to ten, someone goes without practice only if their turn would cost a table or a seat. That does happen, and it's the first question in NOTES.md.
+- **Announced tables stand** while unrelated people come and go, and a pair that forms mid-round gives its longer turn to whoever is owed more.
 - **The screen.** On screens from 60 by 20 to 200 by 50, with the form or the tally list open too, everyone's name is found under their own place, and the help for the keys is shown.
 - The keys, the bell and saving, including after a signal, a power loss or a full disk. test/run.stet takes 101 guests through the built program.

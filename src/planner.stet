@@ -1,5 +1,6 @@
 // Decides who sits with whom. It starts from groups that seat as many as they can, and has people
-// trade seats for as long as that gives fresher partners or more practice to those who need it.
+// trade seats for as long as that gives fresher partners or more practice to those who need it. It
+// keeps the best result of a few such starts.
 part proofs/planner
 
 import ./fairness
