@@ -1,7 +1,7 @@
 # Notes
 
 ## Open questions
-- **May people who match be sent to the host, so that someone else gets a turn?** Here, never: rule 4 comes before the tally. So someone can help all evening, every week, with a speaker of their own language in the room. If Ana (speaks Spanish, practices English) and Ben (the reverse) are joined by Cy (practices English, has no Spanish), the trio only ever uses English, and Ben never practices. The same goes for two helpers who could help each other, but each have a learner with nobody else. The alternative is for Cy to sit out a round once Ben is owed enough.
+- **May people who match be sent to the host, so that someone else gets a turn?** Here, never: rule 4 comes before the tally. So someone can help all evening, every week, though someone who could help them is in the room. If Ana (speaks Spanish, practices English) and Ben (the reverse) are joined by Cy (practices English, has no Spanish), the trio only ever uses English, and Ben never practices. The same goes for two helpers who could help each other, but each have a learner with nobody else. The alternative is for Cy to sit out a round once Ben is owed enough.
 - **What counts as a match?** Here, people match if they all list a language that at least one of them is practicing. Two learners may practice together. Two people who only share a language that both speak don't match.
 - **May an even room have trios?** Here it may, if the languages leave someone over, as with three people for Spanish and three for Japanese. A trio never replaces a possible pair.
 - **May a late arrival join a pair as its third?** Here, not until the next round. They sit with the host, or start a new table with someone else who is waiting.
