@@ -1,12 +1,7 @@
 # Notes
 
 ## Open questions
-- **May people who match be sent to the host, so that someone else gets a turn?** Here, never: rule 4 comes before the tally. So someone can help all evening, every week, though someone who could help them is in the room. If Ana (speaks Spanish, practices English) and Ben (the reverse) are joined by Cy (practices English, has no Spanish), the trio only ever uses English, and Ben never practices. The same goes for two helpers who could help each other, but each have a learner with nobody else. The alternative is for Cy to sit out a round once Ben is owed enough.
-- **What counts as a match?** Here, people match if they all list a language that at least one of them is practicing. Two learners may practice together. Two people who only share a language that both speak don't match.
-- **May an even room have trios?** Here it may, if the languages leave someone over, as with three people for Spanish and three for Japanese. A trio never replaces a possible pair.
-- **May a late arrival join a pair as its third?** Here, not until the next round. They sit with the host, or start a new table with someone else who is waiting.
-- **What is half of a round that's already under way?** Here, every table switches with the room's bell. So at a pair that forms during the first half, the first turn is only what's left of that half, and a pair that forms after the switch has time for one turn. The tally carries the difference.
-- **Should a change of details alter a table's languages in the middle of a round?** Here, rule 3 comes before rule 6, so a language that's added then isn't used until the person's next table.
+None.
 
 ## Rules that must always hold
 1. Everyone who is here has exactly one place: a pair, a trio or the host's table. Nobody who has left has one.
@@ -18,6 +13,12 @@
 7. Other things being equal, I get a fresh partner, and a scarce helper goes to whoever has had less practice.
 
 ## Other rules
+- People match if they all list a language that at least one of them is practicing. Two learners may practice together. Two people who only share a language that both speak don't match.
+- A seat comes before a turn. People who match are never sent to the host so that someone else can practice, and the tally carries the debt. If Ana (speaks Spanish, practices English) and Ben (the reverse) are joined by Cy (practices English, has no Spanish), the trio only uses English. Likewise, two helpers who could help each other stay apart if each has a learner with nobody else.
+- An even room has trios if the languages leave someone over, as with three people for Spanish and three for Japanese. A trio never replaces a possible pair.
+- A late arrival doesn't join a pair as its third until the next round. They sit with the host, or start a new table with someone else who is waiting.
+- Every table switches with the room's bell. So at a pair that forms during the first half, the first turn is only what's left of that half, and a pair that forms after the switch has time for one turn. The tally carries the difference.
+- A change of details doesn't alter a table's languages in the middle of a round, since rule 3 comes before rule 6. A language that's added then isn't used until the person's next table.
 - Someone is owed the time that they've helped, less the time that they've practiced. Learners with no speaker at their table help each other, so that time counts as both.
 - Time with the host, in a pause, suspended by Ctrl-Z or skipped isn't counted, and nor is time at a table where a change of details has left nobody practicing. The host's table has no set language.
 - A whole round goes to one side only if they're owed, and the other is ahead, by more than half a round. In a trio, that's asked of everyone who has something to practice there. A table with only one suitable language doesn't switch either.

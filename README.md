@@ -2,6 +2,8 @@
 
 A wall clock for a language exchange evening, in a full-screen terminal. It pairs whoever is here, calls the language switch halfway through each round, and shows everyone their next table for the last minute. It favors fresh partners and people who have had little practice, and keeps a tally so that this week's unfairness is repaired next week.
 
+A seat comes before a turn: nobody who matches is sent to the host so that someone else can practice. In a very small room, someone may therefore help all evening. The tally carries what they're owed.
+
     stet build
     tmp/main                                  # rounds of 12 minutes, with the tally in ./language-table
     tmp/main --minutes 20 --folder thursdays
@@ -34,7 +36,7 @@ Each table is still checked against rules 1 and 2 as it opens, though that's pro
 ## What's only tested
 - **As many tables as can be (4).** The proofs would allow a planner that left everyone with the host. It's compared with a search of every seating that has at most one trio, in rooms of up to ten, and at the start of a round after people have come and gone. Where seating everyone takes several trios, it may miss a way to.
 - **Fresh partners and scarce helpers (7),** and repaid debts, by examples, generated rooms and simulated seasons. The planner looks for a good seating, which may not be the best.
-- **Nobody helps all evening needlessly.** In 2,000 generated rooms of up to ten, someone goes without practice only if their turn would cost a table or a seat. That does happen, and it's the first question in NOTES.md.
+- **Nobody helps all evening needlessly.** In 2,000 generated rooms of up to ten, someone goes without practice only if their turn would cost a table or a seat. That does happen, since a seat comes before a turn.
 - **Announced tables stand** while unrelated people come and go, and a pair that forms mid-round gives its longer turn to whoever is owed more.
 - **The screen.** On screens from 60 by 20 to 200 by 50, with the form or the tally list open too, everyone's name is found under their own place, and the help for the keys is shown.
 - The keys, the bell and saving, including after a signal, a power loss or a full disk. test/run.stet takes 101 guests through the built program.
