@@ -63,6 +63,23 @@ test "the file has the time that has passed, less at most five seconds after a p
   })
 }
 
+test "a frozen machine saves no time for rounds that nobody was told of" with scenarios {
+  scenarios.run(main.main, autostart: false, () => {
+    clock = start_command("--minutes 1", has_terminal: true)
+    press(clock, ana_and_ben + " ", "ENGLISH then Spanish")
+    scenarios.wait(2s)
+    (frozen, counted) = each((130s, 3s), (25s, 28s))
+    scenarios.main_host().pause(frozen)
+    scenarios.wait(frozen + 1s)
+    expect screen(clock).contains("Round 1")
+    clock.type_text("\x1b\r")
+    _ = clock.wait_for_exit(5s)
+
+    (practiced, helped) = saved_times()
+    expect practiced == helped and (practiced - counted).abs() <= 200ms
+  })
+}
+
 test "a second clock can't share a tally, but can have its own" with scenarios {
   scenarios.run(main.main, autostart: false, () => {
     first = start_command("", has_terminal: true)

@@ -3,7 +3,7 @@ import ./evening { Evening }
 import ./fixtures { room_with }
 import ./keys { Keys }
 import ./room { PersonId, Room, Table }
-import ./tally { Tally }
+import ./tally { Account, Tally }
 
 const escape = "\x1b"
 const down = "\x1b[B"
@@ -28,9 +28,16 @@ fn Wall.press(edit self, keys: Str) -> Text {
   @session.render((edit provider) => with ui.View = edit provider { show(edit @app) }).text()
 }
 
-fn Wall.wait(edit self, time: Duration) -> Text {
+// The program doesn't run at all for this long.
+fn Wall.freeze(edit self, time: Duration) -> Text {
   @session.advance(time)
   @press("")
+}
+
+// The program keeps running, though to save work it's only drawn every 30 seconds.
+fn Wall.wait(edit self, time: Duration) -> Text {
+  for _ in 0..time / 30s { _ = @freeze(30s) }
+  @freeze(time % 30s)
 }
 
 test "an empty room says how to begin" {
@@ -53,6 +60,17 @@ test "the first tables are shown before Space starts the clock" {
   _ = wall.press(" ")
   expect wall.wait(1m).contains("5:00 PAUSED")
   expect wall.press(" >").contains("SWITCH LANGUAGES")
+}
+
+test "an hour for which the program was frozen isn't counted, but 30 seconds are" {
+  (frozen, left, counted) = each((1h, "5:45", 15s), (30s + 1ms, "5:45", 15s), (30s, "5:15", 45s))
+  var wall = Wall(new_ana + new_ben + " ")
+  _ = wall.wait(10s)
+  _ = wall.freeze(frozen)
+  expect wall.wait(5s).contains("Round 1 · {left} until languages switch")
+  tally = wall.app.evening.tally
+  expect tally.account(0) == Account { practiced: counted, practiced_tonight: counted }
+  expect tally.account(1) == Account { helped: counted }
 }
 
 test "typing in the form triggers no keys, and the clock and the tables carry on" {
