@@ -26,6 +26,19 @@ pub data App {
 }
 
 pub fn App.tick(edit self, running_time: Duration) {
+  // **A long freeze counts for nothing,** now or at a later tick.
+  spec stretch = running_time - old @last_tick
+  claim if stretch > 30s { identical(@evening, old @evening) }
+  claim @last_tick == running_time
+
+  // A shorter one is counted in full.
+  spec before = old @evening
+  claim if before.phase is :running
+      and 0s <= stretch <= 30s
+      and before.elapsed + stretch < before.round_length {
+    @evening.elapsed == before.elapsed + stretch and evening.is_tallied(before, @evening)
+  }
+
   @evening.advance(running_time - @last_tick)
   @last_tick = running_time
 }

@@ -131,7 +131,7 @@ pub fn Evening.advance(edit self, time: Duration) {
 
 // **The tally keeps up with the clock.** The time between these two points in a round has been
 // counted in the first language up to halfway, and in the second from there.
-spec fn is_tallied(before: Evening, after: Evening) -> Bool {
+pub spec fn is_tallied(before: Evening, after: Evening) -> Bool {
   halfway = before.round_length / 2
   first = min(after.elapsed, halfway) - min(before.elapsed, halfway)
   second = max(after.elapsed, halfway) - max(before.elapsed, halfway)

@@ -16,6 +16,9 @@ import ./view
 // No table gets round what's proved of the ones that the evening opens.
 claim never uses room.Room.open_table except [evening.Evening.open_tables]
 
+// No time gets round what's proved of a tick.
+claim never uses evening.Evening.advance except [app.App.tick]
+
 type Minutes = Int where it >= 1
 
 // Pairs the people at a language exchange, and times their rounds.

@@ -73,6 +73,21 @@ test "an hour for which the program was frozen isn't counted, but 30 seconds are
   expect tally.account(1) == Account { helped: counted }
 }
 
+test "an evening goes as it would have without its long freezes, whatever is typed during them" (
+  steps: List<(u8, u16, u8)>,
+) {
+  var frozen = Wall(new_ana + new_ben + " "), steady = Wall(new_ana + new_ben + " ")
+  for (seconds, excess, choice) in steps.first_items(10) {
+    keys = ["", " ", ">", "=", "b\r"][choice % 5]
+    _ = frozen.wait(1s * seconds)
+    frozen.session.advance(30s + 1ms + 100ms * excess)
+    _ = frozen.press(keys)
+    _ = steady.wait(1s * seconds)
+    _ = steady.press(keys)
+    expect frozen.app.evening == steady.app.evening
+  }
+}
+
 test "typing in the form triggers no keys, and the clock and the tables carry on" {
   var wall = Wall(new_ana + new_ben + " +a b>")
   expect wall.wait(1m).contains(each("5:00 until", "Table 1", "a b>"))
