@@ -11,6 +11,7 @@ None.
 5. The tally counts the time that I really spent practicing and helping, and it's still there next week.
 6. If my partner and I can help each other, we each get half the round, unless I'm ahead on the tally, they're owed, and I've already had a turn tonight.
 7. Other things being equal, I get a fresh partner, and a scarce helper goes to whoever has had less practice.
+8. The tally never gains time from a stretch of more than 30 seconds in which the program wasn't running, whatever the cause. The clock carries on from where it stood.
 
 ## Other rules
 - People match if they all list a language that at least one of them is practicing. Two learners may practice together. Two people who only share a language that both speak don't match.
@@ -21,6 +22,7 @@ None.
 - A change of details doesn't alter a table's languages in the middle of a round, since rule 3 comes before rule 6. A language that's added then isn't used until the person's next table.
 - Someone is owed the time that they've helped, less the time that they've practiced. Learners with no speaker at their table help each other, so that time counts as both.
 - Time with the host, in a pause, suspended by Ctrl-Z or skipped isn't counted, and nor is time at a table where a change of details has left nobody practicing. The host's table has no set language.
+- A freeze is measured from the clock's last tick, and there are five a second. So one that's within 0.2 seconds of the limit in rule 8 may count as over it.
 - A whole round goes to one side only if they're owed, and the other is ahead, by more than half a round. In a trio, that's asked of everyone who has something to practice there. A table with only one suitable language doesn't switch either.
 - At the start of a round, the language that's needed more comes first. At a table that opens later, it gets the second half, which is then the longer.
 - When someone leaves a trio, the other two carry on if they have a language. They keep the trio's languages where they can, but if one of them would then have no turn, that one gets the other half, at once if it has begun. Someone left alone joins the host, or anyone who is waiting and matches.

@@ -19,6 +19,8 @@ A seat comes before a turn: nobody who matches is sent to the host so that someo
 
 The tally is saved in the folder's tally.json every five seconds, and at the end. To forget someone, delete their entry while the clock isn't running.
 
+If the program doesn't run for more than 30 seconds at a stretch, whatever the cause, none of that stretch is counted, and the clock carries on from where it stood. A freeze of 30 seconds or less counts as talk, unless it's by Ctrl-Z, which always stops the clock.
+
 ## What's proved
 The numbers are those of the rules in NOTES.md. `stet prove --list-claims` lists the claims.
 
@@ -27,6 +29,7 @@ The numbers are those of the rules in NOTES.md. `stet prove --list-claims` lists
 - **Planning doesn't stop the clock (1, 2).** Every table that's planned can be opened. Nothing panics as time passes, apart from what the claim on `Evening.advance` lists: the counts of rounds and table numbers, a division by the rounds since two people met, the depth of a trade, and the graph library. That planning ends, and soon, is only tested.
 - **Nothing is broken up (3).** No key in the form or the tally list, and no check-in key, changes an open table's number, people or languages, or moves or stops the clock. That covers adding someone and changing their details. A confirmed check-out leaves the other tables as they were, and time passing changes no table before the round ends. Details that the evening accepts are stored for that person alone. Getting them there from the form is only tested.
 - **Time is counted as it's spent (5).** As the clock runs within a round, each person is credited with practice while their table uses a language that they're learning, and with help while someone else there is learning one that they speak, or that nobody there speaks. The languages switch at halfway. Nothing else changes anyone's times, and a stopped clock doesn't either. Reading the real time, and the one tick that spans two rounds, are only tested.
+- **A long freeze isn't counted (8).** A tick that comes more than 30 seconds after the last one changes neither the clock nor the tally, and the next is measured from it. One that comes sooner, within a running round, is counted in full. Time has no other way into the tally. That each tick is given the real time is only tested.
 - **The times come back (5).** If the text that was saved is accepted, it has as many people, in the same order, each with the same practice and help. The tally only starts afresh if there's no file. That the file is accepted, that names, languages, keys and meetings come back, and when and where it's saved, are only tested.
 - **Each gets a turn (6).** At every pair's table that opens before the switch, each one who could practice with the other has one of its two halves. That includes the start of a round, late arrivals and two who are left of a trio. The exception is someone who is ahead by more than half a round and has practiced for half a round tonight, with a partner who is owed more than half. After the switch, if one of the two who are left of a trio had its first language, the other gets the rest, with the same exception. This goes by the details and the tally at the moment when the table opens, and a half that has begun is only what's left of it, which may be seconds. A language that both are learning counts as a turn for both. Nothing is proved of turns in a trio.
 

@@ -4,6 +4,9 @@ import ./keys { Keys }
 import ./person { Person }
 import ./room { PersonId }
 
+// If the program hasn't run for longer than this, it can't know whether people went on talking.
+const max_gap = 30s
+
 // Someone's details as they're being typed. `id` is none for someone new.
 pub data Form {
   id: PersonId? = none,
@@ -21,7 +24,7 @@ pub data App {
   keys: Keys,
   desk: Desk = :idle,
   selected_row: Size = 0,
-  // The program's running time when the evening was last advanced.
+  // The program's running time at the last tick.
   last_tick: Duration = 0s,
 }
 
@@ -39,7 +42,8 @@ pub fn App.tick(edit self, running_time: Duration) {
     @evening.elapsed == before.elapsed + stretch and evening.is_tallied(before, @evening)
   }
 
-  @evening.advance(running_time - @last_tick)
+  gap = running_time - @last_tick
+  if gap <= max_gap { @evening.advance(gap) }
   @last_tick = running_time
 }
 

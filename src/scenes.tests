@@ -66,7 +66,8 @@ test "the file has the time that has passed, less at most five seconds after a p
 test "a frozen machine saves no time for rounds that nobody was told of" with scenarios {
   scenarios.run(main.main, autostart: false, () => {
     clock = start_command("--minutes 1", has_terminal: true)
-    press(clock, ana_and_ben + " ", "ENGLISH then Spanish")
+    press(clock, ana_and_ben, "ENGLISH then Spanish")
+    clock.type_text(" ")
     scenarios.wait(2s)
     (frozen, counted) = each((130s, 3s), (25s, 28s))
     scenarios.main_host().pause(frozen)
