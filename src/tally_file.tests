@@ -49,6 +49,26 @@ test "someone can be added to the file or deleted from it by hand" {
   expect room.people[0].speaks == ["Thai"] and tally.last_met.is_empty()
 }
 
+test "an entry that was saved with another keyboard's comma is split, and keeps its times" {
+  mei = `{"name":"Mei","speaks":["中文，english"],"practices":["Spanish"],"helped_seconds":600}`
+  (room, tally, _) = restored(`{"people":[` + mei + "]}")
+  expect room.people[0].speaks == ["中文", "English"] and room.people[0].practices == ["Spanish"]
+  expect tally.account(0) == Account { helped: 600s }
+}
+
+test "if that leaves details that the form would refuse, the file is refused, with their name" {
+  (languages, problem) = each(
+    (
+      `"speaks":["中文，english"],"practices":["English"]`,
+      "English can be spoken or practiced, but not both.",
+    ),
+    (`"speaks":["、"]`, "At least one language is needed."),
+  )
+  expect restored(`{"people":[{"name":"Mei",` + languages + "}]}") fails Unusable {
+    reason: "Mei: {problem}",
+  }
+}
+
 test "a file that breaks a rule is refused" {
   ana = `{"name":"Ana","key":"a","speaks":["Thai"]}`
   other = each(

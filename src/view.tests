@@ -118,6 +118,16 @@ test "a form that's refused says why, and can be mended" {
   expect not wall.press(escape).contains("Cy")
 }
 
+test "commas from other keyboards separate languages in both lines of the form" {
+  var wall = Wall(new_ana)
+  expect wall.press("+Mei\r中文，English\rSpanish، French、Thai\r").contains("Table 1")
+  mei = wall.app.evening.room.people[1]
+  expect mei.speaks == ["中文", "English"] and mei.practices == ["Spanish", "French", "Thai"]
+  expect wall.press(" ").contains("ENGLISH then Spanish")
+  expect wall.press("+Lu\r中文，English\rEnglish\r")
+    .contains("English can be spoken or practiced, but not both.")
+}
+
 test "someone at a table is checked out only after Enter" {
   var wall = Wall(new_ana + new_ben + " ")
   expect wall.press("aaa").contains("Is Ana leaving?")
