@@ -21,3 +21,24 @@ test "a language keeps its spelling when it's entered again" (typed: Text) {
   languages = parse_languages(each(typed, "ısık", "İngilizce", "ßa", "ǆ", "ΐ", "ı\u{301}"))
   expect parse_languages(languages.join(", ")) == languages
 }
+
+const commas = [",", "\u{FF0C}", "\u{3001}", "\u{60C}"]
+
+test "any mix of commas lists the same languages as the ASCII one" (entries: List<(Text, u8)>) {
+  mixed = entries.map(((entry, comma)) => entry + commas[comma % 4]).join("") + "Thai"
+  plain = entries.map(((entry, _)) => entry + ",").join("") + "Thai"
+  expect Person("Mei", mixed, "") == Person("Mei", plain, "")
+  expect Person("Mei", "", mixed) == Person("Mei", "", plain)
+}
+
+test "those four commas are the only characters that separate languages" {
+  for code in 0..0x20000 {
+    char = Char.of(u32(code)) else continue
+    expect parse_languages("a{char}b").size == if commas.has("{char}") { 2 } else { 1 }
+  }
+}
+
+test "a name keeps its commas" {
+  name = "Li{commas[each(0..4)]}Mei"
+  expect Person(name, "Thai", "").name == name
+}
