@@ -30,7 +30,8 @@ None.
 - The next tables are shown for the last minute, or the last quarter of a round that's under four minutes. If someone comes or goes then, announced pairs are kept where they can be.
 - If a round would have no tables, the clock stops until the host starts it again.
 - The clock shrinks to leave room for the tables. Tables or people with the host that still don't fit are shown in pages of five seconds.
-- Names have to differ by more than case. Only the ASCII comma separates languages. A language is spoken or practiced, not both, and can't be removed from someone whose table is using it.
+- Names have to differ by more than case. A language is spoken or practiced, not both, and can't be removed from someone whose table is using it.
+- The commas `,`, `，` (U+FF0C), `、` (U+3001) and `،` (U+060C) separate languages, in the form and inside an entry of tally.json, but not in a name. If that leaves details in the file that the form would refuse, the tally is refused as damaged, naming the person.
 - There are 62 check-in keys. After that, an arrival takes the key of the absent person who has gone longest without a table, and anyone without one is checked in from the list.
 - Who is present isn't saved, so the host checks people in again after a restart.
 - A damaged tally, or one that another clock is using, stops the program from starting. If a save fails, the evening goes on with a warning, and a tally that's still unsaved at the end is printed.

@@ -49,7 +49,7 @@ pub fn Person.is_named(self, name: Str) -> Bool {
 
 fn parse_languages(typed: Str) -> List<Language> {
   var languages = List<Language>()
-  for entry in typed.split(',') {
+  for entry in unicode.split_where(typed, is_comma) {
     key = unicode.name_key(entry)
 
     // A capital may combine with an accent that its small letter doesn't.
@@ -59,6 +59,9 @@ fn parse_languages(typed: Str) -> List<Language> {
 
   languages
 }
+
+// The others are the full-width, ideographic and Arabic commas.
+fn is_comma(char: Char) -> Bool { char is ',' | '\u{FF0C}' | '\u{3001}' | '\u{60C}' }
 
 fn capitalized(word: Str) -> Text {
   var text = ""
