@@ -6,6 +6,7 @@ import ./room { PersonId, Room, Table }
 import ./tally { Account, Tally }
 
 const escape = "\x1b"
+const backspace = "\x7f"
 const down = "\x1b[B"
 const new_ana = "+Ana\rspanish\renglish\r"
 const new_ben = "+Ben\renglish\rspanish\r"
@@ -147,6 +148,17 @@ test "someone can be checked out and have their details changed from the list" {
   expect wall.press("*").contains("Change details")
   expect wall.press("ny\r, welsh\r\r").contains("Not here:  [b]Benny")
   expect wall.app.evening.room.people[0].speaks == ["English", "Welsh"]
+}
+
+test "a table that a change of details leaves with no learner stays, and its people chat" {
+  var wall = Wall("+Ana\rEnglish\rSpanish\r+Ben\rSpanish\r\r ")
+  expect wall.wait(1m).contains("Ana practices")
+  before = wall.app.evening
+  _ = wall.press("=*\r, Spanish\r" + backspace.repeat("Spanish".size) + "\r")
+  expect wall.app.evening.room.people[0].speaks == ["English", "Spanish"]
+  expect wall.wait(each(1m, 6m)).contains(each("SPANISH no switch", "Ana chats", "Ben chats"))
+  expect wall.app.evening.room.tables == before.room.tables
+  expect wall.app.evening.tally.accounts == before.tally.accounts
 }
 
 test "quitting is confirmed" {
