@@ -1,14 +1,19 @@
-import ./fixtures { exchange_room, room_with }
+import ./fixtures { Skills, exchange_room, person_with, room_of, room_with }
 import ./room { Room }
 import ./tally { Tally }
 
 // `time` is how long the first round has run.
 fn board_text(room: Room, time: Duration, size: (Int, Int) = (80, 16)) -> Text {
-  var evening = Evening(room, Tally {}, 12m), keys = Keys(), session = ui.Session.new(size)
-  for id in room.present { keys.assign(id, room, evening.tally) }
+  var evening = Evening(room, Tally {}, 12m)
   evening.start_or_pause()
   evening.advance(time)
-  session.advance(time)
+  drawn(evening, size)
+}
+
+fn drawn(evening: Evening, size: (Int, Int)) -> Text {
+  var keys = Keys(), session = ui.Session.new(size)
+  for id in evening.room.present { keys.assign(id, evening.room, evening.tally) }
+  session.advance(evening.elapsed)
   session
     .render((edit provider) => with ui.View = edit provider { Board { evening, keys }.show() })
     .text()
@@ -34,6 +39,34 @@ test "a card has the language, the one to come, and who is practicing" {
 test "the language and the roles change at the switch" {
   text = board_text(pair_and_stranger(), 6m)
   expect text.contains(each("SPANISH", "Ana helps", "Ben practices")) and not text.contains("then")
+}
+
+test "the word beside each name says what the tally is counting, whatever details are changed" (
+  crowd: [Skills; 5],
+  changes: List<(u8, Skills)>,
+) {
+  var evening = Evening(room_of(crowd), Tally {}, 12m)
+  evening.start_or_pause()
+  for (n, skills) in changes {
+    evening.amend(n % 5, person_with("P{n % 5}", skills)) catch :language_in_use {}
+  }
+
+  evening.advance(each(0m, 6m))
+  text = drawn(evening, (80, 16))
+  before = evening.tally
+  evening.advance(1s)
+  for id in evening.room.tables.flat_map(table => table.members) {
+    (was, now) = (before.account(id), evening.tally.account(id))
+    word = if now.practiced > was.practiced {
+      "practices"
+    } else if now.helped > was.helped {
+      "helps"
+    } else {
+      "chats"
+    }
+
+    expect text.contains("P{id} {word}")
+  }
 }
 
 test "a table that doesn't switch says so" {
