@@ -28,6 +28,7 @@ None.
 - When someone leaves a trio, the other two carry on if they have a language. They keep the trio's languages where they can, but if one of them would then have no turn, that one gets the other half, at once if it has begun. Someone left alone joins the host, or anyone who is waiting and matches.
 - Checking out someone who is at a table has to be confirmed.
 - The next tables are shown for the last minute, or the last quarter of a round that's under four minutes. If someone comes or goes then, announced pairs are kept where they can be.
+- A card says "practices" or "helps" beside each name, or "chats" beside all of them while nobody there is practicing its current language. While the next tables are shown, their arrows take the place of those words.
 - If a round would have no tables, the clock stops until the host starts it again.
 - The clock shrinks to leave room for the tables. Tables or people with the host that still don't fit are shown in pages of five seconds.
 - Names have to differ by more than case. A language is spoken or practiced, not both, and can't be removed from someone whose table is using it.

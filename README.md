@@ -41,5 +41,5 @@ Each table is still checked against rules 1 and 2 as it opens, though that's pro
 - **Fresh partners and scarce helpers (7),** and repaid debts, by examples, generated rooms and simulated seasons. The planner looks for a good seating, which may not be the best.
 - **Nobody helps all evening needlessly.** In 2,000 generated rooms of up to ten, someone goes without practice only if their turn would cost a table or a seat. That does happen, since a seat comes before a turn.
 - **Announced tables stand** while unrelated people come and go, and a pair that forms mid-round gives its longer turn to whoever is owed more.
-- **The screen.** On screens from 60 by 20 to 200 by 50, with the form or the tally list open too, everyone's name is found under their own place, and the help for the keys is shown.
+- **The screen.** On screens from 60 by 20 to 200 by 50, with the form or the tally list open too, everyone's name is found under their own place, and the help for the keys is shown. The word beside a name on a card says what the tally is counting for them.
 - The keys, the bell and saving, including after a signal, a power loss or a full disk. test/run.stet takes 101 guests through the built program.

@@ -5,6 +5,7 @@ import extra/tui { Run, Style }
 import ./evening { Evening }
 import ./keys { Keys }
 import ./room { PersonId, Table }
+import ./tally { Role }
 
 pub data Board { evening: read Evening, keys: read Keys }
 
@@ -91,16 +92,21 @@ fn Board.cards(self, tables: [Table], across: Size) {
 }
 
 fn Board.card_lines(self, table: Table) -> List<Line> {
-  language = table.turns.during(@evening.half())
   var lines: List<Line> = [[@language_now(table, 0), @language_later(table)]]
   for id in table.members {
-    role = if @evening.room.people[id].practices.has(language) { "practices" } else { "helps" }
+    role = tally.role(@evening.room, table, @evening.half(), id)
     var line = @name_tag(id)
-    if not @shows_next() { line.push(Run { text: " {role}", style: faint }) }
+    if not @shows_next() { line.push(Run { text: " {role_word(role)}", style: faint }) }
     lines.push(line)
   }
 
   lines
+}
+
+table role_word(role: Role) -> Str {
+  :learner or :peer => "practices"
+  :helper           => "helps"
+  :chatting         => "chats"
 }
 
 // Gives each table a line, for when the cards don't fit, or more than one if its names need that.

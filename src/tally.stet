@@ -77,14 +77,14 @@ pub fn Tally.credit(edit self, room: Room, half: Half, time: Duration) {
 // Peers are learners with no speaker at their table. They help each other as they practice, so
 // their time counts as both. Otherwise they would run up a debt that is owed to nobody. A change of
 // details can leave a table with no learner, and its people are then just chatting.
-table Role | is_practice: Bool | is_help: Bool {
-  learner  | true              | false
-  helper   | false             | true
-  peer     | true              | true
-  chatting | false             | false
+pub table Role | is_practice: Bool | is_help: Bool {
+  learner      | true              | false
+  helper       | false             | true
+  peer         | true              | true
+  chatting     | false             | false
 }
 
-fn role(room: Room, table: Table, half: Half, id: PersonId) -> Role {
+pub fn role(room: Room, table: Table, half: Half, id: PersonId) -> Role {
   language = table.turns.during(half)
   is_learner = room.people[id].practices.has(language)
   if table.members.all(member => room.people[member].practices.has(language) == is_learner) {
