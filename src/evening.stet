@@ -178,7 +178,7 @@ fn Evening.open_tables(edit self, tables: [Table]) {
   proved require @room.can_add(tables)
   claim @room.tables == old @room.tables + tables
 
-  // **Each of a pair gets a turn,** if both halves are still to be had.
+  // **Each pair and trio takes turns,** if both halves are still to be had.
   proved require @elapsed >= @round_length / 2 or every table in tables { @is_fair(table) }
 
   for done, table in tables {

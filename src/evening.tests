@@ -2,6 +2,7 @@ import random
 import ./fixtures {
   Skills, exchange_room, person_from, person_with, room_of, room_with, sparse_room,
 }
+import ./room { Turns }
 import ./seating_model { can_talk, most_seated }
 import ./tally { Account }
 
@@ -128,6 +129,16 @@ test "the trio passes around the room" {
   }
 
   expect times_in_trio.size == 7 and times_in_trio.all((_, times) => times <= 5)
+}
+
+test "a trio's second half goes to the one who helped in the first" {
+  evening = started(room_with([
+    "Ben: English > Spanish, French",
+    "Bo: English > Spanish, French",
+    "Ana: Spanish, French > English",
+  ]))
+  expect evening.room.tables.map(table => table.turns)
+    == [Turns { first: "Spanish", second: "English" }]
 }
 
 fn Evening.welcome(edit self, line: Str) { @check_in(@register(person_from(line))) }

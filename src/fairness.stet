@@ -47,12 +47,23 @@ pub fn choose_turns(group: [Guest], half: Duration) -> Turns? {
   }
 
   first = try options.max_by(language => benefit(group, language))
-  Turns { first, second: other_language(group, options, first) }
+  second = other_language(group, options, first)
+  prove benefit(group, second) <= benefit(group, first)
+  proof needed_most_passes_turn(group, first, second)
+  Turns { first, second }
 }
 
-// The languages for those who are left of a group that had `turns`. They keep what still suits
+// A trio's halves can be swapped, as they are at a table that opens late. If all who practice the
+// first language practiced the second too, the second would be the one that's needed more.
+proof fn needed_most_passes_turn(group: [Guest], first: Language, second: Language) {
+  require passes_turn(group, first, second), benefit(group, second) <= benefit(group, first)
+  claim group.size != 3 or passes_turn(group, second, first)
+}
+
+// The languages for the two who are left of a trio that had `turns`. They keep what still suits
 // them, unless that would leave one without a turn. Returns none if neither language suits them.
 pub fn adapt_turns(group: [Guest], turns: Turns, half: Duration) -> Turns? {
+  proved require group.size == 2
   claim if suits(group, turns.first) { result is some(adapted) and adapted.first == turns.first }
   claim if result is some(adapted) {
     suits(group, adapted.first)
@@ -79,6 +90,7 @@ fn other_language(group: [Guest], options: [Language], taken: Language) -> Langu
   proved require every language: Language { options.has(language) == suits(group, language) }
   proved require suits(group, taken)
   claim suits(group, result)
+  claim passes_turn(group, taken, result)
   claim if group is [a, b] {
     has_turn(a, b, taken, result) and has_turn(b, a, taken, result)
   }
@@ -97,7 +109,7 @@ fn other_language(group: [Guest], options: [Language], taken: Language) -> Langu
     else taken
 }
 
-// If these people are a pair, each of them gets a turn, going by the tally as it is.
+// These people take turns as a pair or a trio should, going by the tally as it is.
 pub spec fn is_fair(
   room: Room,
   tally: Tally,
@@ -105,16 +117,20 @@ pub spec fn is_fair(
   turns: Turns,
   half: Duration,
 ) -> Bool {
-  [a, b] = members else return true
-  if a >= room.people.size or b >= room.people.size { return false }
-  one = Guest { person: room.people[a], account: tally.account(a) }
-  other = Guest { person: room.people[b], account: tally.account(b) }
-  is_fair_to(one, other, turns, half) and is_fair_to(other, one, turns, half)
+  room.knows(members)
+    and takes_turns(
+      members.map(id => Guest { person: room.people[id], account: tally.account(id) }),
+      turns,
+      half,
+    )
 }
 
 spec fn takes_turns(group: [Guest], turns: Turns, half: Duration) -> Bool {
-  [a, b] = group else return true
-  is_fair_to(a, b, turns, half) and is_fair_to(b, a, turns, half)
+  match group {
+    [a, b] => is_fair_to(a, b, turns, half) and is_fair_to(b, a, turns, half)
+    [_, _, _] => is_fair_to_trio(group, turns)
+    else => true
+  }
 }
 
 // **Each gets a turn.** Someone who could practice with their partner goes without only if they're
@@ -132,6 +148,27 @@ spec fn has_turn(guest: Guest, partner: Guest, one: Language, other: Language) -
   wanted.has(one)
     or wanted.has(other)
     or every language in wanted { not partner.person.lists(language) }
+}
+
+// **A trio takes turns.** If it switches, each half goes to someone who helps in the other.
+spec fn is_fair_to_trio(trio: [Guest], turns: Turns) -> Bool {
+  turns.first == turns.second
+    or (passes_turn(trio, turns.first, turns.second)
+      and passes_turn(trio, turns.second, turns.first))
+}
+
+// Someone who helps in `one` practices `other`, if any of them has something to practice here.
+spec fn passes_turn(group: [Guest], one: Language, other: Language) -> Bool {
+  (any guest in group {
+    guest.person.practices.has(other) and not guest.person.practices.has(one)
+  })
+    or every guest in group {
+      guest.person.practices.has(one) or not could_practice(guest, group)
+    }
+}
+
+spec fn could_practice(guest: Guest, group: [Guest]) -> Bool {
+  any language in guest.person.practices { suits(group, language) }
 }
 
 // A whole round in this language would bring each of its learners and helpers closer to even.

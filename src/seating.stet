@@ -100,6 +100,7 @@ pub fn after_leaving(
   elapsed: Duration,
 ) -> Table? {
   proved require planner.room.knows(table.members) and is_pair_or_trio(table.members)
+  proved require table.members.has(leaver)
   claim if result is some(rest) {
     rest.number == table.number
       and is_pair_or_trio(rest.members)
