@@ -12,7 +12,7 @@ None.
 6. If my partner and I can help each other, we each get half the round, unless I'm ahead on the tally, they're owed, and I've already had a turn tonight.
 7. Other things being equal, I get a fresh partner, and a scarce helper goes to whoever has had less practice.
 8. The tally never gains time from a stretch of more than 30 seconds in which the program wasn't running, whatever the cause. The clock carries on from where it stood.
-9. A trio takes turns as fairly as its languages allow. If it switches, the other half goes to someone who helped in the first, if the trio has a language that such a person practices.
+9. A trio takes turns as fairly as its languages allow. If it switches, the other half goes to someone who helped in the first, if the trio has a language that such a person practices. Nobody in it gives up their half to repay a debt before they've had a turn tonight.
 
 ## Other rules
 - People match if they all list a language that at least one of them is practicing. Two learners may practice together. Two people who only share a language that both speak don't match.

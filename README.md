@@ -32,7 +32,7 @@ The numbers are those of the rules in NOTES.md. `stet prove --list-claims` lists
 - **A long freeze isn't counted (8).** A tick that comes more than 30 seconds after the last one changes neither the clock nor the tally, and the next is measured from it. One that comes sooner, within a running round, is counted in full. Time has no other way into the tally. That each tick is given the real time is only tested.
 - **The times come back (5).** If the text that was saved is accepted, it has as many people, in the same order, each with the same practice and help. The tally only starts afresh if there's no file. That the file is accepted, that names, languages, keys and meetings come back, and when and where it's saved, are only tested.
 - **Each gets a turn (6).** At every pair's table that opens before the switch, each one who could practice with the other has one of its two halves. That includes the start of a round, late arrivals and two who are left of a trio. The exception is someone who is ahead by more than half a round and has practiced for half a round tonight, with a partner who is owed more than half. After the switch, if one of the two who are left of a trio had its first language, the other gets the rest, with the same exception. This goes by the details and the tally at the moment when the table opens, and a half that has begun is only what's left of it, which may be seconds. A language that both are learning counts as a turn for both.
-- **A trio takes turns (9).** At every trio's table that opens before the switch with two languages, the second goes to someone who helps in the first, if the trio has a language that such a person practices.
+- **A trio takes turns (9).** At every trio's table that opens before the switch with two languages, the second goes to someone who helps in the first, if the trio has a language that such a person practices. At one with a single language, anyone who could practice there does, unless they're ahead by more than half a round and have practiced for half a round tonight, and each of that language's learners is owed more than half. This too goes by the moment when the table opens. With two halves for three people, one may still go without, and which one is only tested.
 
 ## What's checked as it runs
 Each table is still checked against rules 1 and 2 as it opens, though that's proved to pass. The graph library's matching is only used to choose among pairs that are known to be good. The people, keys and round numbers in tally.json are checked as they're read.

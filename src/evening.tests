@@ -141,6 +141,43 @@ test "a trio's second half goes to the one who helped in the first" {
     == [Turns { first: "Spanish", second: "English" }]
 }
 
+test "nobody in a trio gives up their half to repay a debt before they've had a turn tonight" {
+  var tally = Tally {}
+  for id in [0, 1] { tally.accounts[id] = Account { helped: 1h } }
+  tally.accounts[2] = Account { practiced: 1h }
+  lines: List<Text> = ["Ben: English > Spanish", "Bo: English > Spanish", "Ana: Spanish > English"]
+  expect started(room_with(lines), tally).room.tables.map(table => table.turns)
+    == [Turns { first: "Spanish", second: "English" }]
+}
+
+// All three list the same three languages, and nine bits say who is practicing which.
+fn trio_practicing(bits: Size) -> Room {
+  room_of(List.filled_by(3, id => {
+    var skills: Skills = [:lacks; 4]
+    for at in 0..3 {
+      skills[at] = if ((bits >> (3 * id + at)) & 1) == 1 { :practices } else { :speaks }
+    }
+
+    skills
+  }))
+}
+
+test "in a trio's first round, no learner goes without while another practices throughout" {
+  var tally = Tally {}
+  for id in 0..3 {
+    tally.accounts[id] = Account { practiced: 1h, helped: each(0h, 1h, 2h) }
+  }
+
+  for bits in 1..512 {
+    var evening = started(trio_practicing(bits), tally)
+    evening.advance(12m)
+    learners =
+      evening.room.present.keys().filter(id => not evening.room.people[id].practices.is_empty())
+    times = learners.map(id => evening.tally.account(id).practiced_tonight)
+    expect not (times.has(0m) and times.has(12m))
+  }
+}
+
 fn Evening.welcome(edit self, line: Str) { @check_in(@register(person_from(line))) }
 
 test "a late arrival waits with the host until there's someone to talk to" {

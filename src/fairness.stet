@@ -128,7 +128,7 @@ pub spec fn is_fair(
 spec fn takes_turns(group: [Guest], turns: Turns, half: Duration) -> Bool {
   match group {
     [a, b] => is_fair_to(a, b, turns, half) and is_fair_to(b, a, turns, half)
-    [_, _, _] => is_fair_to_trio(group, turns)
+    [_, _, _] => is_fair_to_trio(group, turns, half)
     else => true
   }
 }
@@ -150,11 +150,25 @@ spec fn has_turn(guest: Guest, partner: Guest, one: Language, other: Language) -
     or every language in wanted { not partner.person.lists(language) }
 }
 
-// **A trio takes turns.** If it switches, each half goes to someone who helps in the other.
-spec fn is_fair_to_trio(trio: [Guest], turns: Turns) -> Bool {
-  turns.first == turns.second
-    or (passes_turn(trio, turns.first, turns.second)
-      and passes_turn(trio, turns.second, turns.first))
+// **A trio takes turns.** If it switches, each half goes to someone who helps in the other. If it
+// doesn't, someone who could practice there goes without only if they're ahead by more than half a
+// round, have had a turn tonight, and each of its learners is owed more than half.
+spec fn is_fair_to_trio(trio: [Guest], turns: Turns, half: Duration) -> Bool {
+  Turns { first, second } = turns
+  if first != second {
+    return passes_turn(trio, first, second) and passes_turn(trio, second, first)
+  }
+
+  are_learners_owed = every guest in trio {
+    not guest.person.practices.has(first) or guest.account.helped - guest.account.practiced > half
+  }
+
+  every guest in trio {
+    is_ahead = guest.account.helped - guest.account.practiced < -half
+    guest.person.practices.has(first)
+      or not could_practice(guest, trio)
+      or (is_ahead and are_learners_owed and guest.account.practiced_tonight >= half)
+  }
 }
 
 // Someone who helps in `one` practices `other`, if any of them has something to practice here.
