@@ -1,7 +1,7 @@
 # Notes
 
 ## Open questions
-None.
+- **Should a trio use a language that all three are learning, if that gives the third a turn?** Here, only if it's needed more than practice with a speaker. Say that Ana and Ben trade Spanish and English, Cy speaks both, and all three are learning Thai. If Ana and Ben are owed more than Cy, the round is English and Spanish, and Cy waits for a later one, though English and Thai would give all three a turn. That meets both parts of rule 9.
 
 ## Rules that must always hold
 1. Everyone who is here has exactly one place: a pair, a trio or the host's table. Nobody who has left has one.
