@@ -96,6 +96,8 @@ fn other_language(group: [Guest], options: [Language], taken: Language) -> Langu
   }
 
   favors = options.filter(language => returns_favor(group, taken, language))
+
+  // Whatever either of a pair could practice with the other is one of the options.
   prove if group is [a, b] {
     every language in a.person.practices { not b.person.lists(language) or options.has(language) }
   }
