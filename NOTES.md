@@ -1,7 +1,7 @@
 # Notes
 
 ## Open questions
-- **Should a trio use a language that all three are learning, if that gives the third a turn?** Here, only if it's needed more than practice with a speaker. Say that Ana and Ben trade Spanish and English, Cy speaks both, and all three are learning Thai. If Ana and Ben are owed more than Cy, the round is English and Spanish, and Cy waits for a later one, though English and Thai would give all three a turn. That meets both parts of rule 9.
+None.
 
 ## Rules that must always hold
 1. Everyone who is here has exactly one place: a pair, a trio or the host's table. Nobody who has left has one.
@@ -9,30 +9,39 @@
 3. A late arrival never breaks up a conversation in progress.
 4. A round starts with as many tables as the languages allow. The odd one out joins a trio, and is with the host only if no pair can take them.
 5. The tally counts the time that I really spent practicing and helping, and it's still there next week.
-6. If my partner and I can help each other, we each get half the round, unless I'm ahead on the tally, they're owed, and I've already had a turn tonight.
+6. If my partner and I can help each other in languages that we may use, we each get half the round, unless I'm ahead on the tally, they're owed, and I've already had a turn tonight.
 7. Other things being equal, I get a fresh partner, and a scarce helper goes to whoever has had less practice.
 8. The tally never gains time from a stretch of more than 30 seconds in which the program wasn't running, whatever the cause. The clock carries on from where it stood.
 9. A trio takes turns as fairly as its languages allow. If it switches, the other half goes to someone who helped in the first, if the trio has a language that such a person practices. Nobody in it gives up their half to repay a debt before they've had a turn tonight.
+10. No table ever opens, or carries on after someone leaves it, with a beginner due to practice without a speaker.
+11. Nobody starts two rounds running with the host when a simple swap would share the wait. That's when they could take the seat of someone who didn't start the last round there, leaving that table a language.
 
 ## Other rules
-- People match if they all list a language that at least one of them is practicing. Two learners may practice together. Two people who only share a language that both speak don't match.
+- A pair or a trio may use a language if they all list it, at least one of them is practicing it, and, if any of them is a beginner in it, one of them speaks it. People match if they have such a language, and the rules on tables, turns and debts go by those languages alone. Learners who aren't beginners may practice together. Two people who only share a language that both speak don't match.
+- Two beginners can share a speaker in a trio, at several tables if need be, though they couldn't make a pair.
+- Sharing the wait (rule 11) comes before fresh partners, turns, debts and announced tables, but never costs a table or a seat. It goes by who was with the host at the moment when the last round started, even if they've had a table or been away since, or the clock has stopped. It has no say in tables that open during a round, and is forgotten when the program ends.
+- A trio uses a language that all three are learning only if it's needed more than practice with a speaker. Say that Ana and Ben trade Spanish and English, Cy speaks both, and all three are learning Thai. If Ana and Ben are owed more than Cy, the round is English and Spanish, and Cy waits for a later one.
 - A seat comes before a turn. People who match are never sent to the host so that someone else can practice, and the tally carries the debt. If Ana (speaks Spanish, practices English) and Ben (the reverse) are joined by Cy (practices English, has no Spanish), the trio only uses English. Likewise, two helpers who could help each other stay apart if each has a learner with nobody else.
 - An even room has trios if the languages leave someone over, as with three people for Spanish and three for Japanese. A trio never replaces a possible pair.
 - A late arrival doesn't join a pair as its third until the next round. They sit with the host, or start a new table with someone else who is waiting.
 - Every table switches with the room's bell. So at a pair that forms during the first half, the first turn is only what's left of that half, and a pair that forms after the switch has time for one turn. The tally carries the difference.
 - A change of details doesn't alter a table's languages in the middle of a round, since rule 3 comes before rule 6. A language that's added then isn't used until the person's next table.
+- A beginner's mark can be added or removed at any time. It never alters an open table, even one that it leaves without a speaker. It counts at once for anyone with the host, and for the next tables, even once they're announced.
 - Someone is owed the time that they've helped, less the time that they've practiced. Learners with no speaker at their table help each other, so that time counts as both.
 - Time with the host, in a pause, suspended by Ctrl-Z or skipped isn't counted, and nor is time at a table where a change of details has left nobody practicing. The host's table has no set language.
 - A freeze is measured from the clock's last tick, and there are five a second. So one that's within 0.2 seconds of the limit in rule 8 may count as over it.
 - A whole round goes to one side only if they're owed, and the other is ahead, by more than half a round. In a trio, that's asked of everyone who has something to practice there. A table with only one suitable language doesn't switch either.
 - At the start of a round, the language that's needed more comes first. At a table that opens later, it gets the second half, which is then the longer.
-- When someone leaves a trio, the other two carry on if they have a language. They keep the trio's languages where they can, but if one of them would then have no turn, that one gets the other half, at once if it has begun. Someone left alone joins the host, or anyone who is waiting and matches.
+- When someone leaves a trio, the other two carry on if they have a language that they may use, changing at once if they must. They keep the trio's languages where they can, but if one of them would then have no turn, that one gets the other half, at once if it has begun. Someone left alone, or with no language, joins the host, or anyone who is waiting and matches.
 - Checking out someone who is at a table has to be confirmed.
 - The next tables are shown for the last minute, or the last quarter of a round that's under four minutes. If someone comes or goes then, announced pairs are kept where they can be.
-- A card says "practices" or "helps" beside each name, or "chats" beside all of them while nobody there is practicing its current language. While the next tables are shown, their arrows take the place of those words.
+- A card says "practices" or "helps" beside each name, or "chats" beside all of them while nobody there is practicing its current language. A beginner in that language has "beginner" in place of "practices", and is tallied as any learner is. While the next tables are shown, their arrows take the place of those words.
+- The tally list writes "(beginner)" after each language in which someone is one. Its column "Tonight" has their minutes of practice since the program started.
+- Once round 2 has started, a line above "Not here" says "No practice yet:". It names, in the list's order, everyone here who practices a language, has had no practice at all tonight, and has none to come at the table where the wall shows them. If they don't fit on one line, it ends as in "and 3 more". With nobody to name, it isn't shown.
 - If a round would have no tables, the clock stops until the host starts it again.
 - The clock shrinks to leave room for the tables. Tables or people with the host that still don't fit are shown in pages of five seconds.
 - Names have to differ by more than case. A language is spoken or practiced, not both, and can't be removed from someone whose table is using it.
+- A language under "Beginner in" counts as practiced, and is under Practices too when the form is reopened. One that's also under Speaks is refused, and so is a tally that has such a person. A tally from before there were beginners opens with none.
 - The commas `,`, `，` (U+FF0C), `、` (U+3001) and `،` (U+060C) separate languages, in the form and inside an entry of tally.json, but not in a name. If that leaves details in the file that the form would refuse, the tally is refused as damaged, naming the person.
 - There are 62 check-in keys. After that, an arrival takes the key of the absent person who has gone longest without a table, and anyone without one is checked in from the list.
 - Who is present isn't saved, so the host checks people in again after a restart.
