@@ -8,8 +8,11 @@ pub type Person {
   pub readonly name: Text,
   pub readonly speaks: List<Language>,
   pub readonly practices: List<Language>,
+  // The languages that they can only practice with a speaker.
+  pub readonly beginner_in: List<Language>,
 }
   claim every language in @speaks { not @practices.has(language) }
+  claim every language in @beginner_in { @practices.has(language) }
 
 pub type Invalid = no_name | no_language | listed_twice(Language)
 
@@ -22,17 +25,19 @@ pub fn Invalid.message(self) -> Text {
 }
 
 // Takes the details as the host types them, with commas between languages.
-pub fn Person.new(name: Str, speaks: Str, practices: Str) -> Person {
+pub fn Person.new(name: Str, speaks: Str, practices: Str, beginner_in: Str = "") -> Person {
   tidy_name = unicode.words(name).join(" ")
   spoken = parse_languages(speaks)
-  practiced = parse_languages(practices)
+  begun = parse_languages(beginner_in)
+  var practiced = parse_languages(practices)
+  for language in begun { practiced.push_unique(language) }
   if tidy_name.is_empty() { fail Invalid.no_name }
   if spoken.is_empty() and practiced.is_empty() { fail Invalid.no_language }
   for language in spoken {
     if practiced.has(language) { fail Invalid.listed_twice(language) }
   }
 
-  Person { name: tidy_name, speaks: spoken, practices: practiced }
+  Person { name: tidy_name, speaks: spoken, practices: practiced, beginner_in: begun }
 }
 
 pub fn Person.languages(self) -> List<Language> { @practices + @speaks }

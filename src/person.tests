@@ -11,10 +11,17 @@ test "someone may come only to help, or only to practice" {
   expect Person("Ana", "", "日本語").practices == ["日本語"]
 }
 
+test "a beginner's language counts as practiced, once, even if it isn't listed as that" {
+  mei = Person("Mei", "English", each("French", "French, SPANISH"), " spanish,, Spanish")
+  expect mei.practices == ["French", "Spanish"] and mei.beginner_in == ["Spanish"]
+  expect Person("Mei", "", "", "Thai").practices == ["Thai"]
+}
+
 test "details that can't be used are refused" {
   expect Person(" ", "Spanish", "") fails :no_name
   expect Person("Ana", " , ", "") fails :no_language
   expect Person("Ana", "Spanish", "English, spanish") fails :listed_twice("Spanish")
+  expect Person("Ana", "Spanish", "English", "spanish") fails :listed_twice("Spanish")
 }
 
 test "a language keeps its spelling when it's entered again" (typed: Text) {
@@ -29,6 +36,7 @@ test "any mix of commas lists the same languages as the ASCII one" (entries: Lis
   plain = entries.map(((entry, _)) => entry + ",").join("") + "Thai"
   expect Person("Mei", mixed, "") == Person("Mei", plain, "")
   expect Person("Mei", "", mixed) == Person("Mei", "", plain)
+  expect Person("Mei", "", "", mixed) == Person("Mei", "", "", plain)
 }
 
 test "those four commas are the only characters that separate languages" {

@@ -13,6 +13,7 @@ data Entry {
   key: Char? = none,
   speaks: List<Text> = [],
   practices: List<Text> = [],
+  beginner_in: List<Text> = [],
   practiced_seconds: time.Seconds = 0s,
   helped_seconds: time.Seconds = 0s,
   // The last round at a table with each partner. A pair is listed under only one of the two.
@@ -56,6 +57,7 @@ pub fn Saved.of(room: Room, tally: Tally, keys: Keys) -> Saved {
       key: keys.key_of(id),
       speaks: details.speaks,
       practices: details.practices,
+      beginner_in: details.beginner_in,
       practiced_seconds: tally.account(id).practiced,
       helped_seconds: tally.account(id).helped,
     })
@@ -116,7 +118,12 @@ fn register(edit room: Room, entry: Entry) -> PersonId {
     result == old room.people.size and room.people.size == result + 1
   }
 
-  details = Person(entry.name, entry.speaks.join(","), entry.practices.join(",")) catch e {
+  details = Person(
+    entry.name,
+    entry.speaks.join(","),
+    entry.practices.join(","),
+    entry.beginner_in.join(","),
+  ) catch e {
     fail Unusable { reason: "{entry.name}: {e.message()}" }
   }
 
