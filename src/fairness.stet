@@ -19,9 +19,13 @@ pub fn guests(room: Room, tally: Tally, members: [PersonId]) -> List<Guest> {
 
 fn Guest.practices(self, language: Language) -> Bool { @person.practices.has(language) }
 
-// A group can use a language if all of them list it and at least one is practicing it.
+// A group can use a language if all of them list it and at least one is practicing it. If any is a
+// beginner in it, one of them has to speak it.
 pub fn suits(group: [Guest], language: Language) -> Bool {
-  group.all(guest => guest.person.lists(language)) and group.any(guest => guest.practices(language))
+  group.all(guest => guest.person.lists(language))
+    and group.any(guest => guest.practices(language))
+    and (group.any(guest => guest.person.speaks.has(language))
+      or not group.any(guest => guest.person.beginner_in.has(language)))
 }
 
 fn suitable_languages(group: [Guest]) -> List<Language> {
@@ -99,11 +103,11 @@ fn other_language(group: [Guest], options: [Language], taken: Language) -> Langu
 
   // Whatever either of a pair could practice with the other is one of the options.
   prove if group is [a, b] {
-    every language in a.person.practices { not b.person.lists(language) or options.has(language) }
+    every language in a.person.practices { not may_share(a, b, language) or options.has(language) }
   }
 
   prove if group is [a, b] {
-    every language in b.person.practices { not a.person.lists(language) or options.has(language) }
+    every language in b.person.practices { not may_share(b, a, language) or options.has(language) }
   }
 
   favors.max_by(language => benefit(group, language))
@@ -144,12 +148,21 @@ spec fn is_fair_to(guest: Guest, partner: Guest, turns: Turns, half: Duration) -
     or (is_ahead and is_partner_owed and guest.account.practiced_tonight >= half)
 }
 
-// The guest practices one of these two languages, or else the partner lists none that they do.
+// The guest practices one of these two languages, or else none that they may use with the partner.
 spec fn has_turn(guest: Guest, partner: Guest, one: Language, other: Language) -> Bool {
   wanted = guest.person.practices
   wanted.has(one)
     or wanted.has(other)
-    or every language in wanted { not partner.person.lists(language) }
+    or every language in wanted { not may_share(guest, partner, language) }
+}
+
+// The partner speaks a language that the guest is learning, or is learning it too while neither is
+// a beginner.
+spec fn may_share(guest: Guest, partner: Guest, language: Language) -> Bool {
+  partner.person.speaks.has(language)
+    or (partner.person.practices.has(language)
+      and not partner.person.beginner_in.has(language)
+      and not guest.person.beginner_in.has(language))
 }
 
 // **A trio takes turns.** If it switches, each half goes to someone who helps in the other. If it

@@ -63,6 +63,18 @@ test "people match only on a language that all list and someone practices" {
   expect turns_for([ben, "Vi: English > French"]) == "no match"
 }
 
+test "a beginner's language needs a speaker, and another learner isn't enough" {
+  bo = "Bo: English > > Spanish"
+  learner = each(ben, "Bea: English > > Spanish")
+  expect turns_for([bo, learner]) == "no match"
+  expect turns_for([bo, learner, "Liz: > Spanish"]) == "no match"
+  expect turns_for([bo, learner, ana]) == "Spanish, English"
+}
+
+test "a beginner in one language is like anyone else in another" {
+  expect turns_for(["Bo: > French > Spanish", "Lee: > Spanish, French"]) == "French, French"
+}
+
 // What becomes of a trio's languages when these two are left, and the first is owed this by the
 // other.
 fn adapted(lines: [Text], first: Language, second: Language, owed: Duration = 0s) -> Text {

@@ -4,11 +4,11 @@ import ./person { Person }
 import ./room { Room }
 
 // Reads a line such as "Ana: Spanish > English, French", which has what she speaks and then what
-// she practices.
+// she practices. After a second >, as in "Ben: English > > Spanish", is what he's a beginner in.
 pub fn person_from(line: Str) -> Person {
   (name, some(languages)) = line.cut(':') else panic("there's no colon")
-  (speaks, practices) = languages.cut('>')
-  Person(name, speaks, practices else "")
+  lists = languages.split('>').list()
+  Person(name, lists[0], lists.get(1) else "", lists.get(2) else "")
 }
 
 // Everyone is present, and their ids count up from 0.
@@ -18,23 +18,24 @@ pub fn room_with(lines: [Text]) -> Room {
   room
 }
 
-pub type Skill = lacks | speaks | practices
+pub type Skill = lacks | speaks | practices | begins
 
 // How well someone knows each of four languages.
 pub type Skills = [Skill; 4]
 pub type Crowd = List<Skills> where it.size <= 9
 
 pub fn person_with(name: Str, skills: Skills) -> Person {
-  var speaks = "Mime", practices = ""
+  var speaks = "Mime", practices = "", beginner_in = ""
   for at, language in ["English", "Spanish", "Korean", "Arabic"] {
     match skills[at] {
       :lacks => {}
       :speaks => speaks.add(",{language}")
       :practices => practices.add(",{language}")
+      :begins => beginner_in.add(",{language}")
     }
   }
 
-  Person(name, speaks, practices)
+  Person(name, speaks, practices, beginner_in)
 }
 
 pub fn room_of(crowd: [Skills]) -> Room {
@@ -50,6 +51,34 @@ pub fn sparse_room(edit rng: random.Rng, size: Size) -> Room {
     spoken = rng.below(count)
     "P{id}: L{spoken} > L{(spoken + 1 + rng.below(count - 1)) % count}"
   }))
+}
+
+// Each lists two or three of a few languages, and most who are learning one are beginners in it.
+pub fn beginners_room(edit rng: random.Rng, size: Size) -> Room {
+  var languages = List.filled_by(3 + rng.below(4), at => "L{at}"), lines = List<Text>()
+  for id in 0..size {
+    rng.shuffle(edit languages)
+    var lists: List<Text> = ["", "", ""]
+    for at, language in languages[..2 + rng.below(2)] {
+      lists[if at == 0 { 0 } else { min(2, rng.below(8)) }].add(",{language}")
+    }
+
+    lines.push("P{id}: {lists.join(">")}")
+  }
+
+  room_with(lines)
+}
+
+// The people of the ticket that brought in beginners, from their names with spaces between.
+pub fn club(names: Str) -> Room {
+  room_with(names.words().map(name => "{name}: {languages_of(name)}"))
+}
+
+table languages_of(name: Str) -> Str {
+  "Ana" or "Al"  => "Spanish > English"
+  "Lee" or "Liz" => "English > Spanish"
+  "Cy"           => "Polish > English"
+  else           => "English > > Spanish"
 }
 
 // Even ids trade Spanish for English, and odd ids the other way around.

@@ -50,16 +50,16 @@ pub fn split(room: Room, waiting: [PersonId], wanted: [Link] = []) -> List<Group
     groups.push([a, b])
   }
 
-  for learner in waiting {
+  for hub in waiting {
     invariant is_split(room, waiting, groups) and is_matching(pairs, links)
     invariant are_links(room, waiting, links) and avoids(links, groups)
 
-    for language in room.people[learner].practices {
+    for language in hub_languages(room, waiting, hub) {
       invariant is_split(room, waiting, groups) and is_matching(pairs, links)
       invariant are_links(room, waiting, links) and avoids(links, groups)
 
       if not is_anyone_left_over(links, pairs) { break }
-      (trio, other_pairs) = make_trio(room, links, pairs.size, learner, language) else continue
+      (trio, other_pairs) = make_trio(room, links, pairs.size, hub, language) else continue
       prove every id in trio { waiting.has(id) and seat_count(groups, id) == 0 }
       proof add_group(room, waiting, groups, trio)
       links.retain(link => not trio.any(id => touches(link, id)))
@@ -105,20 +105,46 @@ fn links_among(room: Room, waiting: [PersonId]) -> List<Link> {
 }
 
 pub fn can_practice_with(room: Room, learner: PersonId, partner: PersonId) -> Bool {
-  room.people[learner].practices.any(language => room.people[partner].lists(language))
+  room.people[learner].practices.any(language => can_pair(room, learner, partner, language))
 }
 
-// Looks for a trio around this learner that doesn't cost a table, even if every pair has to change
-// to make room for it. The learner gets a twin, and each of them may pair with anyone who lists the
-// language. If that gives one more pair, both have found a partner, and those make the trio.
+// One of the two speaks the language and the other practices it, or both practice it and neither is
+// a beginner.
+fn can_pair(room: Room, a: PersonId, b: PersonId, language: Language) -> Bool {
+  claim result == room.can_use([a, b], language)
+
+  (one, other) = (room.people[a], room.people[b])
+  if not one.practices.has(language) {
+    return other.practices.has(language) and one.speaks.has(language)
+  }
+
+  other.speaks.has(language)
+    or (other.practices.has(language)
+      and not one.beginner_in.has(language)
+      and not other.beginner_in.has(language))
+}
+
+// In every trio, one person could make a pair in its language with each of the others. A learner
+// will do as that hub, unless the trio has beginners. Then it may have to be their speaker.
+fn hub_languages(room: Room, waiting: [PersonId], hub: PersonId) -> List<Language> {
+  person = room.people[hub]
+  person.practices + person.speaks.filter(language => {
+    waiting.any(id => room.people[id].beginner_in.has(language))
+  })
+}
+
+// Looks for a trio around this hub that doesn't cost a table, even if every pair has to change to
+// make room for it. The hub gets a twin, and each of them may pair with anyone who could use the
+// language with the hub. If that gives one more pair, both have found a partner, and those make the
+// trio.
 fn make_trio(
   room: Room,
   links: [Link],
   pair_count: Size,
-  learner: PersonId,
+  hub: PersonId,
   language: Language,
 ) -> (Group, List<Link>)? {
-  proved require learner < room.people.size and room.people[learner].practices.has(language)
+  proved require hub < room.people.size
   proved require every link in links {
     link.0 != link.1 and link.0 < room.people.size and link.1 < room.people.size
   }
@@ -139,42 +165,37 @@ fn make_trio(
   }
 
   twin = room.people.size
-  pairs = most_pairs(room, try links_with_twin(room, links, learner, language))
+  pairs = most_pairs(room, try links_with_twin(room, links, hub, language))
   if pairs.size <= pair_count { return none }
 
-  second = try partner_in(pairs, learner)
+  second = try partner_in(pairs, hub)
   third = try partner_in(pairs, twin)
-  prove is_partner(room, links, learner, language, second)
-  prove is_partner(room, links, learner, language, third)
-  others = pairs.filter(pair => not touches(pair, learner) and not touches(pair, twin))
-  ([learner, second, third], others)
+  prove is_partner(room, links, hub, language, second)
+  prove is_partner(room, links, hub, language, third)
+  others = pairs.filter(pair => not touches(pair, hub) and not touches(pair, twin))
+  ([hub, second, third], others)
 }
 
 // The twin's id is the next that's free. Returns none if there aren't two people to choose from.
-fn links_with_twin(
-  room: Room,
-  links: [Link],
-  learner: PersonId,
-  language: Language,
-) -> List<Link>? {
+fn links_with_twin(room: Room, links: [Link], hub: PersonId, language: Language) -> List<Link>? {
   proved require every link in links {
     link.0 != link.1 and link.0 < room.people.size and link.1 < room.people.size
   }
 
   claim if result is some(candidates) {
     every link in candidates {
-      (links.has(link) and not touches(link, learner))
-        or ((link.0 == learner or link.0 == room.people.size)
-          and is_partner(room, links, learner, language, link.1))
+      (links.has(link) and not touches(link, hub))
+        or ((link.0 == hub or link.0 == room.people.size)
+          and is_partner(room, links, hub, language, link.1))
     }
   }
 
   partners =
-    links.filter_map(link => other_end(link, learner)).filter(id => room.people[id].lists(language))
+    links.filter_map(link => other_end(link, hub)).filter(id => can_pair(room, hub, id, language))
   if partners.size < 2 { return none }
 
-  var candidates = links.filter(link => not touches(link, learner))
-  for id in partners { candidates.extend([(learner, id), (room.people.size, id)]) }
+  var candidates = links.filter(link => not touches(link, hub))
+  for id in partners { candidates.extend([(hub, id), (room.people.size, id)]) }
   candidates
 }
 

@@ -1,5 +1,5 @@
 import random
-import ./fixtures { Crowd, room_of, room_with }
+import ./fixtures { Crowd, beginners_room, club, room_of, room_with }
 import ./seating_model { can_talk, most_seated }
 
 fn groups_of(lines: [Text]) -> List<Group> {
@@ -27,6 +27,13 @@ test "two odd circles that share no language get a trio each" {
     == [[0, 1, 2], [3, 4, 5]]
 }
 
+test "beginners who couldn't make a pair share a speaker, at several tables if need be" {
+  room = club("Ben Bo Bea Ana Bill Al")
+  groups = split(room, room.present.keys())
+  expect groups.size == 2
+  expect groups.all(group => group.size == 3 and group.has(3) != group.has(5))
+}
+
 fn expect_best_split(room: Room) {
   ids = room.present.keys()
   groups = split(room, ids)
@@ -50,6 +57,13 @@ test "the same holds where few people match" {
     })
 
     expect_best_split(room_with(lines))
+  }
+}
+
+test "the same holds where there are many beginners" {
+  var rng = random.new(1)
+  for _ in 0..500 {
+    expect_best_split(beginners_room(edit rng, 3 + rng.below(8)))
   }
 }
 

@@ -115,10 +115,17 @@ pub spec fn Room.can_talk(self, ids: [PersonId]) -> Bool {
   any language: Language { @can_use(ids, language) }
 }
 
-// They all list this language, and one of them is practicing it.
+// They all list this language, one of them is practicing it, and any beginner has a speaker.
 pub spec fn Room.can_use(self, ids: [PersonId], language: Language) -> Bool {
   (every id in ids { id < @people.size and @people[id].lists(language) })
-    and any id in ids { id < @people.size and @people[id].practices.has(language) }
+    and (any id in ids { id < @people.size and @people[id].practices.has(language) })
+    and @has_speaker_for_beginners(ids, language)
+}
+
+pub spec fn Room.has_speaker_for_beginners(self, ids: [PersonId], language: Language) -> Bool {
+  (any id in ids { id < @people.size and @people[id].speaks.has(language) }) or every id in ids {
+    id < @people.size and not @people[id].beginner_in.has(language)
+  }
 }
 
 pub fn Room.register(edit self, take person: Person) -> PersonId {

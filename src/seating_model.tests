@@ -3,8 +3,16 @@ import ./room { PersonId, Room }
 
 pub fn can_talk(room: Room, group: [PersonId]) -> Bool {
   group.any(learner => room.people[learner].practices.any(language => {
-    group.all(id => room.people[id].languages().has(language))
+    may_use(room, group, language)
   }))
+}
+
+// This is for a language that one of them practices.
+pub fn may_use(room: Room, group: [PersonId], language: Text) -> Bool {
+  people = group.map(id => room.people[id])
+  beginners = people.count(person => person.beginner_in.has(language))
+  speakers = people.count(person => person.speaks.has(language))
+  people.all(person => person.languages().has(language)) and (beginners == 0 or speakers > 0)
 }
 
 // Tries every seating that has at most one trio, or none.

@@ -22,18 +22,15 @@ spec fn avoids(links: [Link], groups: [Group]) -> Bool {
   }
 }
 
-// Someone who is linked to the learner, and lists the language.
+// Someone who is linked to the hub, and could use the language with them.
 spec fn is_partner(
   room: Room,
   links: [Link],
-  learner: PersonId,
+  hub: PersonId,
   language: Language,
   id: PersonId,
 ) -> Bool {
-  id != learner
-    and id < room.people.size
-    and room.people[id].lists(language)
-    and (links.has((learner, id)) or links.has((id, learner)))
+  id != hub and room.can_use([hub, id], language) and (links.has((hub, id)) or links.has((id, hub)))
 }
 
 proof fn add_group(room: Room, waiting: [PersonId], groups: [Group], group: Group) {
