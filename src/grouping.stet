@@ -10,6 +10,9 @@ pub type Group = List<PersonId>
 // Two people who could share a table.
 pub type Link = (PersonId, PersonId)
 
+// The person that each trio is built around, and a language that it could use.
+type Hubs = Map<PersonId, Language>
+
 // Nobody has two seats or comes from outside `waiting`, and every group could be seated.
 pub spec fn is_split(room: Room, waiting: [PersonId], groups: [Group]) -> Bool {
   (every group in groups { is_workable(room, group) }) and every id: PersonId {
@@ -50,29 +53,25 @@ pub fn split(room: Room, waiting: [PersonId], wanted: [Link] = []) -> List<Group
     groups.push([a, b])
   }
 
-  for hub in waiting {
-    invariant is_split(room, waiting, groups) and is_matching(pairs, links)
-    invariant are_links(room, waiting, links) and avoids(links, groups)
+  // A trio is two pairs, of its hub and of a twin that the hub is given. If a twin makes one more
+  // pair, someone has gained a seat at no cost in tables. Partners aren't settled until the end, so
+  // any of them can still move to make room for the next trio.
+  var hubs = Map<PersonId, Language>()
+  for (hub, language) in possible_hubs(room, waiting) {
+    if hubs.has(hub) { continue }
+    if not is_anyone_left_over(links, pairs) { break }
+    other_links = links_with_twin(room, links, hubs, hub, language) else continue
+    other_pairs = most_pairs(room, other_links)
+    if other_pairs.size <= pairs.size { continue }
 
-    for language in hub_languages(room, waiting, hub) {
-      invariant is_split(room, waiting, groups) and is_matching(pairs, links)
-      invariant are_links(room, waiting, links) and avoids(links, groups)
-
-      if not is_anyone_left_over(links, pairs) { break }
-      (trio, other_pairs) = make_trio(room, links, pairs.size, hub, language) else continue
-      prove every id in trio { waiting.has(id) and seat_count(groups, id) == 0 }
-      proof add_group(room, waiting, groups, trio)
-      links.retain(link => not trio.any(id => touches(link, id)))
-      pairs = other_pairs
-      groups.push(trio)
-    }
+    links = other_links
+    pairs = other_pairs
+    hubs[hub] = language
   }
 
-  for done, (a, b) in pairs {
-    invariant is_split(room, waiting, groups) and avoids(pairs[done..], groups)
-
-    proof add_group(room, waiting, groups, [a, b])
-    groups.push([a, b])
+  for (a, b) in pairs {
+    if a >= room.people.size { continue }
+    groups.push(if partner_in(pairs, twin_of(room, a)) is some(c) { [a, b, c] } else { [a, b] })
   }
 
   for id in waiting {
@@ -125,82 +124,44 @@ fn can_pair(room: Room, a: PersonId, b: PersonId, language: Language) -> Bool {
 }
 
 // In every trio, one person could make a pair in its language with each of the others. A learner
-// will do as that hub, unless the trio has beginners. Then it may have to be their speaker.
-fn hub_languages(room: Room, waiting: [PersonId], hub: PersonId) -> List<Language> {
-  person = room.people[hub]
-  person.practices + person.speaks.filter(language => {
-    waiting.any(id => room.people[id].beginner_in.has(language))
-  })
+// will do as that hub, unless the trio has beginners. Then it may have to be their speaker. Those
+// who speak several of the beginners' languages come last, so that they take the one that's left.
+fn possible_hubs(room: Room, waiting: [PersonId]) -> List<(PersonId, Language)> {
+  begun = Set.of(waiting.flat_map(id => room.people[id].beginner_in))
+  waiting
+    .sorted_by(id => room.people[id].speaks.count(language => begun.has(language)))
+    .flat_map(id => {
+      person = room.people[id]
+      languages = person.practices + person.speaks.filter(language => begun.has(language))
+      languages.map(language => (id, language))
+    })
 }
 
-// Looks for a trio around this hub that doesn't cost a table, even if every pair has to change to
-// make room for it. The hub gets a twin, and each of them may pair with anyone who could use the
-// language with the hub. If that gives one more pair, both have found a partner, and those make the
-// trio.
-fn make_trio(
+// The twins' ids come after everyone else's.
+fn twin_of(room: Room, hub: PersonId) -> PersonId { room.people.size + hub }
+
+// Links a new hub and its twin to those who could use the language with it, apart from the other
+// hubs and their twins. Returns none if there aren't two people to choose from.
+fn links_with_twin(
   room: Room,
   links: [Link],
-  pair_count: Size,
+  hubs: Hubs,
   hub: PersonId,
   language: Language,
-) -> (Group, List<Link>)? {
-  proved require hub < room.people.size
-  proved require every link in links {
-    link.0 != link.1 and link.0 < room.people.size and link.1 < room.people.size
-  }
+) -> List<Link>? {
+  partners = links.filter_map(link => other_end(link, hub)).filter(id => {
+    id < room.people.size and not hubs.has(id) and can_pair(room, hub, id, language)
+  })
 
-  claim if result is some((trio, others)) {
-    trio is [a, b, c]
-      and a != b
-      and a != c
-      and b != c
-      and room.can_talk(trio)
-      and is_matching(others, links)
-  }
-
-  claim if result is some((trio, others)) {
-    every id in trio {
-      links.any(link => touches(link, id)) and not others.any(pair => touches(pair, id))
-    }
-  }
-
-  twin = room.people.size
-  pairs = most_pairs(room, try links_with_twin(room, links, hub, language))
-  if pairs.size <= pair_count { return none }
-
-  second = try partner_in(pairs, hub)
-  third = try partner_in(pairs, twin)
-  prove is_partner(room, links, hub, language, second)
-  prove is_partner(room, links, hub, language, third)
-  others = pairs.filter(pair => not touches(pair, hub) and not touches(pair, twin))
-  ([hub, second, third], others)
-}
-
-// The twin's id is the next that's free. Returns none if there aren't two people to choose from.
-fn links_with_twin(room: Room, links: [Link], hub: PersonId, language: Language) -> List<Link>? {
-  proved require every link in links {
-    link.0 != link.1 and link.0 < room.people.size and link.1 < room.people.size
-  }
-
-  claim if result is some(candidates) {
-    every link in candidates {
-      (links.has(link) and not touches(link, hub))
-        or ((link.0 == hub or link.0 == room.people.size)
-          and is_partner(room, links, hub, language, link.1))
-    }
-  }
-
-  partners =
-    links.filter_map(link => other_end(link, hub)).filter(id => can_pair(room, hub, id, language))
   if partners.size < 2 { return none }
 
   var candidates = links.filter(link => not touches(link, hub))
-  for id in partners { candidates.extend([(hub, id), (room.people.size, id)]) }
+  for id in partners { candidates.extend([(hub, id), (twin_of(room, hub), id)]) }
   candidates
 }
 
 fn most_pairs(room: Room, links: [Link]) -> List<Link> {
-  proved require every link in links { link.0 <= room.people.size }
+  proved require every link in links { link.0 < 2 * room.people.size }
   claim is_matching(result, links)
 
   partners = network_of(room, links).maximum_matching()
@@ -218,12 +179,12 @@ fn most_pairs(room: Room, links: [Link]) -> List<Link> {
   pairs
 }
 
-// The extra node is for the twin in `make_trio`.
+// Everyone has a second node, for their twin.
 fn network_of(room: Room, links: [Link]) -> graph.Network {
-  claim result.graph.node_count == room.people.size + 1
+  claim result.graph.node_count == 2 * room.people.size
 
   edges = links.map(((a, b)) => (Int(a), Int(b)))
-  graph.Network.undirected(room.people.size + 1, edges) else panic("links join known ids")
+  graph.Network.undirected(2 * room.people.size, edges) else panic("links join known ids")
 }
 
 fn partner_in(pairs: [Link], id: PersonId) -> PersonId? {

@@ -1,6 +1,6 @@
 import random
 import ./fixtures { Crowd, beginners_room, club, room_of, room_with }
-import ./seating_model { can_talk, most_seated }
+import ./seating_model { can_talk, fullest, most_seated }
 
 fn groups_of(lines: [Text]) -> List<Group> {
   room = room_with(lines)
@@ -32,6 +32,44 @@ test "beginners who couldn't make a pair share a speaker, at several tables if n
   groups = split(room, room.present.keys())
   expect groups.size == 2
   expect groups.all(group => group.size == 3 and group.has(3) != group.has(5))
+}
+
+test "an early trio doesn't keep someone whom a later one needs" {
+  expect groups_of([
+    "A: Zulu > > Thai, Urdu",
+    "B: Thai > > Urdu",
+    "C: Irish > > Urdu",
+    "D: Thai > > Zulu, Irish",
+    "E: Irish > > Thai",
+    "F: Irish > > Thai, Urdu",
+  ]).all(group => group.size == 3)
+}
+
+test "someone who speaks two languages takes the beginners who have nobody else" {
+  expect groups_of([
+    "Max: Spanish, French",
+    "Ana: Spanish",
+    "Ben: > > Spanish",
+    "Bo: > > Spanish",
+    "Fay: > > French",
+    "Flo: > > French",
+  ]) == [[0, 4, 5], [1, 2, 3]]
+}
+
+test "beginners fill every seat that they can, if each speaker has one language" {
+  var rng = random.new(1)
+  for _ in 0..300 {
+    speakers = 2 + rng.below(2)
+    room = room_with(List.filled_by(3 * speakers + rng.below(2), id => if id < speakers {
+      "P{id}: L{rng.below(3)}"
+    } else {
+      "P{id}: > > L{rng.below(3)}, L{rng.below(3)}"
+    }))
+
+    ids = room.present.keys()
+    tables = split(room, ids).filter(group => group.size > 1)
+    expect (tables.size, tables.flatten().size) == fullest(room, ids)
+  }
 }
 
 fn expect_best_split(room: Room) {

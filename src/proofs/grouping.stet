@@ -22,17 +22,6 @@ spec fn avoids(links: [Link], groups: [Group]) -> Bool {
   }
 }
 
-// Someone who is linked to the hub, and could use the language with them.
-spec fn is_partner(
-  room: Room,
-  links: [Link],
-  hub: PersonId,
-  language: Language,
-  id: PersonId,
-) -> Bool {
-  id != hub and room.can_use([hub, id], language) and (links.has((hub, id)) or links.has((id, hub)))
-}
-
 proof fn add_group(room: Room, waiting: [PersonId], groups: [Group], group: Group) {
   require is_split(room, waiting, groups), is_workable(room, group), are_different(group)
   require every id in group { waiting.has(id) and seat_count(groups, id) == 0 }
