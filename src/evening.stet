@@ -24,6 +24,8 @@ pub type Evening {
   pub readonly elapsed: Duration = 0s,
   // The next round's tables. They're prepared while people gather, and near the end of each round.
   pub readonly upcoming: List<Table>? = none,
+  // Who was with the host when the latest round started.
+  waited: List<PersonId> = [],
 }
   claim @round_length >= 1m and 0s <= @elapsed <= @round_length
   // **The next tables can be opened,** whoever has come or gone since they were first planned.
@@ -168,6 +170,7 @@ fn Evening.start_round(edit self) {
 
   @open_tables(seating.at_start(@planner(@tally), tables))
   @upcoming = none
+  @waited = @room.with_host().keys()
   @round += 1
   @tally.rounds += 1
   if @phase is :gathering { @phase = :running }
@@ -281,7 +284,7 @@ fn Evening.adjust(edit self, announced: List<Table>?) {
 // Plans the next round, if it's time to.
 fn Evening.prepare(edit self, announced: List<Table>?) {
   if @phase is :gathering {
-    @upcoming = seating.for_new_round(@planner(@tally), [])
+    @upcoming = seating.for_new_round(@round_planner(@tally), [])
   } else if @elapsed >= @notice_time() {
     @upcoming = @plan_next_round(announced)
   }
@@ -290,10 +293,15 @@ fn Evening.prepare(edit self, announced: List<Table>?) {
 fn Evening.plan_next_round(self, announced: List<Table>?) -> List<Table> {
   var at_end = copy @tally
   at_end.credit(@room, :second, @left_in_half())
-  tables = announced else return seating.for_new_round(@planner(at_end), @room.tables)
-  seating.for_new_round(Planner { ..@planner(at_end), announced: tables }, tables)
+  tables = announced else return seating.for_new_round(@round_planner(at_end), @room.tables)
+  seating.for_new_round(Planner { ..@round_planner(at_end), announced: tables }, tables)
 }
 
 fn Evening.planner(self, tally: Tally) -> Planner {
   Planner { room: @room, tally, half: @half_length() }
+}
+
+// The wait is only shared at the start of a round.
+fn Evening.round_planner(self, tally: Tally) -> Planner {
+  Planner { ..@planner(tally), waited: @waited }
 }

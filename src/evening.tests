@@ -1,9 +1,10 @@
 import random
 import ./fixtures {
-  Skills, club, exchange_room, person_from, person_with, room_of, room_with, sparse_room,
+  Skills, beginners_room, club, exchange_room, person_from, person_with, room_of, room_with,
+  sparse_room,
 }
 import ./room { Turns }
-import ./seating_model { can_talk, may_use, most_seated }
+import ./seating_model { can_swap_in, can_talk, may_use, most_seated }
 import ./tally { Account }
 
 fn started(take room: Room, take tally: Tally = Tally {}) -> Evening {
@@ -414,6 +415,66 @@ test "late beginners wait with the host until neither has a mark" {
   expect evening.room.tables == [talking, Table { ..talking, number: 2, members: [2, 3] }]
 }
 
+// Ben and Bo are each owed an hour, and Bea is an hour ahead.
+fn one_speaker_for_three() -> Evening {
+  var tally = Tally {}
+  for id in [1, 2] { tally.accounts[id] = Account { helped: 1h } }
+  tally.accounts[3] = Account { practiced: 1h }
+  started(club("Ana Ben Bo Bea"), tally)
+}
+
+test "the wait is shared before debts are repaid" {
+  var evening = one_speaker_for_three(), waited = Set<PersonId>()
+  for _ in 0..6 {
+    expect evening.groups() is [[0, _, _]]
+    expect evening.room.with_host().size == 1 and evening.room.with_host() != waited
+    waited = evening.room.with_host()
+    evening.advance(12m)
+  }
+}
+
+test "the seat that's given up is that of whoever needs it least" {
+  var tally = Tally {}
+  neediest = each(1, 2)
+  tally.accounts[neediest] = Account { helped: 1h }
+  tally.accounts[3] = Account { practiced: 10h }
+  var evening = started(club("Ana Ben Bo Bea"), tally)
+  evening.advance(12m)
+  expect evening.groups() == [[0, neediest, 3]]
+}
+
+test "a wait counts though they've been away since, or the clock has stopped" {
+  var evening = one_speaker_for_three()
+  expect evening.room.with_host().keys() == [3]
+  id = each(0, 3)
+  evening.check_out(id)
+  for _ in 0..(if id == 0 { 3 } else { 2 }) { evening.skip() }
+  evening.check_in(id)
+  if evening.phase is :gathering { evening.start_or_pause() } else { evening.skip() }
+  expect evening.round == 2 and evening.room.table_of(3) is not none
+}
+
+test "an announced table gives way to someone who waited, and now can swap" {
+  var evening = started(room_with(["Ken: Japanese, Korean", "A: > Japanese", "B: > Corean"]))
+  evening.advance(11m + 30s)
+  expect evening.upcoming is some([table]) and table.members == [0, 1]
+  evening.amend(2, person_from("B: > Korean"))
+  evening.advance(30s)
+  expect evening.groups() == [[0, 2]]
+}
+
+test "announced tables also stand where the wait is being shared" {
+  var rng = random.new(each(1..=5))
+  for _ in 0..100 {
+    size = 6 + rng.below(15)
+    var evening = started(beginners_room(edit rng, size))
+    evening.advance(23m + 30s)
+    announced = try evening.upcoming
+    evening.welcome("Ken: Japanese")
+    expect evening.upcoming is some(tables) and Set.of(tables) == Set.of(announced)
+  }
+}
+
 type Step = come_or_go(u8) | amend(u8, Skills) | wait(u8) | start_or_pause | skip
 
 fn Evening.take_step(edit self, step: Step) {
@@ -488,6 +549,29 @@ test "whatever has happened, a round starts with all the tables and trios that i
   expect room.tables.sum(table => table.members.size) >= most_seated(room, ids, true)
   for table in room.tables.filter(one => one.members.size == 2) {
     for id in room.with_host() { expect not can_talk(room, table.members + [id]) }
+  }
+}
+
+test "whatever happens, nobody starts two rounds with the host if a swap would share the wait" (
+  seed: Int,
+  steps: List<Step>,
+) {
+  var rng = random.new(seed)
+  var evening = started(beginners_room(edit rng, each(4, 7, 10))), waited = evening.room.with_host()
+  for step in steps + List.filled(9, Step.skip) {
+    round = evening.round
+
+    // A longer wait could pass the starts of two rounds.
+    evening.take_step(if step is :wait(n) { :wait(n / 2) } else { step })
+    if evening.round == round { continue }
+
+    room = evening.room
+    others = room.present.keys().filter(id => not waited.has(id))
+    for id in room.with_host().intersection(waited) {
+      expect not can_swap_in(room, evening.groups(), id, others)
+    }
+
+    waited = room.with_host()
   }
 }
 

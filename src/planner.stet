@@ -1,6 +1,6 @@
 // Decides who sits with whom. It starts from groups that seat as many as they can, and has people
 // trade seats for as long as that gives fresher partners or more practice to those who need it. It
-// keeps the best result of a few such starts.
+// keeps the best result of a few such starts, and then shares the wait with the host.
 part proofs/planner
 
 import ./fairness
@@ -14,6 +14,8 @@ pub data Planner {
   half: Duration,
   // Tables that people have already been told of, which are kept where they can be.
   announced: [Table] = [],
+  // Those who started the last round with the host, if this plan is for the next one.
+  waited: [PersonId] = [],
 }
 
 // These are in the points of `fairness.worth`, and each outweighs those below it.
@@ -44,7 +46,7 @@ pub fn Planner.groups(self, waiting: [PersonId]) -> List<Group> {
     if @total(other) > @total(best) { best = other }
   }
 
-  groups = best.filter(group => group.size > 1).sorted()
+  groups = @share_wait(best).filter(group => group.size > 1).sorted()
   proof split_has_tables(@room, waiting, groups)
   groups
 }
@@ -107,6 +109,18 @@ fn Planner.search_from(self, waiting: [PersonId], wanted: [Link]) -> List<Group>
   search.groups
 }
 
+// Gives those who waited last time the seats of people who didn't, whatever that does to the score.
+// The trades after each swap make the best of it, and may find a seat that it has opened up.
+fn Planner.share_wait(self, take groups: List<Group>) -> List<Group> {
+  var search = Search { planner: self, groups, kept_seated: @waited }
+  while search.best_swap() is some(swap) {
+    search.trade(swap)
+    while search.improve() {}
+  }
+
+  search.groups
+}
+
 fn Planner.total(self, groups: [Group]) -> i128 {
   proved require every group in groups { is_workable(@room, group) }
 
@@ -163,7 +177,13 @@ fn Planner.partner_score(self, a: PersonId, b: PersonId) -> Int {
 type Seat { group: Size, occupant: PersonId? }
 
 // Each group is kept sorted, so that it has one entry in `known_scores`.
-type Search { planner: Planner, groups: List<Group>, known_scores: Map<Group, Int?> = Map() }
+type Search {
+  planner: Planner,
+  groups: List<Group>,
+  known_scores: Map<Group, Int?> = Map(),
+  // No trade sends one of these people to the host.
+  kept_seated: [PersonId] = [],
+}
   claim every group in @groups { is_workable(@planner.room, group) }
   claim every group, score in @known_scores {
     is_in_range(score) and (score is not none) == (group.size < 2 or @planner.room.can_talk(group))
@@ -212,6 +232,29 @@ fn Search.find_trade(edit self, chain: [Seat], gain: Int) -> List<Seat>? {
   none
 }
 
+// Of the ways for someone who would wait again to take the seat of someone who didn't wait, returns
+// the one that scores best.
+fn Search.best_swap(edit self) -> List<Seat>? {
+  var best: List<Seat>? = none, best_gain = 0
+  for alone in 0..@groups.size {
+    [waiter] = @groups[alone] else continue
+    if not @planner.waited.has(waiter) { continue }
+    for group in 0..@groups.size {
+      if @groups[group].size < 2 { continue }
+      for seat in @seats(group) {
+        if seat.occupant is not some(id) or @planner.waited.has(id) { continue }
+        gain = @gain(seat, waiter) else continue
+        if best is none or gain > best_gain {
+          best = [Seat { group: alone, occupant: waiter }, seat]
+          best_gain = gain
+        }
+      }
+    }
+  }
+
+  best
+}
+
 fn Search.trade(edit self, chain: [Seat]) {
   proved require is_trade(@planner.room, @groups, chain)
   claim identical(@planner, old @planner) and has_no_new_seats(old @groups, @groups)
@@ -257,7 +300,8 @@ fn after_move(group: Group, leaver: PersonId?, mover: PersonId?) -> Group {
   after
 }
 
-// Returns none if the move would leave the seat's group without a language.
+// Returns none if the move would leave the seat's group without a language, or send someone who is
+// kept seated to the host.
 fn Search.gain(edit self, seat: Seat, mover: PersonId?) -> Int? {
   proved require is_seat(@groups, seat) and if mover is some(id) { id < @planner.room.people.size }
   claim identical(@planner, old @planner) and @groups == old @groups
@@ -267,6 +311,7 @@ fn Search.gain(edit self, seat: Seat, mover: PersonId?) -> Int? {
 
   group = after_move(@groups[seat.group], seat.occupant, mover)
   proof order_is_ignored(@planner.room, group, moved(@groups[seat.group], seat.occupant, mover))
+  if group is [id] and @kept_seated.has(id) { return none }
   after = try @score(group)
   before = @score(@groups[seat.group]) else panic("every table has a language")
   after - before

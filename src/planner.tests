@@ -1,6 +1,7 @@
 import random
-import ./fixtures { Crowd, Skills, exchange_room, room_of, room_with, sparse_room }
+import ./fixtures { Crowd, Skills, beginners_room, exchange_room, room_of, room_with, sparse_room }
 import ./room { Turns }
+import ./seating_model { can_swap_in }
 import ./tally { Account }
 
 fn plan(room: Room, tally: Tally, announced: [Table] = []) -> List<Group> {
@@ -142,6 +143,28 @@ test "trading loses no table or seat, and leaves out nobody whom a pair could ta
     expect group.size <= 3 and has_language(room, group)
     for id in room.present {
       if group.size == 2 and not seated.has(id) { expect not has_language(room, group + [id]) }
+    }
+  }
+}
+
+test "sharing the wait costs no table or seat, and changes nothing unless there's a swap" {
+  var rng = random.new(each(1..=4))
+  for _ in 0..500 {
+    room = beginners_room(edit rng, 3 + rng.below(12))
+    ids = room.present.keys()
+    tally = Tally {}
+    unshared = plan(room, tally)
+    waited = ids.filter(id => rng.below(if unshared.flatten().has(id) { 4 } else { 1 }) == 0)
+    others = ids.filter(id => not waited.has(id))
+    groups = Planner { room, tally, half: 6m, waited }.groups(ids)
+    expect groups.size == unshared.size and groups.flatten().size >= unshared.flatten().size
+    expect (groups != unshared) == waited.any(id => {
+      not unshared.flatten().has(id) and can_swap_in(room, unshared, id, others)
+    })
+
+    for id in ids.filter(one => not groups.flatten().has(one)) {
+      expect not waited.has(id) or not can_swap_in(room, groups, id, others)
+      expect groups.all(group => group.size == 3 or not has_language(room, group + [id]))
     }
   }
 }

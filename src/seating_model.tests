@@ -60,3 +60,10 @@ pub fn groups_around(a: PersonId, ids: [PersonId]) -> List<List<PersonId>> {
 
   groups
 }
+
+// Whether someone could take the seat of one of `others` at a table, and leave it a language.
+pub fn can_swap_in(room: Room, tables: [List<PersonId>], id: PersonId, others: [PersonId]) -> Bool {
+  tables.any(table => table.any(other => {
+    others.has(other) and can_talk(room, table.filter(member => member != other) + [id])
+  }))
+}
