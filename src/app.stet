@@ -13,6 +13,7 @@ pub data Form {
   name: Text = "",
   speaks: Text = "",
   practices: Text = "",
+  beginner_in: Text = "",
   problem: Text = "",
 }
 
@@ -68,6 +69,7 @@ pub fn App.open_form_for(edit self, id: PersonId) {
     name: details.name,
     speaks: details.speaks.join(", "),
     practices: details.practices.join(", "),
+    beginner_in: details.beginner_in.join(", "),
   })
 }
 
@@ -90,7 +92,7 @@ pub fn App.submit(edit self, form: Form) {
 }
 
 fn App.apply(edit self, form: Form) {
-  details = Person(form.name, form.speaks, form.practices)
+  details = Person(form.name, form.speaks, form.practices, form.beginner_in)
   if form.id is some(id) {
     @evening.amend(id, details)
   } else {

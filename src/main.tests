@@ -28,7 +28,7 @@ test "Ctrl-C isn't a success" {
 
 test "the terminal is put back after SIGTERM, and the last change is saved" {
   run_as_written()  // If the signal were lost, the program would rightly keep running.
-  Stdin.after(500ms, "+Ana\rThai\r\r")
+  Stdin.after(500ms, "+Ana\rThai\r\r\r")
   Signals.after(1s, :term)
   _ = main()
   expect Terminal.mode is :normal and Signals.exit_signal == :term
@@ -43,7 +43,7 @@ test "it says so if there's no terminal" {
 test "a tally that can't be saved gets a warning, and is printed at the end" {
   run_as_written()
   Fs.free_bytes = 0
-  Stdin.after(1s, "+Ana\rThai\r\r")
+  Stdin.after(1s, "+Ana\rThai\r\r\r")
   Stdin.after(7s, "\x1b\r")
   expect main() == 1
   expect Stdout.out.contains("being saved") and Stdout.out.contains(`"name": "Ana"`)
@@ -59,7 +59,7 @@ test "a damaged file is left alone" {
 test "the bell rings at the start, the switch and the next round" {
   run_as_written()
   Env.arguments = ["--minutes", "1"]
-  Stdin.after(1s, "+Ana\rThai\r\r+Ben\r\rThai\r ")
+  Stdin.after(1s, "+Ana\rThai\r\r\r+Ben\r\rThai\r\r ")
   Stdin.after(65s, "\x1b\r")
   expect main() == 0 and Stdout.out.count(byte => byte == 7) == 3
 }

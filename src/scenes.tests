@@ -17,7 +17,7 @@ fn press(clock: HostProcess, keys: Str, expected: Str) {
   expect becomes_true(1s, () => screen(clock).contains(expected))
 }
 
-const ana_and_ben = "+Ana\rSpanish\rEnglish\r+Ben\rEnglish\rSpanish\r"
+const ana_and_ben = "+Ana\rSpanish\rEnglish\r\r+Ben\rEnglish\rSpanish\r\r"
 
 test "however an evening is cut short, whoever missed their turn goes first next week"
     with scenarios {

@@ -119,7 +119,11 @@ fn person_form(edit app: App) {
         ui.focus("Practices")
       }
 
-      is_submitted = field("Practices", edit form.practices, "is learning, as in: Spanish")
+      if field("Practices", edit form.practices, "is learning, as in: Spanish") {
+        ui.focus("Beginner in")
+      }
+
+      is_submitted = field("Beginner in", edit form.beginner_in, "needs a speaker for, if any")
       if not form.problem.is_empty() { ui.text(form.problem, style: Style { color: :red }) }
       ui.label("Enter goes on, and saves from the last line. Tab changes lines.", style: Style {
         dim: true,
@@ -135,7 +139,7 @@ fn person_form(edit app: App) {
 fn field(title: Str, edit value: Text, hint: Str) -> Bool {
   var is_entered = false
   ui.row(() => {
-    ui.label(title, width: :fixed(11))
+    ui.label(title, width: :fixed(13))
     is_entered = ui.text_input(title, edit value, placeholder: hint)
   })
 

@@ -8,8 +8,8 @@ import ./tally { Account, Tally }
 const escape = "\x1b"
 const backspace = "\x7f"
 const down = "\x1b[B"
-const new_ana = "+Ana\rspanish\renglish\r"
-const new_ben = "+Ben\renglish\rspanish\r"
+const new_ana = "+Ana\rspanish\renglish\r\r"
+const new_ben = "+Ben\renglish\rspanish\r\r"
 
 type Wall { app: App, session: ui.Session }
 
@@ -100,10 +100,11 @@ test "a form that's filled in during a round leaves the table and the clock as t
   _ = wall.wait(each(1m, 7m, 11m + 30s))
   before = wall.app.evening
   (keys, outcome) = each(
-    ("+Cy\renglish\rspanish\r", "With the host:  [c]Cy"),
-    ("+Cy\rthai\r\r+Di\r\rthai\r", "Table 2"),
-    ("=*bel\r, welsh\r, thai\r", "[a]Anabel"),
-    ("=*\rh\r\r", "Their table is using a language"),
+    ("+Cy\renglish\rspanish\r\r", "With the host:  [c]Cy"),
+    ("+Cy\rthai\r\r\r+Di\r\rthai\r\r", "Table 2"),
+    ("=*bel\r, welsh\r, thai\r\r", "[a]Anabel"),
+    ("=*bel\r\r\renglish\r", "[a]Anabel"),
+    ("=*\rh\r\r\r", "Their table is using a language"),
   )
   expect wall.press(keys).contains(outcome)
   after = wall.app.evening
@@ -114,19 +115,44 @@ test "a form that's filled in during a round leaves the table and the clock as t
 test "a form that's refused says why, and can be mended" {
   var wall = Wall(new_ana)
   expect wall.press(new_ana).contains("Someone has that name already")
-  expect wall.press("\t B\r\r\r").contains("[n]Ana B")
-  expect wall.press("+Cy\r\r\r").contains("At least one language")
+  expect wall.press("\t B\r\r\r\r").contains("[n]Ana B")
+  expect wall.press("+Cy\r\r\r\r").contains("At least one language")
   expect not wall.press(escape).contains("Cy")
 }
 
 test "commas from other keyboards separate languages in both lines of the form" {
   var wall = Wall(new_ana)
-  expect wall.press("+Mei\r中文，English\rSpanish، French、Thai\r").contains("Table 1")
+  expect wall.press("+Mei\r中文，English\rSpanish، French、Thai\r\r").contains("Table 1")
   mei = wall.app.evening.room.people[1]
   expect mei.speaks == ["中文", "English"] and mei.practices == ["Spanish", "French", "Thai"]
   expect wall.press(" ").contains("ENGLISH then Spanish")
-  expect wall.press("+Lu\r中文，English\rEnglish\r")
+  expect wall.press("+Lu\r中文，English\rEnglish\r\r")
     .contains("English can be spoken or practiced, but not both.")
+}
+
+const new_mei = "+Mei\rEnglish\rFrench\rspanish\r"
+
+// The screen's text, with one space for each gap or line break.
+fn squeezed(screen: Str) -> Text { screen.words().list().join(" ") }
+
+test "a beginner's language is on both lines of the form, and stays practiced without the mark" {
+  var wall = Wall(new_mei)
+  expect squeezed(wall.press("=*"))
+    .contains(each("Practices French, Spanish │", "Beginner in Spanish │"))
+  expect wall.press("\r\r\r" + backspace.repeat("Spanish".size) + "English\r")
+    .contains("English can be spoken or practiced, but not both.")
+  expect wall.app.evening.room.people[0].beginner_in == ["Spanish"]
+
+  _ = wall.press(backspace.repeat("English".size) + "\r")
+  mei = wall.app.evening.room.people[0]
+  expect mei.practices == ["French", "Spanish"] and mei.beginner_in.is_empty()
+}
+
+test "the smallest screen has room for the whole form, a refusal and the tables" {
+  var wall = Wall(new_ana + new_ben + " ")
+  wall.session.resize((60, 20))
+  expect wall.press("+Mei\rThai\r\rThai\r")
+    .contains(each("Table 1", "Name", "Beginner in", "but not both.", "Enter goes on", "cancel"))
 }
 
 test "someone at a table is checked out only after Enter" {
@@ -138,7 +164,7 @@ test "someone at a table is checked out only after Enter" {
 
 test "the tally shows what each person is owed" {
   var wall = Wall(new_ana + new_ben + " =")
-  text = wall.wait(8m).words().list().join(" ")
+  text = squeezed(wall.wait(8m))
   expect text.contains("[a] Ana yes Spanish → English 6 2 ahead 4")
   expect text.contains("[b] Ben yes English → Spanish 2 6 owed 4")
 }
@@ -146,15 +172,15 @@ test "the tally shows what each person is owed" {
 test "someone can be checked out and have their details changed from the list" {
   var wall = Wall(new_ben + new_ana + "=" + down + "\r")
   expect wall.press("*").contains("Change details")
-  expect wall.press("ny\r, welsh\r\r").contains("Not here:  [b]Benny")
+  expect wall.press("ny\r, welsh\r\r\r").contains("Not here:  [b]Benny")
   expect wall.app.evening.room.people[0].speaks == ["English", "Welsh"]
 }
 
 test "a table that a change of details leaves with no learner stays, and its people chat" {
-  var wall = Wall("+Ana\rEnglish\rSpanish\r+Ben\rSpanish\r\r ")
+  var wall = Wall("+Ana\rEnglish\rSpanish\r\r+Ben\rSpanish\r\r\r ")
   expect wall.wait(1m).contains("Ana practices")
   before = wall.app.evening
-  _ = wall.press("=*\r, Spanish\r" + backspace.repeat("Spanish".size) + "\r")
+  _ = wall.press("=*\r, Spanish\r" + backspace.repeat("Spanish".size) + "\r\r")
   expect wall.app.evening.room.people[0].speaks == ["English", "Spanish"]
   expect wall.wait(each(1m, 6m)).contains(each("SPANISH no switch", "Ana chats", "Ben chats"))
   expect wall.app.evening.room.tables == before.room.tables
@@ -167,7 +193,7 @@ test "quitting is confirmed" {
 }
 
 test "any keys can be pressed on a screen of any size" (columns: u8, rows: u8, choices: List<u8>) {
-  var wall = Wall(new_ana + new_ben + "+Cy\rspanish\r\r")
+  var wall = Wall(new_ana + new_ben + "+Cy\rspanish\r\r\r")
   wall.session.resize((Int(columns), rows / 4))
   for choice in choices.first_items(30) {
     events = wall.session.active_events()

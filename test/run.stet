@@ -46,7 +46,7 @@ fn main() {
   for n in 0..101 {
     languages = if n % 2 == 0 { "Spanish\rEnglish" } else { "English\rSpanish" }
     steps.push(("+", "New person"))
-    steps.push(("Guest {n}\r{languages}\r", "escape quit"))
+    steps.push(("Guest {n}\r{languages}\r\r", "escape quit"))
   }
 
   steps.push((" ", "Round 1 · 5:58"))
