@@ -95,18 +95,23 @@ fn Board.card_lines(self, table: Table) -> List<Line> {
   var lines: List<Line> = [[@language_now(table, 0), @language_later(table)]]
   for id in table.members {
     role = tally.role(@evening.room, table, @evening.half(), id)
+    is_beginner = @evening.room.people[id].beginner_in.has(table.turns.during(@evening.half()))
     var line = @name_tag(id)
-    if not @shows_next() { line.push(Run { text: " {role_word(role)}", style: faint }) }
+    if not @shows_next() {
+      line.push(Run { text: " {role_word(role, is_beginner)}", style: faint })
+    }
+
     lines.push(line)
   }
 
   lines
 }
 
-table role_word(role: Role) -> Str {
-  :learner or :peer => "practices"
-  :helper           => "helps"
-  :chatting         => "chats"
+table role_word(role: Role, is_beginner: Bool) -> Str {
+  :learner or :peer | true  => "beginner"
+  :learner or :peer | false => "practices"
+  :helper           | _     => "helps"
+  :chatting         | _     => "chats"
 }
 
 // Gives each table a line, for when the cards don't fit, or more than one if its names need that.

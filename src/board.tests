@@ -1,4 +1,4 @@
-import ./fixtures { Skills, exchange_room, person_with, room_of, room_with }
+import ./fixtures { Skills, club, exchange_room, person_with, room_of, room_with }
 import ./room { Room }
 import ./tally { Tally }
 
@@ -41,6 +41,12 @@ test "the language and the roles change at the switch" {
   expect text.contains(each("SPANISH", "Ana helps", "Ben practices")) and not text.contains("then")
 }
 
+test "a beginner's card says so, while the table is using that language" {
+  room = club("Ben Lee Ana")
+  expect board_text(room, 1m).contains(each("Ana helps", "Ben beginner", "Lee practices"))
+  expect board_text(room, 6m).contains(each("Ana practices", "Ben helps", "Lee helps"))
+}
+
 test "the word beside each name says what the tally is counting, whatever details are changed" (
   crowd: [Skills; 5],
   changes: List<(u8, Skills)>,
@@ -57,8 +63,9 @@ test "the word beside each name says what the tally is counting, whatever detail
   evening.advance(1s)
   for id in evening.room.tables.flat_map(table => table.members) {
     (was, now) = (before.account(id), evening.tally.account(id))
+    language = (try evening.room.table_of(id)).turns.during(evening.half())
     word = if now.practiced > was.practiced {
-      "practices"
+      if evening.room.people[id].beginner_in.has(language) { "beginner" } else { "practices" }
     } else if now.helped > was.helped {
       "helps"
     } else {
