@@ -36,7 +36,7 @@ None.
 - Checking out someone who is at a table has to be confirmed.
 - The next tables are shown for the last minute, or the last quarter of a round that's under four minutes. If someone comes or goes then, announced pairs are kept where they can be.
 - A card says "practices" or "helps" beside each name, or "chats" beside all of them while nobody there is practicing its current language. A beginner in that language has "beginner" in place of "practices", and is tallied as any learner is. While the next tables are shown, their arrows take the place of those words.
-- The tally list writes "(beginner)" after each language in which someone is one. Its column "Tonight" has their minutes of practice since the program started.
+- The tally list writes "(beginner)" after each language in which someone is one. If the selected person's languages are cut short, they're repeated below the list, on up to two lines. Its column "Tonight" has their minutes of practice since the program started.
 - Once round 2 has started, a line above "Not here" says "No practice yet:". It names, in the list's order, everyone here who practices a language, has had no practice at all tonight, and has none to come at the table where the wall shows them. If they don't fit on one line, it ends as in "and 3 more". With nobody to name, it isn't shown.
 - If a round would have no tables, the clock stops until the host starts it again.
 - The clock shrinks to leave room for the tables. Tables or people with the host that still don't fit are shown in pages of five seconds.

@@ -38,6 +38,17 @@ test "however an evening is cut short, whoever missed their turn goes first next
   })
 }
 
+test "a beginner is still one after a restart" with scenarios {
+  scenarios.run(main.main, autostart: false, () => {
+    for keys in ["+Mei\rEnglish\rFrench\rspanish\r=", "="] {
+      clock = start_command("", has_terminal: true)
+      press(clock, keys, "English → French, Spanish (beginner)")
+      clock.type_text("=\x1b\r")
+      expect clock.wait_for_exit(1s) == 0
+    }
+  })
+}
+
 // Ana's practice and Ben's help, as the file has them.
 fn saved_times() -> (Duration, Duration) {
   text = scenarios.read_file("language-table/tally.json") else panic("there's no tally")

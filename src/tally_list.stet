@@ -1,6 +1,8 @@
 // The list of everyone who has ever come, with their languages and their tally.
 import extra/term_ui as ui
+import extra/tui
 import ./app { App }
+import ./person { Person }
 import ./room { PersonId }
 
 table Column | title: Str           | width: ui.Length | align: ui.Align {
@@ -23,10 +25,27 @@ pub fn show(edit app: App, height: Size) -> PersonId? {
   })
 
   ui.panel("Tally, in minutes", height: :fixed(height), padding: (1, 0), () => {
+    var languages_width = 0
     app.selected_row = ui.table_list("people", columns, ids.size, app.selected_row, (row, at) => {
       column = Column.all[at]
-      ui.label(cell(app, ids[row], column), align: column.align)
+      text = cell(app, ids[row], column)
+      if column is :languages {
+        ui.with_size(height: :fixed(1), (width, _) => {
+          languages_width = width
+          ui.label(text)
+        })
+      } else {
+        ui.label(text, align: column.align)
+      }
     })
+
+    // The beginner's marks come late in their column, so a narrow screen would hide them.
+    if ids.get(app.selected_row) is some(id) {
+      person = app.evening.room.people[id]
+      if tui.display_width(languages(person)) > languages_width {
+        ui.column(height: :at_most(2), () => ui.text("{person.name}: {languages(person)}"))
+      }
+    }
   })
 
   ids.get(app.selected_row)
@@ -39,11 +58,19 @@ fn cell(app: App, id: PersonId, column: Column) -> Text {
     :key => if app.keys.key_of(id) is some(key) { "[{key}]" } else { "" }
     :name => person.name
     :here => if app.evening.room.present.has(id) { "yes" } else { "" }
-    :languages => "{person.speaks.join(", ")} → {person.practices.join(", ")}"
+    :languages => languages(person)
     :practiced => "{minutes(account.practiced)}"
     :helped => "{minutes(account.helped)}"
     :balance => if person.practices.is_empty() { "volunteer" } else { balance(account.owed()) }
   }
+}
+
+fn languages(person: Person) -> Text {
+  practiced = person.practices.map(language => {
+    if person.beginner_in.has(language) { "{language} (beginner)" } else { language }
+  })
+
+  "{person.speaks.join(", ")} → {practiced.join(", ")}"
 }
 
 fn balance(owed: Duration) -> Text {

@@ -148,6 +148,18 @@ test "a beginner's language is on both lines of the form, and stays practiced wi
   expect mei.practices == ["French", "Spanish"] and mei.beginner_in.is_empty()
 }
 
+test "the list marks a beginner's languages, which go below it if their column cuts them short" {
+  var wall = Wall(new_ana + new_mei + "=")
+  (size, expected) = each(
+    ((60, 20), "│ Mei: English → French, Spanish (beginner)"),
+    ((80, 24), "│ Mei: English → French, Spanish (beginner)"),
+    ((100, 30), "Mei  yes  English → French, Spanish (beginner)"),
+  )
+  wall.session.resize(size)
+  screen = wall.press(down)
+  expect screen.contains(expected) and screen.count("(beginner)") == 1
+}
+
 test "the smallest screen has room for the whole form, a refusal and the tables" {
   var wall = Wall(new_ana + new_ben + " ")
   wall.session.resize((60, 20))
