@@ -13,6 +13,7 @@ table Column | title: Str           | width: ui.Length | align: ui.Align {
   practiced  | "Practiced"          | :fixed(9)        | :right
   helped     | "Helped"             | :fixed(6)        | :right
   balance    | "Balance"            | :fixed(10)       | :right
+  tonight    | "Tonight"            | :fixed(7)        | :right
 }
 
 // Returns who is selected.
@@ -62,6 +63,7 @@ fn cell(app: App, id: PersonId, column: Column) -> Text {
     :practiced => "{minutes(account.practiced)}"
     :helped => "{minutes(account.helped)}"
     :balance => if person.practices.is_empty() { "volunteer" } else { balance(account.owed()) }
+    :tonight => "{minutes(account.practiced_tonight)}"
   }
 }
 

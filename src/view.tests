@@ -181,6 +181,21 @@ test "the tally shows what each person is owed" {
   expect text.contains("[b] Ben yes English → Spanish 2 6 owed 4")
 }
 
+test "the list has tonight's practice beside the total, even on the smallest screen" {
+  var tally = Tally {}
+  tally.accounts[0] = Account { practiced: 100m, helped: 100m }
+  room = room_with(["Ana de la Cruz y Fernández: Spanish > English", "Ben: English > Spanish"])
+  var wall = Wall {
+    app: App { evening: Evening(room, tally, 12m), keys: Keys() },
+    session: ui.Session.new(each((60, 20), (80, 24), (120, 40))),
+  }
+
+  _ = wall.press(" =")
+  expect squeezed(wall.wait(8m)).contains(
+    each("Practiced Helped Balance Tonight │", "│ Ana de", "102 106 owed 4 2 │", "6 2 ahead 4 6 │")
+  )
+}
+
 test "someone can be checked out and have their details changed from the list" {
   var wall = Wall(new_ben + new_ana + "=" + down + "\r")
   expect wall.press("*").contains("Change details")
