@@ -58,6 +58,23 @@ pub fn Evening.places(self) -> Places {
   Places { tables: @room.tables, with_host: @room.with_host() }
 }
 
+// Who is here to practice, but has had none tonight and has none to come at their table. It's too
+// soon to say so in the first round.
+pub fn Evening.missing_out(self) -> List<PersonId> {
+  if @round < 2 { return [] }
+  tables = @places().tables
+  @room.by_name().filter(id => {
+    wanted = @room.people[id].practices
+    @room.present.has(id)
+      and not wanted.is_empty()
+      and @tally.account(id).practiced_tonight == 0s
+      and not tables.any(table => {
+        table.members.has(id)
+          and (wanted.has(table.turns.during(@half())) or wanted.has(table.turns.second))
+      })
+  })
+}
+
 pub fn Evening.half_length(self) -> Duration { @round_length / 2 }
 
 pub fn Evening.half(self) -> Half {

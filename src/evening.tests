@@ -575,6 +575,23 @@ test "whatever happens, nobody starts two rounds with the host if a swap would s
   }
 }
 
+test "from round 2, those missing out are the learners who would end the round with no practice" (
+  crowd: [Skills; 6],
+  steps: List<Step>,
+) {
+  var evening = started(room_of(crowd))
+  for step in steps {
+    evening.take_step(step)
+    var later = copy evening
+    if later.phase is not :running { later.start_or_pause() }
+    later.advance(12m - later.elapsed)
+    learners =
+      evening.room.present.keys().filter(id => not evening.room.people[id].practices.is_empty())
+    expect evening.missing_out() == learners.sorted()
+      .filter(id => evening.round >= 2 and later.tally.account(id).practiced == 0s)
+  }
+}
+
 test "the tally agrees with someone who watches the room" (crowd: [Skills; 5], steps: List<Step>) {
   var evening = started(room_of(crowd)), watched = copy evening
   var practiced = List.filled(5, 0s), helped = List.filled(5, 0s)

@@ -16,10 +16,10 @@ const call_rows = 1
 // This runs again after every key or timer, so the state changes only inside a handler.
 pub fn show(edit app: App) {
   if ui.every("tick", tick) { app.tick(ui.elapsed()) }
-  ui.with_size((_, rows) => {
+  ui.with_size((columns, rows) => {
     clock_and_tables(app, rows)
     match app.desk {
-      :idle => idle_desk(edit app, rows)
+      :idle => idle_desk(edit app, columns, rows)
       :tally => tally_desk(edit app, rows)
       :form(_) => person_form(edit app)
       :confirm_leaving(id) => {
@@ -50,7 +50,7 @@ table space_help(phase: Phase) -> Str {
   :paused    => "resume"
 }
 
-fn idle_desk(edit app: App, rows: Size) {
+fn idle_desk(edit app: App, columns: Size, rows: Size) {
   has_nothing_to_start = app.evening.phase is :gathering and app.evening.upcoming == some([])
   if has_nothing_to_start {
     ui.text(
@@ -61,6 +61,7 @@ fn idle_desk(edit app: App, rows: Size) {
     app.evening.start_or_pause()
   }
 
+  people_missing_out(app, columns)
   ui.column(height: :at_most(rows / 6), () => absent_people(app))
   if app.evening.phase is not :gathering and ui.is_pressed(:char('>'), help: "skip ahead") {
     app.evening.skip()
@@ -90,6 +91,29 @@ fn check_in_keys(edit app: App) {
   for key, id in copy app.keys.owners {
     if ui.is_pressed(:char(key)) { app.check_in_or_out(id) }
   }
+}
+
+fn people_missing_out(app: App, columns: Size) {
+  names = app.evening.missing_out().map(id => app.evening.room.people[id].name)
+  if names.is_empty() { return }
+  ui.label(names_on_one_line("No practice yet:", names, columns), style: Style { color: :yellow })
+}
+
+// Lists as many names as fit, and counts the rest. The first is cut short if even it doesn't fit.
+fn names_on_one_line(heading: Str, names: [Text], columns: Size) -> Text {
+  require not names.is_empty()
+
+  for shown in reverse 2..=names.size {
+    line = "{heading} {names[..shown].join(", ")}{and_more(names.size - shown)}"
+    if tui.display_width(line) <= columns { return line }
+  }
+
+  ending = and_more(names.size - 1)
+  tui.truncate("{heading} {names[0]}", max(0, columns - ending.size)) + ending
+}
+
+fn and_more(count: Size) -> Text {
+  if count == 0 { "" } else { " and {count} more" }
 }
 
 fn absent_people(app: App) {

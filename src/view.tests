@@ -1,6 +1,6 @@
 // A Session runs the view with no terminal.
 import ./evening { Evening }
-import ./fixtures { room_with }
+import ./fixtures { club, room_with }
 import ./keys { Keys }
 import ./room { PersonId, Room, Table }
 import ./tally { Account, Tally }
@@ -21,6 +21,14 @@ fn Wall.new(keys: Str) -> Wall {
 
   _ = wall.press(keys)
   wall
+}
+
+// Everyone in the room is here, though nobody has a key.
+fn Wall.of(room: Room, size: (Int, Int), tally: Tally = Tally {}) -> Wall {
+  Wall {
+    app: App { evening: Evening(room, tally, 12m), keys: Keys() },
+    session: ui.Session.new(size),
+  }
 }
 
 // Returns the text on the screen afterward.
@@ -185,11 +193,7 @@ test "the list has tonight's practice beside the total, even on the smallest scr
   var tally = Tally {}
   tally.accounts[0] = Account { practiced: 100m, helped: 100m }
   room = room_with(["Ana de la Cruz y Fernández: Spanish > English", "Ben: English > Spanish"])
-  var wall = Wall {
-    app: App { evening: Evening(room, tally, 12m), keys: Keys() },
-    session: ui.Session.new(each((60, 20), (80, 24), (120, 40))),
-  }
-
+  var wall = Wall.of(room, each((60, 20), (80, 24), (120, 40)), tally)
   _ = wall.press(" =")
   expect squeezed(wall.wait(8m)).contains(
     each("Practiced Helped Balance Tonight │", "│ Ana de", "102 106 owed 4 2 │", "6 2 ahead 4 6 │")
@@ -212,6 +216,48 @@ test "a table that a change of details leaves with no learner stays, and its peo
   expect wall.wait(each(1m, 6m)).contains(each("SPANISH no switch", "Ana chats", "Ben chats"))
   expect wall.app.evening.room.tables == before.room.tables
   expect wall.app.evening.tally.accounts == before.tally.accounts
+}
+
+fn no_practice_line(screen: Str) -> Text? {
+  "{(try screen.lines().first_where(line => line.contains("No practice"))).trim_end()}"
+}
+
+test "from round 2, a line above those who aren't here names whoever is missing out" {
+  var wall = Wall.of(club("Ana Lee Cy"), (80, 24))
+  _ = wall.press("+Di\rThai\r\r\rd ")
+  expect no_practice_line(wall.wait(12m - 1s)) is none
+  lines = wall.wait(1s).lines().map(line => "{line.trim_end()}")
+  expect lines.last_items(3)[..2] == ["No practice yet: Lee", "Not here:  [d]Di"]
+  expect squeezed(wall.press("=")).contains(
+    each("12 0 ahead 12 12 │ │ Cy", "12 0 ahead 12 12 │ │ [d] Di", "Spanish 0 12 owed 12 0 │")
+  )
+}
+
+test "there's no such line for someone who practices nothing" {
+  room = room_with(["Ana: Spanish > English", "Lee: English", "Cy: Polish > English"])
+  var wall = Wall.of(room, (80, 24))
+  _ = wall.press(" ")
+  expect no_practice_line(wall.wait(12m)) is none
+}
+
+test "the line has as many names as fit, in the list's order, and counts the rest" {
+  (names, expected) = each(
+    ("liz,Bo,Émile", "Bo, Émile, liz"),
+    ("Aaaaaaaaaa,Bbbbbbbbbb,Cccccccccc,Ddddddd", "Aaaaaaaaaa, Bbbbbbbbbb, Cccccccccc, Ddddddd"),
+    ("Aaaaaaaaaa,Bbbbbbbbbb,Cccccccccc,Dddddddd", "Aaaaaaaaaa, Bbbbbbbbbb and 2 more"),
+    ("一一一一一一一,三三三三三三三,二二二二二二二", "一一一一一一一, 三三三三三三三 and 1 more"),
+    (
+      "Ana María de la Cruz y Fernández de Soto,Bea,Bo",
+      "Ana María de la Cruz y Fernánde… and 2 more",
+    ),
+  )
+  var lines = names.split(',').map(name => "{name}: > > Spanish")
+  lines.extend(["Y: Thai", "Z: > Thai"])
+  var wall = Wall.of(room_with(lines), (60, 20))
+  _ = wall.press(" ")
+  screen = wall.wait(12m)
+  expect no_practice_line(screen) == "No practice yet: {expected}"
+  expect screen.contains("Table 1") and screen.contains("quit")
 }
 
 test "quitting is confirmed" {
