@@ -53,8 +53,11 @@ table space_help(phase: Phase) -> Str {
 fn idle_desk(edit app: App, columns: Size, rows: Size) {
   has_nothing_to_start = app.evening.phase is :gathering and app.evening.upcoming == some([])
   if has_nothing_to_start {
+    room = app.evening.room
+    has_beginner = room.present.any(id => not room.people[id].beginner_in.is_empty())
     ui.text(
-      "Press a person's key to check them in, or + for someone new. The clock can start once two people have a language to practice.",
+      "Press a person's key to check them in, or + for someone new. The clock can start once two people have a language to practice."
+        + if has_beginner { " A beginner needs a speaker." } else { "" },
       style: Style { color: :cyan },
     )
   } else if ui.is_pressed(:char(' '), help: space_help(app.evening.phase)) {

@@ -168,6 +168,20 @@ test "the list marks a beginner's languages, which go below it if their column c
   expect screen.contains(expected) and screen.count("(beginner)") == 1
 }
 
+test "a mark in the last minute turns the arrows to the host, and the wall says why the clock stops" {
+  var wall = Wall.of(club("Lee Liz"), (80, 24))
+  _ = wall.press(" ")
+  expect wall.wait(11m + 30s).contains("Lee → 1")
+  screen = wall.press("=*\r\r\rSpanish\r")
+  expect ["Table 1", "0:30 FINISH UP", "Lee → host", "Liz → host"].all(
+    text => screen.contains(text)
+  )
+  _ = wall.wait(30s)
+  expect squeezed(wall.press(" "))
+    .contains(each("WELCOME", "With the host: Lee Liz", "A beginner needs a speaker."))
+  expect wall.press("=*\r\r\r" + backspace.repeat("Spanish".size) + "\r ").contains("Round 2")
+}
+
 test "the smallest screen has room for the whole form, a refusal and the tables" {
   var wall = Wall(new_ana + new_ben + " ")
   wall.session.resize((60, 20))
