@@ -102,6 +102,7 @@ fn Planner.search_from(self, waiting: [PersonId], wanted: [Link]) -> List<Group>
     groups: grouping.split(@room, waiting, wanted).map(group => group.sorted()),
   }
 
+  search.restore_trios()
   while search.improve() {
     invariant identical(search.planner.room, @room) and is_split(@room, waiting, search.groups)
   }
@@ -188,6 +189,19 @@ type Search {
   claim every group, score in @known_scores {
     is_in_range(score) and (score is not none) == (group.size < 2 or @planner.room.can_talk(group))
   }
+
+// An announced trio starts out as a pair. Its third goes back first, since a trade would break up
+// announced tables to find them any seat.
+fn Search.restore_trios(edit self) {
+  for table in @planner.announced {
+    pair = @groups.find_where(group => group.size == 2 and group.all(id => table.members.has(id)))
+      else continue
+    alone = @groups.find_where(group => group is [id] and table.members.has(id)) else continue
+    chair = Seat { group: pair, occupant: none }
+    third = @groups[alone][0]
+    if @gain(chair, third) is not none { @trade([Seat { group: alone, occupant: third }, chair]) }
+  }
+}
 
 // Tries a trade from each seat, and returns whether any was made.
 fn Search.improve(edit self) -> Bool {

@@ -124,6 +124,25 @@ test "pairs that were announced are kept, even when a fresher partner turns up" 
   expect plan(exchange_room(6), tally, announced) == [[0, 3], [1, 2], [4, 5]]
 }
 
+test "announced trios are kept where their thirds could sit at other tables" {
+  room = room_with([
+    "P0: Thai, Urdu", "P1: Thai, Urdu", "P2: Thai, Zulu", "P3: > > Zulu, Thai",
+    "P4: > > Zulu, Urdu", "P5: > > Thai, Zulu", "P6: > > Zulu", "P7: > Zulu, Urdu", "P8: > > Urdu",
+    "P9: > > Urdu",
+  ])
+  trios: List<Group> = [[1, 7, 9], [2, 3, 6], [0, 4, 8]]
+  announced = List.filled_by(3, at => {
+    language: Text = if at == 1 { "Zulu" } else { "Urdu" }
+    Table { number: at + 1, members: trios[at], turns: Turns { first: language, second: language } }
+  })
+
+  var rng = random.new(1), tally = Tally {}
+  for _ in 0..200 {
+    for id in 0..10 { tally.accounts[id] = Account { helped: 1m * rng.below(90) } }
+    expect plan(room, tally, announced) == trios.sorted()
+  }
+}
+
 test "trading loses no table or seat, and leaves out nobody whom a pair could take" (
   crowd: Crowd,
   minutes: [(u8, u8); 9],
