@@ -30,6 +30,10 @@ pub type Evening {
   claim @round_length >= 1m and 0s <= @elapsed <= @round_length
   // **The next tables can be opened,** whoever has come or gone since they were first planned.
   claim if @upcoming is some(tables) { @room.can_seat(tables) }
+  claim if @upcoming is some(tables) { @room.shares_wait(tables, @waited) }
+  claim every method {
+    @round > old @round or (@round == old @round and @waited == old @waited)
+  }
   // Only time on the clock changes anyone's tally.
   claim every method except [advance] { identical(@tally.accounts, old @tally.accounts) }
   // Nobody comes or goes, or has their details changed, unless the host says so.
@@ -177,6 +181,14 @@ fn Evening.reach_mark(edit self) {
 
 // If there's no table to open, the clock stops until the host starts it again.
 fn Evening.start_round(edit self) {
+  // **Nobody starts two rounds running with the host** when a simple swap would share the wait.
+  claim if @round != old @round {
+    @room.shares_wait(@room.tables, old @waited) and every id: PersonId {
+      @waited.has(id)
+        == (@room.present.has(id) and every table in @room.tables { not table.members.has(id) })
+    }
+  }
+
   tables = @upcoming else @plan_next_round(none)
   @room.close_tables()
   @elapsed = 0s
@@ -230,7 +242,12 @@ pub fn Evening.register(edit self, person: Person) -> PersonId {
 
   claim @room.people == if succeeds { old @room.people + [person] } else { old @room.people }
 
-  @room.register(person)
+  id = @room.register(person)
+  if @upcoming is some(tables) {
+    proof room.newcomer_has_no_say(old @room, @room, tables, @waited)
+  }
+
+  id
 }
 
 pub fn Evening.amend(edit self, id: PersonId, person: Person) {

@@ -20,6 +20,11 @@ pub spec fn is_split(room: Room, waiting: [PersonId], groups: [Group]) -> Bool {
   }
 }
 
+// Nobody is left out, either.
+pub spec fn is_whole_split(room: Room, waiting: [PersonId], groups: [Group]) -> Bool {
+  is_split(room, waiting, groups) and every id in waiting { seat_count(groups, id) > 0 }
+}
+
 pub spec fn seat_count(groups: [Group], id: PersonId) -> Int {
   groups.sum(group => group.count_of(id))
 }
@@ -34,7 +39,7 @@ pub spec fn is_workable(room: Room, group: [PersonId]) -> Bool {
 // Each of the `wanted` pairs is made in turn, if both are still free and it doesn't cost a table.
 pub fn split(room: Room, waiting: [PersonId], wanted: [Link] = []) -> List<Group> {
   proved require room.knows(waiting) and are_different(waiting)
-  claim is_split(room, waiting, result)
+  claim is_whole_split(room, waiting, result)
 
   var links = links_among(room, waiting)
   var pairs = most_pairs(room, links), groups = List<Group>()
@@ -58,9 +63,12 @@ pub fn split(room: Room, waiting: [PersonId], wanted: [Link] = []) -> List<Group
   // any of them can still move to make room for the next trio.
   var hubs = Map<PersonId, Language>()
   for (hub, language) in possible_hubs(room, waiting) {
+    invariant is_matching(pairs, links) and are_hub_links(room, waiting, groups, hubs, links)
+
     if hubs.has(hub) { continue }
     if not is_anyone_left_over(links, pairs) { break }
     other_links = links_with_twin(room, links, hubs, hub, language) else continue
+    proof add_hub(room, waiting, groups, hubs, links, hub, language, other_links)
     other_pairs = most_pairs(room, other_links)
     if other_pairs.size <= pairs.size { continue }
 
@@ -69,13 +77,19 @@ pub fn split(room: Room, waiting: [PersonId], wanted: [Link] = []) -> List<Group
     hubs[hub] = language
   }
 
-  for (a, b) in pairs {
+  spec settled = groups
+  for done, (a, b) in pairs {
+    invariant is_split(room, waiting, groups) and are_still_free(room, pairs, done, groups)
+
     if a >= room.people.size { continue }
-    groups.push(if partner_in(pairs, twin_of(room, a)) is some(c) { [a, b, c] } else { [a, b] })
+    group: Group = if partner_in(pairs, twin_of(room, a)) is some(c) { [a, b, c] } else { [a, b] }
+    proof add_pair_or_trio(room, waiting, settled, hubs, links, pairs, done, groups, group)
+    groups.push(group)
   }
 
-  for id in waiting {
+  for done, id in waiting {
     invariant is_split(room, waiting, groups)
+    invariant every earlier in waiting[..done] { seat_count(groups, earlier) > 0 }
 
     if not groups.any(group => group.has(id)) { groups.push([id]) }
   }
@@ -127,6 +141,9 @@ fn can_pair(room: Room, a: PersonId, b: PersonId, language: Language) -> Bool {
 // will do as that hub, unless the trio has beginners. Then it may have to be their speaker. Those
 // who speak several of the beginners' languages come last, so that they take the one that's left.
 fn possible_hubs(room: Room, waiting: [PersonId]) -> List<(PersonId, Language)> {
+  proved require room.knows(waiting)
+  claim every hub in result { hub.0 < room.people.size }
+
   begun = Set.of(waiting.flat_map(id => room.people[id].beginner_in))
   waiting
     .sorted_by(id => room.people[id].speaks.count(language => begun.has(language)))
@@ -149,6 +166,9 @@ fn links_with_twin(
   hub: PersonId,
   language: Language,
 ) -> List<Link>? {
+  proved require hub < room.people.size
+  claim if result is some(candidates) { has_twin(room, links, hubs, hub, language, candidates) }
+
   partners = links.filter_map(link => other_end(link, hub)).filter(id => {
     id < room.people.size and not hubs.has(id) and can_pair(room, hub, id, language)
   })

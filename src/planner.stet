@@ -4,7 +4,7 @@
 part proofs/planner
 
 import ./fairness
-import ./grouping { Group, Link, is_split, is_workable, seat_count }
+import ./grouping { Group, Link, is_split, is_whole_split, is_workable, seat_count }
 import ./room { PersonId, Room, Table, is_pair_or_trio }
 import ./tally { Tally }
 
@@ -37,16 +37,26 @@ const most_restarts = 4
 pub fn Planner.groups(self, waiting: [PersonId]) -> List<Group> {
   proved require @room.knows(waiting) and grouping.are_different(waiting)
   claim can_have_tables(@room, waiting, result)
+  claim every id in @waited {
+    not waiting.has(id)
+      or (any group in result { group.has(id) })
+      or every group in result { not @room.could_swap_in(id, group, @waited) }
+  }
 
   var best = @search_from(waiting, @announced_pairs())
   for wanted in @other_starts(waiting, best) {
-    invariant is_split(@room, waiting, best)
+    invariant is_whole_split(@room, waiting, best)
 
     other = @search_from(waiting, wanted)
     if @total(other) > @total(best) { best = other }
   }
 
-  groups = @share_wait(best).filter(group => group.size > 1).sorted()
+  shared = @share_wait(best)
+  groups = shared.filter(group => group.size > 1).sorted()
+  prove every id in waiting {
+    any group in shared { group.has(id) }
+  }
+
   proof split_has_tables(@room, waiting, groups)
   groups
 }
@@ -95,7 +105,7 @@ fn Planner.gives_turn(self, group: Group, id: PersonId) -> Bool {
 // Starts with those of the `wanted` pairs that cost no table, and trades until no trade helps.
 fn Planner.search_from(self, waiting: [PersonId], wanted: [Link]) -> List<Group> {
   proved require @room.knows(waiting) and grouping.are_different(waiting)
-  claim is_split(@room, waiting, result)
+  claim is_whole_split(@room, waiting, result)
 
   var search = Search {
     planner: self,
@@ -104,7 +114,8 @@ fn Planner.search_from(self, waiting: [PersonId], wanted: [Link]) -> List<Group>
 
   search.restore_trios()
   while search.improve() {
-    invariant identical(search.planner.room, @room) and is_split(@room, waiting, search.groups)
+    invariant identical(search.planner.room, @room)
+      and is_whole_split(@room, waiting, search.groups)
   }
 
   search.groups
@@ -113,13 +124,20 @@ fn Planner.search_from(self, waiting: [PersonId], wanted: [Link]) -> List<Group>
 // Gives those who waited last time the seats of people who didn't, whatever that does to the score.
 // The trades after each swap make the best of it, and may find a seat that it has opened up.
 fn Planner.share_wait(self, take groups: List<Group>) -> List<Group> {
-  var search = Search { planner: self, groups, kept_seated: @waited }
-  while search.best_swap() is some(swap) {
-    search.trade(swap)
-    while search.improve() {}
-  }
+  proved require every group in groups { is_workable(@room, group) }
+  proved require every id: PersonId { seat_count(groups, id) <= 1 }
+  claim has_same_seats(old groups, result) and every group in result { is_workable(@room, group) }
+  claim has_no_swap(@room, result, @waited)
 
-  search.groups
+  var search = Search { planner: self, groups, kept_seated: @waited }
+  loop {
+    invariant identical(search.planner, self) and has_same_seats(old groups, search.groups)
+
+    search.trade(search.best_swap() else return search.groups)
+    while search.improve() {
+      invariant identical(search.planner, self) and has_same_seats(old groups, search.groups)
+    }
+  }
 }
 
 fn Planner.total(self, groups: [Group]) -> i128 {
@@ -177,6 +195,9 @@ fn Planner.partner_score(self, a: PersonId, b: PersonId) -> Int {
 // A seat with no occupant is a pair's third chair.
 type Seat { group: Size, occupant: PersonId? }
 
+// A trade that would share the wait, and what it would do to the score.
+type Offer { swap: List<Seat>, gain: Int }
+
 // Each group is kept sorted, so that it has one entry in `known_scores`.
 type Search {
   planner: Planner,
@@ -186,6 +207,7 @@ type Search {
   kept_seated: [PersonId] = [],
 }
   claim every group in @groups { is_workable(@planner.room, group) }
+  claim every id: PersonId { seat_count(@groups, id) <= 1 }
   claim every group, score in @known_scores {
     is_in_range(score) and (score is not none) == (group.size < 2 or @planner.room.can_talk(group))
   }
@@ -193,6 +215,8 @@ type Search {
 // An announced trio starts out as a pair. Its third goes back first, since a trade would break up
 // announced tables to find them any seat.
 fn Search.restore_trios(edit self) {
+  claim identical(@planner, old @planner) and has_same_seats(old @groups, @groups)
+
   for table in @planner.announced {
     pair = @groups.find_where(group => group.size == 2 and group.all(id => table.members.has(id)))
       else continue
@@ -205,7 +229,7 @@ fn Search.restore_trios(edit self) {
 
 // Tries a trade from each seat, and returns whether any was made.
 fn Search.improve(edit self) -> Bool {
-  claim identical(@planner, old @planner) and has_no_new_seats(old @groups, @groups)
+  claim identical(@planner, old @planner) and has_same_seats(old @groups, @groups)
 
   var has_improved = false
   for group in 0..@groups.size {
@@ -249,29 +273,70 @@ fn Search.find_trade(edit self, chain: [Seat], gain: Int) -> List<Seat>? {
 // Of the ways for someone who would wait again to take the seat of someone who didn't wait, returns
 // the one that scores best.
 fn Search.best_swap(edit self) -> List<Seat>? {
-  var best: List<Seat>? = none, best_gain = 0
+  claim identical(@planner, old @planner) and @groups == old @groups
+  claim if result is some(swap) {
+    is_trade(@planner.room, @groups, swap)
+  } else {
+    has_no_swap(@planner.room, @groups, @planner.waited)
+  }
+
+  var offers = List<Offer>()
   for alone in 0..@groups.size {
+    invariant are_trades(@planner.room, @groups, offers)
+    invariant offers.size > 0 or every at in 0..alone {
+      cannot_swap(@planner.room, @groups[at], @groups, @planner.waited)
+    }
+
     [waiter] = @groups[alone] else continue
     if not @planner.waited.has(waiter) { continue }
+    spec found = offers.size
     for group in 0..@groups.size {
-      if @groups[group].size < 2 { continue }
-      for seat in @seats(group) {
-        if seat.occupant is not some(id) or @planner.waited.has(id) { continue }
-        gain = @gain(seat, waiter) else continue
-        if best is none or gain > best_gain {
-          best = [Seat { group: alone, occupant: waiter }, seat]
-          best_gain = gain
-        }
+      invariant are_trades(@planner.room, @groups, offers) and offers.size >= found
+      invariant offers.size > 0 or every at in 0..group {
+        @groups[at].size < 2
+          or not @planner.room.could_swap_in(waiter, @groups[at], @planner.waited)
       }
+
+      if @groups[group].size >= 2 { offers.append(@offers(alone, group)) }
     }
   }
 
-  best
+  offers.max_by(offer => offer.gain)?.swap
+}
+
+// The swaps that would seat the person in the group `alone` at this table.
+fn Search.offers(edit self, alone: Size, table: Size) -> List<Offer> {
+  proved require alone < @groups.size and @groups[alone].size == 1
+  proved require table < @groups.size and @groups[table].size >= 2
+  claim identical(@planner, old @planner) and @groups == old @groups
+  claim are_trades(@planner.room, @groups, result)
+  claim result.size > 0
+    or not @planner.room.could_swap_in(@groups[alone][0], @groups[table], @planner.waited)
+
+  waiter = @groups[alone][0]
+  members = @groups[table]
+  var offers = List<Offer>()
+  for done, id in members {
+    invariant are_trades(@planner.room, @groups, offers)
+    invariant offers.size > 0 or every other in members[..done] {
+      @planner.waited.has(other) or not @planner.room.can_replace(members, other, waiter)
+    }
+
+    if @planner.waited.has(id) { continue }
+    seat = Seat { group: table, occupant: id }
+    proof replacing_is_moving(@planner.room, members, id, waiter)
+    prove members.count_of(id) <= seat_count(@groups, id)
+    prove moved(members, id, waiter).size >= 2
+    gain = @gain(seat, waiter) else continue
+    offers.push(Offer { swap: [Seat { group: alone, occupant: waiter }, seat], gain })
+  }
+
+  offers
 }
 
 fn Search.trade(edit self, chain: [Seat]) {
   proved require is_trade(@planner.room, @groups, chain)
-  claim identical(@planner, old @planner) and has_no_new_seats(old @groups, @groups)
+  claim identical(@planner, old @planner) and has_same_seats(old @groups, @groups)
 
   spec first_mover = chain[chain.size - 1].occupant
   var mover = chain[chain.size - 1].occupant
@@ -282,14 +347,18 @@ fn Search.trade(edit self, chain: [Seat]) {
     invariant every each_group in @groups { is_workable(@planner.room, each_group) }
     invariant every id: PersonId {
       seat_count(@groups, id) + one_if(mover == id)
-        <= seat_count(old @groups, id) + one_if(first_mover == id)
+        == seat_count(old @groups, id) + one_if(first_mover == id)
     }
 
     group = after_move(@groups[seat.group], seat.occupant, mover)
     proof order_is_ignored(@planner.room, group, moved(@groups[seat.group], seat.occupant, mover))
     prove every id: PersonId {
+      @groups[seat.group].count_of(id) <= seat_count(old @groups, id)
+    }
+
+    prove every id: PersonId {
       group.count_of(id) + one_if(seat.occupant == id)
-        <= @groups[seat.group].count_of(id) + one_if(mover == id)
+        == @groups[seat.group].count_of(id) + one_if(mover == id)
     }
 
     @groups[seat.group] = group
@@ -321,6 +390,9 @@ fn Search.gain(edit self, seat: Seat, mover: PersonId?) -> Int? {
   claim identical(@planner, old @planner) and @groups == old @groups
   claim if result is some(points) {
     can_take(@planner.room, @groups, seat, mover) and -2 * max_score <= points <= 2 * max_score
+  } else {
+    after = moved(@groups[seat.group], seat.occupant, mover)
+    after.size < 2 or not @planner.room.can_talk(after)
   }
 
   group = after_move(@groups[seat.group], seat.occupant, mover)

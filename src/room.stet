@@ -1,5 +1,7 @@
 // Who is here, and who sits where. The seating rules are claims on Room, so no planner and no key
 // can break them.
+part proofs/room
+
 import unicode
 import ./person { Language, Person }
 
@@ -40,6 +42,22 @@ pub type Room {
   claim every table in @tables {
     every id in table.members { id < @people.size and can_follow(@people[id], table.turns) }
   }
+  // **No table opens with a beginner and no speaker.** That covers the two who are left of a trio,
+  // since any change to a table makes it a new one. A mark that's added later doesn't.
+  claim every method {
+    every table in @tables { (old @tables).has(table) or @supports_beginners(table) }
+  }
+
+spec fn Room.supports_beginners(self, table: Table) -> Bool {
+  every language in [table.turns.first, table.turns.second] {
+    every id in table.members {
+      id < @people.size
+        and (not @people[id].beginner_in.has(language) or any other in table.members {
+          other != id and other < @people.size and @people[other].speaks.has(language)
+        })
+    }
+  }
+}
 
 pub fn is_pair_or_trio(members: [PersonId]) -> Bool {
   match members {
@@ -128,6 +146,33 @@ pub spec fn Room.has_speaker_for_beginners(self, ids: [PersonId], language: Lang
   }
 }
 
+// Someone could take the seat of a member who isn't one of `waited`, and leave the table a
+// language.
+pub spec fn Room.could_swap_in(
+  self,
+  id: PersonId,
+  members: [PersonId],
+  waited: [PersonId],
+) -> Bool {
+  opaque
+  any other in members { not waited.has(other) and @can_replace(members, other, id) }
+}
+
+pub spec fn Room.can_replace(self, members: [PersonId], leaver: PersonId, id: PersonId) -> Bool {
+  opaque
+  @can_talk(members.filter(member => member != leaver) + [id])
+}
+
+// **The wait is shared.** None of `waited` is left with the host by these tables, if a simple swap
+// would seat them.
+pub spec fn Room.shares_wait(self, tables: [Table], waited: [PersonId]) -> Bool {
+  every id in waited {
+    not @present.has(id)
+      or (any table in tables { table.members.has(id) })
+      or every table in tables { not @could_swap_in(id, table.members, waited) }
+  }
+}
+
 pub fn Room.register(edit self, take person: Person) -> PersonId {
   claim @tables == old @tables
 
@@ -197,6 +242,7 @@ pub fn Room.open_table(edit self, take table: Table) {
 
   // **That check never fails,** so it can't stop the clock.
   proved require @can_open(table)
+  proved require @is_good_table(table)
 
   claim @tables == old @tables + [old table]
 

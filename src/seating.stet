@@ -7,15 +7,18 @@ import ./room { PersonId, Room, Table, Turns, are_apart, is_pair_or_trio }
 // Seats the whole room. Where it can, a table keeps the number that one of its people had in
 // `previous`, so that fewer have to move.
 pub fn for_new_round(planner: Planner, previous: [Table]) -> List<Table> {
-  claim planner.room.can_seat(result)
+  claim planner.room.can_seat(result) and planner.room.shares_wait(result, planner.waited)
 
   waiting = planner.room.present.keys()
   var tables = List<Table>(), groups = planner.groups(waiting)
+  spec planned = groups
   for staying in [2, 1] {
+    invariant are_tables_of(planned, tables, groups)
     invariant planner.room.can_seat(tables) and are_unseated(groups, tables)
     invariant can_have_tables(planner.room, waiting, groups)
 
     for earlier in previous {
+      invariant are_tables_of(planned, tables, groups)
       invariant planner.room.can_seat(tables) and are_unseated(groups, tables)
       invariant can_have_tables(planner.room, waiting, groups)
 
@@ -30,6 +33,7 @@ pub fn for_new_round(planner: Planner, previous: [Table]) -> List<Table> {
 
   for done, group in groups {
     invariant planner.room.can_seat(tables) and are_unseated(groups[done..], tables)
+    invariant are_tables_of(planned, tables, groups[done..])
 
     table = table_for(planner, group, free_number(tables))
     proof add_table(planner.room, tables, table)
@@ -82,6 +86,15 @@ proof fn add_table(room: Room, tables: [Table], table: Table) {
   require room.can_seat(tables), room.is_good_table(table)
   require every other in tables { are_apart(table, other) }
   claim room.can_seat(tables + [table])
+}
+
+// The tables are of the planned groups, and of all but those that are `left`.
+spec fn are_tables_of(planned: [Group], tables: [Table], left: [Group]) -> Bool {
+  (every table in tables { planned.has(table.members) })
+    and (every group in left { planned.has(group) })
+    and every group in planned {
+      left.has(group) or any table in tables { table.members == group }
+    }
 }
 
 spec fn are_unseated(groups: [Group], tables: [Table]) -> Bool {

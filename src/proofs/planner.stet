@@ -11,9 +11,9 @@ spec fn is_in_range(score: Int?) -> Bool {
   if score is some(points) { -max_score <= points <= max_score } else { true }
 }
 
-spec fn has_no_new_seats(before: [Group], after: [Group]) -> Bool {
+spec fn has_same_seats(before: [Group], after: [Group]) -> Bool {
   after.size == before.size
-    and every id: PersonId { seat_count(after, id) <= seat_count(before, id) }
+    and every id: PersonId { seat_count(after, id) == seat_count(before, id) }
 }
 
 spec fn is_seat(groups: [Group], seat: Seat) -> Bool {
@@ -61,6 +61,26 @@ spec fn is_chain(room: Room, groups: [Group], chain: [Seat]) -> Bool {
 
 spec fn is_trade(room: Room, groups: [Group], chain: [Seat]) -> Bool {
   is_chain(room, groups, chain) and can_take(room, groups, chain[0], chain[chain.size - 1].occupant)
+}
+
+spec fn are_trades(room: Room, groups: [Group], offers: [Offer]) -> Bool {
+  every offer in offers { is_trade(room, groups, offer.swap) }
+}
+
+proof fn replacing_is_moving(room: Room, members: [PersonId], leaver: PersonId, id: PersonId) {
+  claim room.can_replace(members, leaver, id) == room.can_talk(moved(members, leaver, id))
+}
+
+spec fn has_no_swap(room: Room, groups: [Group], waited: [PersonId]) -> Bool {
+  every group in groups { cannot_swap(room, group, groups, waited) }
+}
+
+// If `alone` is someone who waited and is with the host again, no table of `groups` could take
+// them.
+spec fn cannot_swap(room: Room, alone: [PersonId], groups: [Group], waited: [PersonId]) -> Bool {
+  alone.size != 1 or not waited.has(alone[0]) or every group in groups {
+    group.size < 2 or not room.could_swap_in(alone[0], group, waited)
+  }
 }
 
 proof fn split_has_tables(room: Room, waiting: [PersonId], groups: [Group]) {
