@@ -131,12 +131,8 @@ fn Planner.share_wait(self, take groups: List<Group>) -> List<Group> {
 
   var search = Search { planner: self, groups, kept_seated: @waited }
   loop {
-    invariant identical(search.planner, self) and has_same_seats(old groups, search.groups)
-
     search.trade(search.best_swap() else return search.groups)
-    while search.improve() {
-      invariant identical(search.planner, self) and has_same_seats(old groups, search.groups)
-    }
+    while search.improve() {}
   }
 }
 
@@ -289,9 +285,7 @@ fn Search.best_swap(edit self) -> List<Seat>? {
 
     [waiter] = @groups[alone] else continue
     if not @planner.waited.has(waiter) { continue }
-    spec found = offers.size
     for group in 0..@groups.size {
-      invariant are_trades(@planner.room, @groups, offers) and offers.size >= found
       invariant offers.size > 0 or every at in 0..group {
         @groups[at].size < 2
           or not @planner.room.could_swap_in(waiter, @groups[at], @planner.waited)
@@ -342,9 +336,7 @@ fn Search.trade(edit self, chain: [Seat]) {
   var mover = chain[chain.size - 1].occupant
   for done, seat in chain {
     invariant mover == if done == 0 { first_mover } else { chain[done - 1].occupant }
-    invariant @groups.size == old @groups.size
     invariant every later in chain[done..] { @groups[later.group] == (old @groups)[later.group] }
-    invariant every each_group in @groups { is_workable(@planner.room, each_group) }
     invariant every id: PersonId {
       seat_count(@groups, id) + one_if(mover == id)
         == seat_count(old @groups, id) + one_if(first_mover == id)

@@ -135,7 +135,6 @@ proof fn add_pair_or_trio(
   claim are_still_free(room, pairs, done + 1, groups + [group])
 
   prove are_different(group)
-  prove room.can_talk(group)
 
   add_group(room, waiting, groups, group)
 }

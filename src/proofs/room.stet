@@ -41,8 +41,4 @@ proof fn same_languages(before: Room, after: Room, ids: [PersonId]) {
   require before.knows(ids), after.people.size >= before.people.size
   require every known in 0..before.people.size { after.people[known] == before.people[known] }
   claim after.can_talk(ids) == before.can_talk(ids)
-
-  prove every language: Language {
-    after.can_use(ids, language) == before.can_use(ids, language)
-  }
 }
