@@ -1,7 +1,7 @@
 # Notes
 
 ## Open questions
-None.
+- **Should sharing the wait give way when it keeps someone from ever practicing?** Here it doesn't, since it comes before turns. Say that Ana speaks Spanish and practices English. Ben, Bo and Bea speak English and are beginners in Spanish, and Vi only speaks English. If Ben and Bo start with Ana, then Bea and Vi both have to take their seats, and so on all evening. Vi has no Spanish, so Bea's trio only ever uses English. The wall names her under "No practice yet", and the tally carries what she's owed.
 
 ## Rules that must always hold
 1. Everyone who is here has exactly one place: a pair, a trio or the host's table. Nobody who has left has one.

@@ -443,6 +443,19 @@ test "the seat that's given up is that of whoever needs it least" {
   expect evening.groups() == [[0, neediest, 3]]
 }
 
+test "the wait is shared even if that costs someone every turn, and then they're named" {
+  var evening = started(room_with([
+    "Ana: Spanish > English",
+    "Ben: English > > Spanish",
+    "Bo: English > > Spanish",
+    "Bea: English > > Spanish",
+    "Vi: English",
+  ]))
+  waiter = evening.room.with_host().keys()[0]
+  evening.advance(95m)
+  expect evening.missing_out() == [waiter] and evening.tally.account(waiter).owed() == 47m
+}
+
 test "a wait counts though they've been away since, or the clock has stopped" {
   var evening = one_speaker_for_three()
   expect evening.room.with_host().keys() == [3]

@@ -29,14 +29,9 @@ pub fn show(edit app: App, height: Size) -> PersonId? {
     var languages_width = 0
     app.selected_row = ui.table_list("people", columns, ids.size, app.selected_row, (row, at) => {
       column = Column.all[at]
-      text = cell(app, ids[row], column)
+      ui.label(cell(app, ids[row], column), align: column.align)
       if column is :languages {
-        ui.with_size(height: :fixed(1), (width, _) => {
-          languages_width = width
-          ui.label(text)
-        })
-      } else {
-        ui.label(text, align: column.align)
+        ui.with_size(height: :fixed(0), (width, _) => { languages_width = width })
       }
     })
 

@@ -214,6 +214,13 @@ test "the list has tonight's practice beside the total, even on the smallest scr
   )
 }
 
+test "the list's headings stay above their columns when names squeeze out the languages" {
+  screen = Wall.full((60, 20), each(1, 8), 0, has_long_names: true).press("=")
+  heading = try screen.lines().first_where(line => line.contains("Here"))
+  row = try screen.lines().first_where(line => line.contains("yes"))
+  expect heading.cut_text("Here").0.char_count() == row.cut_text("yes").0.char_count()
+}
+
 test "someone can be checked out and have their details changed from the list" {
   var wall = Wall(new_ben + new_ana + "=" + down + "\r")
   expect wall.press("*").contains("Change details")

@@ -7,8 +7,16 @@ import extra/tui
 
 // Plays the program's output on `screen`, which is a terminal emulator, until that shows `text`.
 fn wait_for(terminal: net.Conn, edit screen: tui.Pane, text: Str) {
+  // A running clock never stops drawing, so a limit on each read isn't enough.
+  started = Clock.monotonic()
   while not screen.frame(0).text().contains(text) {
-    output = tasks.limit_waits(10s, () => terminal.next()) catch _ { none }
+    is_late = Clock.monotonic() - started > 60s
+    output = if is_late {
+      none
+    } else {
+      tasks.limit_waits(10s, () => terminal.next()) catch _ { none }
+    }
+
     _ = screen.push(output else panic("it didn't show {text}, but {screen.frame(0).text()}"))
   }
 }
@@ -55,4 +63,18 @@ fn main() {
 
   // Next week, the first two guests have the same keys.
   hold_evening([("gu", "Table 1")])
+
+  // The week after, there are 11 speakers for 90 beginners, so 46 have had no seat by round 2.
+  steps.clear()
+  for n in 0..101 {
+    languages = if n % 10 == 0 { "Thai\r\r" } else { "\r\rThai" }
+    steps.push(("+", "New person"))
+    steps.push(("Visitor {n}\r{languages}\r", "escape quit"))
+  }
+
+  steps.push((" ", "Round 1 · 5:58"))
+  steps.push((">>>", "No practice yet: Visitor"))
+  steps.push(("", "and 42 more"))  // Four of their names fit in 80 columns.
+  steps.push((">>>", "Round 3"))
+  hold_evening(steps)
 }
