@@ -19,7 +19,7 @@
 ## Other rules
 - A pair or a trio may use a language if they all list it, at least one of them is practicing it, and, if any of them is a beginner in it, one of them speaks it. People match if they have such a language, and the rules on tables, turns and debts go by those languages alone. Learners who aren't beginners may practice together. Two people who only share a language that both speak don't match.
 - Two beginners can share a speaker in a trio, at several tables if need be, though they couldn't make a pair.
-- Sharing the wait (rule 11) comes before fresh partners, turns, debts and announced tables, but never costs a table or a seat. It goes by who was with the host at the moment when the last round started, even if they've had a table or been away since, or the clock has stopped. It has no say in tables that open during a round, and is forgotten when the program ends.
+- Sharing the wait (rule 11) comes before fresh partners, turns, debts and announced tables, but never costs a table or a seat. Of the possible swaps, the one that's best by those other rules is made. It goes by who was with the host at the moment when the last round started, even if they've had a table or been away since, or the clock has stopped. It has no say in tables that open during a round, and is forgotten when the program ends.
 - A trio uses a language that all three are learning only if it's needed more than practice with a speaker. Say that Ana and Ben trade Spanish and English, Cy speaks both, and all three are learning Thai. If Ana and Ben are owed more than Cy, the round is English and Spanish, and Cy waits for a later one.
 - A seat comes before a turn. People who match are never sent to the host so that someone else can practice, and the tally carries the debt. If Ana (speaks Spanish, practices English) and Ben (the reverse) are joined by Cy (practices English, has no Spanish), the trio only uses English. Likewise, two helpers who could help each other stay apart if each has a learner with nobody else.
 - An even room has trios if the languages leave someone over, as with three people for Spanish and three for Japanese. A trio never replaces a possible pair.
@@ -37,8 +37,8 @@
 - The next tables are shown for the last minute, or the last quarter of a round that's under four minutes. If someone comes or goes then, announced pairs are kept where they can be.
 - A card says "practices" or "helps" beside each name, or "chats" beside all of them while nobody there is practicing its current language. A beginner in that language has "beginner" in place of "practices", and is tallied as any learner is. While the next tables are shown, their arrows take the place of those words.
 - The tally list writes "(beginner)" after each language in which someone is one. If the selected person's languages are cut short, they're repeated below the list, on up to two lines. Its column "Tonight" has their minutes of practice since the program started.
-- Once round 2 has started, a line above "Not here" says "No practice yet:". It names, in the list's order, everyone here who practices a language, has had no practice at all tonight, and has none to come at the table where the wall shows them. If they don't fit on one line, it ends as in "and 3 more". With nobody to name, it isn't shown.
-- If a round would have no tables, the clock stops until the host starts it again.
+- Once round 2 has started, a line above "Not here" says "No practice yet:". It names, in the list's order, everyone here who practices a language, has had no practice at all tonight, and has none to come at the table where the wall shows them. If they don't fit on one line, it ends as in "and 3 more", and a first name that's too long is cut short. With nobody to name, it isn't shown.
+- If a round would have no tables, the clock stops until the host starts it again. While it can't start and a beginner is here, the screen says that a beginner needs a speaker.
 - The clock shrinks to leave room for the tables. Tables or people with the host that still don't fit are shown in pages of five seconds.
 - Names have to differ by more than case. A language is spoken or practiced, not both, and can't be removed from someone whose table is using it.
 - A language under "Beginner in" counts as practiced, and is under Practices too when the form is reopened. One that's also under Speaks is refused, and so is a tally that has such a person. A tally from before there were beginners opens with none.

@@ -30,7 +30,8 @@ const max_round = 1 << 32
 
 // **The tally comes back as it was saved.** If the file is accepted, it has as many people, in the
 // same order, each with the same practice and help.
-// - That it's accepted, and that names, languages, keys and meetings come back, are only tested.
+// - That it's accepted, and that names, languages, marks, keys and meetings come back, are only
+//   tested.
 pub proof fn comes_back(room: Room, tally: Tally, keys: Keys) {
   claim if Saved.of(room, tally, keys) returns saved
       and saved.to_json() returns text
