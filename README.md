@@ -42,7 +42,7 @@ The numbers are those of the rules in NOTES.md. `stet prove --list-claims` lists
 Each table is still checked against rules 1 and 2 as it opens, though that's proved to pass. The graph library's matching is only used to choose among pairs that are known to be good. The people, keys and round numbers in tally.json are checked as they're read.
 
 ## What's only tested
-- **As many tables as can be (4).** The proofs would allow a planner that left everyone with the host. It's compared with a search of every seating that has at most one trio, in rooms of up to ten, and at the start of a round after people have come and gone. Where each speaker has one language and the rest are beginners, it's compared with every seating. Otherwise, where seating everyone takes several trios, it may miss a way to. It did so in at most 1 of 500 generated rooms of 6 to 22 in which a few people spoke several languages for many beginners.
+- **As many tables as can be (4).** The proofs would allow a planner that left everyone with the host. It's compared with a search of every seating that has at most one trio, in rooms of up to ten, and at the start of a round after people have come and gone. Where each speaker has one language and the rest are beginners, it's compared with every seating. Otherwise, where seating everyone takes several trios, it may miss a way to. In a one-off trial of rooms of 6 to 22, where a few people spoke several languages for many beginners, a seating with more seats was found for about 1 in 1,000.
 - **Fresh partners and scarce helpers (7),** and repaid debts, by examples, generated rooms and simulated seasons. The planner looks for a good seating, which may not be the best.
 - **Nobody helps all evening needlessly.** In 2,000 generated rooms of up to ten with no beginners, someone goes without practice only if their turn would cost a table or a seat. That does happen, since a seat comes before a turn. In other rooms, sharing the wait can also cost someone every turn, as the question in NOTES.md shows.
 - **Announced tables stand** while unrelated people come and go, unless the new plan finds a seat that the last one missed, and a pair that forms mid-round gives its longer turn to whoever is owed more.
