@@ -1,7 +1,7 @@
 # Notes
 
 ## Open questions
-- **Should sharing the wait give way when it keeps someone from ever practicing?** Here it doesn't, since it comes before turns. Say that Ana speaks Spanish and practices English. Ben, Bo and Bea speak English and are beginners in Spanish, and Vi only speaks English. If Ben and Bo start with Ana, then Bea and Vi both have to take their seats, and so on all evening. Vi has no Spanish, so Bea's trio only ever uses English. The wall names her under "No practice yet", and the tally carries what she's owed.
+- **Should the host's request come before a table, a seat or sharing the wait?** Here it doesn't, since the ticket only puts it before fresh partners and debts, and rules 4 and 11 must always hold. Say that Ana speaks Spanish, Ben and Bo are beginners in it, and Lee and Liz are learners who aren't. Ana with Lee would leave the room one table in place of two, so it's refused. Or say that Ana has four beginners, and two of them started the last round with the host. Then she can't be asked for with either of the others. The host is told the reason each time.
 
 ## Rules that must always hold
 1. Everyone who is here has exactly one place: a pair, a trio or the host's table. Nobody who has left has one.
@@ -15,11 +15,19 @@
 9. A trio takes turns as fairly as its languages allow. If it switches, the other half goes to someone who helped in the first, if the trio has a language that such a person practices. Nobody in it gives up their half to repay a debt before they've had a turn tonight.
 10. No table ever opens, or carries on after someone leaves it, with a beginner due to practice without a speaker.
 11. Nobody starts two rounds running with the host when a simple swap would share the wait. That's when they could take the seat of someone who didn't start the last round there, leaving that table a language.
+12. The two whom the host asked for share a table in the next round, or the host is told why not.
+13. A request changes nothing in the round that's under way.
 
 ## Other rules
 - A pair or a trio may use a language if they all list it, at least one of them is practicing it, and, if any of them is a beginner in it, one of them speaks it. People match if they have such a language, and the rules on tables, turns and debts go by those languages alone. Learners who aren't beginners may practice together. Two people who only share a language that both speak don't match.
 - Two beginners can share a speaker in a trio, at several tables if need be, though they couldn't make a pair.
 - Sharing the wait (rule 11) comes before fresh partners, turns, debts and announced tables, but never costs a table or a seat. Of the possible swaps, the one that's best by those other rules is made. It goes by who was with the host at the moment when the last round started, even if they've had a table or been away since, or the clock has stopped. It has no say in tables that open during a round, and is forgotten when the program ends.
+- The wait is shared even if that keeps someone from ever practicing. Say that Ana speaks Spanish and practices English. Ben, Bo and Bea speak English and are beginners in Spanish, and Vi only speaks English. If Ben and Bo start with Ana, then Bea and Vi both have to take their seats, and so on all evening. Vi has no Spanish, so Bea's trio only ever uses English. The wall names her under "No practice yet", and the tally carries what she's owed.
+- The host's request comes before fresh partners, turns, debts and announced tables. It gives way to the rules on languages and beginners (2 and 10), to a table or a seat (4), and to sharing the wait (11). A third joins the two if that's what it takes, as when both are beginners and need a speaker.
+- A request is refused if it can't be met in the room as it is then, and any earlier one stands. It's judged again whenever the next tables are planned, and dropped if it can no longer be met. So until those are shown, only a check-out by one of the two drops it.
+- A request that's made while the next tables are shown keeps the other announced pairs where it can. Canceling or replacing it goes back to the tables that were announced before it, or plans them afresh if there were none.
+- `&` on someone who isn't here leaves the first pick as it was. Any other second `&` forgets it, and so does leaving the list for the form or to confirm a check-out. If the first pick has checked out by the second, the request is refused.
+- Names that are too long for the line "Next round", or for the reason why a request was refused or dropped, are cut short.
 - A trio uses a language that all three are learning only if it's needed more than practice with a speaker. Say that Ana and Ben trade Spanish and English, Cy speaks both, and all three are learning Thai. If Ana and Ben are owed more than Cy, the round is English and Spanish, and Cy waits for a later one.
 - A seat comes before a turn. People who match are never sent to the host so that someone else can practice, and the tally carries the debt. If Ana (speaks Spanish, practices English) and Ben (the reverse) are joined by Cy (practices English, has no Spanish), the trio only uses English. Likewise, two helpers who could help each other stay apart if each has a learner with nobody else.
 - An even room has trios if the languages leave someone over, as with three people for Spanish and three for Japanese. A trio never replaces a possible pair.
