@@ -16,11 +16,14 @@ pub data Planner {
   announced: [Table] = [],
   // Those who started the last round with the host, if this plan is for the next one.
   waited: [PersonId] = [],
+  // If someone has to be with the host, it had better not be one of these.
+  seated_first: [PersonId] = [],
 }
 
 // These are in the points of `fairness.worth`, and each outweighs those below it.
 const table_bonus = 100_000_000
 const host_penalty = 1_000_000
+const seated_first_penalty = 300_000
 const announced_bonus = 10_000
 const repeat_penalty = 1_000
 
@@ -155,13 +158,15 @@ pub spec fn can_have_tables(room: Room, waiting: [PersonId], groups: [Group]) ->
 }
 
 // Returns none if the group has no language.
-fn Planner.score(self, group: Group) -> Int? {
+pub fn Planner.score(self, group: Group) -> Int? {
   proved require @room.knows(group) and group.size <= 3
   claim is_in_range(result)
   claim (result is not none) == (group.size < 2 or @room.can_talk(group))
 
   if group.is_empty() { return 0 }
-  if group.size == 1 { return -host_penalty }
+  if group is [id] {
+    return -host_penalty - if @seated_first.has(id) { seated_first_penalty } else { 0 }
+  }
 
   guests = fairness.guests(@room, @tally, group)
   var score = table_bonus + fairness.worth(guests, try fairness.choose_turns(guests, @half))

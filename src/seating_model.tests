@@ -67,3 +67,16 @@ pub fn can_swap_in(room: Room, tables: [List<PersonId>], id: PersonId, others: [
     others.has(other) and can_talk(room, table.filter(member => member != other) + [id])
   }))
 }
+
+// Every way to seat these people at pairs and trios, with any of them left with the host.
+pub fn every_seating(room: Room, ids: [PersonId]) -> List<List<List<PersonId>>> {
+  a = ids.first() else return [[]]
+  var seatings = every_seating(room, ids[1..])
+  for group in groups_around(a, ids).filter(one => can_talk(room, one)) {
+    for rest in every_seating(room, ids.filter(id => not group.has(id))) {
+      seatings.push(rest + [group])
+    }
+  }
+
+  seatings
+}
