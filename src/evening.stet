@@ -5,8 +5,9 @@ import ./fairness
 import ./grouping
 import ./person { Person }
 import ./planner { Planner }
+import ./request { Obstacle, Request, Setback }
 import ./room { Half, PersonId, Room, Table, are_apart }
-import ./seating
+import ./seating { Plan }
 import ./tally { Tally, help_in, is_credited, practice_in }
 
 // How long before a round's end the next tables are shown.
@@ -26,6 +27,12 @@ pub type Evening {
   pub readonly upcoming: List<Table>? = none,
   // Who was with the host when the latest round started.
   waited: List<PersonId> = [],
+  // The two whom the host wants together in the next round.
+  pub readonly request: Request? = none,
+  // What `upcoming` had when the host asked, to go back to if they change their mind.
+  before_request: List<Table>? = none,
+  // This stays until the host has seen it.
+  pub readonly setback: Setback? = none,
 }
   claim @round_length >= 1m and 0s <= @elapsed <= @round_length
   // **The next tables can be opened,** whoever has come or gone since they were first planned.
@@ -199,6 +206,7 @@ fn Evening.start_round(edit self) {
 
   @open_tables(seating.at_start(@planner(@tally), tables))
   @upcoming = none
+  @request = none
   @waited = @room.with_host().keys()
   @round += 1
   @tally.rounds += 1
@@ -289,6 +297,10 @@ pub fn Evening.check_out(edit self, id: PersonId) {
   }
 
   announced = @upcoming.take()
+  if @request is some(asked) and (asked.first == id or asked.second == id) {
+    @drop_request(:absent(id))
+  }
+
   seat = @room.table_of(id)
   @room.leave(id)
   if seat is some(table)
@@ -300,6 +312,34 @@ pub fn Evening.check_out(edit self, id: PersonId) {
   }
 
   @adjust(announced)
+}
+
+// If this can't be met in the room as it is now, it's refused, and any earlier request stands.
+pub fn Evening.ask_for(edit self, asked: Request) {
+  announced = copy if @request is none { @upcoming } else { @before_request }
+  plan = @plan(announced, asked)
+  if plan.obstacle is some(obstacle) {
+    @refuse(obstacle)
+    return
+  }
+
+  @before_request = announced
+  @request = asked
+  @setback = none
+  if @upcoming is not none { @upcoming = plan.tables }
+}
+
+pub fn Evening.cancel_request(edit self) {
+  if @request.take() is not none { @prepare(@before_request.take()) }
+}
+
+pub fn Evening.refuse(edit self, obstacle: Obstacle) { @setback = :refused(obstacle) }
+
+pub fn Evening.dismiss_setback(edit self) { @setback = none }
+
+fn Evening.drop_request(edit self, obstacle: Obstacle) {
+  @request = none
+  @setback = :dropped(obstacle)
 }
 
 // Brings the seating up to date after someone has come, gone or changed their languages.
@@ -317,18 +357,25 @@ fn Evening.adjust(edit self, announced: List<Table>?) {
 
 // Plans the next round, if it's time to.
 fn Evening.prepare(edit self, announced: List<Table>?) {
-  if @phase is :gathering {
-    @upcoming = seating.for_new_round(@round_planner(@tally), [])
-  } else if @elapsed >= @notice_time() {
-    @upcoming = @plan_next_round(announced)
-  }
+  if @phase is :gathering or @elapsed >= @notice_time() { @upcoming = @plan_next_round(announced) }
 }
 
-fn Evening.plan_next_round(self, announced: List<Table>?) -> List<Table> {
+// The host's request is dropped if it can no longer be met.
+fn Evening.plan_next_round(edit self, announced: List<Table>?) -> List<Table> {
+  plan = @plan(announced, @request)
+  if plan.obstacle is some(obstacle) { @drop_request(obstacle) }
+  plan.tables
+}
+
+fn Evening.plan(self, announced: List<Table>?, asked: Request?) -> Plan {
+  if @phase is :gathering {
+    return seating.for_new_round(@round_planner(@tally), [], asked)
+  }
+
   var at_end = copy @tally
   at_end.credit(@room, :second, @left_in_half())
-  tables = announced else return seating.for_new_round(@round_planner(at_end), @room.tables)
-  seating.for_new_round(Planner { ..@round_planner(at_end), announced: tables }, tables)
+  tables = announced else return seating.for_new_round(@round_planner(at_end), @room.tables, asked)
+  seating.for_new_round(Planner { ..@round_planner(at_end), announced: tables }, tables, asked)
 }
 
 fn Evening.planner(self, tally: Tally) -> Planner {

@@ -488,7 +488,135 @@ test "announced tables also stand where the wait is being shared" {
   }
 }
 
-type Step = come_or_go(u8) | amend(u8, Skills) | wait(u8) | start_or_pause | skip
+fn Evening.ask(edit self, first: PersonId, second: PersonId) { @ask_for(Request { first, second }) }
+
+fn Evening.next_groups(self) -> List<List<PersonId>>? {
+  (try @upcoming).map(table => table.members).sorted()
+}
+
+// Ana and Lee start round 1, and Al and Liz then arrive and open table 2.
+fn two_pairs() -> Evening {
+  var evening = started(club("Ana Lee"))
+  evening.welcome("Al: Spanish > English")
+  evening.welcome("Liz: English > Spanish")
+  evening
+}
+
+test "a request comes before fresh partners, for one round" {
+  var evening = two_pairs()
+  evening.advance(2m)
+  evening.ask(0, 1)
+  expect evening.upcoming is none
+  evening.advance(10m)
+  expect evening.round == 2 and evening.groups() == [[0, 1], [2, 3]] and evening.request is none
+  evening.advance(12m)
+  expect evening.groups() == [[0, 3], [1, 2]] and evening.setback is none
+}
+
+test "a request comes before a debt, and its table's time is worked out as at any other" {
+  var tally = Tally {}
+  tally.accounts[1] = Account { practiced: 1h }
+  tally.accounts[2] = Account { helped: 1h }
+  var evening = Evening(
+    room_with([
+      "Ana: Spanish > English",
+      "Ben: English > Spanish",
+      "Bo: English > Spanish",
+      "Lee: English > Spanish",
+    ]),
+    tally,
+    12m,
+  )
+  expect evening.next_groups() == some([[0, 2], [1, 3]])
+  evening.ask(0, 1)
+  evening.start_or_pause()
+  expect evening.groups() == [[0, 1], [2, 3]]
+  expect evening.room.table_of(2)?.turns == Turns { first: "Spanish", second: "Spanish" }
+  evening.advance(12m)
+  expect evening.tally.account(1) == Account { practiced: 66m, helped: 6m, practiced_tonight: 6m }
+}
+
+test "a request that can't be met is refused, and the earlier one stands" {
+  var evening = started(club("Ana Ben Bo Lee Liz"))
+  evening.advance(each(2m, 11m + 30s))
+  evening.ask(0, 1)
+  announced = evening.upcoming
+  evening.ask(0, 3)
+  expect evening.setback == :refused(:costs_table) and evening.upcoming == announced
+  expect evening.request == Request { first: 0, second: 1 }
+}
+
+test "a request gives way to sharing the wait" {
+  var evening = started(club("Ana Ben Bo Bea Bill"))
+  evening.ask(0, evening.groups()[0][1])
+  expect evening.setback is some(:refused(:due_a_seat(id))) and evening.room.with_host().has(id)
+}
+
+test "a request that an arrival spoils is only dropped if it still can't be met as tables are planned" {
+  var evening = started(club("Ana Lee Liz"))
+  evening.ask(0, 1)
+  evening.welcome("Ben: English > > Spanish")
+  expect evening.request is not none and evening.setback is none
+  is_mended = each(false, true)
+  if is_mended { evening.welcome("Al: Spanish > English") }
+  evening.advance(11m)
+  expect evening.setback == if is_mended { none } else { some(:dropped(:costs_table)) }
+  evening.advance(1m)
+  expect evening.groups().has([0, 1]) == is_mended
+}
+
+test "a new mark in the last minute drops a request that it leaves without a speaker" {
+  var evening = started(club("Lee Liz"))
+  evening.advance(11m + 30s)
+  evening.ask(0, 1)
+  evening.amend(0, person_from("Lee: English > > Spanish"))
+  expect evening.request is none and evening.setback == :dropped(:no_speaker)
+}
+
+test "a request in the last minute moves only those it must, and canceling it moves them back" {
+  var evening = started(exchange_room(12))
+  evening.advance(11m + 30s)
+  evening.welcome("Ana: Spanish > English")
+  evening.welcome("Ben: English > Spanish")
+  announced = try evening.upcoming
+  for id in each([1], [3], [5, 7, 9]) {
+    evening.ask(0, id)
+    tables = try evening.upcoming
+    expect tables.any(table => table.members == [0, id])
+    for table in announced {
+      expect table.members.has(0) or table.members.has(id) or tables.has(table)
+    }
+  }
+
+  evening.cancel_request()
+  expect Set.of(try evening.upcoming) == Set.of(announced)
+}
+
+test "canceling an early request in the last minute gives the tables that there would have been" {
+  var evening = two_pairs(), unasked = two_pairs()
+  evening.ask(0, 1)
+  evening.advance(11m + 30s)
+  unasked.advance(11m + 30s)
+  evening.cancel_request()
+  expect evening.upcoming == unasked.upcoming
+}
+
+test "announced tables also stand around a request" {
+  var rng = random.new(each(1..=5))
+  for n in 0..100 {
+    size = 6 + rng.below(15)
+    var evening =
+      started(if n % 2 == 0 { beginners_room(edit rng, size) } else { sparse_room(edit rng, size) })
+    evening.advance(23m + 30s)
+    evening.ask(0, 1)
+    before = evening
+    evening.welcome("Ken: Japanese")
+    expect Set.of(try evening.upcoming) == Set.of(try before.upcoming)
+    expect evening.request == before.request
+  }
+}
+
+type Step = come_or_go(u8) | amend(u8, Skills) | wait(u8) | start_or_pause | skip | ask(u8, u8)
 
 fn Evening.take_step(edit self, step: Step) {
   count = @room.people.size
@@ -505,6 +633,65 @@ fn Evening.take_step(edit self, step: Step) {
     :wait(n) => @advance(5s * n)
     :start_or_pause => @start_or_pause()
     :skip => @skip()
+    :ask(a, b) => if a % count == b % count {
+      @cancel_request()
+    } else {
+      @ask(a % count, b % count)
+    }
+  }
+}
+
+test "whatever happens, the two who were asked for share a table, or the host is told why not" (
+  crowd: [Skills; 7],
+  steps: List<(Step, u8, u8)>,
+) {
+  var evening = Evening(room_of(crowd), Tally {}, 12m), promised: List<PersonId> = []
+  for (step, a, b) in steps {
+    // A longer wait could pass the starts of two rounds.
+    for action in [Step.ask(a, b), if step is :wait(n) { :wait(n / 2) } else { step }, :skip] {
+      round = evening.round
+      evening.dismiss_setback()
+      evening.take_step(action)
+      if action is :ask(x, y) and evening.setback is none {
+        promised = if x % 7 == y % 7 { [] } else { [x % 7, y % 7] }
+      }
+
+      if evening.setback is some(:dropped(_)) { promised.clear() }
+      if evening.round != round {
+        expect evening.groups().any(group => promised.all(id => group.has(id)))
+        promised.clear()
+      }
+
+      expect promised
+        == if evening.request is some(asked) {
+          [asked.first, asked.second]
+        } else {
+          List<PersonId>()
+        }
+    }
+  }
+}
+
+test "whatever happens, a round goes on as it would have without any request" (
+  crowd: [Skills; 7],
+  steps: List<(Step, u8, u8)>,
+) {
+  var evening = started(room_of(crowd)), unasked = copy evening
+  for (step, a, b) in steps {
+    // This makes more waits fall within a round.
+    action = if step is :wait(n) { Step.wait(n / 8) } else { step }
+    round = evening.round
+    evening.take_step(:ask(a, b))
+    evening.take_step(action)
+    if action is not :ask(_, _) { unasked.take_step(action) }
+    expect evening.round == unasked.round and evening.elapsed == unasked.elapsed
+    if evening.round != round {
+      evening.cancel_request()
+      unasked = copy evening
+    }
+
+    expect evening.room == unasked.room and evening.tally == unasked.tally
+    expect evening.phase == unasked.phase
   }
 }
 
@@ -550,7 +737,7 @@ test "whatever has happened, a round starts with all the tables and trios that i
 
   // People who come and go after the tables are announced are the hardest to fit in.
   while evening.upcoming is none { evening.skip() }
-  for step in last_minute.filter(one => one is :come_or_go(_) | :amend(_, _)) {
+  for step in last_minute.filter(one => one is :come_or_go(_) | :amend(_, _) | :ask(_, _)) {
     evening.take_step(step)
   }
 

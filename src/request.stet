@@ -4,7 +4,7 @@ import ./planner { Planner }
 import ./room { PersonId, Room }
 
 // The two are in the order in which they were picked.
-pub data Request { first: PersonId, second: PersonId }
+pub data Request { first: PersonId, second: PersonId } where first != second
 
 // Why a request can't be met. With `due_a_seat`, that person would wait for a second round running.
 pub type Obstacle =
@@ -14,6 +14,9 @@ pub type Obstacle =
   | costs_table
   | costs_seat
   | due_a_seat(PersonId)
+
+// What the host is told of a request that couldn't be taken, or couldn't be kept.
+pub type Setback = refused(Obstacle) | dropped(Obstacle)
 
 // The most tables around which the rest of the room is planned, since each takes as long as
 // planning a round.

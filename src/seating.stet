@@ -2,15 +2,31 @@
 import ./fairness
 import ./grouping { Group }
 import ./planner { Planner, can_have_tables }
+import ./request { Obstacle, Request }
 import ./room { PersonId, Room, Table, Turns, are_apart, is_pair_or_trio }
 
-// Seats the whole room. Where it can, a table keeps the number that one of its people had in
-// `previous`, so that fewer have to move.
-pub fn for_new_round(planner: Planner, previous: [Table]) -> List<Table> {
-  claim planner.room.can_seat(result) and planner.room.shares_wait(result, planner.waited)
+// If there's an obstacle to the host's request, the tables are as they'd be without it.
+pub data Plan { tables: List<Table>, obstacle: Obstacle? = none }
 
-  waiting = planner.room.present.keys()
-  var tables = List<Table>(), groups = planner.groups(waiting)
+// Seats the whole room.
+pub fn for_new_round(planner: Planner, previous: [Table], request: Request?) -> Plan {
+  claim planner.room.can_seat(result.tables)
+    and planner.room.shares_wait(result.tables, planner.waited)
+
+  usual = planner.groups(planner.room.present.keys())
+  asked = request else return Plan { tables: numbered(planner, usual, previous) }
+  groups = asked.regroup(planner, usual) catch obstacle {
+    return Plan { tables: numbered(planner, usual, previous), obstacle }
+  }
+
+  Plan { tables: numbered(planner, groups, previous) }
+}
+
+// Where it can, a table keeps the number that one of its people had in `previous`, so that fewer
+// have to move.
+fn numbered(planner: Planner, take groups: List<Group>, previous: [Table]) -> List<Table> {
+  spec waiting = planner.room.present.keys()
+  var tables = List<Table>()
   spec planned = groups
   for staying in [2, 1] {
     invariant are_tables_of(planned, tables, groups)
