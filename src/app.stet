@@ -2,6 +2,7 @@
 import ./evening { Evening }
 import ./keys { Keys }
 import ./person { Person }
+import ./request { Request }
 import ./room { PersonId }
 
 // If the program hasn't run for longer than this, it can't know whether people went on talking.
@@ -17,8 +18,13 @@ pub data Form {
   problem: Text = "",
 }
 
-// What's shown below the tables.
-pub type Desk = idle | tally | form(Form) | confirm_leaving(PersonId) | confirm_quit
+// What's shown below the tables. The tally list may have the first of two people for a request.
+pub type Desk =
+  | idle
+  | tally(picked: PersonId?)
+  | form(Form)
+  | confirm_leaving(PersonId)
+  | confirm_quit
 
 pub data App {
   evening: Evening,
@@ -59,6 +65,24 @@ pub fn App.check_in_or_out(edit self, id: PersonId) {
     @evening.check_out(id)
   } else {
     @desk = :confirm_leaving(id)
+  }
+}
+
+// In the tally list, picking two people asks for them to sit together, and picking one twice
+// cancels.
+pub fn App.pick(edit self, id: PersonId) {
+  :tally(picked) = @desk else return
+  if not @evening.room.present.has(id) {
+    @evening.refuse(:absent(id))
+  } else if picked is some(first) {
+    @desk = :tally(none)
+    if first == id {
+      @evening.cancel_request()
+    } else {
+      @evening.ask_for(Request { first, second: id })
+    }
+  } else {
+    @desk = :tally(id)
   }
 }
 

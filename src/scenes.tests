@@ -49,6 +49,20 @@ test "a beginner is still one after a restart" with scenarios {
   })
 }
 
+test "a request is gone after a restart" with scenarios {
+  scenarios.run(main.main, autostart: false, () => {
+    first = start_command("", has_terminal: true)
+    press(first, ana_and_ben + "=&\x1b[B&", "Next round: Ana with Ben")
+    first.type_text("=\x1b\r")
+    expect first.wait_for_exit(1s) == 0
+
+    second = start_command("", has_terminal: true)
+    press(second, "ab", "Table 1")
+    expect not screen(second).contains("Next round")
+    second.signal(:kill)
+  })
+}
+
 // Ana's practice and Ben's help, as the file has them.
 fn saved_times() -> (Duration, Duration) {
   text = scenarios.read_file("language-table/tally.json") else panic("there's no tally")

@@ -1,6 +1,6 @@
 // The list of everyone who has ever come, with their languages and their tally.
 import extra/term_ui as ui
-import extra/tui
+import extra/tui { Style }
 import ./app { App }
 import ./person { Person }
 import ./room { PersonId }
@@ -41,6 +41,13 @@ pub fn show(edit app: App, height: Size) -> PersonId? {
       if tui.display_width(languages(person)) > languages_width {
         ui.column(height: :at_most(2), () => ui.text("{person.name}: {languages(person)}"))
       }
+    }
+
+    if app.desk is :tally(some(id)) {
+      ui.label("Picked first: {app.evening.room.people[id].name}", style: Style {
+        color: :cyan,
+        bold: true,
+      })
     }
   })
 

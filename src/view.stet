@@ -6,6 +6,7 @@ import ./app { App, Form }
 import ./board { Board }
 import ./clock_face
 import ./evening { Phase }
+import ./request_lines
 import ./tally_list
 
 const tick = 200ms
@@ -16,11 +17,18 @@ const call_rows = 1
 // This runs again after every key or timer, so the state changes only inside a handler.
 pub fn show(edit app: App) {
   if ui.every("tick", tick) { app.tick(ui.elapsed()) }
+  ui.intercept_keys(event => {
+    if event is :key(_, _) { app.evening.dismiss_setback() }
+    false
+  })
+
   ui.with_size((columns, rows) => {
     clock_and_tables(app, rows)
+    request_rows = request_lines.show(app.evening, columns)
     match app.desk {
       :idle => idle_desk(edit app, columns, rows)
-      :tally => tally_desk(edit app, rows)
+      // The list gives up the request's rows, since the tables may have none to spare.
+      :tally(_) => tally_desk(edit app, max(0, rows / 2 - request_rows))
       :form(_) => person_form(edit app)
       :confirm_leaving(id) => {
         name = app.evening.room.people[id].name
@@ -71,20 +79,22 @@ fn idle_desk(edit app: App, columns: Size, rows: Size) {
   }
 
   check_in_keys(edit app)
-  if ui.is_pressed(:char('='), help: "tally and people") { app.desk = :tally }
+  if ui.is_pressed(:char('='), help: "tally and people") { app.desk = :tally(none) }
   if ui.is_pressed(:escape, help: "quit") { app.desk = :confirm_quit }
 }
 
-fn tally_desk(edit app: App, rows: Size) {
+fn tally_desk(edit app: App, list_rows: Size) {
   claim evening.is_undisturbed(old app.evening, app.evening)
 
-  if tally_list.show(edit app, rows / 2) is some(id) {
+  selected = tally_list.show(edit app, list_rows)
+  if selected is some(id) {
     if ui.is_pressed(:enter, help: "check in or out") { app.check_in_or_out(id) }
     if ui.is_pressed(:char('*'), help: "change details") { app.open_form_for(id) }
   }
 
   check_in_keys(edit app)
   if ui.is_pressed(:escape, help: "close") or ui.is_pressed(:char('=')) { app.desk = :idle }
+  if selected is some(id) and ui.is_pressed(:char('&'), help: "pair up") { app.pick(id) }
 }
 
 fn check_in_keys(edit app: App) {

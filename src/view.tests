@@ -8,6 +8,7 @@ import ./tally { Account, Tally }
 const escape = "\x1b"
 const backspace = "\x7f"
 const down = "\x1b[B"
+const home = "\x1b[H"
 const new_ana = "+Ana\rspanish\renglish\r\r"
 const new_ben = "+Ben\renglish\rspanish\r\r"
 
@@ -281,6 +282,205 @@ test "the line has as many names as fit, in the list's order, and counts the res
   expect screen.contains("Table 1") and screen.contains("quit")
 }
 
+// The people of the ticket that brought in requests, with these ones checked in by their keys.
+fn Wall.with_guests(names: Str) -> Wall {
+  var wall = Wall("")
+  for name in ["Ana", "Al", "Ben", "Bo"] {
+    languages = if name.starts_with("A") { "Spanish\rEnglish" } else { "English\rSpanish" }
+    _ = wall.press("+{name}\r{languages}\r\r")
+    _ = wall.toggle(name)
+  }
+
+  _ = wall.toggle(names)
+  wall
+}
+
+// Presses the check-in key of each of these people.
+fn Wall.toggle(edit self, names: Str) -> Text {
+  @press(
+    names.words().map(name => "{@app.keys.key_of(@id_of(name)) else panic("no key")}").join("")
+  )
+}
+
+fn Wall.id_of(self, name: Str) -> PersonId {
+  @app.evening.room.find(name) else panic("no such name")
+}
+
+// Presses & on each of these people, and leaves the list open.
+fn Wall.pick(edit self, names: Str) -> Text {
+  var keys: Text = if @app.desk is :idle { "=" } else { "" }
+  for name in names.words() {
+    row = @app.evening.room.by_name().find(@id_of(name)) else panic("they're not listed")
+    keys.add("{home}{down.repeat(row)}&")
+  }
+
+  @press(keys)
+}
+
+// Who the wall has at each table, as in "Al Bo, Ana Ben".
+fn Wall.seating(self) -> Text {
+  groups = @app.evening.places().tables.map(table => {
+    table.members.map(id => @app.evening.room.people[id].name).sorted().join(" ")
+  })
+
+  groups.sorted().join(", ")
+}
+
+// Ana and Ben start round 1, and Al and Bo then arrive and open table 2.
+fn Wall.two_pairs() -> Wall {
+  var wall = Wall.with_guests("Ana Ben")
+  _ = wall.press(" ")
+  _ = wall.toggle("Al Bo")
+  wall
+}
+
+test "a request before the clock starts is shown at once, and used up by round 1" {
+  var wall = Wall.with_guests("Ana Al Ben Bo")
+  expect wall.pick("Bo").contains(each("Picked first: Bo", "& pair up"))
+  expect not wall.pick("Ben").contains("Picked")
+  screen = wall.press("=")
+  expect screen.contains("Next round: Bo with Ben") and wall.seating() == "Al Ana, Ben Bo"
+  expect place_on_screen(screen, "]Ben") == place_on_screen(screen, "]Bo")
+  tables = wall.app.evening.places().tables
+  for table in tables {
+    language = if table.members.has(wall.id_of("Bo")) { "Spanish" } else { "English" }
+    expect table.turns.first == language and table.turns.second == language
+  }
+
+  expect not wall.press(" ").contains("Next round") and wall.app.evening.room.tables == tables
+}
+
+test "two who have just met stay together for one more round" {
+  var wall = Wall.two_pairs()
+  _ = wall.wait(2m)
+  expect wall.pick("Ana Ben").contains("Next round: Ana with Ben")
+  expect not wall.wait(10m).contains("Next round")
+  expect wall.app.evening.round == 2 and wall.seating() == "Al Bo, Ana Ben"
+  _ = wall.wait(12m)
+  expect wall.app.evening.round == 3 and wall.seating() == "Al Ben, Ana Bo"
+}
+
+// The number that's beside someone's name.
+fn arrow(screen: Str, name: Str) -> Text {
+  rest = screen.cut_text("]{name} → ").1 else panic("there's no arrow")
+  "{rest.first_bytes(1)}"
+}
+
+test "a request in the last minute turns the arrows at once, and the round carries on" {
+  var wall = Wall.two_pairs()
+  first = wall.wait(11m + 30s)
+  expect arrow(first, "Ana") == arrow(first, "Bo")
+  before = wall.app.evening
+  screen = wall.pick("Ana Ben")
+  expect arrow(screen, "Ana") == arrow(screen, "Ben") and arrow(screen, "Al") == arrow(screen, "Bo")
+  expect arrow(screen, "Ana") != arrow(screen, "Al")
+  expect wall.app.evening.room == before.room and screen.contains("Round 1 · 0:30")
+  next = wall.wait(30s)
+  expect next.contains("Round 2")
+  for name in ["Ana", "Al", "Ben", "Bo"] {
+    expect place_on_screen(above_desk(next), "]{name}") == arrow(screen, name)
+  }
+}
+
+test "a third joins the two, and someone who isn't here is refused until the next key" {
+  var wall = Wall.with_guests("Ana Ben Bo")
+  _ = wall.pick("Ana Ben")
+  refusal = "That request was refused because Al isn't here."
+  _ = wall.pick(each("Al", "Al Al", "Bo Al"))
+  expect wall.wait(1m).contains(refusal)
+  screen = wall.press(each(down, "=", "?"))
+  expect not screen.contains("refused") and screen.contains("Next round: Ana with Ben")
+  _ = wall.press(if wall.app.desk is :idle { " " } else { "= " })
+  expect wall.app.evening.round == 1 and wall.seating() == "Ana Ben Bo"
+}
+
+test "a new request replaces the last, closing the list forgets a pick, and two on one cancel" {
+  var wall = Wall.two_pairs()
+  _ = wall.wait(2m)
+  replaced = wall.pick("Ana Ben Al Ben")
+  expect replaced.contains("Next round: Al with Ben") and replaced.count("Next round") == 1
+  _ = wall.pick("Bo")
+  reopened = wall.press(each("=", escape) + "=")
+  expect reopened.contains("Next round: Al with Ben") and not reopened.contains("Picked")
+  expect wall.pick("Bo").contains("Next round: Al with Ben")
+  expect not wall.pick("Bo").contains(each("Next round", "Picked"))
+  _ = wall.wait(10m)
+  expect wall.app.evening.round == 2 and wall.seating() == "Al Ben, Ana Bo"
+}
+
+test "a request is dropped for good when one of the two checks out" {
+  var wall = Wall.with_guests("Ana Al Ben Bo")
+  is_started = each(false, true)
+  if is_started { _ = wall.press(" ") }
+  _ = wall.pick("Ana Ben")
+  if each(false, true) { _ = wall.press("=") }
+  leaver = each("Ana", "Ben")
+  _ = wall.toggle(leaver)
+  if is_started { _ = wall.press("\r") }
+  screen = wall.wait(1m)
+  expect screen.contains("The request was dropped because {leaver} left.")
+  expect not screen.contains("Next round")
+  expect not wall.toggle(leaver).contains(each("dropped", "Next round"))
+}
+
+test "a request is refused if the first pick has checked out by the second" {
+  var wall = Wall.with_guests("Ana Al Ben Bo")
+  _ = wall.pick("Ana")
+  _ = wall.toggle("Ana")
+  expect wall.pick("Ben").contains("refused because Ana isn't here.")
+}
+
+test "each rule that a request gives way to is given as the reason" {
+  (names, pair, reason) = each(
+    ("Ana Ben Lee Liz", "Ana Lee", "the room would have fewer tables"),
+    ("Lee Liz Ben", "Ben Lee", "a beginner needs a speaker"),
+    ("Ana Ben Bo Bea Bill", "Ana Ben", "waited last round and is due a seat"),
+  )
+  var tally = Tally {}
+  tally.accounts[1] = Account { helped: 1h }
+  var wall = Wall.of(club(names), (60, 20), tally)
+  _ = wall.press(" ")
+  expect squeezed(wall.pick(pair)).contains("{reason}.")
+}
+
+test "so are a missing language and someone else's seat" {
+  room = room_with(["A: Thai, Urdu", "B: > Urdu", "C: > > Thai", "D: > > Thai"])
+  (pair, reason) = each(
+    ("B C", "the two have no language to practice together"),
+    ("A B", "someone else would lose their seat"),
+  )
+  expect squeezed(Wall.of(room, (60, 20)).pick(pair)).contains("refused because {reason}.")
+}
+
+test "a request that's dropped as the arrows appear is explained, whatever the host is doing" {
+  var wall = Wall.of(club("Lee Liz"), (60, 20))
+  _ = wall.press(" ")
+  _ = wall.pick("Lee Liz")
+  expect wall.press("*\r\r\rSpanish\r" + each("", "=", "+")).contains("Next round: Lee with Liz")
+  expect wall.wait(each(11m, 13m))
+    .contains("The request was dropped because a beginner needs a speaker.")
+  expect not wall.press("x").contains("dropped")
+}
+
+test "the smallest screen has room for a request, a refusal, a pick, the tables and the help" {
+  var wall = Wall.full((60, 20), 3, 1, has_long_names: true)
+  wall.app.evening.check_out(wall.id_of("P6 de la Cruz y Fernández."))
+  screen = wall.press("=" + down + "&" + down + "&&" + down.repeat(5) + "&")
+  expect squeezed(screen).contains(
+    each(
+      "Round 1",
+      "Next round: P0 de la Cruz y Fern… with P1 de la Cruz y Fern…",
+      "refused because P6 de la Cruz y Fer… isn't here.",
+      "Picked first: P1 de la Cruz y Fernández.",
+      "│ [6] P6",
+      "Table 1",
+      "With the host:",
+      "& pair up",
+      "escape close",
+    )
+  )
+}
+
 test "quitting is confirmed" {
   expect not Wall(escape + escape).session.has_quit()
   expect Wall(escape + "\r").session.has_quit()
@@ -318,7 +518,9 @@ fn Wall.full(
 }
 
 // The part of the screen that's above the host's desk.
-fn above_desk(screen: Str) -> Str { screen.cut_text("Tally, in minutes").0 }
+fn above_desk(screen: Str) -> Str {
+  screen.cut_text("Tally, in minutes").0.cut_text("Next round:").0
+}
 
 test "the tally list leaves room for the tables, the host's table and the help" {
   (size, tables) = each(((100, 30), 3), ((120, 40), 8), ((80, 24), 3))
@@ -356,7 +558,8 @@ test "everyone finds their own place, and their next, whatever the screen, the c
   size = each((60, 20), (80, 24), (100, 30), (120, 40), (200, 50))
   (tables, unmatched) = each((0, 3), (1, 0), (3, 1), (8, 1), (20, 4), (2, 40))
   var wall = Wall.full(size, tables, unmatched, has_long_names: each(false, true))
-  (keys, last_help) = each(("", "quit"), (">>", "quit"), ("=", "close"), ("+", "cancel"))
+  (keys, last_help) =
+    each(("", "quit"), (">>", "quit"), ("=", "close"), ("+", "cancel"), ("=&{down}&", "close"))
   _ = wall.press(" " + keys)
 
   room = wall.app.evening.room
