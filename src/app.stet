@@ -49,6 +49,8 @@ pub fn App.tick(edit self, running_time: Duration) {
     @evening.elapsed == before.elapsed + stretch and evening.is_tallied(before, @evening)
   }
 
+  claim evening.keeps_request(before, @evening)
+
   gap = running_time - @last_tick
   if gap <= max_gap { @evening.advance(gap) }
   @last_tick = running_time
@@ -71,6 +73,8 @@ pub fn App.check_in_or_out(edit self, id: PersonId) {
 // In the tally list, picking two people asks for them to sit together, and picking one twice
 // cancels.
 pub fn App.pick(edit self, id: PersonId) {
+  claim evening.is_same_round(old @evening, @evening)
+
   :tally(picked) = @desk else return
   if not @evening.room.present.has(id) {
     @evening.refuse(:absent(id))

@@ -38,14 +38,47 @@ pub type Evening {
   // **The next tables can be opened,** whoever has come or gone since they were first planned.
   claim if @upcoming is some(tables) { @room.can_seat(tables) }
   claim if @upcoming is some(tables) { @room.shares_wait(tables, @waited) }
+  // **The next tables have the two who were asked for together,** and both are here.
+  claim if @request is some(asked) {
+    @room.present.has(asked.first)
+      and @room.present.has(asked.second)
+      and @setback is not some(:dropped(_))
+      and if @upcoming is some(tables) { asked.is_met_by(tables) }
+  }
+  claim every method except [ask_for, cancel_request, advance] { keeps_request(old self, self) }
   claim every method {
     @round > old @round or (@round == old @round and @waited == old @waited)
   }
   // Only time on the clock changes anyone's tally.
   claim every method except [advance] { identical(@tally.accounts, old @tally.accounts) }
+  // What the host is told stays until it's dismissed, or they ask again.
+  claim every method except [ask_for, refuse, dismiss_setback] {
+    @setback == old @setback or (old @request is not none and @setback is some(:dropped(_)))
+  }
   // Nobody comes or goes, or has their details changed, unless the host says so.
   claim every method except [check_in, check_out] { @room.present == old @room.present }
   claim every method except [register, amend] { @room.people == old @room.people }
+
+// **The two share a table in the next round, or the host is told why not.** Until then the request
+// stands, and none appears by itself.
+pub spec fn keeps_request(before: Evening, after: Evening) -> Bool {
+  asked = before.request else return after.request is none
+  if after.request is not none {
+    return after.request == asked and after.round == before.round
+  }
+
+  after.setback is some(:dropped(_))
+    or (after.round == before.round + 1 and asked.is_met_by(after.room.tables))
+}
+
+// **The round that's under way is just as it was,** with its tables, its clock and the tally.
+pub spec fn is_same_round(before: Evening, after: Evening) -> Bool {
+  identical(after.room, before.room)
+    and identical(after.tally, before.tally)
+    and after.phase == before.phase
+    and after.round == before.round
+    and after.elapsed == before.elapsed
+}
 
 pub fn Evening.new(take room: Room, take tally: Tally, round_length: Duration) -> Evening {
   require round_length >= 1m
@@ -138,6 +171,9 @@ pub fn Evening.advance(edit self, time: Duration) {
     @elapsed == old @elapsed + time
   }
 
+  // A longer time could pass the starts of two rounds.
+  claim time >= @round_length or keeps_request(old self, self)
+
   var left = time
   while left > 0s and @phase is :running {
     invariant if is_within_round {
@@ -149,6 +185,10 @@ pub fn Evening.advance(edit self, time: Duration) {
     }
 
     invariant if is_within_round { is_tallied(old self, self) }
+    invariant time >= @round_length or keeps_request(old self, self)
+    invariant time >= @round_length
+      or (@round == old @round and left <= time)
+      or (@round == old @round + 1 and @elapsed + left <= time)
 
     mark = @next_mark()
     step = min(left, mark - @elapsed)
@@ -183,6 +223,12 @@ pub fn Evening.skip(edit self) {
 }
 
 fn Evening.reach_mark(edit self) {
+  claim if old @elapsed < @round_length {
+    is_same_round(old self, self)
+  } else {
+    @elapsed == 0s and @round <= old @round + 1
+  }
+
   if @elapsed == @round_length { @start_round() } else { @prepare(none) }
 }
 
@@ -197,6 +243,8 @@ fn Evening.start_round(edit self) {
   }
 
   tables = @upcoming else @plan_next_round(none)
+  spec planned = tables
+  spec before = @room
   @room.close_tables()
   @elapsed = 0s
   if tables.is_empty() {
@@ -205,6 +253,7 @@ fn Evening.start_round(edit self) {
   }
 
   @open_tables(seating.at_start(@planner(@tally), tables))
+  proof room.opening_keeps_wait(before, @room, planned, @waited)
   @upcoming = none
   @request = none
   @waited = @room.with_host().keys()
@@ -316,6 +365,13 @@ pub fn Evening.check_out(edit self, id: PersonId) {
 
 // If this can't be met in the room as it is now, it's refused, and any earlier request stands.
 pub fn Evening.ask_for(edit self, asked: Request) {
+  claim is_same_round(old self, self)
+  claim if @setback is none {
+    @request == asked
+  } else {
+    @setback is some(:refused(_)) and @request == old @request and @upcoming == old @upcoming
+  }
+
   announced = copy if @request is none { @upcoming } else { @before_request }
   plan = @plan(announced, asked)
   if plan.obstacle is some(obstacle) {
@@ -330,6 +386,8 @@ pub fn Evening.ask_for(edit self, asked: Request) {
 }
 
 pub fn Evening.cancel_request(edit self) {
+  claim is_same_round(old self, self) and @request is none
+
   if @request.take() is not none { @prepare(@before_request.take()) }
 }
 
@@ -338,6 +396,8 @@ pub fn Evening.refuse(edit self, obstacle: Obstacle) { @setback = :refused(obsta
 pub fn Evening.dismiss_setback(edit self) { @setback = none }
 
 fn Evening.drop_request(edit self, obstacle: Obstacle) {
+  proved require @request is not none
+
   @request = none
   @setback = :dropped(obstacle)
 }
@@ -362,6 +422,10 @@ fn Evening.prepare(edit self, announced: List<Table>?) {
 
 // The host's request is dropped if it can no longer be met.
 fn Evening.plan_next_round(edit self, announced: List<Table>?) -> List<Table> {
+  claim @room.can_seat(result) and @room.shares_wait(result, @waited)
+  claim if @request is some(asked) { asked.is_met_by(result) }
+  claim is_same_round(old self, self) and @upcoming == old @upcoming
+
   plan = @plan(announced, @request)
   if plan.obstacle is some(obstacle) { @drop_request(obstacle) }
   plan.tables

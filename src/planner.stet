@@ -40,11 +40,7 @@ const most_restarts = 4
 pub fn Planner.groups(self, waiting: [PersonId]) -> List<Group> {
   proved require @room.knows(waiting) and grouping.are_different(waiting)
   claim can_have_tables(@room, waiting, result)
-  claim every id in @waited {
-    not waiting.has(id)
-      or (any group in result { group.has(id) })
-      or every group in result { not @room.could_swap_in(id, group, @waited) }
-  }
+  claim is_wait_shared(@room, waiting, result, @waited)
 
   var best = @search_from(waiting, @announced_pairs())
   for wanted in @other_starts(waiting, best) {
@@ -155,6 +151,20 @@ pub spec fn can_have_tables(room: Room, waiting: [PersonId], groups: [Group]) ->
         i == j or every id in one { not other.has(id) }
       }
     }
+}
+
+// None of `waited` is left out of these groups, if a simple swap would seat them.
+pub spec fn is_wait_shared(
+  room: Room,
+  waiting: [PersonId],
+  groups: [Group],
+  waited: [PersonId],
+) -> Bool {
+  every id in waited {
+    not waiting.has(id)
+      or (any group in groups { group.has(id) })
+      or every group in groups { not room.could_swap_in(id, group, waited) }
+  }
 }
 
 // Returns none if the group has no language.

@@ -1,7 +1,7 @@
 // Turns groups into tables, by giving each a number and its languages.
 import ./fairness
 import ./grouping { Group }
-import ./planner { Planner, can_have_tables }
+import ./planner { Planner, can_have_tables, is_wait_shared }
 import ./request { Obstacle, Request }
 import ./room { PersonId, Room, Table, Turns, are_apart, is_pair_or_trio }
 
@@ -12,6 +12,8 @@ pub data Plan { tables: List<Table>, obstacle: Obstacle? = none }
 pub fn for_new_round(planner: Planner, previous: [Table], request: Request?) -> Plan {
   claim planner.room.can_seat(result.tables)
     and planner.room.shares_wait(result.tables, planner.waited)
+  claim if request is some(asked) and result.obstacle is none { asked.is_met_by(result.tables) }
+  claim request is not none or result.obstacle is none
 
   usual = planner.groups(planner.room.present.keys())
   asked = request else return Plan { tables: numbered(planner, usual, previous) }
@@ -26,6 +28,13 @@ pub fn for_new_round(planner: Planner, previous: [Table], request: Request?) -> 
 // have to move.
 fn numbered(planner: Planner, take groups: List<Group>, previous: [Table]) -> List<Table> {
   spec waiting = planner.room.present.keys()
+  proved require can_have_tables(planner.room, waiting, groups)
+  proved require is_wait_shared(planner.room, waiting, groups, planner.waited)
+  claim planner.room.can_seat(result) and planner.room.shares_wait(result, planner.waited)
+  claim every group in old groups {
+    any table in result { table.members == group }
+  }
+
   var tables = List<Table>()
   spec planned = groups
   for staying in [2, 1] {

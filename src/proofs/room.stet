@@ -19,6 +19,17 @@ pub proof fn newcomer_has_no_say(before: Room, after: Room, tables: [Table], wai
   }
 }
 
+// Opening the planned tables, in whatever languages, shares the wait as the plan did.
+pub proof fn opening_keeps_wait(before: Room, after: Room, planned: [Table], waited: [PersonId]) {
+  require before.can_seat(planned), before.shares_wait(planned, waited)
+  require after.present == before.present, after.people == before.people
+  require after.tables.size == planned.size
+  require every at, table in planned { after.tables[at].members == table.members }
+  claim after.shares_wait(after.tables, waited)
+
+  newcomer_has_no_say(before, after, planned, waited)
+}
+
 proof fn same_swaps(
   before: Room,
   after: Room,
