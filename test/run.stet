@@ -58,7 +58,10 @@ fn main() {
   }
 
   steps.push((" ", "Round 1 · 5:58"))
-  steps.push((">>>", "Round 2"))
+
+  // The first two in the list are asked for in the last minute.
+  steps.push((">>=&\x1b[B&", "Next round: Guest 0 with Guest 1"))
+  steps.push(("=>", "Round 2"))
   hold_evening(steps)
 
   // Next week, the first two guests have the same keys.
@@ -75,6 +78,9 @@ fn main() {
   steps.push((" ", "Round 1 · 5:58"))
   steps.push((">>>", "No practice yet: Visitor"))
   steps.push(("", "and 42 more"))  // Four of their names fit in 80 columns.
-  steps.push((">>>", "Round 3"))
+
+  // The visitors are listed after the guests, as 0, 1, 10 and so on. 0 and 10 each have a table.
+  steps.push(("=" + "\x1b[B".repeat(101) + "&\x1b[B\x1b[B&", "the room would have fewer tables"))
+  steps.push(("=>>>", "Round 3"))
   hold_evening(steps)
 }
