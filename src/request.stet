@@ -119,6 +119,7 @@ fn Request.possible_tables(self, planner: Planner) -> List<Group> {
   claim every table in result { @fits(planner.room, table) }
 
   pair = with_member([@first], @second)
+  prove is_pair_or_trio(pair) and pair.size == 2
   var trios = List<Trio>()
   for id in planner.room.present.keys() {
     invariant every trio in trios { @fits(planner.room, trio.table) }
@@ -126,6 +127,7 @@ fn Request.possible_tables(self, planner: Planner) -> List<Group> {
     if pair.has(id) { continue }
     table = with_member(pair, id)
     score = planner.score(table) else continue
+    prove @fits(planner.room, table)
     person = planner.room.people[id]
     trios.push(Trio {
       table,
@@ -147,6 +149,7 @@ fn Request.possible_tables(self, planner: Planner) -> List<Group> {
 }
 
 spec fn Request.fits(self, room: Room, table: Group) -> Bool {
+  opaque
   is_pair_or_trio(table)
     and room.can_talk(table)
     and table.has(@first)
