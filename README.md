@@ -29,19 +29,23 @@ If the program doesn't run for more than 30 seconds at a stretch, whatever the c
 ## What's proved
 The numbers are those of the rules in NOTES.md. `stet prove --list-claims` lists the claims.
 
-- **One place each (1).** Everyone here is in one pair or trio, or with the host, and nobody who has left has a place. That also holds of the places that the wall is given to draw, and of the next round's tables. Only a check-in or a check-out changes who is here, and only for that person. Drawing the places, and which key is whose, are only tested.
-- **Listed languages (2).** Everyone at a table lists both of its languages, even after a change of details. When a table opens, each of its languages is practiced by someone there.
-- **A beginner has a speaker (10).** When a table opens, anyone there who is a beginner in either of its languages is with someone who speaks it. That covers the start of a round, late arrivals, the two who are left of a trio, and the next round's tables for as long as they're announced. It goes by the marks at that moment, so one that's added later may leave an open table without a speaker. Getting the marks there from the form and the file is only tested.
-- **The wait is shared (11).** As a round starts, nobody who started the last one with the host is left there, if they could take the seat of someone who didn't and leave that table a language. The same holds of announced tables. Who is with the host is recorded as each round starts, and nothing changes that record during the round. That a swap costs no table or seat, and who gives up theirs, are only tested.
-- **A request is met, or the host is told why not (12).** Asking either makes the request or gives a reason for refusing it, and a refusal leaves any earlier request and the next tables as they were. While a request stands, both are here, and any next tables have them together. Unless the host cancels or replaces it, it stands until a round starts with the two at one table, or it's dropped with a reason. All that's proved above holds of those tables too. The proofs would allow refusing every request. That one is only refused for a true reason, which key does what, and showing the reason until the next key, are only tested.
-- **A request leaves the round alone (13).** Picking someone in the list, and making, replacing or canceling a request, change nothing in the open tables, the clock or the tally. That a standing request has no say in the tables that open later in the round is only tested.
-- **Planning doesn't stop the clock (1, 2).** Every table that's planned can be opened. Nothing panics as time passes, apart from what the claim on `Evening.advance` lists: the counts of rounds and table numbers, a division by the rounds since two people met, the depth of a trade, and the graph library. That planning ends, and soon, is only tested.
-- **Nothing is broken up (3).** No key in the form or the tally list, and no check-in key, changes an open table's number, people or languages, or moves or stops the clock. That covers adding someone and changing their details or their marks. A confirmed check-out leaves the other tables as they were, and time passing changes no table before the round ends. Details that the evening accepts are stored for that person alone. Getting them there from the form is only tested.
-- **Time is counted as it's spent (5).** As the clock runs within a round, each person is credited with practice while their table uses a language that they're learning, and with help while someone else there is learning one that they speak, or that nobody there speaks. The languages switch at halfway. Nothing else changes anyone's times, and a stopped clock doesn't either. Reading the real time, and the one tick that spans two rounds, are only tested.
-- **A long freeze isn't counted (8).** A tick that comes more than 30 seconds after the last one changes neither the clock nor the tally, and the next is measured from it. One that comes sooner, within a running round, is counted in full. Time has no other way into the tally. That each tick is given the real time is only tested.
-- **The times come back (5).** If the text that was saved is accepted, it has as many people, in the same order, each with the same practice and help. The tally only starts afresh if there's no file. That the file is accepted, that names, languages, marks, keys and meetings come back, and when and where it's saved, are only tested.
-- **Each gets a turn (6).** At every pair's table that opens before the switch, each one who could practice with the other, in a language that they may use, has one of its two halves. That includes the start of a round, late arrivals and two who are left of a trio. The exception is someone who is ahead by more than half a round and has practiced for half a round tonight, with a partner who is owed more than half. After the switch, if one of the two who are left of a trio had its first language, the other gets the rest, with the same exception. This goes by the details and the tally at the moment when the table opens, and a half that has begun is only what's left of it, which may be seconds. A language that both are learning counts as a turn for both.
-- **A trio takes turns (9).** At every trio's table that opens before the switch with two languages, the second goes to someone who helps in the first, if the trio may use a language that such a person practices. At one with a single language, anyone who could practice there does, unless they're ahead by more than half a round and have practiced for half a round tonight, and each of that language's learners is owed more than half. This too goes by the moment when the table opens. With two halves for three people, one may still go without, and which one is only tested.
+The proofs are about the seating, the clock and the tally inside the program. Their links to the outside are only tested: which key does what, getting people's details from the form and the file, reading the real time, and drawing the wall, with its arrows and messages.
+
+- **One place each (1).** Everyone here is in one pair or trio, or with the host, and nobody who has left has a place. The same holds of the next round's tables. Only a check-in or a check-out changes who is here, and only for that person.
+- **Listed languages (2).** Everyone at a table lists the languages that it uses, even after a change of details. When a table opens, someone there is practicing each of them.
+- **A beginner has a speaker (10).** No table is announced, opens, or carries on after someone leaves it, in a language that has a beginner there and no speaker. Marking someone as a beginner later can still leave their open table without one.
+- **The wait is shared (11).** Nobody starts two rounds running with the host, if they could take the seat of someone who didn't wait and that table would still have a language. That the swap costs no table or seat, and who gives up theirs, are only tested.
+- **A request is met, or the host is told why not (12).** Unless the host cancels or replaces it, the two share a table in the next round, or the request is refused or dropped with a reason. A refusal leaves any earlier request and the next tables as they were. The proofs would allow refusing or dropping every request, so it's only tested that the reason is true.
+- **A request leaves the round alone (13).** Making, replacing or canceling one changes nothing in the open tables, the clock or the tally. That it has no say in tables that open later in the round is only tested.
+- **Nothing is broken up (3).** Checking someone in, adding someone or changing their details never changes an open table, or moves or stops the clock. New details change nobody else's. A check-out leaves the other tables as they were, and time passing changes no table before the round ends.
+- **Time is counted as it's spent (5).** You're credited with practice while your table uses a language that you're learning. You're credited with help while someone else there is practicing, if you speak the language or nobody there does. The languages switch at halfway. Only the running clock changes anyone's times. Counting the instant in which one round ends and the next begins is only tested.
+- **A long freeze isn't counted (8).** A freeze of more than 30 seconds changes neither the clock nor the tally. A shorter one within a running round is counted in full, unless it's by Ctrl-Z.
+- **The times come back (5).** If a saved tally is accepted at the next start, it has as many people, in the same order, each with the same practice and help. The tally only starts afresh if there's no file. It's only tested that the tally gets saved and accepted, and that names, languages, beginners' marks, keys and meetings come back.
+- **Each of a pair gets a turn (6).** If you could practice with your partner, one of the two halves is in a language that you're learning, unless you're repaying a debt. That also holds for two who are left of a trio. If the third leaves after the switch, and only one of the two had the first half, the other gets the rest on the same terms.
+- **A trio takes turns (9).** If a trio switches, the second half goes to someone who helped in the first, if any such person has a language to practice there. If it doesn't switch, everyone who could practice there does, unless they're repaying a debt. With two halves for three people, one may still go without, and which one is only tested.
+- **Planning the next round doesn't crash the clock, with some gaps.** Every table that's planned can be opened, and moving the clock on, through the last minute and into the next round, can't crash the program. That proof leaves out the graph library that finds pairs, the depth of the search, and some arithmetic on round and table numbers. It's only tested that planning ends soon, and that nothing crashes at a key, or while drawing or saving.
+
+In the two rules on turns, you're "repaying a debt" only if you're ahead by more than half a round, you've practiced for half a round tonight, and each learner at your table is owed more than half a round. Both rules are for tables that open before the switch, unless they say otherwise, and go by people's details and tally at that moment. At a table that opens late, a turn is only what's left of its half, which may be seconds.
 
 ## What's checked as it runs
 Each table is still checked against rules 1 and 2 as it opens, though that's proved to pass. The graph library's matching is only used to choose among pairs that are known to be good. The people, keys and round numbers in tally.json are checked as they're read.
