@@ -27,3 +27,33 @@ README.md or NOTES.md allows each of these, but they could hurt a guest.
 3. **Is a rare missed seat acceptable in a small room?** Take Al (French → English, Polish\*), Bo (Spanish → Polish), Cy (English → French\*, Spanish), Di (speaks Polish), Ed (speaks Spanish) and Flo (French → Polish\*). Ed starts with the host, though Al, Di and Flo in Polish, and Bo, Cy and Ed in Spanish, would seat all six. A seat was missed in 28 of 680,000 generated rounds.
 4. **Is a rare refusal with an untrue reason acceptable?** Take P0 (practices Polish, Spanish\*, Thai), P1 (Thai → Polish\*), P2 (Polish → French\*, Thai), P3 (Polish → Thai\*), P4 (speaks Spanish), P5 (Spanish → English), P6 and P7 (speak Polish), P8 (Thai → Polish) and P9 (English → Polish\*, Thai). Before round 1, P5 with P9 is refused "because someone else would lose their seat". But those two, P0 with P4, P1 with P2 and P3, and P6 with P7 and P8 would seat all ten at as many tables. About 1 request in 8,000 was needlessly refused in rooms of 11 to 16.
 5. **Should an edit to tally.json during a pause be noticed?** README.md says to delete someone's entry "while the clock isn't running", which a host may take to mean paused. I deleted an entry during a pause, and the next save put it back with no warning. It only works once the program has ended.
+
+## 2027-01-09, a second look, at 116a6a7
+I looked where the review above didn't, mostly at fairness over many weeks. I found one new bug there, and no lost data, panic or miscounted time. The code hasn't changed, so the two bugs above are still open.
+
+### What I tried
+- Generated seasons, through a driver that isn't committed: 1,500 rooms of 3 to 12 regulars for 8 weeks, and 300 Spanish and English clubs for 30 weeks, with absences, late arrivals and early departures. In those clubs, nobody ended more than about half an hour from even.
+- 30,000 arrivals, departures and unchanged forms in the last minute, compared with a search of every seating. None split an announced pair needlessly, or renumbered a table that stayed together.
+- In the built program: all 62 keys with the list open, a 63rd guest, typing ahead through forms, resizing from 1 by 1 to 400 by 120, Space during a freeze, Ctrl-Z followed by `fg`, `bg` or `kill`, closing the terminal, odd folders, pipes, and a save that fails and then recovers.
+- A long history, of 400 people and 29,000 meetings, with 62 of them here. Checking them all in took half a second.
+
+### Bugs
+1. **Of two people who are alike, the one who is further ahead can get more practice every week, so the gap grows and is never repaired.**
+   - **Input:** add Ana and Al (Spanish → English), Ben and Bo (English → Spanish), and Vi (speaks English), in that order. All five stay for six rounds of 12 minutes, each week, with one tally. The host ends each evening in the last second of round 6.
+   - **Right answer:** week 1 gives Al 60 minutes of practice and Ana 48, so later weeks should favor Ana until they're about level. The two have the same languages, so trading their seats for an evening would do it, with the same tables and no more repeats in that evening. SPEC.md favors "people who have had little practice", and has the tally carry "any unfairness over to be repaired next week".
+   - **What it did:** Al got 66 minutes to Ana's 42 in week 2, and 60 to her 42 in every week after that. In rounds 4 and 5 of week 3, Ana helps for the whole round to repay her debt, while Al, who is three times as far ahead, practices throughout.
+
+     | After week | Ana has practiced | Al has practiced | Ana is ahead by | Al is ahead by |
+     |-|-|-|-|-|
+     | 1 | 48 | 60 | 24 | 48 |
+     | 2 | 90 | 126 | 36 | 108 |
+     | 3 | 132 | 186 | 48 | 156 |
+     | 10 | 426 | 606 | 132 | 492 |
+
+   - I ran all ten evenings in the built program, in real time and side by side. Each but the first started from the driver's tally, which matched what the built program saved for the week before.
+   - In the driver, this room's gap after ten weeks is 280 minutes with four rounds of 20. With five to eight rounds of 12 at random, it was over an hour in 7 of 20 seasons. Two people who were alike ended more than an hour apart in 15 of the 1,500 rooms.
+2. **Bug 2 above also hits ordinary names, at every table, if one language has a long name.** At 60 by 20, take Christopher Williams (American Sign Language → Spanish) and Ben (the reverse), with six others who trade Spanish and English. In the last minute, his line ends `[a]Christopher Williams →…`, with no table number. Guadalupe Hernández Ruiz, at a Spanish table, loses her arrow too. Both should be shown their next table.
+
+### For the owner to decide
+1. **Should someone who practices two languages get both?** Ana (Spanish, French → English) and Ben (English → Spanish, French) get English and Spanish in every round, and never French. That held for 18 rounds over three evenings in the built program, and for ten weeks in the driver. The tally doesn't go by language, so nothing tells the host.
+2. **Should "Not here" turn its pages, as the tables do?** At 60 by 20, with 26 regulars and nobody checked in, it stops at Quinn with `…`, though four rows above it are empty. The last nine in the alphabet can only find their keys in the `=` list.
