@@ -2,11 +2,11 @@
 // what the planner's scores add up to.
 import random
 import ./evening { Evening }
-import ./fixtures { person_from, sparse_room }
+import ./fixtures { person_from, room_with, sparse_room }
 import ./keys { Keys }
-import ./room { PersonId, Room }
+import ./room { PersonId, Room, Table }
 import ./seating_model { fullest, fullest_with, groups_around }
-import ./tally { Tally }
+import ./tally { Account, Tally }
 import ./tally_file { Saved }
 
 const regulars: List<(Int, Text)> = [
@@ -117,4 +117,59 @@ fn unfairness(seed: Int, keeps_tally: Bool) -> Duration {
 test "carrying the tally over removes at least half of a season's unfairness" {
   seed = each(1..=3)
   expect unfairness(seed, true) < unfairness(seed, false) / 2
+}
+
+// Everyone in the room stays until the last second of the last round. Returns next week's tally,
+// and each round's tables.
+fn hold_rounds(
+  room: Room,
+  tally: Tally,
+  rounds: Size,
+  length: Duration = 12m,
+) -> (Tally, List<List<Table>>) {
+  var evening = Evening(room, tally, length), seatings = List<List<Table>>()
+  evening.start_or_pause()
+  for round in 1..=rounds {
+    seatings.push(evening.room.tables)
+    evening.advance(if round == rounds { length - 1s } else { length })
+  }
+
+  (Saved.of(room, evening.tally, Keys()).restore().1, seatings)
+}
+
+fn gap(tally: Tally, a: PersonId, b: PersonId) -> Duration {
+  (tally.account(a).owed() - tally.account(b).owed()).abs()
+}
+
+fn four_and_a_volunteer() -> Room {
+  room_with([
+    "Ana: Spanish > English",
+    "Al: Spanish > English",
+    "Ben: English > Spanish",
+    "Bo: English > Spanish",
+    "Vi: English",
+  ])
+}
+
+test "two who are alike stay about level, though a volunteer puts both further ahead each week" {
+  (rounds, length, most) = each((6, 12m, 72m), (4, 20m, 80m))
+  var tally = Tally {}
+  for _ in 0..30 {
+    (next, seatings) = hold_rounds(four_and_a_volunteer(), tally, rounds, length)
+    tally = next
+    expect gap(tally, 0, 1) <= most
+    for tables in seatings {
+      expect tables.map(table => table.members.size).sorted() == [2, 3]
+    }
+  }
+}
+
+test "a gap of six hours between them is repaired in 15 weeks" {
+  var tally = Tally {}
+  for id, (practiced, helped) in [(426, 294), (606, 114), (426, 426), (420, 432), (0, 720)] {
+    tally.accounts[id] = Account { practiced: 1m * practiced, helped: 1m * helped }
+  }
+
+  for _ in 0..15 { tally = hold_rounds(four_and_a_volunteer(), tally, 6).0 }
+  expect gap(tally, 0, 1) <= 72m
 }
