@@ -69,6 +69,28 @@ pub fn beginners_room(edit rng: random.Rng, size: Size) -> Room {
   room_with(lines)
 }
 
+// P0 and P1 have the same languages and marks, and so may others. Some only speak a language.
+pub fn twins_room(edit rng: random.Rng, size: Size) -> Room {
+  var languages = List.filled_by(2 + rng.below(3), at => "L{at}"), kinds = List<Text>()
+  has_beginners = rng.below(2) == 0
+  for id in 0..size {
+    if id == 1 or (id > 1 and rng.below(3) == 0) {
+      kinds.push(copy kinds[rng.below(id)])
+      continue
+    }
+
+    rng.shuffle(edit languages)
+    var lists: List<Text> = [copy languages[0], "", ""]
+    for language in languages[1..].first_items([0, 1, 1, 1, 1, 2][rng.below(6)]) {
+      lists[if has_beginners { 1 + rng.below(2) } else { 1 }].add(",{language}")
+    }
+
+    kinds.push(lists.join(">"))
+  }
+
+  room_with(List.filled_by(size, id => "P{id}: {kinds[id]}"))
+}
+
 // The people of the ticket that brought in beginners, from their names with spaces between.
 pub fn club(names: Str) -> Room {
   room_with(names.words().map(name => "{name}: {languages_of(name)}"))

@@ -2,7 +2,7 @@
 // what the planner's scores add up to.
 import random
 import ./evening { Evening }
-import ./fixtures { person_from, room_with, sparse_room }
+import ./fixtures { person_from, room_with, sparse_room, twins_room }
 import ./keys { Keys }
 import ./room { PersonId, Room, Table }
 import ./seating_model { fullest, fullest_with, groups_around }
@@ -172,4 +172,41 @@ test "a gap of six hours between them is repaired in 15 weeks" {
 
   for _ in 0..15 { tally = hold_rounds(four_and_a_volunteer(), tally, 6).0 }
   expect gap(tally, 0, 1) <= 72m
+}
+
+test "in any room, and however far from even, the gap between two who are alike doesn't keep growing" {
+  var rng = random.new(each(1..=10))
+  for _ in 0..20 {
+    room = twins_room(edit rng, 3 + rng.below(5))
+    rounds = 3 + rng.below(4)
+    var tally = Tally {}
+    shared = Account { practiced: 10h * rng.below(2), helped: 10h * rng.below(2) }
+    for id in [0, 1] {
+      tally.accounts[id] = Account { ..shared, helped: shared.helped + 2h * rng.below(2) }
+    }
+
+    // The most that one evening can add is when one practices throughout, and the other helps.
+    most = gap(tally, 0, 1) + 2 * 12m * rounds
+    for _ in 0..12 {
+      tally = hold_rounds(room, tally, rounds).0
+      expect gap(tally, 0, 1) <= most
+    }
+  }
+}
+
+// Whoever is with the host in round 1 is due a seat in round 2 with Cy, and then in every other
+// round. Cy has no English, so those are the rounds that are all in Spanish.
+test "nor does it grow where sharing the wait settles every round but the first" {
+  room = room_with([
+    "Ben: English > > Spanish",
+    "Bo: English > > Spanish",
+    "Cy: Polish > Spanish",
+    "Bea: English > > Spanish",
+    "Ana: Spanish > > English",
+  ])
+  var tally = Tally {}
+  for _ in 0..30 {
+    tally = hold_rounds(room, tally, 6).0
+    for (a, b) in [(0, 1), (0, 3), (1, 3)] { expect gap(tally, a, b) <= 2 * 72m }
+  }
 }
