@@ -2,6 +2,7 @@
 
 ## Open questions
 - **Should the host's request come before a table, a seat or sharing the wait?** Here it doesn't, since the ticket only puts it before fresh partners and debts, and rules 4 and 11 must always hold. Say that Ana speaks Spanish, Ben and Bo are beginners in it, and Lee and Liz are learners who aren't. Ana with Lee would leave the room one table in place of two, so it's refused. Or say that Ana has four beginners, and two of them started the last round with the host. Then she can't be asked for with either of the others. The host is told the reason each time.
+- **Should rule 14 come before someone's first turn of the evening?** Here it doesn't, since the ticket puts turns first. Say that two people who are alike stay for only two rounds. The one who is owed more takes an even exchange in the first, while the other only helps. If the second round has a turn for just one of them, it goes to the other, even if it's a whole round of practice. If that happens every week, their gap grows.
 
 ## Rules that must always hold
 1. Everyone who is here has exactly one place: a pair, a trio or the host's table. Nobody who has left has one.
@@ -17,12 +18,15 @@
 11. Nobody starts two rounds running with the host when a simple swap would share the wait. That's when they could take the seat of someone who didn't start the last round there, leaving that table a language.
 12. The two whom the host asked for share a table in the next round, or the host is told why not.
 13. A request changes nothing in the round that's under way.
+14. If someone has my languages and comes when I do, the gap between our tallies doesn't keep growing from week to week.
 
 ## Other rules
 - A pair or a trio may use a language if they all list it, at least one of them is practicing it, and, if any of them is a beginner in it, one of them speaks it. People match if they have such a language, and the rules on tables, turns and debts go by those languages alone. Learners who aren't beginners may practice together. Two people who only share a language that both speak don't match.
 - Two beginners can share a speaker in a trio, at several tables if need be, though they couldn't make a pair.
 - Sharing the wait (rule 11) comes before fresh partners, turns, debts and announced tables, but never costs a table or a seat. Of the possible swaps, the one that's best by those other rules is made. It goes by who was with the host at the moment when the last round started, even if they've had a table or been away since, or the clock has stopped. It has no say in tables that open during a round, and is forgotten when the program ends.
 - The wait is shared even if that keeps someone from ever practicing. Say that Ana speaks Spanish and practices English. Ben, Bo and Bea speak English and are beginners in Spanish, and Vi only speaks English. If Ben and Bo start with Ana, then Bea and Vi both have to take their seats, and so on all evening. Vi has no Spanish, so Bea's trio only ever uses English. The wall names her under "No practice yet", and the tally carries what she's owed.
+- Two people are alike if they have the same languages and marks, even if they practice none, and they're about level while their tallies are within three rounds of each other. If a round would leave them further apart, they take each other's seats where that narrows the gap. That comes before fresh partners only until the gap is a round narrower than when the program started. It never costs anyone their first turn of the evening, and gives way to sharing the wait, a request and announced tables. The tally doesn't say who came when, so a newcomer is leveled with the regulars too.
+- Of two who are alike and not level, the one who is owed more may start a round with the host in place of an even exchange, if the seat that they're then due is better.
 - The host's request comes before fresh partners, turns, debts and announced tables. It gives way to the rules on languages and beginners (2 and 10), to a table or a seat (4), and to sharing the wait (11). A third joins the two if that's what it takes, as when both are beginners and need a speaker.
 - A request is refused if it can't be met in the room as it is then, and any earlier one stands. It's judged again whenever the next tables are planned, and dropped if it can no longer be met. So until those are shown, only a check-out by one of the two drops it.
 - A request that's made while the next tables are shown keeps the other announced pairs where it can. Canceling or replacing it goes back to the tables that were announced before it, or plans them afresh if there were none.

@@ -1,6 +1,6 @@
 # Language Table Round Clock
 
-A wall clock for a language exchange evening, in a full-screen terminal. It pairs whoever is here, calls the language switch halfway through each round, and shows everyone their next table for the last minute. It favors fresh partners and people who have had little practice, and keeps a tally so that this week's unfairness is repaired next week.
+A wall clock for a language exchange evening, in a full-screen terminal. It pairs whoever is here, calls the language switch halfway through each round, and shows everyone their next table for the last minute. It favors fresh partners and people who have had little practice, and keeps a tally so that this week's unfairness is repaired next week. Of two people with the same languages, the one who is owed more gets the better seat until they're about level, however far from even both are.
 
 A seat comes before a turn: nobody who matches is sent to the host so that someone else can practice. In a very small room, someone may therefore help all evening. The tally carries what they're owed.
 
@@ -53,6 +53,7 @@ Each table is still checked against rules 1 and 2 as it opens, though that's pro
 ## What's only tested
 - **As many tables as can be (4).** The proofs would allow a planner that left everyone with the host. It's compared with a search of every seating that has at most one trio, in rooms of up to ten, and at the start of a round after people have come and gone. Where each speaker has one language and the rest are beginners, it's compared with every seating. Otherwise, where seating everyone takes several trios, it may miss a way to. In a one-off trial of rooms of 6 to 22, where a few people spoke several languages for many beginners, a seating with more seats was found for about 1 in 1,000.
 - **Fresh partners and scarce helpers (7),** and repaid debts, by examples, generated rooms and simulated seasons. The planner looks for a good seating, which may not be the best.
+- **Two who are alike stay about level (14),** in generated seasons of three to six rounds a week, and that this costs no table, seat, first turn or share of the wait. In a one-off trial of 4,000 rooms for 40 weeks, a gap kept growing in three, all with two rounds a week, as an open question in NOTES.md explains. Partners repeat somewhat more while a wide gap is being closed.
 - **Nobody helps all evening needlessly.** In 2,000 generated rooms of up to ten with no beginners, someone goes without practice only if their turn would cost a table or a seat. That does happen, since a seat comes before a turn. In other rooms, sharing the wait can also cost someone every turn, as an example in NOTES.md shows.
 - **A request costs no table or seat (4), and isn't refused needlessly.** In generated rooms of up to eight, it's only refused if a search of every seating finds none that keeps the rules. The planner tries at most four tables for the two, and can miss a seating as above. In a one-off trial of 40,000 requests in rooms of up to ten, it needlessly refused one.
 - **Announced tables stand** while unrelated people come and go, unless the new plan finds a seat that the last one missed, and a pair that forms mid-round gives its longer turn to whoever is owed more.

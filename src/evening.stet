@@ -25,6 +25,8 @@ pub type Evening {
   pub readonly elapsed: Duration = 0s,
   // The next round's tables. They're prepared while people gather, and near the end of each round.
   pub readonly upcoming: List<Table>? = none,
+  // What each person in last week's tally was owed then.
+  owed_at_start: List<Duration>,
   // Who was with the host when the latest round started.
   waited: List<PersonId> = [],
   // The two whom the host wants together in the next round.
@@ -83,7 +85,8 @@ pub spec fn is_same_round(before: Evening, after: Evening) -> Bool {
 pub fn Evening.new(take room: Room, take tally: Tally, round_length: Duration) -> Evening {
   require round_length >= 1m
 
-  var evening = Evening { room, tally, round_length }
+  owed_at_start = List.filled_by(room.people.size, id => tally.account(id).owed())
+  var evening = Evening { room, tally, round_length, owed_at_start }
   evening.prepare(none)
   evening
 }
@@ -443,7 +446,7 @@ fn Evening.plan(self, announced: List<Table>?, asked: Request?) -> Plan {
 }
 
 fn Evening.planner(self, tally: Tally) -> Planner {
-  Planner { room: @room, tally, half: @half_length() }
+  Planner { room: @room, tally, half: @half_length(), owed_at_start: @owed_at_start }
 }
 
 // The wait is only shared at the start of a round.

@@ -1,7 +1,7 @@
 import random
 import ./fixtures {
   Skills, beginners_room, club, exchange_room, person_from, person_with, room_of, room_with,
-  sparse_room,
+  sparse_room, twins_room,
 }
 import ./room { Turns }
 import ./seating_model { can_swap_in, can_talk, may_use, most_seated }
@@ -474,6 +474,23 @@ test "an announced table gives way to someone who waited, and now can swap" {
   evening.amend(2, person_from("B: > Korean"))
   evening.advance(30s)
   expect evening.groups() == [[0, 2]]
+}
+
+test "announced tables also stand where tallies are being leveled" {
+  var rng = random.new(each(1..=3))
+  for _ in 0..100 {
+    room = twins_room(edit rng, 4 + rng.below(9))
+    var tally = Tally {}
+    for id in room.present {
+      tally.accounts[id] = Account { practiced: 1m * rng.below(600) }
+    }
+
+    var evening = started(room, tally)
+    evening.advance(23m + 30s)
+    announced = try evening.upcoming
+    evening.welcome("Ken: Japanese")
+    expect evening.upcoming is some(tables) and Set.of(tables) == Set.of(announced)
+  }
 }
 
 test "announced tables also stand where the wait is being shared" {

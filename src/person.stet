@@ -48,6 +48,18 @@ pub fn Person.lists(self, language: Language) -> Bool {
   @practices.has(language) or @speaks.has(language)
 }
 
+// The two have the same languages and marks, in any order.
+pub fn Person.is_like(self, other: Person) -> Bool {
+  are_same(@speaks, other.speaks)
+    and are_same(@practices, other.practices)
+    and are_same(@beginner_in, other.beginner_in)
+}
+
+fn are_same(languages: [Language], others: [Language]) -> Bool {
+  languages.all(language => others.has(language))
+    and others.all(language => languages.has(language))
+}
+
 pub fn Person.is_named(self, name: Str) -> Bool {
   unicode.name_key(@name) == unicode.name_key(name)
 }

@@ -50,3 +50,14 @@ test "a name keeps its commas" {
   name = "Li{commas[each(0..4)]}Mei"
   expect Person(name, "Thai", "").name == name
 }
+
+test "two are alike if they have the same languages and marks, in any order" {
+  ana = Person("Ana", "Spanish, French", "English, Thai", "Thai")
+  expect ana.is_like(Person("Al", "French, Spanish", "Thai, English", "Thai"))
+  other = each(
+    Person("Al", "Spanish", "English, Thai", "Thai"),
+    Person("Al", "Spanish, French", "Thai", "Thai"),
+    Person("Al", "Spanish, French", "English, Thai"),
+  )
+  expect not ana.is_like(other) and not other.is_like(ana)
+}

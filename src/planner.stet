@@ -1,11 +1,12 @@
 // Decides who sits with whom. It starts from groups that seat as many as they can, and has people
 // trade seats for as long as that gives fresher partners or more practice to those who need it. It
-// keeps the best result of a few such starts, and then shares the wait with the host.
-part proofs/planner
+// keeps the best result of a few such starts, and then shares the wait with the host and levels the
+// tallies of people who are alike.
+part leveling, proofs/planner
 
 import ./fairness
 import ./grouping { Group, Link, is_split, is_whole_split, is_workable, seat_count }
-import ./room { PersonId, Room, Table, is_pair_or_trio }
+import ./room { Half, PersonId, Room, Table, is_pair_or_trio }
 import ./tally { Tally }
 
 pub data Planner {
@@ -18,6 +19,8 @@ pub data Planner {
   waited: [PersonId] = [],
   // If someone has to be with the host, it had better not be one of these.
   seated_first: [PersonId] = [],
+  // What each person was owed when the evening began, by id. It ends before tonight's newcomers.
+  owed_at_start: [Duration] = [],
 }
 
 // These are in the points of `fairness.worth`, and each outweighs those below it.
@@ -50,7 +53,8 @@ pub fn Planner.groups(self, waiting: [PersonId]) -> List<Group> {
     if @total(other) > @total(best) { best = other }
   }
 
-  shared = @share_wait(best)
+  // Leveling can put someone who didn't wait in a seat that a waiter could take.
+  shared = @share_wait(@level(@share_wait(best)))
   groups = shared.filter(group => group.size > 1).sorted()
   prove every id in waiting {
     any group in shared { group.has(id) }

@@ -1,5 +1,7 @@
 import random
-import ./fixtures { Crowd, Skills, beginners_room, exchange_room, room_of, room_with, sparse_room }
+import ./fixtures {
+  Crowd, Skills, beginners_room, exchange_room, room_of, room_with, sparse_room, twins_room,
+}
 import ./room { Turns }
 import ./seating_model { can_swap_in }
 import ./tally { Account }
@@ -186,6 +188,38 @@ test "sharing the wait costs no table or seat, and changes nothing unless there'
       expect groups.all(group => group.size == 3 or not has_language(room, group + [id]))
     }
   }
+}
+
+test "leveling costs no table, seat, first turn or share of the wait" {
+  var rng = random.new(each(1..=4)), changes = 0
+  for _ in 0..200 {
+    room = twins_room(edit rng, 3 + rng.below(10))
+    ids = room.present.keys()
+    var tally = Tally { rounds: 1 }
+    for id in ids {
+      tally.accounts[id] = Account {
+        practiced: 10h + 1m * rng.below(300),
+        practiced_tonight: 6m * rng.below(2),
+      }
+
+      tally.record_meeting(id, rng.below(ids.size), 1)
+    }
+
+    waited = ids.filter(_ => rng.below(3) == 0)
+    planner = Planner { room, tally, half: 6m, waited }
+    before = planner.share_wait(planner.search_from(ids, []))
+    after = planner.level(before)
+    if after != before { changes += 1 }
+    expect after.map(group => group.size) == before.map(group => group.size)
+    expect waited.count(id => after.has([id])) <= waited.count(id => before.has([id]))
+
+    unserved = ids.filter(id => tally.account(id).practiced_tonight == 0s)
+    (was, now) = (before.filter(group => group.size > 1), after.filter(group => group.size > 1))
+    expect unserved.count(id => would_practice(room, tally, now, id))
+      >= unserved.count(id => would_practice(room, tally, was, id))
+  }
+
+  expect changes > 0
 }
 
 fn has_language(room: Room, group: Group) -> Bool {

@@ -164,6 +164,28 @@ test "two who are alike stay about level, though a volunteer puts both further a
   }
 }
 
+// The pairs of people who share a table in these tables.
+fn partners(tables: [Table]) -> Set<(PersonId, PersonId)> {
+  Set.of(tables.flat_map(table => {
+    table.members.flat_map(a => table.members.filter(b => a < b).map(b => (a, b)))
+  }))
+}
+
+// A round has four such pairs, and at least one of them was there in the round before.
+test "they still meet everyone each week, and few partners come twice running" {
+  var tally = Tally {}, repeats = 0
+  for _ in 0..30 {
+    (next, seatings) = hold_rounds(four_and_a_volunteer(), tally, 6)
+    tally = next
+    expect partners(seatings.flatten()).size == 10
+    for at in 1..6 {
+      repeats += partners(seatings[at]).intersection(partners(seatings[at - 1])).size
+    }
+  }
+
+  expect repeats <= 30 * 6
+}
+
 test "a gap of six hours between them is repaired in 15 weeks" {
   var tally = Tally {}
   for id, (practiced, helped) in [(426, 294), (606, 114), (426, 426), (420, 432), (0, 720)] {
