@@ -1,7 +1,8 @@
 // A Session runs the view with no terminal.
 import ./evening { Evening }
-import ./fixtures { club, room_with }
+import ./fixtures { club, person_from, room_with }
 import ./keys { Keys }
+import ./person { Person }
 import ./room { PersonId, Room, Table }
 import ./tally { Account, Tally }
 
@@ -583,4 +584,47 @@ test "everyone finds their own place, and their next, whatever the screen, the c
   }
 
   expect unseen.is_empty()
+}
+
+// These people are added in this order, and the host skips to the last minute of round 1.
+fn Wall.in_last_minute(people: [Person], size: (Int, Int)) -> Wall {
+  var wall = Wall.of(Room(), size)
+  for person in people { wall.app.check_in_or_out(wall.app.evening.register(person)) }
+  _ = wall.press(" >>")
+  wall
+}
+
+// Reads the name that follows someone's key, and the word that follows its arrow.
+fn Wall.tag_of(self, screen: Str, id: PersonId) -> (Text, Text)? {
+  rest = try screen.cut_text("[{try @app.keys.key_of(id)}]").1
+  (name, after_arrow) = rest.cut('\n').0.cut('[').0.cut_text(" → ")
+  ("{name}", "{try (try after_arrow).words().first()}")
+}
+
+test "a long name or language hides nobody's next table on the smallest screen" {
+  signers: List<Text> = [
+    "Christopher Williams: American Sign Language > Spanish",
+    "Ben: Spanish > American Sign Language",
+    "Guadalupe Hernández Ruiz: Spanish > English",
+    "Ana: Spanish > English",
+    "Al: Spanish > English",
+    "Bo: English > Spanish",
+    "Bea: English > Spanish",
+    "Lee: English > Spanish",
+  ]
+  neighbors: List<Text> = [
+    "María del Carmen Fernández García: Portuguese > Spanish",
+    "Al: Portuguese > Spanish",
+    "Ana: Portuguese > Spanish",
+    "Ben: Spanish > Portuguese",
+    "Bo: Spanish > Portuguese",
+    "Rui: Spanish > Portuguese",
+  ]
+  people = each(signers, neighbors).map(line => person_from(line))
+  var wall = Wall.in_last_minute(people, (60, 20))
+  screen = wall.press("")
+  expect wall.press(">").contains("Round 2")
+  for id in 0..people.size {
+    expect wall.tag_of(screen, id)?.1 == "{(try wall.app.evening.room.table_of(id)).number}"
+  }
 }
