@@ -1,4 +1,6 @@
 // A Session runs the view with no terminal.
+import random
+import unicode
 import ./evening { Evening }
 import ./fixtures { club, person_from, room_with }
 import ./keys { Keys }
@@ -627,4 +629,58 @@ test "a long name or language hides nobody's next table on the smallest screen" 
   for id in 0..people.size {
     expect wall.tag_of(screen, id)?.1 == "{(try wall.app.evening.room.table_of(id)).number}"
   }
+}
+
+// It starts with `label`, and has up to 80 more columns, of narrow or wide letters.
+fn drawn_word(edit rng: random.Rng, label: Str) -> Text {
+  most = [4, 20, 40][rng.below(3)]
+  label + ["n", "nn", "é", "語"][rng.below(4)].repeat(rng.below(most + 1))
+}
+
+fn is_legible(shown: Str, whole: Str) -> Bool {
+  start = shown.strip_suffix("…") else return shown == whole
+  whole.starts_with(start) and tui.display_width(start) >= 10
+}
+
+test "in the last minute everyone can read where they go, however long the names and languages" (
+  seed: Int,
+) {
+  var rng = random.new(seed)
+  languages = List.filled_by(4, at => drawn_word(edit rng, "L{at}"))
+  people = List.filled_by(2 + rng.below(8), id => {
+    spoken = rng.below(4)
+    practiced = (spoken + 1 + rng.below(3)) % 4
+    Person(drawn_word(edit rng, "P{id}"), languages[spoken], languages[practiced])
+  })
+
+  pair = [Person("Y", "Thai", ""), Person("Z", "", "Thai")]
+  size = each((60, 20), (60 + rng.below(100), 20 + rng.below(30)))
+  var wall = Wall.in_last_minute(people + pair, size)
+  _ = wall.press(each("", "="))
+  evening = wall.app.evening
+  var unseen = copy evening.room.present
+
+  // These are all the pages that the last minute has.
+  for _ in 0..11 {
+    screen = wall.wait(5s)
+    board = above_desk(screen)
+    for id in evening.room.present {
+      key = "[{try wall.app.keys.key_of(id)}]"
+      line = board.lines().first_where(one => one.contains(key)) else continue
+      (name, next) = try wall.tag_of(line, id)
+      expect is_legible(name, evening.room.people[id].name)
+      expect next == place_among(try evening.upcoming, id)
+      expect place_on_screen(board, key) == place_among(evening.room.tables, id)
+      if evening.room.table_of(id) is some(table) and line.starts_with("Table") {
+        language = try line.cut_text(key).0.cut_text("Table {table.number} ").1?.words().first()
+        expect is_legible(language, unicode.upper(table.turns.second))
+      }
+
+      unseen.swap_remove(id)
+    }
+
+    if unseen.is_empty() { break }
+  }
+
+  expect unseen.is_empty()
 }
