@@ -19,6 +19,7 @@
 12. The two whom the host asked for share a table in the next round, or the host is told why not.
 13. A request changes nothing in the round that's under way.
 14. If someone has my languages and comes when I do, the gap between our tallies doesn't keep growing from week to week.
+15. In the last minute, the wall tells me where I go next, however long my name or my language is.
 
 ## Other rules
 - A pair or a trio may use a language if they all list it, at least one of them is practicing it, and, if any of them is a beginner in it, one of them speaks it. People match if they have such a language, and the rules on tables, turns and debts go by those languages alone. Learners who aren't beginners may practice together. Two people who only share a language that both speak don't match.
@@ -52,6 +53,7 @@
 - Once round 2 has started, a line above "Not here" says "No practice yet:". It names, in the list's order, everyone here who practices a language, has had no practice at all tonight, and has none to come at the table where the wall shows them. If they don't fit on one line, it ends as in "and 3 more", and a first name that's too long is cut short. With nobody to name, it isn't shown.
 - If a round would have no tables, the clock stops until the host starts it again. While it can't start and a beginner is here, the screen says that a beginner needs a speaker.
 - The clock shrinks to leave room for the tables. Tables or people with the host that still don't fit are shown in pages of five seconds.
+- From 60 by 20 up, everyone's key, arrow and whole destination are shown, at a table or with the host. If a name doesn't fit on its table's line, the language stops lining up with the others, and is then cut short with "…" if it has over half of the space. After that the name is cut short. Neither is cut to less than ten columns.
 - Names have to differ by more than case. A language is spoken or practiced, not both, and can't be removed from someone whose table is using it.
 - A language under "Beginner in" counts as practiced, and is under Practices too when the form is reopened. One that's also under Speaks is refused, and so is a tally that has such a person. A tally from before there were beginners opens with none.
 - The commas `,`, `，` (U+FF0C), `、` (U+3001) and `،` (U+060C) separate languages, in the form and inside an entry of tally.json, but not in a name. If that leaves details in the file that the form would refuse, the tally is refused as damaged, naming the person.

@@ -58,6 +58,7 @@ Each table is still checked against rules 1 and 2 as it opens, though that's pro
 - **A request costs no table or seat (4), and isn't refused needlessly.** In generated rooms of up to eight, it's only refused if a search of every seating finds none that keeps the rules. The planner tries at most four tables for the two, and can miss a seating as above. In a one-off trial of 40,000 requests in rooms of up to ten, it needlessly refused one.
 - **Announced tables stand** while unrelated people come and go, unless the new plan finds a seat that the last one missed, and a pair that forms mid-round gives its longer turn to whoever is owed more.
 - **The screen.** On screens from 60 by 20 to 200 by 50, with the form or the tally list open too, everyone's name is found under their own place, and the help for the keys is shown. The word beside a name on a card says what the tally is counting for them, and whether they're a beginner.
+- **The arrows (15).** With generated names and languages of up to 80 columns, everyone's key, arrow and destination are found in the last minute, and whatever is cut short keeps ten columns.
 - **The request on the wall.** Its line, the first pick and the reasons all fit at 60 by 20.
 - **Who is missing out.** "No practice yet" names just the learners who would end the round with none, and the list shows tonight's minutes and the beginners' marks.
 - The keys, the bell and saving, including after a signal, a power loss or a full disk. test/run.stet takes 101 guests through the built program, and then 101 more, of whom 90 are beginners, with a request in each room.

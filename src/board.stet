@@ -14,6 +14,9 @@ const card_height = 6
 const card_margins = 4
 const min_card_width = 26
 
+// A name or a language isn't cut to fewer columns than this, however narrow the screen is.
+const min_cut_width = 10
+
 // The board turns its own pages, since the people who read it have no keyboard.
 const page_time = 5s
 
@@ -54,8 +57,9 @@ pub fn Board.names(self, heading: Str, ids: [PersonId]) {
 fn Board.tables(self) -> List<Table> { @evening.places().tables.sorted_by(table => table.number) }
 
 fn Board.host_lines(self, columns: Size) -> List<Line> {
-  guests = @evening.places().with_host.map(id => @listed_name(id))
-  fill_lines([Run { text: "With the host:" }], guests, columns)
+  heading: Line = [Run { text: "With the host:" }]
+  guests = @evening.places().with_host.map(id => @listed_name(id, columns - tui.row_width(heading)))
+  fill_lines(heading, guests, columns)
 }
 
 fn Board.show_tables(self, tables: [Table], columns: Size, rows: Size) {
@@ -92,11 +96,11 @@ fn Board.cards(self, tables: [Table], across: Size) {
 }
 
 fn Board.card_lines(self, table: Table) -> List<Line> {
-  var lines: List<Line> = [[@language_now(table, 0), @language_later(table)]]
+  var lines: List<Line> = [[@language_now(table), @language_later(table)]]
   for id in table.members {
     role = tally.role(@evening.room, table, @evening.half(), id)
     is_beginner = @evening.room.people[id].beginner_in.has(table.turns.during(@evening.half()))
-    var line = @name_tag(id)
+    var line = @name_tag(id, @evening.room.people[id].name)
     if not @shows_next() {
       line.push(Run { text: " {role_word(role, is_beginner)}", style: faint })
     }
@@ -117,13 +121,10 @@ table role_word(role: Role, is_beginner: Bool) -> Str {
 // Gives each table a line, for when the cards don't fit, or more than one if its names need that.
 fn Board.table_lines(self, tables: [Table], columns: Size, rows: Size) -> List<Line> {
   language_width =
-    tables.map(table => tui.display_width(@language_now(table, 0).text)).max() else return []
+    tables.map(table => tui.display_width(@language_now(table).text)).max() else return []
   lines = tables.flat_map(table => {
-    heading: Line = [
-      Run { text: "Table {table.number} ".pad_end(10) },
-      @language_now(table, language_width),
-    ]
-    var parts = table.members.map(id => @listed_name(id))
+    heading = @table_heading(table, language_width, columns)
+    var parts = table.members.map(id => @listed_name(id, columns - tui.row_width(heading)))
     parts.push([@language_later(table)])
     fill_lines(heading, parts, columns)
   })
@@ -132,6 +133,20 @@ fn Board.table_lines(self, tables: [Table], columns: Size, rows: Size) -> List<L
   across = columns / (widest + 1)
   if lines.size <= rows or across < 2 { return lines }
   lines.chunks(across).map(row => row.flat_map(line => padded(line, columns / across)))
+}
+
+// The language is padded to `language_width`, to line up with the others. If what follows needs
+// the room, it loses that padding, and then whatever it has over half of the space.
+fn Board.table_heading(self, table: Table, language_width: Size, columns: Size) -> Line {
+  number = "Table {table.number} ".pad_end(10)
+  space = columns - number.size
+  var needed = tui.display_width(@language_later(table).text)
+  for id in table.members { needed = max(needed, tui.row_width(@listed_name(id))) }
+
+  Run { text: language, style, .. } = @language_now(table)
+  least = min(tui.display_width(language), max(space / 2, min_cut_width))
+  width = min(language_width, max(space - needed, least))
+  [Run { text: number }, Run { text: unicode.pad_end(tui.truncate(language, width), width), style }]
 }
 
 // Puts as many parts on each line as fit. Each line has the heading, since a page may start there.
@@ -166,9 +181,9 @@ fn show_pages(lines: [Line], rows: Size) {
   })
 }
 
-fn Board.language_now(self, table: Table, min_width: Size) -> Run {
+fn Board.language_now(self, table: Table) -> Run {
   language = unicode.upper(table.turns.during(@evening.half()))
-  Run { text: unicode.pad_end(language, min_width), style: Style { color: :green, bold: true } }
+  Run { text: language, style: Style { color: :green, bold: true } }
 }
 
 fn Board.language_later(self, table: Table) -> Run {
@@ -187,23 +202,24 @@ fn Board.shows_next(self) -> Bool {
   @evening.phase is not :gathering and @evening.upcoming is not none
 }
 
-fn Board.listed_name(self, id: PersonId) -> Line {
+// If it wouldn't fit in `columns`, only the name is cut short, so that the key and the arrow stay.
+fn Board.listed_name(self, id: PersonId, columns: Int? = none) -> Line {
   gap: Line = [Run { text: "  " }]
-  gap + @name_tag(id)
+  name = @evening.room.people[id].name
+  limit = columns else return gap + @name_tag(id, name)
+  width = limit - tui.row_width(gap + @name_tag(id, ""))
+  gap + @name_tag(id, tui.truncate(name, max(width, min_cut_width)))
 }
 
 // Someone's key and name, and near the end of a round, where they go next.
-fn Board.name_tag(self, id: PersonId) -> Line {
+fn Board.name_tag(self, id: PersonId, name: Str) -> Line {
   var runs = List<Run>()
   if @keys.key_of(id) is some(key) {
     runs.push(Run { text: "[{key}]", style: Style { color: :cyan } })
   }
 
   is_here = @evening.room.present.has(id)
-  runs.push(Run {
-    text: @evening.room.people[id].name,
-    style: if is_here { strong } else { faint },
-  })
+  runs.push(Run { text: name, style: if is_here { strong } else { faint } })
 
   if is_here and @shows_next() and @evening.upcoming is some(tables) {
     next = tables.first_where(table => table.members.has(id))
