@@ -179,6 +179,40 @@ test "in a trio's first round, no learner goes without while another practices t
   }
 }
 
+const bilinguals: List<Text> = ["Ana: Spanish, French > English", "Ben: English > Spanish, French"]
+
+test "someone who practices two languages with the same partner gets each in turn" {
+  var evening = started(room_with(bilinguals))
+  for round in 1..=6 {
+    second: Text = if round % 2 == 1 { "Spanish" } else { "French" }
+    expect evening.room.tables.map(table => table.turns) == [Turns { first: "English", second }]
+    evening.advance(12m)
+  }
+
+  expect evening.tally.account(each(0, 1))
+    == Account { practiced: 36m, helped: 36m, practiced_tonight: 36m }
+}
+
+test "what they've practiced with other partners counts too" {
+  others: List<Text> = [
+    "Al: Spanish > English",
+    "Abe: Spanish > English",
+    "Bo: English > Spanish",
+    "Bea: English > Spanish",
+  ]
+  var evening = started(room_with(bilinguals + others)), spanish = 0, french = 0
+  for _ in 0..12 {
+    table = try evening.room.table_of(1)
+    languages = [table.turns.first, table.turns.second]
+    if table.members == [0, 1] and spanish > french { expect languages.has("French") }
+    spanish += languages.count(language => language == "Spanish")
+    french += languages.count(language => language == "French")
+    evening.advance(12m)
+  }
+
+  expect french > 0
+}
+
 fn Evening.welcome(edit self, line: Str) { @check_in(@register(person_from(line))) }
 
 test "a late arrival waits with the host until there's someone to talk to" {
