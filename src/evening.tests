@@ -1,6 +1,7 @@
+import arrays
 import random
 import ./fixtures {
-  Skills, beginners_room, club, exchange_room, person_from, person_with, room_of, room_with,
+  Skill, Skills, beginners_room, club, exchange_room, person_from, person_with, room_of, room_with,
   sparse_room, twins_room,
 }
 import ./room { Turns }
@@ -872,5 +873,62 @@ test "the tally agrees with someone who watches the room" (crowd: [Skills; 5], s
   for id in 0..5 {
     account = evening.tally.account(id)
     expect (account.practiced, account.helped) == (practiced[id], helped[id])
+  }
+}
+
+// The minutes for which each person has sat at a table in each language.
+type Watcher { minutes: Map<(PersonId, Text), Int> = Map() }
+
+// No language that the table leaves unused would serve the same learners, and has had less of their
+// time. The two who are left of a trio may keep its languages.
+fn Watcher.expect_variety(self, before: Evening, after: Evening) {
+  room = after.room
+  for table in room.tables {
+    used = [table.turns.first, table.turns.second]
+    kept = before.room.tables
+      .filter(old_table => table.members.all(id => old_table.members.has(id)))
+      .flat_map(old_table => [old_table.turns.first, old_table.turns.second])
+    for language in used.filter(one => after.round != before.round or not kept.has(one)) {
+      learners = table.members.filter(id => room.people[id].practices.has(language))
+      for other in room.people[learners[0]].practices.filter(one => not used.has(one)) {
+        if table.members.filter(id => room.people[id].practices.has(other)) == learners
+            and may_use(room, table.members, other) {
+          expect @total(learners, language) <= @total(learners, other)
+        }
+      }
+    }
+  }
+}
+
+fn Watcher.total(self, ids: [PersonId], language: Text) -> Int {
+  ids.sum(id => @minutes.get((id, language)) else 0)
+}
+
+test "whatever happens, a table opens with the least practiced of languages that serve it equally" (
+  seed: Int,
+) {
+  var rng = random.new(seed), tally = Tally {}, watcher = Watcher {}
+  skills: List<Skill> = [:lacks, :speaks, :speaks, :practices, :practices, :begins]
+  crowd = List.filled_by(2 + rng.below(5), _ => arrays.map([0; 4], _ => skills[rng.below(6)]))
+  for id in 0..crowd.size {
+    tally.accounts[id] = Account { practiced: 1h, helped: 1h * rng.below(3) }
+  }
+
+  var evening = started(room_of(crowd), tally)
+  for _ in 0..120 {
+    before = evening
+    if evening.phase is :gathering or rng.below(10) == 0 {
+      evening.take_step([Step.come_or_go(u8(rng.below(6))), :skip][rng.below(2)])
+      if evening.phase is :gathering { evening.start_or_pause() }
+    } else {
+      for table in evening.room.tables {
+        language = if evening.elapsed < 6m { table.turns.first } else { table.turns.second }
+        for id in table.members { watcher.minutes.increment((id, language)) }
+      }
+
+      evening.advance(1m)
+    }
+
+    watcher.expect_variety(before, evening)
   }
 }
