@@ -45,6 +45,7 @@
 - A freeze is measured from the clock's last tick, and there are five a second. So one that's within 0.2 seconds of the limit in rule 8 may count as over it.
 - A whole round goes to one side only if they're owed, and the other is ahead, by more than half a round. In a trio, that's asked of everyone who has something to practice there. A table with only one suitable language doesn't switch either.
 - At the start of a round, the language that's needed more comes first. At a table that opens later, it gets the second half, which is then the longer.
+- Languages serve a table equally if just the same people there practice them. Of those, it uses the one that these learners have practiced least since the program started, added together, and in a tie, the one that's listed first by whoever of the table was added first. If both halves go to the same learners, the other half has the next such language. This has no say in who sits where, in whose turn it is, or in a language that's kept from a trio.
 - When someone leaves a trio, the other two carry on if they have a language that they may use, changing at once if they must. They keep the trio's languages where they can, but if one of them would then have no turn, that one gets the other half, at once if it has begun. Someone left alone, or with no language, joins the host, or anyone who is waiting and matches.
 - Checking out someone who is at a table has to be confirmed.
 - The next tables are shown for the last minute, or the last quarter of a round that's under four minutes. If someone comes or goes then, announced pairs are kept where they can be.

@@ -4,6 +4,8 @@ A wall clock for a language exchange evening, in a full-screen terminal. It pair
 
 A seat comes before a turn: nobody who matches is sent to the host so that someone else can practice. In a very small room, someone may therefore help all evening. The tally carries what they're owed.
 
+Where several languages would serve a table's learners equally, it uses the one that they've practiced least tonight.
+
 Someone who is marked as a beginner in a language is only seated in it with a speaker, and two beginners may share one. Whoever started a round with the host is given a seat in the next, if they can simply take that of someone who didn't. That too comes before turns. From round 2 on, the line "No practice yet" names anyone who is missing out, so that the host can step in.
 
 The host can ask for two people to sit together in the next round. That comes before fresh partners and debts, and a third may join them. It gives way if they have no language that they may use, if it would cost a table or a seat, or if it would keep the wait from being shared. Whenever a request is refused or dropped, the screen says why until the next key. A request is used up when its round starts, and isn't saved.
@@ -56,6 +58,7 @@ Each table is still checked against rules 1 and 2 as it opens, though that's pro
 - **Two who are alike stay about level (14),** in generated seasons of three to six rounds a week, and that this costs no table, seat, first turn or share of the wait. In a one-off trial of 4,000 rooms for 40 weeks, a gap kept growing in three, all with two rounds a week, as an open question in NOTES.md explains. Partners repeat somewhat more while a wide gap is being closed.
 - **Nobody helps all evening needlessly.** In 2,000 generated rooms of up to ten with no beginners, someone goes without practice only if their turn would cost a table or a seat. That does happen, since a seat comes before a turn. In other rooms, sharing the wait can also cost someone every turn, as an example in NOTES.md shows.
 - **A request costs no table or seat (4), and isn't refused needlessly.** In generated rooms of up to eight, it's only refused if a search of every seating finds none that keeps the rules. The planner tries at most four tables for the two, and can miss a seating as above. In a one-off trial of 40,000 requests in rooms of up to ten, it needlessly refused one.
+- **A second language comes up.** In generated evenings, each table opens with the least practiced of the languages that serve it equally. It's proved only that this choice doesn't change who practices in each half.
 - **Announced tables stand** while unrelated people come and go, unless the new plan finds a seat that the last one missed, and a pair that forms mid-round gives its longer turn to whoever is owed more.
 - **The screen.** On screens from 60 by 20 to 200 by 50, with the form or the tally list open too, everyone's name is found under their own place, and the help for the keys is shown. The word beside a name on a card says what the tally is counting for them, and whether they're a beginner.
 - **The arrows (15).** With generated names and languages of up to 80 columns, everyone's key, arrow and destination are found in the last minute, and whatever is cut short keeps ten columns.

@@ -52,7 +52,10 @@ pub type Evening {
     @round > old @round or (@round == old @round and @waited == old @waited)
   }
   // Only time on the clock changes anyone's tally.
-  claim every method except [advance] { identical(@tally.accounts, old @tally.accounts) }
+  claim every method except [advance] {
+    identical(@tally.accounts, old @tally.accounts)
+      and identical(@tally.by_language, old @tally.by_language)
+  }
   // What the host is told stays until it's dismissed, or they ask again.
   claim every method except [ask_for, refuse, dismiss_setback] {
     @setback == old @setback or (old @request is not none and @setback is some(:dropped(_)))

@@ -115,6 +115,99 @@ fn other_language(group: [Guest], options: [Language], taken: Language) -> Langu
     else taken
 }
 
+// Where other languages would serve just the same learners, uses the one that they've practiced
+// least tonight. Who practices in each half stays as it is, and so does any language that's `kept`.
+pub fn with_variety(
+  room: Room,
+  tally: Tally,
+  members: [PersonId],
+  turns: Turns,
+  kept: [Language] = [],
+) -> Turns {
+  proved require room.can_use(members, turns.first) and room.can_use(members, turns.second)
+  claim can_stand_in(room, members, result.first, turns.first)
+    and can_stand_in(room, members, result.second, turns.second)
+    and (result.first == result.second) == (turns.first == turns.second)
+  claim if kept.has(turns.first) { result.first == turns.first }
+
+  options = suitable_languages(guests(room, tally, members)).filter(one => not kept.has(one))
+  first = least_practiced(room, tally, members, turns.first, options)
+  if turns.second == turns.first { return Turns { first, second: first } }
+
+  // If the first half has taken the second's language, the two trade places.
+  usual = if first == turns.second { turns.first } else { turns.second }
+  others = options.filter(language => language != first)
+  Turns { first, second: least_practiced(room, tally, members, usual, others) }
+}
+
+// Of `usual` and the options that have just its learners, the one that they've had least of. It's
+// `usual` if that's not an option itself, or in a tie.
+fn least_practiced(
+  room: Room,
+  tally: Tally,
+  members: [PersonId],
+  usual: Language,
+  options: [Language],
+) -> Language {
+  proved require room.can_use(members, usual)
+  proved require every language in options { room.can_use(members, language) }
+  claim can_stand_in(room, members, result, usual)
+  claim result == usual or (options.has(result) and options.has(usual))
+
+  if not options.has(usual) { return usual }
+  var best = usual
+  for language in options {
+    invariant can_stand_in(room, members, best, usual) and options.has(best)
+
+    has_same_learners = members.all(id => {
+      room.people[id].practices.has(language) == room.people[id].practices.has(usual)
+    })
+
+    if has_same_learners
+        and time_in(room, tally, members, language) < time_in(room, tally, members, best) {
+      best = language
+    }
+  }
+
+  best
+}
+
+// How long those who are learning this language have practiced it tonight, added together.
+fn time_in(room: Room, tally: Tally, members: [PersonId], language: Language) -> Duration {
+  proved require room.knows(members)
+
+  var total = 0s
+  for id in members {
+    if room.people[id].practices.has(language) { total += tally.practiced_in(id, language) }
+  }
+
+  total
+}
+
+// These people may use `one`, and just the same ones practice it as practice `other`.
+pub spec fn can_stand_in(room: Room, members: [PersonId], one: Language, other: Language) -> Bool {
+  room.can_use(members, one) and every id in members {
+    id < room.people.size
+      and room.people[id].practices.has(one) == room.people[id].practices.has(other)
+  }
+}
+
+// Turns are as fair in any languages that have the same learners.
+pub proof fn variety_is_fair(
+  room: Room,
+  tally: Tally,
+  members: [PersonId],
+  turns: Turns,
+  varied: Turns,
+  half: Duration,
+) {
+  require can_stand_in(room, members, varied.first, turns.first),
+    can_stand_in(room, members, varied.second, turns.second)
+  require (varied.first == varied.second) == (turns.first == turns.second)
+  require is_fair(room, tally, members, turns, half)
+  claim is_fair(room, tally, members, varied, half)
+}
+
 // These people take turns as a pair or a trio should, going by the tally as it is.
 pub spec fn is_fair(
   room: Room,

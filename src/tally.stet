@@ -14,6 +14,8 @@ pub fn Account.owed(self) -> Duration { @helped - @practiced }
 
 pub data Tally {
   accounts: Map<PersonId, Account> = Map(),
+  // Tonight's practice in each language. It isn't saved.
+  by_language: Map<(PersonId, Language), Duration> = Map(),
   // How many rounds have begun, on all evenings.
   rounds: Size = 0,
   // The last round in which two people shared a table. The lower id comes first.
@@ -21,6 +23,10 @@ pub data Tally {
 }
 
 pub fn Tally.account(self, id: PersonId) -> Account { @accounts.get(id) else Account {} }
+
+pub fn Tally.practiced_in(self, id: PersonId, language: Language) -> Duration {
+  @by_language.get((id, language)) else 0s
+}
 
 pub fn Tally.last_meeting(self, a: PersonId, b: PersonId) -> Size? {
   @last_met.get((min(a, b), max(a, b)))
@@ -67,7 +73,12 @@ pub fn Tally.credit(edit self, room: Room, half: Half, time: Duration) {
     }
 
     table = room.table_of(id) else continue
-    @accounts.get_or_insert(id, Account {}).add(time, role(room, table, half, id))
+    taken = role(room, table, half, id)
+    @accounts.get_or_insert(id, Account {}).add(time, taken)
+    if taken.is_practice {
+      @by_language.get_or_insert((id, table.turns.during(half)), 0s) += time
+    }
+
     for partner in table.members {
       if id < partner { @record_meeting(id, partner, @rounds) }
     }
