@@ -400,6 +400,38 @@ test "the only speaker goes to the beginner, and the other learners pair up" {
   expect started(club("Ana Ben Lee Liz")).groups() == [[0, 1], [2, 3]]
 }
 
+test "everyone is seated, even if that takes two trios with just the right people" {
+  six = started(room_with([
+    "Al: French > English > Polish",
+    "Bo: Spanish > Polish",
+    "Cy: English > French, Spanish > French",
+    "Di: Polish",
+    "Ed: Spanish",
+    "Flo: French > > Polish",
+  ]))
+  expect six.languages() == [([0, 3, 5], "Polish", "Polish"), ([1, 2, 4], "Spanish", "Spanish")]
+
+  eight = started(room_with([
+    "Al: French > > Urdu",
+    "Bo: Thai",
+    "Cy: > > Spanish",
+    "Di: Spanish > > French",
+    "Ed: Spanish > > Thai",
+    "Flo: English > > Thai",
+    "Gus: Thai > English > Spanish",
+    "Hal: > English, Spanish > English",
+  ]))
+  expect eight.languages() == [
+    ([0, 3], "French", "French"),
+    ([1, 5, 6], "Thai", "Thai"),
+    ([2, 4, 7], "Spanish", "Spanish"),
+  ]
+}
+
+fn Evening.languages(self) -> List<(List<PersonId>, Text, Text)> {
+  @room.tables.map(table => (table.members, table.turns.first, table.turns.second)).sorted()
+}
+
 test "a beginner's trio ends when its speaker leaves, and opens again with another" {
   var evening = started(club("Ben Lee Ana"))
   evening.advance(2m)
