@@ -2,10 +2,10 @@ import arrays
 import random
 import ./fixtures {
   Skill, Skills, beginners_room, club, exchange_room, person_from, person_with, room_of, room_with,
-  sparse_room, twins_room,
+  sparse_room, trios_room, twins_room,
 }
 import ./room { Turns }
-import ./seating_model { can_swap_in, can_talk, may_use, most_seated }
+import ./seating_model { can_swap_in, can_talk, fullest, may_use, most_seated }
 import ./tally { Account }
 
 fn started(take room: Room, take tally: Tally = Tally {}) -> Evening {
@@ -833,6 +833,25 @@ test "whatever has happened, a round starts with all the tables and trios that i
   expect room.tables.sum(table => table.members.size) >= most_seated(room, ids, true)
   for table in room.tables.filter(one => one.members.size == 2) {
     for id in room.with_host() { expect not can_talk(room, table.members + [id]) }
+  }
+}
+
+test "in a room of up to ten, each round starts with as many tables and then seats as any seating" {
+  var rng = random.new(each(1..=8))
+  for _ in 0..150 {
+    var evening = started(trios_room(edit rng, 6 + rng.below(5)))
+    for _ in 0..3 {
+      room = evening.room
+      expect (room.tables.size, evening.groups().flatten().size)
+        == fullest(room, room.present.keys())
+      evening.advance(11m + 30s)
+      for _ in 0..rng.below(3) {
+        (a, b) = (u8(rng.below(10)), u8(rng.below(10)))
+        evening.take_step(if rng.below(2) == 0 { :come_or_go(a) } else { :ask(a, b) })
+      }
+
+      if evening.phase is :gathering { evening.start_or_pause() } else { evening.skip() }
+    }
   }
 }
 

@@ -69,6 +69,21 @@ pub fn beginners_room(edit rng: random.Rng, size: Size) -> Room {
   room_with(lines)
 }
 
+// Each trio of ids is a speaker and two who learn that language, until they're shuffled. Most list
+// another language too, which could tempt them away from it.
+pub fn trios_room(edit rng: random.Rng, size: Size) -> Room {
+  var kinds = List.filled_by(size, id => {
+    own = id / 3
+    var lists: List<Text> = ["", "", ""]
+    lists[if id % 3 == 0 { 0 } else { min(2, 1 + rng.below(4)) }].add("L{own}")
+    if rng.below(4) > 0 { lists[rng.below(3)].add(",L{(own + 1 + rng.below(3)) % 4}") }
+    lists.join(">")
+  })
+
+  rng.shuffle(edit kinds)
+  room_with(List.filled_by(size, id => "P{id}: {kinds[id]}"))
+}
+
 // P0 and P1 have the same languages and marks, and so may others. Some only speak a language.
 pub fn twins_room(edit rng: random.Rng, size: Size) -> Room {
   var languages = List.filled_by(2 + rng.below(3), at => "L{at}"), kinds = List<Text>()
