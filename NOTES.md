@@ -20,6 +20,7 @@
 13. A request changes nothing in the round that's under way.
 14. If someone has my languages and comes when I do, the gap between our tallies doesn't keep growing from week to week.
 15. In the last minute, the wall tells me where I go next, however long my name or my language is.
+16. In a room of up to ten, I don't start a round with the host if some seating with as many tables has a place for everyone.
 
 ## Other rules
 - A pair or a trio may use a language if they all list it, at least one of them is practicing it, and, if any of them is a beginner in it, one of them speaks it. People match if they have such a language, and the rules on tables, turns and debts go by those languages alone. Learners who aren't beginners may practice together. Two people who only share a language that both speak don't match.
@@ -35,6 +36,7 @@
 - Names that are too long for the line "Next round", or for the reason why a request was refused or dropped, are cut short.
 - A trio uses a language that all three are learning only if it's needed more than practice with a speaker. Say that Ana and Ben trade Spanish and English, Cy speaks both, and all three are learning Thai. If Ana and Ben are owed more than Cy, the round is English and Spanish, and Cy waits for a later one.
 - A seat comes before a turn. People who match are never sent to the host so that someone else can practice, and the tally carries the debt. If Ana (speaks Spanish, practices English) and Ben (the reverse) are joined by Cy (practices English, has no Spanish), the trio only uses English. Likewise, two helpers who could help each other stay apart if each has a learner with nobody else.
+- With up to ten people here, a round starts with as many tables as any seating has, and with those, as many seats, however many trios that takes. With more, a seat can be missed.
 - An even room has trios if the languages leave someone over, as with three people for Spanish and three for Japanese. A trio never replaces a possible pair.
 - A late arrival doesn't join a pair as its third until the next round. They sit with the host, or start a new table with someone else who is waiting.
 - Every table switches with the room's bell. So at a pair that forms during the first half, the first turn is only what's left of that half, and a pair that forms after the switch has time for one turn. The tally carries the difference.

@@ -2,6 +2,8 @@
 
 A wall clock for a language exchange evening, in a full-screen terminal. It pairs whoever is here, calls the language switch halfway through each round, and shows everyone their next table for the last minute. It favors fresh partners and people who have had little practice, and keeps a tally so that this week's unfairness is repaired next week. Of two people with the same languages, the one who is owed more gets the better seat until they're about level, however far from even both are.
 
+With up to ten people here, a round starts with as many tables as any seating has, and then as many seats. With more than ten, the planner can now and then miss a seat that takes several trios.
+
 A seat comes before a turn: nobody who matches is sent to the host so that someone else can practice. In a very small room, someone may therefore help all evening. The tally carries what they're owed.
 
 Where several languages would serve a table's learners equally, it uses the one that they've practiced least tonight.
@@ -45,7 +47,7 @@ The proofs are about the seating, the clock and the tally inside the program. Th
 - **The times come back (5).** If a saved tally is accepted at the next start, it has as many people, in the same order, each with the same practice and help. The tally only starts afresh if there's no file. It's only tested that the tally gets saved and accepted, and that names, languages, beginners' marks, keys and meetings come back.
 - **Each of a pair gets a turn (6).** If you could practice with your partner, one of the two halves is in a language that you're learning, unless you're repaying a debt. That also holds for two who are left of a trio. If the third leaves after the switch, and only one of the two had the first half, the other gets the rest on the same terms.
 - **A trio takes turns (9).** If a trio switches, the second half goes to someone who helped in the first, if any such person has a language to practice there. If it doesn't switch, everyone who could practice there does, unless they're repaying a debt. With two halves for three people, one may still go without, and which one is only tested.
-- **Planning the next round doesn't crash the clock, with some gaps.** Every table that's planned can be opened, and moving the clock on, through the last minute and into the next round, can't crash the program. That proof leaves out the graph library that finds pairs, the depth of the search, and some arithmetic on round and table numbers. It's only tested that planning ends soon, and that nothing crashes at a key, or while drawing or saving.
+- **Planning the next round doesn't crash the clock, with some gaps.** Every table that's planned can be opened, and moving the clock on, through the last minute and into the next round, can't crash the program. That proof leaves out the graph library that finds pairs, the depth of its searches, and some arithmetic on round and table numbers. It's only tested that planning ends soon, and that nothing crashes at a key, or while drawing or saving.
 
 In the two rules on turns, you're "repaying a debt" only if you're ahead by more than half a round, you've practiced for half a round tonight, and each learner at your table is owed more than half a round. Both rules are for tables that open before the switch, unless they say otherwise, and go by people's details and tally at that moment. At a table that opens late, a turn is only what's left of its half, which may be seconds.
 
@@ -53,7 +55,7 @@ In the two rules on turns, you're "repaying a debt" only if you're ahead by more
 Each table is still checked against rules 1 and 2 as it opens, though that's proved to pass. The graph library's matching is only used to choose among pairs that are known to be good. The people, keys and round numbers in tally.json are checked as they're read.
 
 ## What's only tested
-- **As many tables as can be (4).** The proofs would allow a planner that left everyone with the host. It's compared with a search of every seating that has at most one trio, in rooms of up to ten, and at the start of a round after people have come and gone. Where each speaker has one language and the rest are beginners, it's compared with every seating. Otherwise, where seating everyone takes several trios, it may miss a way to. In a one-off trial of rooms of 6 to 22, where a few people spoke several languages for many beginners, a seating with more seats was found for about 1 in 1,000.
+- **As many tables and seats as can be (4 and 16).** The proofs would allow a planner that left everyone with the host. In generated rooms of up to ten, the start of each round is compared with a search of every seating, even after people have come, gone or been asked for in the last minute. In a larger room, where seating everyone takes several trios, the planner may miss a way to. In a one-off trial of rooms of 6 to 22, before those of up to ten were searched in full, where a few people spoke several languages for many beginners, a seating with more seats was found for about 1 in 1,000.
 - **Fresh partners and scarce helpers (7),** and repaid debts, by examples, generated rooms and simulated seasons. The planner looks for a good seating, which may not be the best.
 - **Two who are alike stay about level (14),** in generated seasons of three to six rounds a week, and that this costs no table, seat, first turn or share of the wait. In a one-off trial of 4,000 rooms for 40 weeks, a gap kept growing in three, all with two rounds a week, as an open question in NOTES.md explains. Partners repeat somewhat more while a wide gap is being closed.
 - **Nobody helps all evening needlessly.** In 2,000 generated rooms of up to ten with no beginners, someone goes without practice only if their turn would cost a table or a seat. That does happen, since a seat comes before a turn. In other rooms, sharing the wait can also cost someone every turn, as an example in NOTES.md shows.

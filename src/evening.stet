@@ -166,7 +166,7 @@ pub fn Evening.advance(edit self, time: Duration) {
     graph.Matcher.add_even,
     graph.Matcher.merge_blossoms,
     graph.Matcher.augment,
-    // A trade recurses at most three deep.
+    // A trade recurses at most three deep, and the search of a small room ten.
     "deep recursion",
   ]
 

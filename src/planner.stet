@@ -7,6 +7,7 @@ part leveling, proofs/planner
 import ./fairness
 import ./grouping { Group, Link, is_split, is_whole_split, is_workable, seat_count }
 import ./room { Half, PersonId, Room, Table, is_pair_or_trio }
+import ./small_room
 import ./tally { Tally }
 
 pub data Planner {
@@ -53,6 +54,8 @@ pub fn Planner.groups(self, waiting: [PersonId]) -> List<Group> {
     if @total(other) > @total(best) { best = other }
   }
 
+  best = @fill_seats(waiting, best)
+
   // Leveling can put someone who didn't wait in a seat that a waiter could take.
   shared = @share_wait(@level(@share_wait(best)))
   groups = shared.filter(group => group.size > 1).sorted()
@@ -60,6 +63,7 @@ pub fn Planner.groups(self, waiting: [PersonId]) -> List<Group> {
     any group in shared { group.has(id) }
   }
 
+  prove is_split(@room, waiting, shared)
   proof split_has_tables(@room, waiting, groups)
   groups
 }
@@ -122,6 +126,18 @@ fn Planner.search_from(self, waiting: [PersonId], wanted: [Link]) -> List<Group>
   }
 
   search.groups
+}
+
+// Trades can miss a seat that takes several trios to reach. In a small room, this returns the best
+// of all the seatings that leave fewer with the host, if there is one.
+fn Planner.fill_seats(self, waiting: [PersonId], take groups: List<Group>) -> List<Group> {
+  proved require @room.knows(waiting) and is_whole_split(@room, waiting, groups)
+  claim is_whole_split(@room, waiting, result)
+
+  alone = groups.count(group => group.size == 1)
+  if alone == 0 or waiting.size > small_room.max_size { return groups }
+  fuller = small_room.splits(self, waiting, groups.count(group => group.size > 1), alone - 1)
+  fuller.max_by(split => @total(split)) else groups
 }
 
 // Gives those who waited last time the seats of people who didn't, whatever that does to the score.

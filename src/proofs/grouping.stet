@@ -139,7 +139,7 @@ proof fn add_pair_or_trio(
   add_group(room, waiting, groups, group)
 }
 
-proof fn add_group(room: Room, waiting: [PersonId], groups: [Group], group: Group) {
+pub proof fn add_group(room: Room, waiting: [PersonId], groups: [Group], group: Group) {
   require is_split(room, waiting, groups), is_workable(room, group), are_different(group)
   require every id in group { waiting.has(id) and seat_count(groups, id) == 0 }
   claim is_split(room, waiting, groups + [group])
