@@ -684,3 +684,43 @@ test "in the last minute everyone can read where they go, however long the names
 
   expect unseen.is_empty()
 }
+
+test "a request in the last minute leaves an announced pair of others at their table" {
+  lines: List<Text> = [
+    "Al: English",
+    "Bo: English > French",
+    "Cy: English > Spanish",
+    "Di: Polish > Spanish",
+    "Ed: English > Polish",
+    "Flo: Spanish > English",
+  ]
+  var wall = Wall.in_last_minute(lines.map(line => person_from(line)), (80, 24))
+  expect wall.app.evening.room.with_host().keys() == [wall.id_of("Ed")]
+  expect wall.arrows("Al Bo Cy Di Ed Flo") == "host 1 1 2 2 1"
+  _ = wall.pick("Al Flo")
+  expect wall.arrows("Al Bo Cy Di Ed Flo") is "1 1 host 2 2 1" | "1 host 1 2 2 1"
+}
+
+test "two pairs whom a request keeps together stay at their tables" {
+  var wall = Wall.two_pairs()
+  _ = wall.wait(11m + 30s)
+  expect wall.arrows("Ana Al") == wall.arrows("Bo Ben")
+  _ = wall.pick("Ana Ben")
+  expect wall.arrows("Ana Ben Al Bo") == "1 1 2 2"
+  tables = wall.app.evening.room.tables
+  _ = wall.wait(30s)
+  expect wall.app.evening.round == 2
+  for table in tables {
+    expect wall.app.evening.room.table_of(table.members[0])?.number == table.number
+  }
+
+  expect wall.seating() == "Al Bo, Ana Ben"
+}
+
+// Where the wall sends each of these people, with spaces between.
+fn Wall.arrows(edit self, names: Str) -> Text {
+  screen = @press("")
+  names.words()
+    .map(name => (@tag_of(above_desk(screen), @id_of(name)) else panic("there's no arrow")).1)
+    .join(" ")
+}
