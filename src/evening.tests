@@ -5,7 +5,9 @@ import ./fixtures {
   sparse_room, trios_room, twins_room,
 }
 import ./room { Turns }
-import ./seating_model { can_swap_in, can_talk, fullest, may_use, most_seated }
+import ./seating_model {
+  can_swap_in, can_talk, every_seating, fullest, is_allowed, may_use, most_seated,
+}
 import ./tally { Account }
 
 fn started(take room: Room, take tally: Tally = Tally {}) -> Evening {
@@ -697,6 +699,73 @@ test "announced tables also stand around a request" {
     evening.welcome("Ken: Japanese")
     expect Set.of(try evening.upcoming) == Set.of(try before.upcoming)
     expect evening.request == before.request
+  }
+}
+
+// A room of up to ten is in the last minute of round 1 or 2. The host may have asked for two people
+// before the arrows appeared.
+fn near_the_end(edit rng: random.Rng) -> Evening {
+  size = 5 + rng.below(6)
+  var evening = started(match rng.below(3) {
+    0 => sparse_room(edit rng, size)
+    1 => trios_room(edit rng, size)
+    else => beginners_room(edit rng, min(size, 8))
+  })
+
+  evening.advance(12m * rng.below(2))
+  if rng.below(4) == 0 { evening.ask(0, 1) }
+  evening.advance(11m + 30s)
+  evening
+}
+
+test "in a room of up to ten, announced tables without the two stand if the request allows it" {
+  var rng = random.new(each(1..=8))
+  for _ in 0..100 {
+    before = near_the_end(edit rng)
+    if before.phase is :gathering { continue }
+    var ids = before.room.present.keys()
+    seatings = every_seating(before.room, ids)
+    for _ in 0..6 {
+      rng.shuffle(edit ids)
+      var evening = copy before
+      evening.ask(ids[0], ids[1])
+      others = (try before.upcoming).filter(table => not table.members.any(id => ids[..2].has(id)))
+      usual = try before.next_groups()
+      could_stand = seatings.any(groups => {
+        others.all(table => groups.has(table.members))
+          and is_allowed(before.room, groups, ids[..2], usual, before.waited)
+      })
+
+      if could_stand {
+        expect evening.setback is none
+          and evening.upcoming is some(tables)
+          and others.all(table => tables.has(table))
+      }
+    }
+  }
+}
+
+test "those whom a request leaves together keep their table, unless it's for one that stands" {
+  var rng = random.new(each(1..=4))
+  for _ in 0..200 {
+    var evening = near_the_end(edit rng)
+    if evening.phase is :gathering { continue }
+    announced = try evening.upcoming
+    asked = evening.room.tables[rng.below(evening.room.tables.size)].members
+    evening.ask(asked[0], asked[1])
+    tables = try evening.upcoming
+    standing = tables.filter(table => announced.any(earlier => {
+      earlier.number == table.number
+        and earlier.members.all(id => table.members.has(id))
+        and earlier.members.has(asked[0]) == earlier.members.has(asked[1])
+    }))
+
+    for now in evening.room.tables {
+      for next in tables.filter(table => table.members.count(id => now.members.has(id)) >= 2) {
+        expect next.number == now.number
+          or standing.any(table => table == next or table.number == now.number)
+      }
+    }
   }
 }
 

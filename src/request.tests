@@ -1,6 +1,6 @@
 import random
 import ./fixtures { beginners_room, club, exchange_room, room_with, sparse_room }
-import ./seating_model { can_swap_in, every_seating }
+import ./seating_model { every_seating, is_allowed }
 import ./tally { Account, Tally }
 
 fn regrouped(
@@ -70,22 +70,6 @@ test "someone who waited is seated elsewhere, if they could otherwise claim a se
   expect regrouped(room, 0, 1, waited: [2, 4]) == [[0, 1], [2, 3]]
 }
 
-// These are rules 4 and 11, with the request, in the words of the slow model.
-fn is_allowed(
-  room: Room,
-  groups: [Group],
-  asked: Request,
-  usual: [Group],
-  waited: [PersonId],
-) -> Bool {
-  seated = groups.flatten()
-  others = room.present.keys().filter(id => not waited.has(id))
-  groups.any(group => group.has(asked.first) and group.has(asked.second))
-    and groups.size >= usual.size
-    and seated.size >= usual.flatten().size
-    and waited.all(id => seated.has(id) or not can_swap_in(room, groups, id, others))
-}
-
 test "a request is met within the rules, and only refused if no seating would do" {
   var rng = random.new(each(1..=4))
   for _ in 0..200 {
@@ -104,11 +88,11 @@ test "a request is met within the rules, and only refused if no seating would do
     rng.shuffle(edit ids)
     asked = Request { first: ids[0], second: ids[1] }
     groups = regrouped(room, asked.first, asked.second, waited) catch _ {
-      expect not every_seating(room, ids).any(one => is_allowed(room, one, asked, usual, waited))
+      expect not every_seating(room, ids).any(one => is_allowed(room, one, ids[..2], usual, waited))
       continue
     }
 
-    expect is_allowed(room, groups, asked, usual, waited)
+    expect is_allowed(room, groups, ids[..2], usual, waited)
     expect Set.of(groups.flatten()).size == groups.flatten().size
     expect groups.all(group => seating_model.can_talk(room, group))
     for id in ids.filter(one => not groups.flatten().has(one)) {

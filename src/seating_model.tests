@@ -80,3 +80,19 @@ pub fn every_seating(room: Room, ids: [PersonId]) -> List<List<List<PersonId>>> 
 
   seatings
 }
+
+// These are rules 4 and 11, with a request for the two who are `asked` for.
+pub fn is_allowed(
+  room: Room,
+  groups: [List<PersonId>],
+  asked: [PersonId],
+  usual: [List<PersonId>],
+  waited: [PersonId],
+) -> Bool {
+  seated = groups.flatten()
+  others = room.present.keys().filter(id => not waited.has(id))
+  groups.any(group => asked.all(id => group.has(id)))
+    and groups.size >= usual.size
+    and seated.size >= usual.flatten().size
+    and waited.all(id => seated.has(id) or not can_swap_in(room, groups, id, others))
+}
