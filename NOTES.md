@@ -3,6 +3,7 @@
 ## Open questions
 - **Should the host's request come before a table, a seat or sharing the wait?** Here it doesn't, since the ticket only puts it before fresh partners and debts, and rules 4 and 11 must always hold. Say that Ana speaks Spanish, Ben and Bo are beginners in it, and Lee and Liz are learners who aren't. Ana with Lee would leave the room one table in place of two, so it's refused. Or say that Ana has four beginners, and two of them started the last round with the host. Then she can't be asked for with either of the others. The host is told the reason each time.
 - **Should rule 14 come before someone's first turn of the evening?** Here it doesn't, since the ticket puts turns first. Say that two people who are alike stay for only two rounds. The one who is owed more takes an even exchange in the first, while the other only helps. If the second round has a turn for just one of them, it goes to the other, even if it's a whole round of practice. If that happens every week, their gap grows.
+- **Should replacing a request that was made in the last minute keep the tables that it caused?** Here it doesn't. The ticket says that announced tables stand, but doesn't mention replacing, so that still goes back to the tables from before the first request. Say that asking for Ana with Ben pairs their former partners, Al and Bo. If the host then asks for two others, all four go back to the partners that they were first shown.
 
 ## Rules that must always hold
 1. Everyone who is here has exactly one place: a pair, a trio or the host's table. Nobody who has left has one.
@@ -31,7 +32,9 @@
 - Of two who are alike and not level, the one who is owed more may start a round with the host in place of an even exchange, if the seat that they're then due is better.
 - The host's request comes before fresh partners, turns, debts and announced tables. It gives way to the rules on languages and beginners (2 and 10), to a table or a seat (4), and to sharing the wait (11). A third joins the two if that's what it takes, as when both are beginners and need a speaker.
 - A request is refused if it can't be met in the room as it is then, and any earlier one stands. It's judged again whenever the next tables are planned, and dropped if it can no longer be met. So until those are shown, only a check-out by one of the two drops it.
-- A request that's made while the next tables are shown keeps the other announced pairs where it can. Canceling or replacing it goes back to the tables that were announced before it, or plans them afresh if there were none.
+- A request that's made while the next tables are shown keeps the other announced pairs where it can. With up to ten people here, every announced table that has neither of the two stands, if the request can be met that way. Otherwise as many as can stay together, if need be with a third.
+- Canceling or replacing such a request goes back to the tables that were announced before it, and a replacement also keeps any later ones that don't clash with those. If the request was made before any were announced, canceling it plans them afresh, and replacing it keeps those on the wall as a first request would.
+- People who share a table and stay together keep it, unless it's been announced for a table that stands. An announced pair that gains a third still stands, unless that third is one of the two who were asked for.
 - `&` on someone who isn't here leaves the first pick as it was. Any other second `&` forgets it, and so does leaving the list for the form or to confirm a check-out. If the first pick has checked out by the second, the request is refused.
 - Names that are too long for the line "Next round", or for the reason why a request was refused or dropped, are cut short.
 - A trio uses a language that all three are learning only if it's needed more than practice with a speaker. Say that Ana and Ben trade Spanish and English, Cy speaks both, and all three are learning Thai. If Ana and Ben are owed more than Cy, the round is English and Spanish, and Cy waits for a later one.

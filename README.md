@@ -59,7 +59,8 @@ Each table is still checked against rules 1 and 2 as it opens, though that's pro
 - **Fresh partners and scarce helpers (7),** and repaid debts, by examples, generated rooms and simulated seasons. The planner looks for a good seating, which may not be the best.
 - **Two who are alike stay about level (14),** in generated seasons of three to six rounds a week, and that this costs no table, seat, first turn or share of the wait. In a one-off trial of 4,000 rooms for 40 weeks, a gap kept growing in three, all with two rounds a week, as an open question in NOTES.md explains. Partners repeat somewhat more while a wide gap is being closed.
 - **Nobody helps all evening needlessly.** In 2,000 generated rooms of up to ten with no beginners, someone goes without practice only if their turn would cost a table or a seat. That does happen, since a seat comes before a turn. In other rooms, sharing the wait can also cost someone every turn, as an example in NOTES.md shows.
-- **A request costs no table or seat (4), and isn't refused needlessly.** In generated rooms of up to eight, it's only refused if a search of every seating finds none that keeps the rules. The planner tries at most four tables for the two, and can miss a seating as above. In a one-off trial of 40,000 requests in rooms of up to ten, it needlessly refused one.
+- **A request costs no table or seat (4), and isn't refused needlessly.** With up to ten people here, every seating is tried before it's refused, and that's compared with a separate search in generated rooms of up to eight. In a larger room, the planner tries at most four tables for the two, and can miss a seating as above.
+- **A request in the last minute moves few people.** In generated rooms of up to ten, the announced tables that have neither of the two stand whenever some seating allows it, and people who stay together keep their table unless it's for one that stands.
 - **A second language comes up.** In generated evenings, each table opens with the least practiced of the languages that serve it equally. It's proved only that this choice doesn't change who practices in each half.
 - **Announced tables stand** while unrelated people come and go, unless the new plan finds a seat that the last one missed, and a pair that forms mid-round gives its longer turn to whoever is owed more.
 - **The screen.** On screens from 60 by 20 to 200 by 50, with the form or the tally list open too, everyone's name is found under their own place, and the help for the keys is shown. The word beside a name on a card says what the tally is counting for them, and whether they're a beginner.

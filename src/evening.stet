@@ -378,17 +378,24 @@ pub fn Evening.ask_for(edit self, asked: Request) {
     @setback is some(:refused(_)) and @request == old @request and @upcoming == old @upcoming
   }
 
-  announced = copy if @request is none { @upcoming } else { @before_request }
-  plan = @plan(announced, asked)
+  plan = @plan(@tables_to_keep(), asked)
   if plan.obstacle is some(obstacle) {
     @refuse(obstacle)
     return
   }
 
-  @before_request = announced
+  if @request is none { @before_request = @upcoming }
   @request = asked
   @setback = none
   if @upcoming is not none { @upcoming = plan.tables }
+}
+
+// The tables that a new request should keep where it can. If it replaces one, they're those that
+// were announced before that, and any of the present ones that don't clash with them.
+fn Evening.tables_to_keep(self) -> List<Table>? {
+  if @request is none { return @upcoming }
+  earlier = @before_request else return @upcoming
+  earlier + (try @upcoming).filter(table => earlier.all(other => are_apart(table, other)))
 }
 
 pub fn Evening.cancel_request(edit self) {

@@ -678,6 +678,18 @@ test "a request in the last minute moves only those it must, and canceling it mo
   expect Set.of(try evening.upcoming) == Set.of(announced)
 }
 
+test "replacing a request leaves standing the tables that were announced since" {
+  var evening = two_pairs()
+  evening.advance(11m + 30s)
+  evening.ask(0, 1)
+  for line in ["Noi: Thai", "Tim: > > Thai", "Nok: Thai", "Tom: > > Thai"] { evening.welcome(line) }
+  newcomers = (try evening.upcoming).filter(table => table.members.all(id => id >= 4))
+  evening.ask(0, 2)
+  tables = try evening.upcoming
+  expect evening.setback is none and newcomers.size == 2
+  for table in newcomers { expect tables.has(table) }
+}
+
 test "canceling an early request in the last minute gives the tables that there would have been" {
   var evening = two_pairs(), unasked = two_pairs()
   evening.ask(0, 1)
@@ -703,7 +715,7 @@ test "announced tables also stand around a request" {
 }
 
 // A room of up to ten is in the last minute of round 1 or 2. The host may have asked for two people
-// before the arrows appeared.
+// before the arrows appeared, and people may have left or come back since.
 fn near_the_end(edit rng: random.Rng) -> Evening {
   size = 5 + rng.below(6)
   var evening = started(match rng.below(3) {
@@ -715,6 +727,7 @@ fn near_the_end(edit rng: random.Rng) -> Evening {
   evening.advance(12m * rng.below(2))
   if rng.below(4) == 0 { evening.ask(0, 1) }
   evening.advance(11m + 30s)
+  for _ in 0..rng.below(3) { evening.take_step(:come_or_go(u8(rng.below(10)))) }
   evening
 }
 
@@ -749,11 +762,16 @@ test "those whom a request leaves together keep their table, unless it's for one
   var rng = random.new(each(1..=4))
   for _ in 0..200 {
     var evening = near_the_end(edit rng)
-    if evening.phase is :gathering { continue }
+    if evening.room.tables.is_empty() { continue }
     announced = try evening.upcoming
     asked = evening.room.tables[rng.below(evening.room.tables.size)].members
     evening.ask(asked[0], asked[1])
     tables = try evening.upcoming
+    if evening.setback is not none {
+      expect tables == announced
+      continue
+    }
+
     standing = tables.filter(table => announced.any(earlier => {
       earlier.number == table.number
         and earlier.members.all(id => table.members.has(id))

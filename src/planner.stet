@@ -155,7 +155,7 @@ fn Planner.share_wait(self, take groups: List<Group>) -> List<Group> {
   }
 }
 
-fn Planner.total(self, groups: [Group]) -> i128 {
+pub fn Planner.total(self, groups: [Group]) -> i128 {
   proved require every group in groups { is_workable(@room, group) }
 
   groups.sum(group => i128(@score(group) else panic("every table has a language")))

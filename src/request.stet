@@ -1,8 +1,9 @@
 // The host's request that two people sit together, and how the next round makes room for it.
 import ./grouping { Group }
 import ./person { Language }
-import ./planner { Planner, can_have_tables, is_wait_shared }
+import ./planner { Planner, can_have_tables, is_wait_shared, split_has_tables }
 import ./room { PersonId, Room, Table, is_pair_or_trio }
+import ./small_room
 
 // The two are in the order in which they were picked.
 pub data Request { first: PersonId, second: PersonId } where first != second
@@ -30,22 +31,79 @@ pub spec fn Request.is_met_by(self, tables: [Table]) -> Bool {
 fn Request.is_within(self, group: [PersonId]) -> Bool { group.has(@first) and group.has(@second) }
 
 // Returns groups that have the two together, with as many tables and seats as the `usual` ones, and
-// with the wait shared. Their table is settled first, and everyone else is planned as ever.
+// with the wait shared.
 pub fn Request.regroup(self, planner: Planner, usual: [Group]) -> List<Group> {
   spec everyone = planner.room.present.keys()
   proved require can_have_tables(planner.room, everyone, usual)
   proved require is_wait_shared(planner.room, everyone, usual, planner.waited)
-  claim if succeeds {
-    can_have_tables(planner.room, everyone, result)
-      and is_wait_shared(planner.room, everyone, result, planner.waited)
-      and any group in result { group.has(@first) and group.has(@second) }
+  claim if succeeds { @is_granted_by(planner, result) }
+
+  for id in [@first, @second] {
+    if not planner.room.present.has(id) { fail Obstacle.absent(id) }
   }
+
+  groups = @around_their_table(planner, usual) catch obstacle {
+    return @best_of_all(planner, usual) else fail obstacle
+  }
+
+  if @unaffected(planner.announced).all(table => groups.has(table.members)) { return groups }
+  @best_of_all(planner, usual) else groups
+}
+
+pub spec fn Request.is_granted_by(self, planner: Planner, groups: [Group]) -> Bool {
+  everyone = planner.room.present.keys()
+  can_have_tables(planner.room, everyone, groups)
+    and is_wait_shared(planner.room, everyone, groups, planner.waited)
+    and any group in groups { group.has(@first) and group.has(@second) }
+}
+
+// The tables that have neither of the two, or both already.
+fn Request.unaffected(self, tables: [Table]) -> List<Table> {
+  tables.filter(table => table.members.has(@first) == table.members.has(@second))
+}
+
+// Those of the `announced` tables that these groups leave standing, if only with a new third.
+pub fn Request.standing(self, announced: [Table], groups: [Group]) -> List<Table> {
+  @unaffected(announced)
+    .filter(table => groups.any(group => table.members.all(id => group.has(id))))
+}
+
+// Of all the seatings that meet the request within the rules, returns the one that leaves the most
+// announced tables as they were. Returns none if there's none, or the room is too large to tell.
+fn Request.best_of_all(self, planner: Planner, usual: [Group]) -> List<Group>? {
+  claim if result is some(groups) { @is_granted_by(planner, groups) }
+
+  everyone = planner.room.present.keys()
+  if everyone.size > small_room.max_size { return none }
+
+  var best: List<Group>? = none, best_rank = (0, 0, i128(0))
+  for split in small_room.splits(planner, everyone, usual.size, left_out(everyone, usual).size) {
+    invariant if best is some(groups) { @is_granted_by(planner, groups) }
+
+    groups = split.filter(group => group.size > 1)
+    proof split_has_tables(planner.room, everyone, groups)
+    if not groups.any(group => @is_within(group)) { continue }
+    if not shares_wait(planner, everyone, groups) { continue }
+
+    standing = @standing(planner.announced, groups)
+    unchanged = standing.count(table => groups.has(table.members))
+    rank = (standing.size, unchanged, planner.total(groups))
+    if best is none or rank > best_rank { (best, best_rank) = (groups, rank) }
+  }
+
+  best
+}
+
+// Settles the table for the two first, and plans everyone else as ever. That's quick in a room of
+// any size, but it can miss a seating, or one that would move fewer people.
+fn Request.around_their_table(self, planner: Planner, usual: [Group]) -> List<Group> {
+  spec everyone = planner.room.present.keys()
+  proved require planner.room.present.has(@first) and planner.room.present.has(@second)
+  proved require can_have_tables(planner.room, everyone, usual)
+  proved require is_wait_shared(planner.room, everyone, usual, planner.waited)
+  claim if succeeds { @is_granted_by(planner, result) }
 
   room = planner.room
-  for id in [@first, @second] {
-    if not room.present.has(id) { fail Obstacle.absent(id) }
-  }
-
   if usual.any(group => @is_within(group)) { return usual }
 
   choices = @possible_tables(planner)
@@ -69,12 +127,12 @@ pub fn Request.regroup(self, planner: Planner, usual: [Group]) -> List<Group> {
     groups = Planner { ..planner, seated_first: due }.groups(others)
     if seats(groups) + table.size < seats(usual) { continue }
 
-    left_out = others.filter(id => not groups.any(group => group.has(id)))
-    if table.size == 2 and left_out.any(id => can_talk(planner, with_member(table, id))) {
+    with_host = left_out(others, groups)
+    if table.size == 2 and with_host.any(id => can_talk(planner, with_member(table, id))) {
       continue
     }
 
-    if left_out.first_where(id => due.has(id)) is some(id) {
+    if with_host.first_where(id => due.has(id)) is some(id) {
       obstacle = :due_a_seat(id)
       continue
     }
@@ -166,6 +224,19 @@ fn Request.has_beginner(self, room: Room) -> Bool {
     or other.beginner_in.any(language => one.lists(language))
 }
 
+fn shares_wait(planner: Planner, everyone: [PersonId], groups: [Group]) -> Bool {
+  proved require planner.room.knows(everyone) and can_have_tables(planner.room, everyone, groups)
+  claim if result {
+    is_wait_shared(planner.room, everyone, groups, planner.waited)
+  }
+
+  planner.waited.all(id => {
+    not everyone.has(id)
+      or groups.any(group => group.has(id))
+      or groups.all(table => not could_swap_in(planner, id, table))
+  })
+}
+
 // Those of `others` who waited last time, and could take the seat of someone here who didn't.
 fn due_a_seat(planner: Planner, others: [PersonId], table: Group) -> List<PersonId> {
   proved require planner.room.knows(others) and planner.room.knows(table) and is_pair_or_trio(table)
@@ -207,6 +278,10 @@ fn can_talk(planner: Planner, group: Group) -> Bool {
   claim result == (group.size < 2 or planner.room.can_talk(group))
 
   planner.score(group) is not none
+}
+
+fn left_out(ids: [PersonId], groups: [Group]) -> List<PersonId> {
+  ids.filter(id => not groups.any(group => group.has(id)))
 }
 
 fn seats(groups: [Group]) -> Int { groups.flatten().size }

@@ -70,6 +70,23 @@ test "someone who waited is seated elsewhere, if they could otherwise claim a se
   expect regrouped(room, 0, 1, waited: [2, 4]) == [[0, 1], [2, 3]]
 }
 
+test "in a room of ten, a request isn't refused where seating everyone takes two trios" {
+  room = room_with([
+    "P0: > Polish, Spanish, Thai > Spanish",
+    "P1: Thai > > Polish",
+    "P2: Polish > French, Thai > French",
+    "P3: Polish > > Thai",
+    "P4: Spanish",
+    "P5: Spanish > English",
+    "P6: Polish",
+    "P7: Polish",
+    "P8: Thai > Polish",
+    "P9: English > Polish, Thai > Polish",
+  ])
+  groups = regrouped(room, 5, 9)
+  expect groups.has([5, 9]) and groups.size == 4 and groups.flatten().size == 10
+}
+
 test "a request is met within the rules, and only refused if no seating would do" {
   var rng = random.new(each(1..=4))
   for _ in 0..200 {

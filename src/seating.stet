@@ -17,17 +17,23 @@ pub fn for_new_round(planner: Planner, previous: [Table], request: Request?) -> 
   claim request is not none or result.obstacle is none
 
   usual = planner.groups(planner.room.present.keys())
-  asked = request else return Plan { tables: numbered(planner, usual, previous) }
+  asked = request else return Plan { tables: numbered(planner, usual, planner.announced, previous) }
   groups = asked.regroup(planner, usual) catch obstacle {
-    return Plan { tables: numbered(planner, usual, previous), obstacle }
+    return Plan { tables: numbered(planner, usual, planner.announced, previous), obstacle }
   }
 
-  Plan { tables: numbered(planner, groups, previous) }
+  Plan { tables: numbered(planner, groups, asked.standing(planner.announced, groups), previous) }
 }
 
-// Where it can, a table keeps the number that one of its people had in `previous`, so that fewer
-// have to move.
-fn numbered(planner: Planner, take groups: List<Group>, previous: [Table]) -> List<Table> {
+// So that fewer have to move, a group takes the number of a `standing` table that two of its people
+// were announced for, or else of the table that two of them are sharing now. Failing that, it takes
+// one that two of them had in `previous`, or one of them.
+fn numbered(
+  planner: Planner,
+  take groups: List<Group>,
+  standing: [Table],
+  previous: [Table],
+) -> List<Table> {
   spec waiting = planner.room.present.keys()
   proved require can_have_tables(planner.room, waiting, groups)
   proved require is_wait_shared(planner.room, waiting, groups, planner.waited)
@@ -36,25 +42,21 @@ fn numbered(planner: Planner, take groups: List<Group>, previous: [Table]) -> Li
     any table in result { table.members == group }
   }
 
+  offers = (standing + planner.room.tables + previous).map(table => (table, 2))
+    + previous.map(table => (table, 1))
   var tables = List<Table>()
   spec planned = groups
-  for staying in [2, 1] {
+  for (earlier, staying) in offers {
     invariant are_tables_of(planned, tables, groups)
     invariant planner.room.can_seat(tables) and are_unseated(groups, tables)
     invariant can_have_tables(planner.room, waiting, groups)
 
-    for earlier in previous {
-      invariant are_tables_of(planned, tables, groups)
-      invariant planner.room.can_seat(tables) and are_unseated(groups, tables)
-      invariant can_have_tables(planner.room, waiting, groups)
-
-      if tables.any(table => table.number == earlier.number) { continue }
-      at = groups.find_where(group => group.count(id => earlier.members.has(id)) >= staying)
-        else continue
-      table = table_for(planner, groups.remove(at), earlier.number)
-      proof add_table(planner.room, tables, table)
-      tables.push(table)
-    }
+    if tables.any(table => table.number == earlier.number) { continue }
+    at = groups.find_where(group => group.count(id => earlier.members.has(id)) >= staying)
+      else continue
+    table = table_for(planner, groups.remove(at), earlier.number)
+    proof add_table(planner.room, tables, table)
+    tables.push(table)
   }
 
   for done, group in groups {

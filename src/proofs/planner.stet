@@ -83,7 +83,7 @@ spec fn cannot_swap(room: Room, alone: [PersonId], groups: [Group], waited: [Per
   }
 }
 
-proof fn split_has_tables(room: Room, waiting: [PersonId], groups: [Group]) {
+pub proof fn split_has_tables(room: Room, waiting: [PersonId], groups: [Group]) {
   require is_split(room, waiting, groups), every group in groups { group.size > 1 }
   claim can_have_tables(room, waiting, groups)
 
