@@ -1,7 +1,6 @@
 # Notes
 
 ## Open questions
-- **Should the host's request come before a table, a seat or sharing the wait?** Here it doesn't, since the ticket only puts it before fresh partners and debts, and rules 4 and 11 must always hold. Say that Ana speaks Spanish, Ben and Bo are beginners in it, and Lee and Liz are learners who aren't. Ana with Lee would leave the room one table in place of two, so it's refused. Or say that Ana has four beginners, and two of them started the last round with the host. Then she can't be asked for with either of the others. The host is told the reason each time.
 - **Should rule 14 come before someone's first turn of the evening?** Here it doesn't, since the ticket puts turns first. Say that two people who are alike stay for only two rounds. The one who is owed more takes an even exchange in the first, while the other only helps. If the second round has a turn for just one of them, it goes to the other, even if it's a whole round of practice. If that happens every week, their gap grows.
 - **Should replacing a request that was made in the last minute keep the tables that it caused?** Here it doesn't. The ticket says that announced tables stand, but doesn't mention replacing, so that still goes back to the tables from before the first request. Say that asking for Ana with Ben pairs their former partners, Al and Bo. If the host then asks for two others, all four go back to the partners that they were first shown.
 
@@ -30,7 +29,8 @@
 - The wait is shared even if that keeps someone from ever practicing. Say that Ana speaks Spanish and practices English. Ben, Bo and Bea speak English and are beginners in Spanish, and Vi only speaks English. If Ben and Bo start with Ana, then Bea and Vi both have to take their seats, and so on all evening. Vi has no Spanish, so Bea's trio only ever uses English. The wall names her under "No practice yet", and the tally carries what she's owed.
 - Two people are alike if they have the same languages and marks, even if they practice none, and they're about level while their tallies are within three rounds of each other. If a round would leave them further apart, they take each other's seats where that narrows the gap. That comes before fresh partners only until the gap is a round narrower than when the program started. It never costs anyone their first turn of the evening, and gives way to sharing the wait, a request and announced tables. The tally doesn't say who came when, so a newcomer is leveled with the regulars too.
 - Of two who are alike and not level, the one who is owed more may start a round with the host in place of an even exchange, if the seat that they're then due is better.
-- The host's request comes before fresh partners, turns, debts and announced tables. It gives way to the rules on languages and beginners (2 and 10), to a table or a seat (4), and to sharing the wait (11). A third joins the two if that's what it takes, as when both are beginners and need a speaker.
+- The host's request comes before fresh partners, turns, debts and announced tables. It gives way to the rules on languages and beginners (2 and 10). A third joins the two if that's what it takes, as when both are beginners and need a speaker.
+- A request never comes before a table, a seat (4 and 16) or sharing the wait (11), and the host is told the reason each time. Say that Ana speaks Spanish, Ben and Bo are beginners in it, and Lee and Liz are learners who aren't. Ana with Lee would leave the room one table in place of two, so it's refused. Or say that Ana has four beginners, and two of them started the last round with the host. Then she can't be asked for with either of the others.
 - A request is refused if it can't be met in the room as it is then, and any earlier one stands. It's judged again whenever the next tables are planned, and dropped if it can no longer be met. So until those are shown, only a check-out by one of the two drops it.
 - A request that's made while the next tables are shown keeps the other announced pairs where it can. With up to ten people here, every announced table that has neither of the two stands, if the request can be met that way. Otherwise as many as can stay together, if need be with a third.
 - Canceling or replacing such a request goes back to the tables that were announced before it, and a replacement also keeps any later ones that don't clash with those. If the request was made before any were announced, canceling it plans them afresh, and replacing it keeps those on the wall as a first request would.
