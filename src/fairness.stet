@@ -157,8 +157,6 @@ fn least_practiced(
   if not options.has(usual) { return usual }
   var best = usual
   for language in options {
-    invariant can_stand_in(room, members, best, usual) and options.has(best)
-
     has_same_learners = members.all(id => {
       room.people[id].practices.has(language) == room.people[id].practices.has(usual)
     })

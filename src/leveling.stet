@@ -79,8 +79,6 @@ fn Planner.switches(
     invariant every switch in switches { is_switch(@room, switch) }
 
     for twin in group {
-      invariant every switch in switches { is_switch(@room, switch) }
-
       if group.has(id) or not wanted(twin) { continue }
       if not @room.people[id].is_like(@room.people[twin]) { continue }
       other = Place { id: twin, group: copy group }

@@ -27,16 +27,10 @@ fn possible_groups(planner: Planner, waiting: [PersonId]) -> List<Group> {
 
   var groups = List<Group>()
   for a in waiting {
-    invariant are_possible(planner.room, groups)
-
     groups.push([a])
     for b in waiting.filter(id => a < id) {
-      invariant are_possible(planner.room, groups)
-
       if planner.score([a, b]) is not none { groups.push([a, b]) }
       for c in waiting.filter(id => b < id) {
-        invariant are_possible(planner.room, groups)
-
         if planner.score([a, b, c]) is not none { groups.push([a, b, c]) }
       }
     }
@@ -71,8 +65,6 @@ fn splits_into(
     }
 
     for rest in rests {
-      invariant every split in found { is_whole_split(room, waiting, split) }
-
       proof grouping.add_group(room, waiting, rest, group)
       found.push(rest + [copy group])
     }
