@@ -1,4 +1,3 @@
-import arrays
 import random
 import ./fixtures {
   Skill, Skills, beginners_room, club, exchange_room, person_from, person_with, room_of, room_with,
@@ -1047,7 +1046,12 @@ test "whatever happens, a table opens with the least practiced of languages that
 ) {
   var rng = random.new(seed), tally = Tally {}, watcher = Watcher {}
   skills: List<Skill> = [:lacks, :speaks, :speaks, :practices, :practices, :begins]
-  crowd = List.filled_by(2 + rng.below(5), _ => arrays.map([0; 4], _ => skills[rng.below(6)]))
+  crowd = List.filled_by(2 + rng.below(5), _ => {
+    var drawn: Skills = [:lacks; 4]
+    for at in 0..4 { drawn[at] = skills[rng.below(6)] }
+    drawn
+  })
+
   for id in 0..crowd.size {
     tally.accounts[id] = Account { practiced: 1h, helped: 1h * rng.below(3) }
   }
