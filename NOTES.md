@@ -27,7 +27,7 @@
 - Two beginners can share a speaker in a trio, at several tables if need be, though they couldn't make a pair.
 - Sharing the wait (rule 11) comes before fresh partners, turns, debts and announced tables, but never costs a table or a seat. Of the possible swaps, the one that's best by those other rules is made. It goes by who was with the host at the moment when the last round started, even if they've had a table or been away since, or the clock has stopped. It has no say in tables that open during a round, and is forgotten when the program ends.
 - The wait is shared even if that keeps someone from ever practicing. Say that Ana speaks Spanish and practices English. Ben, Bo and Bea speak English and are beginners in Spanish, and Vi only speaks English. If Ben and Bo start with Ana, then Bea and Vi both have to take their seats, and so on all evening. Vi has no Spanish, so Bea's trio only ever uses English. The wall names her under "No practice yet", and the tally carries what she's owed.
-- Two people are alike if they have the same languages and marks, even if they practice none, and they're about level while their tallies are within three rounds of each other. If a round would leave them further apart, they take each other's seats where that narrows the gap. That comes before fresh partners only until the gap is a round narrower than when the program started. It never costs anyone their first turn of the evening, and gives way to sharing the wait, a request and announced tables. The tally doesn't say who came when, so a newcomer is leveled with the regulars too.
+- Two people are alike if they have the same languages and marks, even if they practice none, and they're about level while their tallies are within three rounds of each other. If a round would leave them further apart, they take each other's seats where that narrows the gap. That comes before fresh partners only until the gap is a round narrower than when the program started. It never leaves more people without their first turn of the evening, and gives way to sharing the wait, a request and announced tables. The tally doesn't say who came when, so a newcomer is leveled with the regulars too.
 - Of two who are alike and not level, the one who is owed more may start a round with the host in place of an even exchange, if the seat that they're then due is better.
 - The host's request comes before fresh partners, turns, debts and announced tables. It gives way to the rules on languages and beginners (2 and 10). A third joins the two if that's what it takes, as when both are beginners and need a speaker.
 - A request never comes before a table, a seat (4 and 16) or sharing the wait (11), and the host is told the reason each time. Say that Ana speaks Spanish, Ben and Bo are beginners in it, and Lee and Liz are learners who aren't. Ana with Lee would leave the room one table in place of two, so it's refused. Or say that Ana has four beginners, and two of them started the last round with the host. Then she can't be asked for with either of the others.
