@@ -1,68 +1,81 @@
 # Notes
 
-## Open questions
-- **Should rule 14 come before someone's first turn of the evening?** Here it doesn't, since the ticket puts turns first. Say that two people who are alike stay for only two rounds. The one who is owed more takes an even exchange in the first, while the other only helps. If the second round has a turn for just one of them, it goes to the other, even if it's a whole round of practice. If that happens every week, their gap grows.
-- **Should replacing a request that was made in the last minute keep the tables that it caused?** Here it doesn't. The ticket says that announced tables stand, but doesn't mention replacing, so that still goes back to the tables from before the first request. Say that asking for Ana with Ben pairs their former partners, Al and Bo. If the host then asks for two others, all four go back to the partners that they were first shown.
-
 ## Rules that must always hold
 1. Everyone who is here has exactly one place: a pair, a trio or the host's table. Nobody who has left has one.
 2. Nobody is asked to use a language that they haven't listed.
-3. A late arrival never breaks up a conversation in progress.
-4. A round starts with as many tables as the languages allow. The odd one out joins a trio, and is with the host only if no pair can take them.
-5. The tally counts the time that I really spent practicing and helping, and it's still there next week.
-6. If my partner and I can help each other in languages that we may use, we each get half the round, unless I'm ahead on the tally, they're owed, and I've already had a turn tonight.
-7. Other things being equal, I get a fresh partner, and a scarce helper goes to whoever has had less practice.
-8. The tally never gains time from a stretch of more than 30 seconds in which the program wasn't running, whatever the cause. The clock carries on from where it stood.
-9. A trio takes turns as fairly as its languages allow. If it switches, the other half goes to someone who helped in the first, if the trio has a language that such a person practices. Nobody in it gives up their half to repay a debt before they've had a turn tonight.
+3. A late arrival never breaks up a conversation in progress, and a change of details never alters an open table.
+4. A round starts with as many tables as the languages allow. Whoever is left over joins a trio, even in an even room, and is with the host only if no pair can take them. With up to ten people here, no seating with as many tables has more seats, however many trios that takes.
+5. The tally counts the time that each person really spent practicing and helping, and it's still there next week.
+6. Two partners who can help each other, in languages that they may use, each get half the round. One gives up their half only to repay a debt: they're ahead by more than half a round, the other is owed more than half a round, and they've already had a turn tonight.
+7. Other things being equal, everyone gets a fresh partner, and a scarce helper goes to whoever has had less practice.
+8. The tally never gains time from a stretch of more than 30 seconds in which the program wasn't running, whatever the cause. The clock carries on from where it stood. The stretch is measured from the last tick, and there are five a second, so one that's within 0.2 seconds of the limit may count as over it.
+9. A trio takes turns as fairly as its languages allow. If it switches, the other half goes to someone who helped in the first, if the trio has a language that such a person practices. It repays a debt only if the terms of rule 6 hold for everyone who has something to practice there.
 10. No table ever opens, or carries on after someone leaves it, with a beginner due to practice without a speaker.
 11. Nobody starts two rounds running with the host when a simple swap would share the wait. That's when they could take the seat of someone who didn't start the last round there, leaving that table a language.
 12. The two whom the host asked for share a table in the next round, or the host is told why not.
 13. A request changes nothing in the round that's under way.
-14. If someone has my languages and comes when I do, the gap between our tallies doesn't keep growing from week to week.
-15. In the last minute, the wall tells me where I go next, however long my name or my language is.
-16. In a room of up to ten, I don't start a round with the host if some seating with as many tables has a place for everyone.
+14. If two people are alike and come at the same times, the gap between their tallies doesn't keep growing from week to week. A first turn of the evening comes before leveling, so a gap can still grow for people who only stay two rounds.
+15. In the last minute, on a screen of 60 by 20 or more, the wall shows everyone's key, arrow and whole destination, at a table or with the host, however long their name or their language is. If a name doesn't fit on its table's line, the language stops lining up with the others, and is then cut short with "…" if it has over half of the space. After that the name is cut short. Neither is cut to less than ten columns.
+
+## What comes before what
+Nothing comes before rules 1, 2, 3 and 10. Within those, each aim in this list gives way to the ones above it.
+
+- **Tables (4).** A trio never replaces a possible pair.
+- **Seats (4).** Nobody who matches is sent to the host so that someone else can practice. If Ana (speaks Spanish, practices English) and Ben (the reverse) are joined by Cy (practices English, has no Spanish), the trio only uses English. Likewise, two helpers who could help each other stay apart if each has a learner with nobody else.
+- **Sharing the wait (11),** even if that keeps someone from ever practicing. Say that Ben, Bo and Bea speak English and are beginners in Ana's Spanish, and Vi only speaks English. If Ben and Bo start with Ana, then Bea and Vi both have to take their seats, and so on all evening. Vi has no Spanish, so Bea's trio only ever uses English.
+- **The host's request (12).** Say that Ben and Bo are beginners in Ana's Spanish, and Lee and Liz are learners who aren't. Ana with Lee would leave one table in place of two, so it's refused. Or say that Ana has four beginners, and two of them started the last round with the host. Then she can't be asked for with either of the others.
+- **Announced tables,** which are the next tables once the arrows show them. They're kept where they can be when someone comes or goes.
+- **Turns.** Leveling never leaves more people without their first turn of the evening.
+- **Leveling (14),** until the gap is a round narrower than when the program started. After that it goes on only where partners are no less fresh for it.
+- **Fresh partners and debts (7),** which are weighed against each other.
+
+Whatever someone misses because of this order, the tally carries what they're owed.
 
 ## Other rules
-- A pair or a trio may use a language if they all list it, at least one of them is practicing it, and, if any of them is a beginner in it, one of them speaks it. People match if they have such a language, and the rules on tables, turns and debts go by those languages alone. Learners who aren't beginners may practice together. Two people who only share a language that both speak don't match.
-- Two beginners can share a speaker in a trio, at several tables if need be, though they couldn't make a pair.
-- Sharing the wait (rule 11) comes before fresh partners, turns, debts and announced tables, but never costs a table or a seat. Of the possible swaps, the one that's best by those other rules is made. It goes by who was with the host at the moment when the last round started, even if they've had a table or been away since, or the clock has stopped. It has no say in tables that open during a round, and is forgotten when the program ends.
-- The wait is shared even if that keeps someone from ever practicing. Say that Ana speaks Spanish and practices English. Ben, Bo and Bea speak English and are beginners in Spanish, and Vi only speaks English. If Ben and Bo start with Ana, then Bea and Vi both have to take their seats, and so on all evening. Vi has no Spanish, so Bea's trio only ever uses English. The wall names her under "No practice yet", and the tally carries what she's owed.
-- Two people are alike if they have the same languages and marks, even if they practice none, and they're about level while their tallies are within three rounds of each other. If a round would leave them further apart, they take each other's seats where that narrows the gap. That comes before fresh partners only until the gap is a round narrower than when the program started. It never leaves more people without their first turn of the evening, and gives way to sharing the wait, a request and announced tables. The tally doesn't say who came when, so a newcomer is leveled with the regulars too.
-- Of two who are alike and not level, the one who is owed more may start a round with the host in place of an even exchange, if the seat that they're then due is better.
-- The host's request comes before fresh partners, turns, debts and announced tables. It gives way to the rules on languages and beginners (2 and 10). A third joins the two if that's what it takes, as when both are beginners and need a speaker.
-- A request never comes before a table, a seat (4 and 16) or sharing the wait (11), and the host is told the reason each time. Say that Ana speaks Spanish, Ben and Bo are beginners in it, and Lee and Liz are learners who aren't. Ana with Lee would leave the room one table in place of two, so it's refused. Or say that Ana has four beginners, and two of them started the last round with the host. Then she can't be asked for with either of the others.
-- A request is refused if it can't be met in the room as it is then, and any earlier one stands. It's judged again whenever the next tables are planned, and dropped if it can no longer be met. So until those are shown, only a check-out by one of the two drops it.
-- A request that's made while the next tables are shown keeps the other announced pairs where it can. With up to ten people here, every announced table that has neither of the two stands, if the request can be met that way. Otherwise as many as can stay together, if need be with a third.
-- Canceling or replacing such a request goes back to the tables that were announced before it, and a replacement also keeps any later ones that don't clash with those. If the request was made before any were announced, canceling it plans them afresh, and replacing it keeps those on the wall as a first request would.
-- People who share a table and stay together keep it, unless it's been announced for a table that stands. An announced pair that gains a third still stands, unless that third is one of the two who were asked for.
-- `&` on someone who isn't here leaves the first pick as it was. Any other second `&` forgets it, and so does leaving the list for the form or to confirm a check-out. If the first pick has checked out by the second, the request is refused.
-- Names that are too long for the line "Next round", or for the reason why a request was refused or dropped, are cut short.
+
+### People and languages
+- Names have to differ by more than case. A language is spoken or practiced, not both, and can't be removed from someone whose table is using it. One that's added isn't used until the person's next table.
+- A language under "Beginner in" counts as practiced, and is under Practices too when the form is reopened. A tally from before there were beginners opens with none.
+- A beginner's mark can be added or removed at any time, even if that leaves an open table without a speaker. It counts at once for anyone with the host, and for the next tables, even once they're announced.
+- The commas `,`, `，` (U+FF0C), `、` (U+3001) and `،` (U+060C) separate languages, in the form and inside an entry of tally.json, but not in a name. If the file has details that the form would refuse, the tally is refused as damaged, naming the person.
+- A pair or a trio may use a language if they all list it, at least one of them is practicing it, and, if any of them is a beginner in it, one of them speaks it. People match if they have such a language, and the rules on tables, turns and debts go by those languages alone. So two beginners can share a speaker in a trio, though they couldn't make a pair.
+
+### The languages at a table
+- At the start of a round, the language that's needed more comes first. At a table that opens later, it gets the second half, which is then the longer. A table with only one suitable language doesn't switch.
+- Every table switches with the room's bell. So at a pair that forms during the first half, the first turn is only what's left of that half, and a pair that forms after the switch has time for one turn.
 - A trio uses a language that all three are learning only if it's needed more than practice with a speaker. Say that Ana and Ben trade Spanish and English, Cy speaks both, and all three are learning Thai. If Ana and Ben are owed more than Cy, the round is English and Spanish, and Cy waits for a later one.
-- A seat comes before a turn. People who match are never sent to the host so that someone else can practice, and the tally carries the debt. If Ana (speaks Spanish, practices English) and Ben (the reverse) are joined by Cy (practices English, has no Spanish), the trio only uses English. Likewise, two helpers who could help each other stay apart if each has a learner with nobody else.
-- With up to ten people here, a round starts with as many tables as any seating has, and with those, as many seats, however many trios that takes. With more, a seat can be missed.
-- An even room has trios if the languages leave someone over, as with three people for Spanish and three for Japanese. A trio never replaces a possible pair.
-- A late arrival doesn't join a pair as its third until the next round. They sit with the host, or start a new table with someone else who is waiting.
-- Every table switches with the room's bell. So at a pair that forms during the first half, the first turn is only what's left of that half, and a pair that forms after the switch has time for one turn. The tally carries the difference.
-- A change of details doesn't alter a table's languages in the middle of a round, since rule 3 comes before rule 6. A language that's added then isn't used until the person's next table.
-- A beginner's mark can be added or removed at any time. It never alters an open table, even one that it leaves without a speaker. It counts at once for anyone with the host, and for the next tables, even once they're announced.
-- Someone is owed the time that they've helped, less the time that they've practiced. Learners with no speaker at their table help each other, so that time counts as both.
-- Time with the host, in a pause, suspended by Ctrl-Z or skipped isn't counted, and nor is time at a table where a change of details has left nobody practicing. The host's table has no set language.
-- A freeze is measured from the clock's last tick, and there are five a second. So one that's within 0.2 seconds of the limit in rule 8 may count as over it.
-- A whole round goes to one side only if they're owed, and the other is ahead, by more than half a round. In a trio, that's asked of everyone who has something to practice there. A table with only one suitable language doesn't switch either.
-- At the start of a round, the language that's needed more comes first. At a table that opens later, it gets the second half, which is then the longer.
 - Languages serve a table equally if just the same people there practice them. Of those, it uses the one that these learners have practiced least since the program started, added together, and in a tie, the one that's listed first by whoever of the table was added first. If both halves go to the same learners, the other half has the next such language. This has no say in who sits where, in whose turn it is, or in a language that's kept from a trio.
-- When someone leaves a trio, the other two carry on if they have a language that they may use, changing at once if they must. They keep the trio's languages where they can, but if one of them would then have no turn, that one gets the other half, at once if it has begun. Someone left alone, or with no language, joins the host, or anyone who is waiting and matches.
+
+### Coming and going
+- A late arrival doesn't join a pair as its third until the next round. They sit with the host, or start a new table with someone else who is waiting.
 - Checking out someone who is at a table has to be confirmed.
-- The next tables are shown for the last minute, or the last quarter of a round that's under four minutes. If someone comes or goes then, announced pairs are kept where they can be.
-- A card says "practices" or "helps" beside each name, or "chats" beside all of them while nobody there is practicing its current language. A beginner in that language has "beginner" in place of "practices", and is tallied as any learner is. While the next tables are shown, their arrows take the place of those words.
-- The tally list writes "(beginner)" after each language in which someone is one. If the selected person's languages are cut short, they're repeated below the list, on up to two lines. Its column "Tonight" has their minutes of practice since the program started.
-- Once round 2 has started, a line above "Not here" says "No practice yet:". It names, in the list's order, everyone here who practices a language, has had no practice at all tonight, and has none to come at the table where the wall shows them. If they don't fit on one line, it ends as in "and 3 more", and a first name that's too long is cut short. With nobody to name, it isn't shown.
+- When someone leaves a trio, the other two carry on if they have a language that they may use, changing at once if they must. They keep the trio's languages where they can, but if one of them would then have no turn, that one gets the other half, at once if it has begun. Someone left alone, or with no language, joins the host, or anyone who is waiting and matches.
+- People who share a table and stay together keep it, unless it's been announced for a table that stands. An announced pair that gains a third still stands, unless that third is one of the two who were asked for.
 - If a round would have no tables, the clock stops until the host starts it again. While it can't start and a beginner is here, the screen says that a beginner needs a speaker.
-- The clock shrinks to leave room for the tables. Tables or people with the host that still don't fit are shown in pages of five seconds.
-- From 60 by 20 up, everyone's key, arrow and whole destination are shown, at a table or with the host. If a name doesn't fit on its table's line, the language stops lining up with the others, and is then cut short with "…" if it has over half of the space. After that the name is cut short. Neither is cut to less than ten columns.
-- Names have to differ by more than case. A language is spoken or practiced, not both, and can't be removed from someone whose table is using it.
-- A language under "Beginner in" counts as practiced, and is under Practices too when the form is reopened. One that's also under Speaks is refused, and so is a tally that has such a person. A tally from before there were beginners opens with none.
-- The commas `,`, `，` (U+FF0C), `、` (U+3001) and `،` (U+060C) separate languages, in the form and inside an entry of tally.json, but not in a name. If that leaves details in the file that the form would refuse, the tally is refused as damaged, naming the person.
 - There are 62 check-in keys. After that, an arrival takes the key of the absent person who has gone longest without a table, and anyone without one is checked in from the list.
 - Who is present isn't saved, so the host checks people in again after a restart.
+
+### The wait and leveling
+- The wait goes by who was with the host at the moment when the last round started, even if they've had a table or been away since, or the clock has stopped. Of the possible swaps, the one that's best by the other aims is made. The wait has no say in tables that open during a round, and is forgotten when the program ends.
+- Two people are alike if they have the same languages and marks, even if they practice none. They're about level while their tallies are within three rounds of each other. If a round would leave them further apart, they trade seats where that narrows the gap, however far from even both are. The tally doesn't say who came when, so a newcomer is leveled with the regulars too.
+- Of two who are alike and not level, the one who is owed more may start a round with the host in place of an even exchange, if the seat that they're then due is better.
+
+### Requests
+- A third joins the two if that's what it takes, as when both are beginners and need a speaker.
+- A request is refused if it can't be met in the room as it is then, and any earlier one stands. It's judged again whenever the next tables are planned, and dropped if it can no longer be met. So until those are shown, only a check-out by one of the two drops it.
+- A request that's made while the next tables are shown keeps the other announced pairs where it can. With up to ten people here, every announced table that has neither of the two stands, if the request can be met that way. Otherwise as many as can stay together, if need be with a third.
+- Canceling or replacing such a request goes back to the tables from before it, and a replacement also keeps any later ones that don't clash with those. If the request was made before any were announced, canceling it plans them afresh, and replacing it keeps those on the wall as a first request would.
+- `&` on someone who isn't here leaves the first pick as it was. Any other second `&` forgets it, and so does leaving the list, even for the form or to confirm a check-out. If the first pick has checked out by the second, the request is refused.
+
+### The tally
+- Someone is owed the time that they've helped, less the time that they've practiced. Learners with no speaker at their table help each other, so that time counts as both.
+- Time with the host, in a pause, suspended by Ctrl-Z or skipped isn't counted, and nor is time at a table where a change of details has left nobody practicing. The host's table has no set language.
 - A damaged tally, or one that another clock is using, stops the program from starting. If a save fails, the evening goes on with a warning, and a tally that's still unsaved at the end is printed.
+
+### The wall
+- The next tables are shown for the last minute, or the last quarter of a round that's under four minutes.
+- A card says "practices" or "helps" beside each name, or "chats" beside all of them while nobody there is practicing its current language. A beginner in that language has "beginner" in place of "practices". While the next tables are shown, their arrows take the place of those words.
+- The clock shrinks to leave room for the tables. Tables or people with the host that still don't fit are shown in pages of five seconds.
+- Once round 2 has started, a line above "Not here" says "No practice yet:". It names, in the list's order, everyone here who practices a language, has had no practice at all tonight, and has none to come at the table where the wall shows them. If they don't fit on one line, it ends as in "and 3 more", and a first name that's too long is cut short. With nobody to name, it isn't shown.
+- Names that are too long for the line "Next round", or for the reason why a request was refused or dropped, are cut short.
+- The tally list writes "(beginner)" after each language in which someone is one. If the selected person's languages are cut short, they're repeated below the list, on up to two lines. Its column "Tonight" has their minutes of practice since the program started.

@@ -55,9 +55,9 @@ In the two rules on turns, you're "repaying a debt" only if you're ahead by more
 Each table is still checked against rules 1 and 2 as it opens, though that's proved to pass. The graph library's matching is only used to choose among pairs that are known to be good. The people, keys and round numbers in tally.json are checked as they're read.
 
 ## What's only tested
-- **As many tables and seats as can be (4 and 16).** The proofs would allow a planner that left everyone with the host. In generated rooms of up to ten, the start of each round is compared with a search of every seating, even after people have come, gone or been asked for in the last minute. In a larger room, where seating everyone takes several trios, the planner may miss a way to. Its method for those missed a seat in about 1 in 1,000 rooms of 6 to 22, in a one-off trial where a few people spoke several languages for many beginners.
+- **As many tables and seats as can be (4).** The proofs would allow a planner that left everyone with the host. In generated rooms of up to ten, the start of each round is compared with a search of every seating, even after people have come, gone or been asked for in the last minute. In a larger room, where seating everyone takes several trios, the planner may miss a way to. Its method for those missed a seat in about 1 in 1,000 rooms of 6 to 22, in a one-off trial where a few people spoke several languages for many beginners.
 - **Fresh partners and scarce helpers (7),** and repaid debts, by examples, generated rooms and simulated seasons. The planner looks for a good seating, which may not be the best.
-- **Two who are alike stay about level (14),** in generated seasons of three to six rounds a week, and that this costs no table, seat or share of the wait, and leaves no more people without a first turn. In a one-off trial of 4,000 rooms for 40 weeks, a gap kept growing in three, all with two rounds a week, as an open question in NOTES.md explains. Partners repeat somewhat more while a wide gap is being closed.
+- **Two who are alike stay about level (14),** in generated seasons of three to six rounds a week, and that this costs no table, seat or share of the wait, and leaves no more people without a first turn. In a one-off trial of 4,000 rooms for 40 weeks, a gap kept growing in three, all with two rounds a week, as rule 14 allows. Partners repeat somewhat more while a wide gap is being closed.
 - **Nobody helps all evening needlessly.** In 2,000 generated rooms of up to ten with no beginners, someone goes without practice only if their turn would cost a table or a seat. That does happen, since a seat comes before a turn. In other rooms, sharing the wait can also cost someone every turn, as an example in NOTES.md shows.
 - **A request costs no table or seat (4), and isn't refused needlessly.** With up to ten people here, every seating is tried before it's refused, and that's compared with a separate search in generated rooms of up to eight. In a larger room, the planner tries at most four tables for the two, and can miss a seating as above.
 - **A request in the last minute moves few people.** In generated rooms of up to ten, the announced tables that have neither of the two stand whenever some seating allows it, and people who stay together keep their table unless it's for one that stands.
