@@ -231,6 +231,22 @@ test "a late arrival waits with the host until there's someone to talk to" {
     and second.turns.first != second.turns.second
 }
 
+test "a table keeps its number when another closes, and the next to open takes the free one" {
+  var evening = started(room_with(["Ana: Spanish > English", "Ben: English > Spanish"]))
+  evening.welcome("Al: Spanish > English")
+  evening.welcome("Bo: English > Spanish")
+  expect evening.numbers() == [(1, [0, 1]), (2, [2, 3])]
+  for id in [0, 1] { evening.check_out(id) }
+  expect evening.numbers() == [(2, [2, 3])]
+  evening.welcome("Noi: Thai")
+  evening.welcome("Tim: > Thai")
+  expect evening.round == 1 and evening.numbers() == [(1, [4, 5]), (2, [2, 3])]
+}
+
+fn Evening.numbers(self) -> List<(Size, List<PersonId>)> {
+  @room.tables.map(table => (table.number, table.members)).sorted()
+}
+
 test "a table that opens after the switch uses the language that it needs most" {
   var tally = Tally {}
   tally.accounts[3] = Account { helped: 5m }

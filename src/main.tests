@@ -40,6 +40,15 @@ test "it says so if there's no terminal" {
   expect main() == 1 and Log.lines.any(line => line.contains("can't use the terminal"))
 }
 
+test "a round's length that makes no sense is refused before the tally's folder is made" {
+  run_as_written()
+  (minutes, message) =
+    each(("0", "--minutes must be at least 1"), ("ten", "--minutes has to be an integer"))
+  Env.arguments = ["--minutes", minutes]
+  expect main() == 2 and Log.lines.any(line => line.contains(message))
+  expect not io.exists("language-table")
+}
+
 test "a tally that can't be saved gets a warning, and is printed at the end" {
   run_as_written()
   Fs.free_bytes = 0

@@ -1,4 +1,5 @@
 // A Session runs the view with no terminal.
+import json
 import random
 import unicode
 import ./evening { Evening }
@@ -7,6 +8,7 @@ import ./keys { Keys }
 import ./person { Person }
 import ./room { PersonId, Room, Table }
 import ./tally { Account, Tally }
+import ./tally_file { Saved }
 
 const escape = "\x1b"
 const backspace = "\x7f"
@@ -63,6 +65,21 @@ test "someone new is checked in, and their key then checks them out and in" {
   expect wall.press(new_ana).contains("With the host:  [a]Ana")
   expect wall.press("a").contains("Not here:  [a]Ana")
   expect wall.press("a").contains("With the host:  [a]Ana")
+}
+
+test "the first evening in README.md runs as shown" {
+  screen = Wall("+Ana\rSpanish\rEnglish\r\r").press("+Ben\rEnglish\rSpanish\r\r ")
+  expect screen.contains(
+    each("Round 1 · 6:00", "Table 1", "ENGLISH then Spanish", "[a]Ana practices", "[b]Ben helps")
+  )
+}
+
+test "a round of under four minutes shows the next tables for its last quarter" {
+  (length, left) = each((2m, "0:30"), (3m, "0:45"), (4m, "1:00"))
+  var wall = Wall("")
+  wall.app.evening = Evening(Room(), Tally {}, length)
+  expect not wall.press(new_ana + new_ben + " >").contains("→")
+  expect wall.press(">").contains(each("Round 1 · {left} FINISH UP", "Ana → 1"))
 }
 
 test "the first tables are shown before Space starts the clock" {
@@ -130,6 +147,12 @@ test "a form that's refused says why, and can be mended" {
   expect wall.press("\t B\r\r\r\r").contains("[n]Ana B")
   expect wall.press("+Cy\r\r\r\r").contains("At least one language")
   expect not wall.press(escape).contains("Cy")
+}
+
+test "a form with only spaces for a name stays open, and adds nobody" {
+  var wall = Wall("")
+  expect squeezed(wall.press("+   \rThai\r\r\r")).contains(each("Speaks Thai", "A name is needed."))
+  expect not wall.press(escape).contains("New person") and wall.app.evening.room.people.is_empty()
 }
 
 test "commas from other keyboards separate languages in both lines of the form" {
@@ -205,6 +228,24 @@ test "the tally shows what each person is owed" {
   text = squeezed(wall.wait(8m))
   expect text.contains("[a] Ana yes Spanish → English 6 2 ahead 4")
   expect text.contains("[b] Ben yes English → Spanish 2 6 owed 4")
+}
+
+test "the list rounds a saved tally to the nearest minute, and gives a volunteer no balance" {
+  ana = `"name":"Ana","speaks":["Spanish"],"practices":["English"],"practiced_seconds":600`
+  ben = `"name":"Ben","speaks":["English"],"practices":["Spanish"],"practiced_seconds":600`
+  vi = `"name":"Vi","speaks":["English"],"practiced_seconds":0`
+  entries = [(ana, 629), (ben, 630), (vi, 3600)].map(((start, helped)) => {
+    "\{{start},\"helped_seconds\":{helped}}"
+  })
+
+  (room, tally, _) = json.decode_saved<Saved>("\{\"people\":[{entries.join(",")}]}").restore()
+  expect squeezed(Wall.of(room, (80, 24), tally).press("=")).contains(
+    each(
+      "Ana Spanish → English 10 10 even",
+      "Ben English → Spanish 10 11 owed 1",
+      "Vi English → 0 60 volunteer",
+    )
+  )
 }
 
 test "the list has tonight's practice beside the total, even on the smallest screen" {
@@ -409,6 +450,16 @@ test "a new request replaces the last, closing the list forgets a pick, and two 
   expect not wall.pick("Bo").contains(each("Next round", "Picked"))
   _ = wall.wait(10m)
   expect wall.app.evening.round == 2 and wall.seating() == "Al Ben, Ana Bo"
+}
+
+test "leaving the list for the form or to confirm a check-out forgets a pick" {
+  var wall = Wall(new_ana + new_ben + "+Al\rSpanish\rEnglish\r\r+Bo\rEnglish\rSpanish\r\r ")
+  expect wall.pick("Ana").contains("Picked first: Ana")
+  _ = wall.press(each("+", "*", "b"))
+  _ = wall.press(escape)
+  expect wall.press("=").contains("Tally, in minutes") and not wall.press("").contains("Picked")
+  screen = wall.pick("Ben")
+  expect screen.contains("Picked first: Ben") and not screen.contains("Next round")
 }
 
 test "a request is dropped for good when one of the two checks out" {
@@ -723,4 +774,22 @@ fn Wall.arrows(edit self, names: Str) -> Text {
   names.words()
     .map(name => (@tag_of(above_desk(screen), @id_of(name)) else panic("there's no arrow")).1)
     .join(" ")
+}
+
+test "replacing a request in the last minute goes back to the tables from before it" {
+  people = "Abe Ada Al Ana Bea Ben Bill Bo".words().map(name => {
+    if name.starts_with("A") {
+      Person(name, "Spanish", "English")
+    } else {
+      Person(name, "English", "Spanish")
+    }
+  })
+
+  var wall = Wall.in_last_minute(people, (80, 24))
+  expect wall.arrows("Abe Ada Al Ana") == wall.arrows("Bill Bo Bea Ben")
+  _ = wall.pick("Abe Bo")
+  expect wall.arrows("Abe Ada Al Ana") == wall.arrows("Bo Bill Bea Ben")
+  _ = wall.pick("Al Ben")
+  expect wall.arrows("Abe Ada Al Ana") == wall.arrows("Bill Bo Ben Bea")
+  expect wall.arrows("Abe Ada Al Ana").words().list().sorted().join(" ") == "1 2 3 4"
 }
