@@ -117,6 +117,18 @@ fn links_among(room: Room, waiting: [PersonId]) -> List<Link> {
   links
 }
 
+// Whether these people match, since there's a language that they may use.
+pub fn can_talk(room: Room, group: [PersonId]) -> Bool {
+  proved require room.knows(group)
+  claim result == room.can_talk(group)
+
+  group.any(learner => room.people[learner].practices.any(language => {
+    group.all(id => room.people[id].lists(language))
+      and (group.any(id => room.people[id].speaks.has(language))
+        or not group.any(id => room.people[id].beginner_in.has(language)))
+  }))
+}
+
 pub fn can_practice_with(room: Room, learner: PersonId, partner: PersonId) -> Bool {
   room.people[learner].practices.any(language => can_pair(room, learner, partner, language))
 }

@@ -1,6 +1,6 @@
 import random
-import ./fixtures { Crowd, beginners_room, club, room_of, room_with }
-import ./seating_model { can_talk, fullest, most_seated }
+import ./fixtures { Crowd, Skills, beginners_room, club, room_of, room_with }
+import ./seating_model { fullest, most_seated }
 
 fn groups_of(lines: [Text]) -> List<Group> {
   room = room_with(lines)
@@ -72,12 +72,18 @@ test "beginners fill every seat that they can, if each speaker has one language"
   }
 }
 
+test "a pair or a trio can talk just when the slow model says so" (crowd: [Skills; 3]) {
+  room = room_of(crowd)
+  group: Group = each([0, 1], [0, 1, 2])
+  expect can_talk(room, group) == seating_model.can_talk(room, group)
+}
+
 fn expect_best_split(room: Room) {
   ids = room.present.keys()
   groups = split(room, ids)
   tables = groups.filter(group => group.size > 1)
   expect groups.flatten().sorted() == ids
-  expect tables.all(group => group.size <= 3 and can_talk(room, group))
+  expect tables.all(group => group.size <= 3 and seating_model.can_talk(room, group))
   expect tables.size == most_seated(room, ids, false) / 2
   expect tables.sum(group => group.size) >= most_seated(room, ids, true)
 }
@@ -114,7 +120,7 @@ test "a wanted pair is made unless it would cost a table" (crowd: Crowd, picks: 
 
   (a, b) = wanted[0]
   others = ids.filter(id => id != a and id != b)
-  if others.size + 2 == ids.size and can_talk(room, [a, b]) {
+  if others.size + 2 == ids.size and seating_model.can_talk(room, [a, b]) {
     expect tables.has([a, b]) == (most_seated(room, others, false) / 2 + 1 == tables.size)
   }
 }

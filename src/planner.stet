@@ -136,7 +136,7 @@ fn Planner.fill_seats(self, waiting: [PersonId], take groups: List<Group>) -> Li
 
   alone = groups.count(group => group.size == 1)
   if alone == 0 or waiting.size > small_room.max_size { return groups }
-  fuller = small_room.splits(self, waiting, groups.count(group => group.size > 1), alone - 1)
+  fuller = small_room.splits(@room, waiting, groups.count(group => group.size > 1), alone - 1)
   fuller.max_by(split => @total(split)) else groups
 }
 

@@ -1,5 +1,5 @@
 // The host's request that two people sit together, and how the next round makes room for it.
-import ./grouping { Group }
+import ./grouping { Group, can_talk }
 import ./person { Language }
 import ./planner { Planner, can_have_tables, is_wait_shared, split_has_tables }
 import ./room { PersonId, Room, Table, is_pair_or_trio }
@@ -77,7 +77,12 @@ fn Request.best_of_all(self, planner: Planner, usual: [Group]) -> List<Group>? {
   if everyone.size > small_room.max_size { return none }
 
   var best: List<Group>? = none, best_rank = (0, 0, i128(0))
-  for split in small_room.splits(planner, everyone, usual.size, left_out(everyone, usual).size) {
+  for split in small_room.splits(
+    planner.room,
+    everyone,
+    usual.size,
+    left_out(everyone, usual).size,
+  ) {
     invariant if best is some(groups) { @is_granted_by(planner, groups) }
 
     groups = split.filter(group => group.size > 1)
@@ -128,7 +133,7 @@ fn Request.around_their_table(self, planner: Planner, usual: [Group]) -> List<Gr
     if seats(groups) + table.size < seats(usual) { continue }
 
     with_host = left_out(others, groups)
-    if table.size == 2 and with_host.any(id => can_talk(planner, with_member(table, id))) {
+    if table.size == 2 and with_host.any(id => can_talk(planner.room, with_member(table, id))) {
       continue
     }
 
@@ -196,7 +201,7 @@ fn Request.possible_tables(self, planner: Planner) -> List<Group> {
   }
 
   var tables = List<Group>(), kinds = Set<(Bool, List<List<Language>>)>()
-  if can_talk(planner, pair) { tables.push(pair) }
+  if can_talk(planner.room, pair) { tables.push(pair) }
   for trio in trios.sorted_by(trio => (not trio.has_waited, -trio.score)) {
     invariant every table in tables { @fits(planner.room, table) }
 
@@ -256,7 +261,7 @@ fn could_swap_in(planner: Planner, id: PersonId, table: Group) -> Bool {
 
   table.any(other => {
     not planner.waited.has(other)
-      and can_talk(planner, table.filter(member => member != other) + [id])
+      and can_talk(planner.room, table.filter(member => member != other) + [id])
   })
 }
 
@@ -271,13 +276,6 @@ fn with_member(group: [PersonId], id: PersonId) -> Group {
   larger.push(id)
   larger.sort()
   larger
-}
-
-fn can_talk(planner: Planner, group: Group) -> Bool {
-  proved require planner.room.knows(group) and group.size <= 3
-  claim result == (group.size < 2 or planner.room.can_talk(group))
-
-  planner.score(group) is not none
 }
 
 fn left_out(ids: [PersonId], groups: [Group]) -> List<PersonId> {

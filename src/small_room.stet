@@ -1,6 +1,5 @@
 // Tries every seating, in a room that's small enough for that.
-import ./grouping { Group, are_different, is_whole_split, is_workable }
-import ./planner { Planner }
+import ./grouping { Group, are_different, can_talk, is_whole_split, is_workable }
 import ./room { PersonId, Room }
 
 // Ten people have at most 61,136 seatings, and each one more has about five times as many.
@@ -8,30 +7,25 @@ pub const max_size = 10
 
 // Every way to split these people into at least `tables` tables, with at most `alone` of them in
 // groups of one.
-pub fn splits(
-  planner: Planner,
-  waiting: [PersonId],
-  tables: Size,
-  alone: Size,
-) -> List<List<Group>> {
-  proved require planner.room.knows(waiting) and waiting.size <= max_size
-  claim every split in result { is_whole_split(planner.room, waiting, split) }
+pub fn splits(room: Room, waiting: [PersonId], tables: Size, alone: Size) -> List<List<Group>> {
+  proved require room.knows(waiting) and waiting.size <= max_size
+  claim every split in result { is_whole_split(room, waiting, split) }
 
-  splits_into(planner.room, possible_groups(planner, waiting), waiting, tables, alone)
+  splits_into(room, possible_groups(room, waiting), waiting, tables, alone)
 }
 
 // Each person alone, and each pair and trio that has a language.
-fn possible_groups(planner: Planner, waiting: [PersonId]) -> List<Group> {
-  proved require planner.room.knows(waiting)
-  claim are_possible(planner.room, result)
+fn possible_groups(room: Room, waiting: [PersonId]) -> List<Group> {
+  proved require room.knows(waiting)
+  claim are_possible(room, result)
 
   var groups = List<Group>()
   for a in waiting {
     groups.push([a])
     for b in waiting.filter(id => a < id) {
-      if planner.score([a, b]) is not none { groups.push([a, b]) }
+      if can_talk(room, [a, b]) { groups.push([a, b]) }
       for c in waiting.filter(id => b < id) {
-        if planner.score([a, b, c]) is not none { groups.push([a, b, c]) }
+        if can_talk(room, [a, b, c]) { groups.push([a, b, c]) }
       }
     }
   }
