@@ -34,6 +34,14 @@ pub spec fn is_workable(room: Room, group: [PersonId]) -> Bool {
   group.size <= 3 and room.knows(group) and (group.size < 2 or room.can_talk(group))
 }
 
+// How many people these groups have between them.
+pub fn headcount(groups: [Group]) -> Int { groups.sum(group => group.size) }
+
+// Those of `ids` who are in none of these groups.
+pub fn left_out(ids: [PersonId], groups: [Group]) -> List<PersonId> {
+  ids.filter(id => not groups.any(group => group.has(id)))
+}
+
 // Returns each of `waiting` in one group. There are as many tables as the languages allow, those
 // who are left over make trios of them where they can, and the rest are in groups of one.
 // Each of the `wanted` pairs is made in turn, if both are still free and it doesn't cost a table.

@@ -187,6 +187,34 @@ pub spec fn is_wait_shared(
   }
 }
 
+// Those of `ids` who waited last time, and whom these tables leave out though a simple swap would
+// seat them. The wait is shared if there are none.
+pub fn Planner.due_a_seat(self, ids: [PersonId], tables: [Group]) -> List<PersonId> {
+  proved require @room.knows(ids) and every table in tables { @room.knows(table) }
+  claim every id in ids {
+    result.has(id)
+      == (@waited.has(id)
+        and (every table in tables { not table.has(id) })
+        and any table in tables { @room.could_swap_in(id, table, @waited) })
+  }
+
+  @waited.filter(id => {
+    ids.has(id)
+      and not tables.any(table => table.has(id))
+      and tables.any(table => @could_swap_in(id, table))
+  })
+}
+
+fn Planner.could_swap_in(self, id: PersonId, table: Group) -> Bool {
+  proved require @room.knows(table) and id < @room.people.size
+  claim result == @room.could_swap_in(id, table, @waited)
+
+  table.any(other => {
+    not @waited.has(other)
+      and grouping.can_talk(@room, table.filter(member => member != other) + [id])
+  })
+}
+
 // Returns none if the group has no language.
 pub fn Planner.score(self, group: Group) -> Int? {
   proved require @room.knows(group) and group.size <= 3

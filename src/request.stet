@@ -1,5 +1,7 @@
 // The host's request that two people sit together, and how the next round makes room for it.
-import ./grouping { Group, can_talk }
+part proofs/request
+
+import ./grouping { Group, can_talk, headcount, left_out }
 import ./person { Language }
 import ./planner { Planner, can_have_tables, is_wait_shared, split_has_tables }
 import ./room { PersonId, Room, Table, is_pair_or_trio }
@@ -88,7 +90,7 @@ fn Request.best_of_all(self, planner: Planner, usual: [Group]) -> List<Group>? {
     groups = split.filter(group => group.size > 1)
     proof split_has_tables(planner.room, everyone, groups)
     if not groups.any(group => @is_within(group)) { continue }
-    if not shares_wait(planner, everyone, groups) { continue }
+    if not planner.due_a_seat(everyone, groups).is_empty() { continue }
 
     standing = @standing(planner.announced, groups)
     unchanged = standing.count(table => groups.has(table.members))
@@ -124,16 +126,16 @@ fn Request.around_their_table(self, planner: Planner, usual: [Group]) -> List<Gr
     rough = grouping.split(room, others).filter(group => group.size > 1)
     if rough.size + 1 < usual.size { continue }
     if obstacle is :costs_table { obstacle = :costs_seat }
-    if table.size == 3 and seats(rough) + 3 < seats(usual) { continue }
+    if table.size == 3 and headcount(rough) + 3 < headcount(usual) { continue }
     if plans == most_plans { break }
     plans += 1
 
-    due = due_a_seat(planner, others, table)
+    due = planner.due_a_seat(others, [copy table])
     groups = Planner { ..planner, seated_first: due }.groups(others)
-    if seats(groups) + table.size < seats(usual) { continue }
+    if headcount(groups) + table.size < headcount(usual) { continue }
 
     with_host = left_out(others, groups)
-    if table.size == 2 and with_host.any(id => can_talk(planner.room, with_member(table, id))) {
+    if table.size == 2 and with_host.any(id => can_talk(planner.room, [@first, @second, id])) {
       continue
     }
 
@@ -149,28 +151,6 @@ fn Request.around_their_table(self, planner: Planner, usual: [Group]) -> List<Gr
   fail obstacle
 }
 
-proof fn add_table(
-  room: Room,
-  others: [PersonId],
-  groups: [Group],
-  table: Group,
-  waited: [PersonId],
-) {
-  require can_have_tables(room, others, groups), is_pair_or_trio(table), room.can_talk(table)
-  require every id in table { room.present.has(id) }
-  require every id in others { room.present.has(id) and not table.has(id) }
-  require every id in room.present { others.has(id) or table.has(id) }
-  require is_wait_shared(room, others, groups, waited)
-  require every id in others {
-    not waited.has(id)
-      or not room.could_swap_in(id, table, waited)
-      or any group in groups { group.has(id) }
-  }
-
-  claim can_have_tables(room, room.present.keys(), groups + [table])
-  claim is_wait_shared(room, room.present.keys(), groups + [table], waited)
-}
-
 // A table for the two and a third, with that person's wait and languages.
 type Trio { table: Group, score: Int, has_waited: Bool, languages: List<List<Language>> }
 
@@ -181,14 +161,14 @@ fn Request.possible_tables(self, planner: Planner) -> List<Group> {
   proved require planner.room.present.has(@first) and planner.room.present.has(@second)
   claim every table in result { @fits(planner.room, table) }
 
-  pair = with_member([@first], @second)
+  pair = [@first, @second].sorted()
   prove is_pair_or_trio(pair) and pair.size == 2
   var trios = List<Trio>()
   for id in planner.room.present.keys() {
     invariant every trio in trios { @fits(planner.room, trio.table) }
 
     if pair.has(id) { continue }
-    table = with_member(pair, id)
+    table = [@first, @second, id].sorted()
     score = planner.score(table) else continue
     prove @fits(planner.room, table)
     person = planner.room.people[id]
@@ -228,58 +208,3 @@ fn Request.has_beginner(self, room: Room) -> Bool {
   one.beginner_in.any(language => other.lists(language))
     or other.beginner_in.any(language => one.lists(language))
 }
-
-fn shares_wait(planner: Planner, everyone: [PersonId], groups: [Group]) -> Bool {
-  proved require planner.room.knows(everyone) and can_have_tables(planner.room, everyone, groups)
-  claim if result {
-    is_wait_shared(planner.room, everyone, groups, planner.waited)
-  }
-
-  planner.waited.all(id => {
-    not everyone.has(id)
-      or groups.any(group => group.has(id))
-      or groups.all(table => not could_swap_in(planner, id, table))
-  })
-}
-
-// Those of `others` who waited last time, and could take the seat of someone here who didn't.
-fn due_a_seat(planner: Planner, others: [PersonId], table: Group) -> List<PersonId> {
-  proved require planner.room.knows(others) and planner.room.knows(table) and is_pair_or_trio(table)
-  claim every id in others {
-    result.has(id)
-      == (planner.waited.has(id) and planner.room.could_swap_in(id, table, planner.waited))
-  }
-
-  others.filter(id => planner.waited.has(id) and could_swap_in(planner, id, table))
-}
-
-fn could_swap_in(planner: Planner, id: PersonId, table: Group) -> Bool {
-  proved require planner.room.knows(table)
-    and is_pair_or_trio(table)
-    and id < planner.room.people.size
-  claim result == planner.room.could_swap_in(id, table, planner.waited)
-
-  table.any(other => {
-    not planner.waited.has(other)
-      and can_talk(planner.room, table.filter(member => member != other) + [id])
-  })
-}
-
-fn with_member(group: [PersonId], id: PersonId) -> Group {
-  claim result.size == group.size + 1
-  claim every other: PersonId { result.has(other) == (other == id or group.has(other)) }
-  claim if not group.has(id) and (group.size == 1 or (group.size == 2 and is_pair_or_trio(group))) {
-    is_pair_or_trio(result)
-  }
-
-  var larger = copy group
-  larger.push(id)
-  larger.sort()
-  larger
-}
-
-fn left_out(ids: [PersonId], groups: [Group]) -> List<PersonId> {
-  ids.filter(id => not groups.any(group => group.has(id)))
-}
-
-fn seats(groups: [Group]) -> Int { groups.flatten().size }
