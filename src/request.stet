@@ -22,6 +22,9 @@ pub type Obstacle =
 // What the host is told of a request that couldn't be taken, or couldn't be kept.
 pub type Setback = refused(Obstacle) | dropped(Obstacle)
 
+// What the quick search came to.
+type Outcome = met(List<Group>) | blocked(Obstacle)
+
 // The most tables around which the rest of the room is planned, since each takes as long as
 // planning a round.
 const most_plans = 4
@@ -44,12 +47,17 @@ pub fn Request.regroup(self, planner: Planner, usual: [Group]) -> List<Group> {
     if not planner.room.present.has(id) { fail Obstacle.absent(id) }
   }
 
-  groups = @around_their_table(planner, usual) catch obstacle {
-    return @best_of_all(planner, usual) else fail obstacle
-  }
+  // The quick search can miss a seating, or break up an announced table that could have stood. So
+  // its answer gives way to that of the full search, which only a small room can afford.
+  quick = @around_their_table(planner, usual)
+  could_do_better = quick is not :met(groups) or @disturbs_others(planner.announced, groups)
+  is_small = planner.room.present.size <= small_room.max_size
+  if could_do_better and is_small and @best_of_all(planner, usual) is some(best) { return best }
 
-  if @unaffected(planner.announced).all(table => groups.has(table.members)) { return groups }
-  @best_of_all(planner, usual) else groups
+  match take quick {
+    :met(groups) => groups
+    :blocked(obstacle) => fail obstacle
+  }
 }
 
 pub spec fn Request.is_granted_by(self, planner: Planner, groups: [Group]) -> Bool {
@@ -64,27 +72,27 @@ fn Request.unaffected(self, tables: [Table]) -> List<Table> {
   tables.filter(table => table.members.has(@first) == table.members.has(@second))
 }
 
+// These groups change an announced table that the request itself doesn't affect.
+fn Request.disturbs_others(self, announced: [Table], groups: [Group]) -> Bool {
+  @unaffected(announced).any(table => not groups.has(table.members))
+}
+
 // Those of the `announced` tables that these groups leave standing, if only with a new third.
 pub fn Request.standing(self, announced: [Table], groups: [Group]) -> List<Table> {
   @unaffected(announced)
     .filter(table => groups.any(group => table.members.all(id => group.has(id))))
 }
 
-// Of all the seatings that meet the request within the rules, returns the one that leaves the most
-// announced tables as they were. Returns none if there's none, or the room is too large to tell.
+// The full search. Of all the seatings that meet the request within the rules, it returns the one
+// that leaves the most announced tables as they were, or none if there's none.
 fn Request.best_of_all(self, planner: Planner, usual: [Group]) -> List<Group>? {
+  proved require planner.room.present.size <= small_room.max_size
   claim if result is some(groups) { @is_granted_by(planner, groups) }
 
   everyone = planner.room.present.keys()
-  if everyone.size > small_room.max_size { return none }
-
+  most_alone = left_out(everyone, usual).size
   var best: List<Group>? = none, best_rank = (0, 0, i128(0))
-  for split in small_room.splits(
-    planner.room,
-    everyone,
-    usual.size,
-    left_out(everyone, usual).size,
-  ) {
+  for split in small_room.splits(planner.room, everyone, usual.size, most_alone) {
     invariant if best is some(groups) { @is_granted_by(planner, groups) }
 
     groups = split.filter(group => group.size > 1)
@@ -101,21 +109,20 @@ fn Request.best_of_all(self, planner: Planner, usual: [Group]) -> List<Group>? {
   best
 }
 
-// Settles the table for the two first, and plans everyone else as ever. That's quick in a room of
-// any size, but it can miss a seating, or one that would move fewer people.
-fn Request.around_their_table(self, planner: Planner, usual: [Group]) -> List<Group> {
+// The quick search. It settles the table for the two first, and plans everyone else as ever.
+fn Request.around_their_table(self, planner: Planner, usual: [Group]) -> Outcome {
   spec everyone = planner.room.present.keys()
   proved require planner.room.present.has(@first) and planner.room.present.has(@second)
   proved require can_have_tables(planner.room, everyone, usual)
   proved require is_wait_shared(planner.room, everyone, usual, planner.waited)
-  claim if succeeds { @is_granted_by(planner, result) }
+  claim if result is :met(groups) { @is_granted_by(planner, groups) }
 
   room = planner.room
-  if usual.any(group => @is_within(group)) { return usual }
+  if usual.any(group => @is_within(group)) { return :met(copy usual) }
 
   choices = @possible_tables(planner)
   if choices.is_empty() {
-    fail if @has_beginner(room) { Obstacle.no_speaker } else { Obstacle.no_language }
+    return :blocked(if @has_beginner(room) { :no_speaker } else { :no_language })
   }
 
   var obstacle = Obstacle.costs_table, plans = 0
@@ -145,10 +152,10 @@ fn Request.around_their_table(self, planner: Planner, usual: [Group]) -> List<Gr
     }
 
     proof add_table(room, others, groups, table, planner.waited)
-    return groups + [copy table]
+    return :met(groups + [copy table])
   }
 
-  fail obstacle
+  :blocked(obstacle)
 }
 
 // A table for the two and a third, with that person's wait and languages.
