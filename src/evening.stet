@@ -15,6 +15,10 @@ const notice = 1m
 
 pub type Phase = gathering | running | paused
 
+// `tables_before` is what `upcoming` had when the host first asked, to go back to if they change
+// their mind.
+type PendingRequest { request: Request, tables_before: List<Table>? }
+
 pub type Evening {
   pub readonly room: Room,
   pub readonly tally: Tally,
@@ -29,10 +33,8 @@ pub type Evening {
   owed_at_start: List<Duration>,
   // Who was with the host when the latest round started.
   waited: List<PersonId> = [],
-  // The two whom the host wants together in the next round.
-  pub readonly request: Request? = none,
-  // What `upcoming` had when the host asked, to go back to if they change their mind.
-  before_request: List<Table>? = none,
+  // The host's request, until it's used up, canceled or dropped.
+  pending: PendingRequest? = none,
   // This stays until the host has seen it.
   pub readonly setback: Setback? = none,
 }
@@ -41,7 +43,7 @@ pub type Evening {
   claim if @upcoming is some(tables) { @room.can_seat(tables) }
   claim if @upcoming is some(tables) { @room.shares_wait(tables, @waited) }
   // **The next tables have the two who were asked for together,** and both are here.
-  claim if @request is some(asked) {
+  claim if @request() is some(asked) {
     @room.present.has(asked.first)
       and @room.present.has(asked.second)
       and @setback is not some(:dropped(_))
@@ -58,7 +60,7 @@ pub type Evening {
   }
   // What the host is told stays until it's dismissed, or they ask again.
   claim every method except [ask_for, refuse, dismiss_setback] {
-    @setback == old @setback or (old @request is not none and @setback is some(:dropped(_)))
+    @setback == old @setback or (old @request() is not none and @setback is some(:dropped(_)))
   }
   // Nobody comes or goes, or has their details changed, unless the host says so.
   claim every method except [check_in, check_out] { @room.present == old @room.present }
@@ -67,9 +69,9 @@ pub type Evening {
 // **The two share a table in the next round, or the host is told why not.** Until then the request
 // stands, and none appears by itself.
 pub spec fn keeps_request(before: Evening, after: Evening) -> Bool {
-  asked = before.request else return after.request is none
-  if after.request is not none {
-    return after.request == asked and after.round == before.round
+  asked = before.request() else return after.request() is none
+  if after.request() is not none {
+    return after.request() == asked and after.round == before.round
   }
 
   after.setback is some(:dropped(_))
@@ -93,6 +95,9 @@ pub fn Evening.new(take room: Room, take tally: Tally, round_length: Duration) -
   evening.prepare(none)
   evening
 }
+
+// The two whom the host wants together in the next round.
+pub fn Evening.request(self) -> Request? { @pending?.request }
 
 pub data Places { tables: List<Table>, with_host: Set<PersonId> }
 
@@ -261,7 +266,7 @@ fn Evening.start_round(edit self) {
   @open_tables(seating.at_start(@planner(@tally), tables))
   proof room.opening_keeps_wait(before, @room, planned, @waited)
   @upcoming = none
-  @request = none
+  @pending = none
   @waited = @room.with_host().keys()
   @round += 1
   @tally.rounds += 1
@@ -352,7 +357,7 @@ pub fn Evening.check_out(edit self, id: PersonId) {
   }
 
   announced = @upcoming.take()
-  if @request is some(asked) and (asked.first == id or asked.second == id) {
+  if @request() is some(asked) and (asked.first == id or asked.second == id) {
     @drop_request(:absent(id))
   }
 
@@ -373,9 +378,9 @@ pub fn Evening.check_out(edit self, id: PersonId) {
 pub fn Evening.ask_for(edit self, asked: Request) {
   claim is_same_round(old self, self)
   claim if @setback is none {
-    @request == asked
+    @request() == asked
   } else {
-    @setback is some(:refused(_)) and @request == old @request and @upcoming == old @upcoming
+    @setback is some(:refused(_)) and @request() == old @request() and @upcoming == old @upcoming
   }
 
   plan = @plan(@tables_to_keep(), asked)
@@ -384,8 +389,12 @@ pub fn Evening.ask_for(edit self, asked: Request) {
     return
   }
 
-  if @request is none { @before_request = @upcoming }
-  @request = asked
+  if edit @pending is some(pending) {
+    pending.request = asked
+  } else {
+    @pending = PendingRequest { request: asked, tables_before: @upcoming }
+  }
+
   @setback = none
   if @upcoming is not none { @upcoming = plan.tables }
 }
@@ -393,15 +402,15 @@ pub fn Evening.ask_for(edit self, asked: Request) {
 // The tables that a new request should keep where it can. If it replaces one, they're those that
 // were announced before that, and any of the present ones that don't clash with them.
 fn Evening.tables_to_keep(self) -> List<Table>? {
-  if @request is none { return @upcoming }
-  earlier = @before_request else return @upcoming
+  replaced = @pending else return @upcoming
+  earlier = replaced.tables_before else return @upcoming
   earlier + (try @upcoming).filter(table => earlier.all(other => are_apart(table, other)))
 }
 
 pub fn Evening.cancel_request(edit self) {
-  claim is_same_round(old self, self) and @request is none
+  claim is_same_round(old self, self) and @request() is none
 
-  if @request.take() is not none { @prepare(@before_request.take()) }
+  if @pending.take() is some(canceled) { @prepare(canceled.tables_before) }
 }
 
 pub fn Evening.refuse(edit self, obstacle: Obstacle) { @setback = :refused(obstacle) }
@@ -409,9 +418,9 @@ pub fn Evening.refuse(edit self, obstacle: Obstacle) { @setback = :refused(obsta
 pub fn Evening.dismiss_setback(edit self) { @setback = none }
 
 fn Evening.drop_request(edit self, obstacle: Obstacle) {
-  proved require @request is not none
+  proved require @request() is not none
 
-  @request = none
+  @pending = none
   @setback = :dropped(obstacle)
 }
 
@@ -436,10 +445,10 @@ fn Evening.prepare(edit self, announced: List<Table>?) {
 // The host's request is dropped if it can no longer be met.
 fn Evening.plan_next_round(edit self, announced: List<Table>?) -> List<Table> {
   claim @room.can_seat(result) and @room.shares_wait(result, @waited)
-  claim if @request is some(asked) { asked.is_met_by(result) }
+  claim if @request() is some(asked) { asked.is_met_by(result) }
   claim is_same_round(old self, self) and @upcoming == old @upcoming
 
-  plan = @plan(announced, @request)
+  plan = @plan(announced, @request())
   if plan.obstacle is some(obstacle) { @drop_request(obstacle) }
   plan.tables
 }

@@ -609,7 +609,7 @@ test "a request comes before fresh partners, for one round" {
   evening.ask(0, 1)
   expect evening.upcoming is none
   evening.advance(10m)
-  expect evening.round == 2 and evening.groups() == [[0, 1], [2, 3]] and evening.request is none
+  expect evening.round == 2 and evening.groups() == [[0, 1], [2, 3]] and evening.request() is none
   evening.advance(12m)
   expect evening.groups() == [[0, 3], [1, 2]] and evening.setback is none
 }
@@ -644,7 +644,7 @@ test "a request that can't be met is refused, and the earlier one stands" {
   announced = evening.upcoming
   evening.ask(0, 3)
   expect evening.setback == :refused(:costs_table) and evening.upcoming == announced
-  expect evening.request == Request { first: 0, second: 1 }
+  expect evening.request() == Request { first: 0, second: 1 }
 }
 
 test "a request gives way to sharing the wait" {
@@ -657,7 +657,7 @@ test "a request that an arrival spoils is only dropped if it still can't be met 
   var evening = started(club("Ana Lee Liz"))
   evening.ask(0, 1)
   evening.welcome("Ben: English > > Spanish")
-  expect evening.request is not none and evening.setback is none
+  expect evening.request() is not none and evening.setback is none
   is_mended = each(false, true)
   if is_mended { evening.welcome("Al: Spanish > English") }
   evening.advance(11m)
@@ -671,7 +671,7 @@ test "a new mark in the last minute drops a request that it leaves without a spe
   evening.advance(11m + 30s)
   evening.ask(0, 1)
   evening.amend(0, person_from("Lee: English > > Spanish"))
-  expect evening.request is none and evening.setback == :dropped(:no_speaker)
+  expect evening.request() is none and evening.setback == :dropped(:no_speaker)
 }
 
 test "a request in the last minute moves only those it must, and canceling it moves them back" {
@@ -725,7 +725,7 @@ test "announced tables also stand around a request" {
     before = evening
     evening.welcome("Ken: Japanese")
     expect Set.of(try evening.upcoming) == Set.of(try before.upcoming)
-    expect evening.request == before.request
+    expect evening.request() == before.request()
   }
 }
 
@@ -849,7 +849,7 @@ test "whatever happens, the two who were asked for share a table, or the host is
       }
 
       expect promised
-        == if evening.request is some(asked) {
+        == if evening.request() is some(asked) {
           [asked.first, asked.second]
         } else {
           List<PersonId>()

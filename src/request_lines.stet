@@ -8,7 +8,7 @@ import ./room { PersonId, Room }
 // Returns how many rows it took.
 pub fn show(evening: Evening, columns: Size) -> Size {
   var lines = List<List<Run>>()
-  if evening.request is some(asked) {
+  if evening.request() is some(asked) {
     text = next_round(evening.room, asked, columns)
     lines.push([Run { text, style: Style { color: :cyan, bold: true } }])
   }
