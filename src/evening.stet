@@ -453,22 +453,28 @@ fn Evening.plan_next_round(edit self, announced: List<Table>?) -> List<Table> {
   plan.tables
 }
 
+// The next round is planned for the tally that this one will leave, and only this plan shares the
+// wait. Before the clock starts, the tables on the wall are a preview, and don't count as
+// announced.
 fn Evening.plan(self, announced: List<Table>?, asked: Request?) -> Plan {
-  if @phase is :gathering {
-    return seating.for_new_round(@round_planner(@tally), [], asked)
+  is_in_round = @phase is not :gathering
+  tally = if is_in_round { @tally_at_end() } else { @tally }
+  planner = Planner {
+    ..@planner(tally),
+    waited: @waited,
+    announced: if is_in_round { announced } else { none },
   }
 
-  var at_end = copy @tally
-  at_end.credit(@room, :second, @left_in_half())
-  tables = announced else return seating.for_new_round(@round_planner(at_end), @room.tables, asked)
-  seating.for_new_round(Planner { ..@round_planner(at_end), announced: tables }, tables, asked)
+  seating.for_new_round(planner, asked)
+}
+
+// This is only exact after the switch, which is when tables are announced.
+fn Evening.tally_at_end(self) -> Tally {
+  var tally = copy @tally
+  tally.credit(@room, :second, @left_in_half())
+  tally
 }
 
 fn Evening.planner(self, tally: Tally) -> Planner {
   Planner { room: @room, tally, half: @half_length(), owed_at_start: @owed_at_start }
-}
-
-// The wait is only shared at the start of a round.
-fn Evening.round_planner(self, tally: Tally) -> Planner {
-  Planner { ..@planner(tally), waited: @waited }
 }

@@ -132,7 +132,7 @@ fn Planner.allows(self, switch: Switch) -> Bool {
   proved require is_switch(@room, switch)
 
   Switch { one, other, one_after, other_after } = switch
-  not @announced.any(table => table.members.has(one.id) or table.members.has(other.id))
+  not @announced_tables().any(table => table.members.has(one.id) or table.members.has(other.id))
     and (@waits_again(one)
       or @waits_again(other)
       or not (@waits_again(one_after) or @waits_again(other_after)))

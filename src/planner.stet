@@ -14,8 +14,9 @@ pub data Planner {
   room: read Room,
   tally: read Tally,
   half: Duration,
-  // Tables that people have already been told of, which are kept where they can be.
-  announced: [Table] = [],
+  // The next tables as the arrows have shown them, which are kept where they can be. It's none
+  // until there are arrows, and empty if they all pointed to the host.
+  announced: [Table]? = none,
   // Those who started the last round with the host, if this plan is for the next one.
   waited: [PersonId] = [],
   // If someone has to be with the host, it had better not be one of these.
@@ -68,9 +69,11 @@ pub fn Planner.groups(self, waiting: [PersonId]) -> List<Group> {
   groups
 }
 
+pub fn Planner.announced_tables(self) -> [Table] { @announced else [] }
+
 fn Planner.announced_pairs(self) -> List<Link> {
   var pairs = List<Link>()
-  for table in @announced {
+  for table in @announced_tables() {
     for at, a in table.members {
       for b in table.members[at + 1..] { pairs.push((a, b)) }
     }
@@ -97,7 +100,7 @@ fn Planner.other_starts(self, waiting: [PersonId], groups: [Group]) -> List<List
   }
 
   starts.truncate(most_restarts)
-  if not @announced.is_empty() { starts.push([]) }
+  if not @announced_tables().is_empty() { starts.push([]) }
   starts
 }
 
@@ -242,7 +245,7 @@ pub fn Planner.score(self, group: Group) -> Int? {
 fn Planner.partner_score(self, a: PersonId, b: PersonId) -> Int {
   claim -10_000 <= result <= 10_000
 
-  if @announced.any(table => table.members.has(a) and table.members.has(b)) {
+  if @announced_tables().any(table => table.members.has(a) and table.members.has(b)) {
     return announced_bonus
   }
 
@@ -276,7 +279,7 @@ type Search {
 fn Search.restore_trios(edit self) {
   claim identical(@planner, old @planner) and has_same_seats(old @groups, @groups)
 
-  for table in @planner.announced {
+  for table in @planner.announced_tables() {
     pair = @groups.find_where(group => group.size == 2 and group.all(id => table.members.has(id)))
       else continue
     alone = @groups.find_where(group => group is [id] and table.members.has(id)) else continue

@@ -6,7 +6,7 @@ import ./room { Turns }
 import ./seating_model { can_swap_in }
 import ./tally { Account }
 
-fn plan(room: Room, tally: Tally, announced: [Table] = []) -> List<Group> {
+fn plan(room: Room, tally: Tally, announced: [Table]? = none) -> List<Group> {
   Planner { room, tally, half: 6m, announced }.groups(room.present.keys())
 }
 

@@ -50,7 +50,8 @@ pub fn Request.regroup(self, planner: Planner, usual: [Group]) -> List<Group> {
   // The quick search can miss a seating, or break up an announced table that could have stood. So
   // its answer gives way to that of the full search, which only a small room can afford.
   quick = @around_their_table(planner, usual)
-  could_do_better = quick is not :met(groups) or @disturbs_others(planner.announced, groups)
+  could_do_better =
+    quick is not :met(groups) or @disturbs_others(planner.announced_tables(), groups)
   is_small = planner.room.present.size <= small_room.max_size
   if could_do_better and is_small and @best_of_all(planner, usual) is some(best) { return best }
 
@@ -100,7 +101,7 @@ fn Request.best_of_all(self, planner: Planner, usual: [Group]) -> List<Group>? {
     if not groups.any(group => @is_within(group)) { continue }
     if not planner.due_a_seat(everyone, groups).is_empty() { continue }
 
-    standing = @standing(planner.announced, groups)
+    standing = @standing(planner.announced_tables(), groups)
     unchanged = standing.count(table => groups.has(table.members))
     rank = (standing.size, unchanged, planner.total(groups))
     if best is none or rank > best_rank { (best, best_rank) = (groups, rank) }

@@ -10,30 +10,55 @@ import ./room { PersonId, Room, Table, Turns, are_apart, is_pair_or_trio }
 pub data Plan { tables: List<Table>, obstacle: Obstacle? = none }
 
 // Seats the whole room.
-pub fn for_new_round(planner: Planner, previous: [Table], request: Request?) -> Plan {
+pub fn for_new_round(planner: Planner, request: Request?) -> Plan {
   claim planner.room.can_seat(result.tables)
     and planner.room.shares_wait(result.tables, planner.waited)
   claim if request is some(asked) and result.obstacle is none { asked.is_met_by(result.tables) }
   claim request is not none or result.obstacle is none
 
+  announced = planner.announced_tables()
   usual = planner.groups(planner.room.present.keys())
-  asked = request else return Plan { tables: numbered(planner, usual, planner.announced, previous) }
+  asked = request else return Plan { tables: numbered(planner, usual, announced) }
   groups = asked.regroup(planner, usual) catch obstacle {
-    return Plan { tables: numbered(planner, usual, planner.announced, previous), obstacle }
+    return Plan { tables: numbered(planner, usual, announced), obstacle }
   }
 
-  Plan { tables: numbered(planner, groups, asked.standing(planner.announced, groups), previous) }
+  Plan { tables: numbered(planner, groups, asked.standing(announced, groups)) }
 }
 
-// So that fewer have to move, a group takes the number of a `standing` table that two of its people
-// were announced for, or else of the table that two of them are sharing now. Failing that, it takes
-// one that two of them had in `previous`, or one of them.
-fn numbered(
-  planner: Planner,
-  take groups: List<Group>,
-  standing: [Table],
-  previous: [Table],
-) -> List<Table> {
+// How many of a table's people a group needs, to take its number.
+table Overlap  | people: Size {
+  two_together | 2
+  anyone       | 1
+}
+
+type NumberOffer { table: read Table, to: Overlap }
+
+// The numbers of earlier tables, so that fewer people have to move. Where two offers are for the
+// same number or the same group, the first wins.
+fn number_offers(planner: Planner, standing: [Table]) -> List<NumberOffer> {
+  var offers = List<NumberOffer>()
+
+  // People may already be heading for a table that stands, so its arrows mustn't change.
+  for table in standing { offers.push(NumberOffer { table, to: :two_together }) }
+
+  // Those who stay together needn't get up.
+  for table in planner.room.tables { offers.push(NumberOffer { table, to: :two_together }) }
+
+  // Two who are left of a table that a request broke up can still follow their arrows.
+  for table in planner.announced_tables() { offers.push(NumberOffer { table, to: :two_together }) }
+
+  // Failing all those, one person keeps their arrow, or their seat if there are no arrows yet.
+  for table in planner.announced else planner.room.tables {
+    offers.push(NumberOffer { table, to: :anyone })
+  }
+
+  offers
+}
+
+// `standing` has the announced tables, less any that a request has broken up. A group that isn't
+// offered a number takes the lowest that's free.
+fn numbered(planner: Planner, take groups: List<Group>, standing: [Table]) -> List<Table> {
   spec waiting = planner.room.present.keys()
   proved require can_have_tables(planner.room, waiting, groups)
   proved require is_wait_shared(planner.room, waiting, groups, planner.waited)
@@ -42,17 +67,16 @@ fn numbered(
     any table in result { table.members == group }
   }
 
-  offers = (standing + planner.room.tables + previous).map(table => (table, 2))
-    + previous.map(table => (table, 1))
   var tables = List<Table>()
   spec planned = groups
-  for (earlier, staying) in offers {
+  for offer in number_offers(planner, standing) {
     invariant are_tables_of(planned, tables, groups)
     invariant planner.room.can_seat(tables) and are_unseated(groups, tables)
     invariant can_have_tables(planner.room, waiting, groups)
 
+    earlier = offer.table
     if tables.any(table => table.number == earlier.number) { continue }
-    at = groups.find_where(group => group.count(id => earlier.members.has(id)) >= staying)
+    at = groups.find_where(group => group.count(id => earlier.members.has(id)) >= offer.to.people)
       else continue
     table = table_for(planner, groups.remove(at), earlier.number)
     proof add_table(planner.room, tables, table)
