@@ -4,19 +4,19 @@
 part of planner
 
 // Two people are about level while their tallies are within this many rounds of each other. With
-// fewer, they'd switch seats so often that their partners would repeat.
+// fewer, they'd trade seats so often that their partners would repeat.
 const level_rounds = 3
 
-// Someone, and the group that they're in.
-type Place { id: PersonId, group: Group }
+// Someone, with their group before and after a trade.
+type Move { id: PersonId, from: Group, to: Group }
 
-// The places of two people who are alike, before and after they take each other's.
-type Switch { one: Place, other: Place, one_after: Place, other_after: Place }
+// Two people who are alike take each other's seats.
+type Trade { one: Move, other: Move }
 
 // What the round after this one is likely to add to what each person is owed.
 type Outlook = Map<PersonId, Duration>
 
-// Starting with whoever is owed most, each person may switch with someone who is owed less.
+// Starting with whoever is owed most, each person may trade with someone who is owed less.
 fn Planner.level(self, groups: [Group]) -> List<Group> {
   proved require every group in groups { is_workable(@room, group) }
   proved require every id: PersonId { seat_count(groups, id) <= 1 }
@@ -24,23 +24,23 @@ fn Planner.level(self, groups: [Group]) -> List<Group> {
 
   var outlook = @outlook(groups), search = Search { planner: self, groups }
   for id in groups.flatten().sorted_by(id => -@owed(id)) {
-    repairs = @switches(search.groups, id, other => @owed(other) < @owed(id)).filter_map(switch => {
-      (try @narrowing(switch, outlook), @freshening(switch), switch.other.id)
+    repairs = @trades(search.groups, id, other => @owed(other) < @owed(id)).filter_map(trade => {
+      (try @narrowing(trade, outlook), @freshening(trade), trade.other.id)
     })
 
     (_, _, other) = repairs.max() else continue
-    search.switch_seats(id, other)
+    search.trade_seats(id, other)
     (outlook[id], outlook[other]) = (outlook.get(other) else 0s, outlook.get(id) else 0s)
   }
 
   // Those whose partners have changed may find fresher ones in a seat that's just as good.
   for id in search.groups.filter(group => not groups.has(group)).flatten() {
-    choices = @switches(search.groups, id, _ => true).filter_map(switch => {
-      if @only_freshens(switch) { (@freshening(switch), switch.other.id) } else { none }
+    choices = @trades(search.groups, id, _ => true).filter_map(trade => {
+      if @only_freshens(trade) { (@freshening(trade), trade.other.id) } else { none }
     })
 
     (_, other) = choices.max() else continue
-    search.switch_seats(id, other)
+    search.trade_seats(id, other)
   }
 
   search.groups
@@ -57,91 +57,87 @@ fn Planner.outlook(self, groups: [Group]) -> Outlook {
 
   var outlook = Map<PersonId, Duration>()
   for group in next.groups {
-    for id in group { outlook[id] = @debt_change(Place { id, group: copy group }) }
+    for id in group { outlook[id] = @debt_change(group, id) }
   }
 
   outlook
 }
 
-// The switches that someone could make with those of the `wanted` people who are like them.
-fn Planner.switches(
+// The trades that someone could make with those of the `wanted` people who are like them.
+fn Planner.trades(
   self,
   groups: [Group],
   id: PersonId,
   wanted: fn(PersonId) -> Bool,
-) -> List<Switch> {
+) -> List<Trade> {
   proved require every group in groups { is_workable(@room, group) }
-  claim every switch in result { is_switch(@room, switch) }
+  claim every trade in result { trade.is_sound(@room) }
 
-  one = Place { id, group: groups.first_where(group => group.has(id)) else return [] }
-  var switches = List<Switch>()
+  own = groups.first_where(group => group.has(id)) else return []
+  var trades = List<Trade>()
   for group in groups {
-    invariant every switch in switches { is_switch(@room, switch) }
+    invariant every trade in trades { trade.is_sound(@room) }
 
-    for twin in group {
-      if group.has(id) or not wanted(twin) { continue }
-      if not @room.people[id].is_like(@room.people[twin]) { continue }
-      other = Place { id: twin, group: copy group }
-      switches.push(Switch {
-        one: copy one,
-        other,
-        one_after: other.taken_by(id),
-        other_after: one.taken_by(twin),
-      })
+    for other in group {
+      if group.has(id) or not wanted(other) { continue }
+      if not @room.people[id].is_like(@room.people[other]) { continue }
+      trades.push(Trade { one: Move(id, own, other, group), other: Move(other, group, id, own) })
     }
   }
 
-  switches
+  trades
 }
 
-// How much a switch would narrow the gap between its two people, of whom the first is owed more.
+// How much a trade would narrow the gap between its two people, of whom the first is owed more.
 // Returns none if they should stay where they are.
-fn Planner.narrowing(self, switch: Switch, outlook: Outlook) -> Duration? {
-  proved require is_switch(@room, switch)
+fn Planner.narrowing(self, trade: Trade, outlook: Outlook) -> Duration? {
+  proved require trade.is_sound(@room)
 
-  Switch { one, other, one_after, other_after } = switch
+  Trade { one, other } = trade
   round = 2 * @half
   gap = @owed(one.id) - @owed(other.id)
-  if_kept = gap + @debt_change(one) - @debt_change(other)
+  if_kept = gap + @debt_change(one.from, one.id) - @debt_change(other.from, other.id)
   if if_kept <= level_rounds * round { return none }
 
   // A wide gap closes by a round each evening, or faster if partners are no less fresh for it.
   first_gap = (@owed_at_start.get(one.id) else 0s) - (@owed_at_start.get(other.id) else 0s)
-  if if_kept <= first_gap - round and @freshening(switch) < 0 { return none }
+  if if_kept <= first_gap - round and @freshening(trade) < 0 { return none }
 
   // An even exchange does as much for the tally as the host's table, so the next round decides.
-  narrowing = if_kept - (gap + @debt_change(one_after) - @debt_change(other_after)).abs()
+  narrowing =
+    if_kept - (gap + @debt_change(one.to, one.id) - @debt_change(other.to, other.id)).abs()
   is_better_next =
-    switch.has_host() and (outlook.get(other.id) else 0s) < (outlook.get(one.id) else 0s)
+    trade.has_host() and (outlook.get(other.id) else 0s) < (outlook.get(one.id) else 0s)
   is_better = narrowing > 0s or (narrowing == 0s and is_better_next)
-  if is_better and @allows(switch) { narrowing } else { none }
+  if is_better and @allows(trade) { narrowing } else { none }
 }
 
-fn Planner.only_freshens(self, switch: Switch) -> Bool {
-  proved require is_switch(@room, switch)
+fn Planner.only_freshens(self, trade: Trade) -> Bool {
+  proved require trade.is_sound(@room)
 
-  @freshening(switch) > 0
-    and not switch.has_host()
-    and @debt_change(switch.one_after) == @debt_change(switch.one)
-    and @debt_change(switch.other_after) == @debt_change(switch.other)
-    and @allows(switch)
+  @freshening(trade) > 0
+    and not trade.has_host()
+    and @debt_change(trade.one.to, trade.one.id) == @debt_change(trade.one.from, trade.one.id)
+    and @debt_change(trade.other.to, trade.other.id)
+      == @debt_change(trade.other.from, trade.other.id)
+    and @allows(trade)
 }
 
 // Announced tables, sharing the wait and everyone's first turn of the evening come first.
-fn Planner.allows(self, switch: Switch) -> Bool {
-  proved require is_switch(@room, switch)
+fn Planner.allows(self, trade: Trade) -> Bool {
+  proved require trade.is_sound(@room)
 
-  Switch { one, other, one_after, other_after } = switch
+  Trade { one, other } = trade
   not @announced_tables().any(table => table.members.has(one.id) or table.members.has(other.id))
-    and (@waits_again(one)
-      or @waits_again(other)
-      or not (@waits_again(one_after) or @waits_again(other_after)))
-    and @without_turn(one_after.group) + @without_turn(other_after.group)
-      <= @without_turn(one.group) + @without_turn(other.group)
+    and (@waits_again(one.from, one.id)
+      or @waits_again(other.from, other.id)
+      or not (@waits_again(one.to, one.id) or @waits_again(other.to, other.id)))
+    and @without_turn(one.to) + @without_turn(other.to)
+      <= @without_turn(one.from) + @without_turn(other.from)
 }
 
-fn Planner.waits_again(self, place: Place) -> Bool {
-  place.is_with_host() and @waited.has(place.id)
+fn Planner.waits_again(self, group: Group, id: PersonId) -> Bool {
+  group.size == 1 and @waited.has(id)
 }
 
 // How many of this group would still have had no practice tonight.
@@ -153,17 +149,17 @@ fn Planner.without_turn(self, group: Group) -> Size {
 
 fn Planner.owed(self, id: PersonId) -> Duration { @tally.account(id).owed() }
 
-// What a whole round in this place would add to what the person is owed.
-fn Planner.debt_change(self, place: Place) -> Duration {
-  proved require is_place(@room, place)
+// What a whole round in this group would add to what the person is owed.
+fn Planner.debt_change(self, group: Group, id: PersonId) -> Duration {
+  proved require is_member(@room, group, id)
 
-  if place.is_with_host() { return 0s }
-  guests = fairness.guests(@room, @tally, place.group)
+  if group.size == 1 { return 0s }
+  guests = fairness.guests(@room, @tally, group)
   turns = fairness.choose_turns(guests, @half) else return 0s
-  table = Table { number: 0, members: place.group, turns }
+  table = Table { number: 0, members: group, turns }
   var change = 0s
   for half in Half.all {
-    role = tally.role(@room, table, half, place.id)
+    role = tally.role(@room, table, half, id)
     if role.is_help { change += @half }
     if role.is_practice { change -= @half }
   }
@@ -171,48 +167,47 @@ fn Planner.debt_change(self, place: Place) -> Duration {
   change
 }
 
-// What a switch would do to the score for fresh partners.
-fn Planner.freshening(self, switch: Switch) -> Int {
-  proved require is_switch(@room, switch)
+// What a trade would do to the score for fresh partners.
+fn Planner.freshening(self, trade: Trade) -> Int {
+  proved require trade.is_sound(@room)
 
-  @freshness(switch.one_after)
-    + @freshness(switch.other_after)
-    - @freshness(switch.one)
-    - @freshness(switch.other)
+  @freshness(trade.one.to, trade.one.id)
+    + @freshness(trade.other.to, trade.other.id)
+    - @freshness(trade.one.from, trade.one.id)
+    - @freshness(trade.other.from, trade.other.id)
 }
 
-fn Planner.freshness(self, place: Place) -> Int {
-  proved require place.group.size <= 3
+fn Planner.freshness(self, group: Group, id: PersonId) -> Int {
+  proved require group.size <= 3
   claim -30_000 <= result <= 30_000
 
-  place.group.sum(id => if id == place.id { 0 } else { @partner_score(place.id, id) })
+  group.sum(partner => if partner == id { 0 } else { @partner_score(id, partner) })
 }
 
-fn Place.is_with_host(self) -> Bool { @group.size == 1 }
+// `id` leaves the group `from` for the seat that `other` has in `theirs`.
+fn Move.new(id: PersonId, from: Group, other: PersonId, theirs: Group) -> Move {
+  claim result.id == id and result.from == from and result.to.has(id)
+  claim every member in result.to { member == id or theirs.has(member) }
+  claim if theirs.has(other) { result.to.size <= theirs.size }
 
-fn Place.taken_by(self, id: PersonId) -> Place {
-  claim result.id == id and result.group.has(id)
-  claim every member in result.group { member == id or @group.has(member) }
-  claim if @group.has(@id) { result.group.size <= @group.size }
-
-  Place { id, group: after_move(@group, @id, id) }
+  Move { id, from, to: after_move(theirs, other, id) }
 }
 
-fn Switch.has_host(self) -> Bool { @one.is_with_host() or @other.is_with_host() }
+fn Trade.has_host(self) -> Bool { @one.from.size == 1 or @other.from.size == 1 }
 
-spec fn is_place(room: Room, place: Place) -> Bool {
-  room.knows(place.group) and place.group.size <= 3 and place.group.has(place.id)
+spec fn Trade.is_sound(self, room: Room) -> Bool {
+  is_member(room, @one.from, @one.id)
+    and is_member(room, @one.to, @one.id)
+    and is_member(room, @other.from, @other.id)
+    and is_member(room, @other.to, @other.id)
 }
 
-spec fn is_switch(room: Room, switch: Switch) -> Bool {
-  is_place(room, switch.one)
-    and is_place(room, switch.other)
-    and is_place(room, switch.one_after)
-    and is_place(room, switch.other_after)
+spec fn is_member(room: Room, group: Group, id: PersonId) -> Bool {
+  room.knows(group) and group.size <= 3 and group.has(id)
 }
 
 // As with any trade, it's only made if it leaves both groups a language.
-fn Search.switch_seats(edit self, a: PersonId, b: PersonId) {
+fn Search.trade_seats(edit self, a: PersonId, b: PersonId) {
   claim identical(@planner, old @planner) and has_same_seats(old @groups, @groups)
 
   one = Seat { group: @groups.find_where(group => group.has(a)) else return, occupant: a }
