@@ -16,34 +16,48 @@ type Trade { one: Move, other: Move }
 // What the round after this one is likely to add to what each person is owed.
 type Outlook = Map<PersonId, Duration>
 
-// Starting with whoever is owed most, each person may trade with someone who is owed less.
+// What a trade with `other` would do for someone who is owed more. The best one narrows their gap
+// the most, and then gives the freshest partners. The id only breaks ties.
+type Repair { narrowing: Duration, freshening: Int, other: PersonId }
+Repair is Ordered
+
+// A trade with `other` that only gives fresher partners. The best one does that the most.
+type Refresh { freshening: Int, other: PersonId }
+Refresh is Ordered
+
 fn Planner.level(self, groups: [Group]) -> List<Group> {
   proved require every group in groups { is_workable(@room, group) }
   proved require every id: PersonId { seat_count(groups, id) <= 1 }
   claim has_same_seats(groups, result) and every group in result { is_workable(@room, group) }
 
-  var outlook = @outlook(groups), search = Search { planner: self, groups }
-  for id in groups.flatten().sorted_by(id => -@owed(id)) {
-    repairs = @trades(search.groups, id, other => @owed(other) < @owed(id)).filter_map(trade => {
-      (try @narrowing(trade, outlook), @freshening(trade), trade.other.id)
-    })
+  var search = Search { planner: self, groups }
+  search.narrow_gaps()
+  search.refresh_partners(search.groups.filter(group => not groups.has(group)).flatten())
+  search.groups
+}
 
-    (_, _, other) = repairs.max() else continue
-    search.trade_seats(id, other)
+// Starting with whoever is owed most, each person may trade with someone who is owed less.
+fn Search.narrow_gaps(edit self) {
+  claim identical(@planner, old @planner) and has_same_seats(old @groups, @groups)
+
+  var outlook = @planner.outlook(@groups)
+  for id in @groups.flatten().sorted_by(id => -@planner.owed(id)) {
+    trades = @planner.trades(@groups, id, other => @planner.owed(other) < @planner.owed(id))
+    other = trades.filter_map(trade => @planner.repair(trade, outlook)).max()?.other else continue
+    @trade_seats(id, other)
     (outlook[id], outlook[other]) = (outlook.get(other) else 0s, outlook.get(id) else 0s)
   }
+}
 
-  // Those whose partners have changed may find fresher ones in a seat that's just as good.
-  for id in search.groups.filter(group => not groups.has(group)).flatten() {
-    choices = @trades(search.groups, id, _ => true).filter_map(trade => {
-      if @only_freshens(trade) { (@freshening(trade), trade.other.id) } else { none }
-    })
+// Those whose partners have changed may find fresher ones in a seat that's just as good.
+fn Search.refresh_partners(edit self, regrouped: [PersonId]) {
+  claim identical(@planner, old @planner) and has_same_seats(old @groups, @groups)
 
-    (_, other) = choices.max() else continue
-    search.trade_seats(id, other)
+  for id in regrouped {
+    trades = @planner.trades(@groups, id, _ => true)
+    other = trades.filter_map(trade => @planner.refresh(trade)).max()?.other else continue
+    @trade_seats(id, other)
   }
-
-  search.groups
 }
 
 // Those who wait now are due a seat in the next round, which may be better or worse than any now.
@@ -88,56 +102,74 @@ fn Planner.trades(
   trades
 }
 
-// How much a trade would narrow the gap between its two people, of whom the first is owed more.
-// Returns none if they should stay where they are.
-fn Planner.narrowing(self, trade: Trade, outlook: Outlook) -> Duration? {
+// The trade's first person is owed more. Returns none if the two should stay where they are.
+fn Planner.repair(self, trade: Trade, outlook: Outlook) -> Repair? {
   proved require trade.is_sound(@room)
 
   Trade { one, other } = trade
-  round = 2 * @half
   gap = @owed(one.id) - @owed(other.id)
   if_kept = gap + @debt_change(one.from, one.id) - @debt_change(other.from, other.id)
-  if if_kept <= level_rounds * round { return none }
+  if @is_about_level(if_kept) or @can_wait(trade, if_kept) { return none }
 
-  // A wide gap closes by a round each evening, or faster if partners are no less fresh for it.
-  first_gap = (@owed_at_start.get(one.id) else 0s) - (@owed_at_start.get(other.id) else 0s)
-  if if_kept <= first_gap - round and @freshening(trade) < 0 { return none }
-
-  // An even exchange does as much for the tally as the host's table, so the next round decides.
-  narrowing =
-    if_kept - (gap + @debt_change(one.to, one.id) - @debt_change(other.to, other.id)).abs()
-  is_better_next =
-    trade.has_host() and (outlook.get(other.id) else 0s) < (outlook.get(one.id) else 0s)
-  is_better = narrowing > 0s or (narrowing == 0s and is_better_next)
-  if is_better and @allows(trade) { narrowing } else { none }
+  if_traded = gap + @debt_change(one.to, one.id) - @debt_change(other.to, other.id)
+  narrowing = if_kept - if_traded.abs()
+  is_better = narrowing > 0s or (narrowing == 0s and trade.pays_off_next_round(outlook))
+  if not is_better or not @allows(trade) { return none }
+  Repair { narrowing, freshening: @freshening(trade), other: other.id }
 }
 
-fn Planner.only_freshens(self, trade: Trade) -> Bool {
+fn Planner.round_length(self) -> Duration { 2 * @half }
+
+fn Planner.is_about_level(self, gap: Duration) -> Bool { gap <= level_rounds * @round_length() }
+
+// A wide gap only has to close by a round each evening. Once it has, the rest can wait for a trade
+// that leaves partners no less fresh.
+fn Planner.can_wait(self, trade: Trade, gap: Duration) -> Bool {
   proved require trade.is_sound(@room)
 
-  @freshening(trade) > 0
-    and not trade.has_host()
-    and @debt_change(trade.one.to, trade.one.id) == @debt_change(trade.one.from, trade.one.id)
-    and @debt_change(trade.other.to, trade.other.id)
-      == @debt_change(trade.other.from, trade.other.id)
-    and @allows(trade)
+  at_start =
+    (@owed_at_start.get(trade.one.id) else 0s) - (@owed_at_start.get(trade.other.id) else 0s)
+  gap <= at_start - @round_length() and @freshening(trade) < 0
 }
 
-// Announced tables, sharing the wait and everyone's first turn of the evening come first.
+// An even exchange does as much for the tally as the host's table, so the next round decides
+// between them. It pays off if the first person then gets the seat that leaves them owed less.
+fn Trade.pays_off_next_round(self, outlook: Outlook) -> Bool {
+  @has_host() and (outlook.get(@other.id) else 0s) < (outlook.get(@one.id) else 0s)
+}
+
+// Returns none unless partners would be fresher, and the tally no different for either of the two.
+fn Planner.refresh(self, trade: Trade) -> Refresh? {
+  proved require trade.is_sound(@room)
+
+  freshening = @freshening(trade)
+  if freshening <= 0 or trade.has_host() { return none }
+  if @changes_debt(trade.one) or @changes_debt(trade.other) or not @allows(trade) { return none }
+  Refresh { freshening, other: trade.other.id }
+}
+
+fn Planner.changes_debt(self, move: Move) -> Bool {
+  proved require move.is_sound(@room)
+
+  @debt_change(move.to, move.id) != @debt_change(move.from, move.id)
+}
+
+// Announced tables, sharing the wait and everyone's first turn of the evening come before leveling.
+// So a trade may change who waits again or goes without a turn, but mustn't add to their number.
 fn Planner.allows(self, trade: Trade) -> Bool {
   proved require trade.is_sound(@room)
 
   Trade { one, other } = trade
   not @announced_tables().any(table => table.members.has(one.id) or table.members.has(other.id))
-    and (@waits_again(one.from, one.id)
-      or @waits_again(other.from, other.id)
-      or not (@waits_again(one.to, one.id) or @waits_again(other.to, other.id)))
+    and @waiting_again(one.to) + @waiting_again(other.to)
+      <= @waiting_again(one.from) + @waiting_again(other.from)
     and @without_turn(one.to) + @without_turn(other.to)
       <= @without_turn(one.from) + @without_turn(other.from)
 }
 
-fn Planner.waits_again(self, group: Group, id: PersonId) -> Bool {
-  group.size == 1 and @waited.has(id)
+// How many of this group would start a second round running with the host.
+fn Planner.waiting_again(self, group: Group) -> Size {
+  if group is [id] and @waited.has(id) { 1 } else { 0 }
 }
 
 // How many of this group would still have had no practice tonight.
@@ -195,11 +227,10 @@ fn Move.new(id: PersonId, from: Group, other: PersonId, theirs: Group) -> Move {
 
 fn Trade.has_host(self) -> Bool { @one.from.size == 1 or @other.from.size == 1 }
 
-spec fn Trade.is_sound(self, room: Room) -> Bool {
-  is_member(room, @one.from, @one.id)
-    and is_member(room, @one.to, @one.id)
-    and is_member(room, @other.from, @other.id)
-    and is_member(room, @other.to, @other.id)
+spec fn Trade.is_sound(self, room: Room) -> Bool { @one.is_sound(room) and @other.is_sound(room) }
+
+spec fn Move.is_sound(self, room: Room) -> Bool {
+  is_member(room, @from, @id) and is_member(room, @to, @id)
 }
 
 spec fn is_member(room: Room, group: Group, id: PersonId) -> Bool {
