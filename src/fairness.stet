@@ -3,7 +3,7 @@ import ./person { Language, Person }
 import ./room { PersonId, Room, Turns }
 import ./tally { Account, Tally }
 
-pub data Guest { person: read Person, account: Account }
+pub data Guest { id: PersonId, person: read Person, account: Account }
 
 pub fn guests(room: Room, tally: Tally, members: [PersonId]) -> List<Guest> {
   proved require room.knows(members)
@@ -14,10 +14,10 @@ pub fn guests(room: Room, tally: Tally, members: [PersonId]) -> List<Guest> {
     }
   }
 
-  members.map(id => Guest { person: room.people[id], account: tally.account(id) })
+  members.map(id => Guest { id, person: room.people[id], account: tally.account(id) })
 }
 
-fn Guest.practices(self, language: Language) -> Bool { @person.practices.has(language) }
+pub fn Guest.practices(self, language: Language) -> Bool { @person.practices.has(language) }
 
 // A group can use a language if all of them list it and at least one is practicing it. If any is a
 // beginner in it, one of them has to speak it.
@@ -28,7 +28,7 @@ pub fn suits(group: [Guest], language: Language) -> Bool {
       or not group.any(guest => guest.person.beginner_in.has(language)))
 }
 
-fn suitable_languages(group: [Guest]) -> List<Language> {
+pub fn suitable_languages(group: [Guest]) -> List<Language> {
   claim every language: Language { result.has(language) == suits(group, language) }
 
   anyone = group.first() else return []
@@ -115,97 +115,6 @@ fn other_language(group: [Guest], options: [Language], taken: Language) -> Langu
     else taken
 }
 
-// Where other languages would serve just the same learners, uses the one that they've practiced
-// least tonight. Who practices in each half stays as it is, and so does any language that's `kept`.
-pub fn with_variety(
-  room: Room,
-  tally: Tally,
-  members: [PersonId],
-  turns: Turns,
-  kept: [Language] = [],
-) -> Turns {
-  proved require room.can_use(members, turns.first) and room.can_use(members, turns.second)
-  claim can_stand_in(room, members, result.first, turns.first)
-    and can_stand_in(room, members, result.second, turns.second)
-    and (result.first == result.second) == (turns.first == turns.second)
-  claim if kept.has(turns.first) { result.first == turns.first }
-
-  options = suitable_languages(guests(room, tally, members)).filter(one => not kept.has(one))
-  first = least_practiced(room, tally, members, turns.first, options)
-  if turns.second == turns.first { return Turns { first, second: first } }
-
-  // If the first half has taken the second's language, the two trade places.
-  usual = if first == turns.second { turns.first } else { turns.second }
-  others = options.filter(language => language != first)
-  Turns { first, second: least_practiced(room, tally, members, usual, others) }
-}
-
-// Of `usual` and the options that have just its learners, the one that they've had least of. It's
-// `usual` if that's not an option itself, or in a tie.
-fn least_practiced(
-  room: Room,
-  tally: Tally,
-  members: [PersonId],
-  usual: Language,
-  options: [Language],
-) -> Language {
-  proved require room.can_use(members, usual)
-  proved require every language in options { room.can_use(members, language) }
-  claim can_stand_in(room, members, result, usual)
-  claim result == usual or (options.has(result) and options.has(usual))
-
-  if not options.has(usual) { return usual }
-  var best = usual
-  for language in options {
-    has_same_learners = members.all(id => {
-      room.people[id].practices.has(language) == room.people[id].practices.has(usual)
-    })
-
-    if has_same_learners
-        and time_in(room, tally, members, language) < time_in(room, tally, members, best) {
-      best = language
-    }
-  }
-
-  best
-}
-
-// How long those who are learning this language have practiced it tonight, added together.
-fn time_in(room: Room, tally: Tally, members: [PersonId], language: Language) -> Duration {
-  proved require room.knows(members)
-
-  var total = 0s
-  for id in members {
-    if room.people[id].practices.has(language) { total += tally.practiced_in(id, language) }
-  }
-
-  total
-}
-
-// These people may use `one`, and just the same ones practice it as practice `other`.
-pub spec fn can_stand_in(room: Room, members: [PersonId], one: Language, other: Language) -> Bool {
-  room.can_use(members, one) and every id in members {
-    id < room.people.size
-      and room.people[id].practices.has(one) == room.people[id].practices.has(other)
-  }
-}
-
-// Turns are as fair in any languages that have the same learners.
-pub proof fn variety_is_fair(
-  room: Room,
-  tally: Tally,
-  members: [PersonId],
-  turns: Turns,
-  varied: Turns,
-  half: Duration,
-) {
-  require can_stand_in(room, members, varied.first, turns.first),
-    can_stand_in(room, members, varied.second, turns.second)
-  require (varied.first == varied.second) == (turns.first == turns.second)
-  require is_fair(room, tally, members, turns, half)
-  claim is_fair(room, tally, members, varied, half)
-}
-
 // These people take turns as a pair or a trio should, going by the tally as it is.
 pub spec fn is_fair(
   room: Room,
@@ -216,13 +125,13 @@ pub spec fn is_fair(
 ) -> Bool {
   room.knows(members)
     and takes_turns(
-      members.map(id => Guest { person: room.people[id], account: tally.account(id) }),
+      members.map(id => Guest { id, person: room.people[id], account: tally.account(id) }),
       turns,
       half,
     )
 }
 
-spec fn takes_turns(group: [Guest], turns: Turns, half: Duration) -> Bool {
+pub spec fn takes_turns(group: [Guest], turns: Turns, half: Duration) -> Bool {
   match group {
     [a, b] => is_fair_to(a, b, turns, half) and is_fair_to(b, a, turns, half)
     [_, _, _] => is_fair_to_trio(group, turns, half)

@@ -1,10 +1,10 @@
 // Turns groups into tables, by giving each a number and its languages.
 import ./fairness
 import ./grouping { Group }
-import ./person { Language }
 import ./planner { Planner, can_have_tables, is_wait_shared }
 import ./request { Obstacle, Request }
 import ./room { PersonId, Room, Table, Turns, are_apart, is_pair_or_trio }
+import ./variety { with_variety }
 
 // If there's an obstacle to the host's request, the tables are as they'd be without it.
 pub data Plan { tables: List<Table>, obstacle: Obstacle? = none }
@@ -188,10 +188,10 @@ pub fn after_leaving(
 
   guests = fairness.guests(planner.room, planner.tally, members)
   turns = if fairness.adapt_turns(guests, table.turns, planner.half) is some(adapted) {
-    varied(planner, members, adapted, kept: [table.turns.first, table.turns.second])
+    with_variety(guests, planner.tally, adapted, kept: [table.turns.first, table.turns.second])
   } else {
     chosen = try fairness.choose_turns(guests, planner.half)
-    for_rest_of_round(varied(planner, members, chosen), elapsed, planner.half)
+    for_rest_of_round(with_variety(guests, planner.tally, chosen), elapsed, planner.half)
   }
 
   Table { number: table.number, members, turns }
@@ -212,20 +212,7 @@ fn table_for(planner: Planner, members: Group, number: Size) -> Table {
 
   guests = fairness.guests(planner.room, planner.tally, members)
   turns = fairness.choose_turns(guests, planner.half) else panic("a planned group has a language")
-  Table { number, members, turns: varied(planner, members, turns) }
-}
-
-fn varied(planner: Planner, members: Group, turns: Turns, kept: [Language] = []) -> Turns {
-  spec room = planner.room
-  proved require room.can_use(members, turns.first) and room.can_use(members, turns.second)
-  proved require fairness.is_fair(room, planner.tally, members, turns, planner.half)
-  claim room.can_use(members, result.first) and room.can_use(members, result.second)
-  claim fairness.is_fair(room, planner.tally, members, result, planner.half)
-  claim if kept.has(turns.first) { result.first == turns.first }
-
-  chosen = fairness.with_variety(planner.room, planner.tally, members, turns, kept)
-  proof fairness.variety_is_fair(room, planner.tally, members, turns, chosen, planner.half)
-  chosen
+  Table { number, members, turns: with_variety(guests, planner.tally, turns) }
 }
 
 fn free_number(planned: [Table], open: [Table] = []) -> Size {
