@@ -1,7 +1,6 @@
 // The round clock, and what happens to the room and the tally as it runs. There are no ports here,
 // so the caller says how much time has passed.
 import graph
-import ./fairness
 import ./grouping
 import ./person { Person }
 import ./planner { Planner }
@@ -9,6 +8,7 @@ import ./request { Obstacle, Request, Setback }
 import ./room { Half, PersonId, Room, Table, are_apart }
 import ./seating { Plan }
 import ./tally { Tally, help_in, is_credited, practice_in }
+import ./turn_rules
 
 // How long before a round's end the next tables are shown.
 const notice = 1m
@@ -290,7 +290,7 @@ fn Evening.open_tables(edit self, tables: [Table]) {
 }
 
 spec fn Evening.is_fair(self, table: Table) -> Bool {
-  fairness.is_fair(@room, @tally, table.members, table.turns, @round_length / 2)
+  turn_rules.is_fair(@room, @tally, table.members, table.turns, @round_length / 2)
 }
 
 // **Nothing is broken up.** Every table keeps its number, people and languages, and the clock

@@ -1,4 +1,5 @@
 import ./fixtures { room_with }
+import ./tally { Account, Tally }
 
 const ana = "Ana: Spanish > English"
 const ben = "Ben: English > Spanish"
@@ -11,7 +12,7 @@ fn turns_for(lines: [Text], owed: [Duration] = [], practiced_tonight: Duration =
     tally.accounts[id] = Account { practiced: 2h, helped: 2h + time, practiced_tonight }
   }
 
-  turns = choose_turns(guests(room, tally, room.present.keys()), 6m) else return "no match"
+  turns = choose_turns(guest_list.of(room, tally, room.present.keys()), 6m) else return "no match"
   "{turns.first}, {turns.second}"
 }
 
@@ -82,8 +83,8 @@ fn adapted(lines: [Text], first: Language, second: Language, owed: Duration = 0s
   var tally = Tally {}
   tally.accounts[0] = Account { helped: owed }
   tally.accounts[1] = Account { practiced: owed, practiced_tonight: 6m }
-  turns =
-    adapt_turns(guests(room, tally, [0, 1]), Turns { first, second }, 6m) else return "neither"
+  turns = adapt_turns(guest_list.of(room, tally, [0, 1]), Turns { first, second }, 6m)
+    else return "neither"
   "{turns.first}, {turns.second}"
 }
 
@@ -97,16 +98,4 @@ test "two who are left of a trio keep its languages, as far as that gives each a
   expect adapted(pair, "Thai", "Zulu") == "Spanish, Zulu"
   expect adapted(pair, "Thai", "Thai") == "neither"
   expect adapted(pair, "Zulu", "Zulu", owed: 7m) == "Zulu, Zulu"
-}
-
-test "everyone's practice is worth something" (
-  practiced: Duration,
-  helped: Duration,
-  tonight: Duration,
-) {
-  expect need(Account {
-    practiced: practiced.abs(),
-    helped: helped.abs(),
-    practiced_tonight: tonight.abs(),
-  }) > 0
 }

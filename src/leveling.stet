@@ -186,7 +186,7 @@ fn Planner.debt_change(self, group: Group, id: PersonId) -> Duration {
   proved require is_member(@room, group, id)
 
   if group.size == 1 { return 0s }
-  guests = fairness.guests(@room, @tally, group)
+  guests = guest_list.of(@room, @tally, group)
   turns = fairness.choose_turns(guests, @half) else return 0s
   table = Table { number: 0, members: group, turns }
   var change = 0s

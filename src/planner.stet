@@ -6,7 +6,9 @@ part leveling, proofs/planner
 
 import ./fairness
 import ./grouping { Group, Link, is_split, is_whole_split, is_workable, seat_count }
+import ./guest_list
 import ./room { Half, PersonId, Room, Table, is_pair_or_trio }
+import ./scoring
 import ./small_room
 import ./tally { Tally }
 
@@ -25,7 +27,7 @@ pub data Planner {
   owed_at_start: [Duration] = [],
 }
 
-// These are in the points of `fairness.worth`, and each outweighs those below it.
+// These are in the points of `scoring.worth`, and each outweighs those below it.
 const table_bonus = 100_000_000
 const host_penalty = 1_000_000
 const seated_first_penalty = 300_000
@@ -88,7 +90,7 @@ fn Planner.other_starts(self, waiting: [PersonId], groups: [Group]) -> List<List
   proved require @room.knows(waiting) and is_split(@room, waiting, groups)
 
   var starts = List<List<Link>>()
-  for learner in waiting.sorted_by(id => -fairness.need(@tally.account(id))) {
+  for learner in waiting.sorted_by(id => -scoring.need(@tally.account(id))) {
     if groups.any(group => @gives_turn(group, learner)) { continue }
     partners =
       waiting.filter(id => id != learner and grouping.can_practice_with(@room, learner, id))
@@ -108,7 +110,7 @@ fn Planner.gives_turn(self, group: Group, id: PersonId) -> Bool {
   proved require @room.knows(group)
 
   if group.size < 2 or not group.has(id) { return false }
-  turns = fairness.choose_turns(fairness.guests(@room, @tally, group), @half) else return false
+  turns = fairness.choose_turns(guest_list.of(@room, @tally, group), @half) else return false
   @room.people[id].practices.any(language => language == turns.first or language == turns.second)
 }
 
@@ -229,8 +231,8 @@ pub fn Planner.score(self, group: Group) -> Int? {
     return -host_penalty - if @seated_first.has(id) { seated_first_penalty } else { 0 }
   }
 
-  guests = fairness.guests(@room, @tally, group)
-  var score = table_bonus + fairness.worth(guests, try fairness.choose_turns(guests, @half))
+  guests = guest_list.of(@room, @tally, group)
+  var score = table_bonus + scoring.worth(guests, try fairness.choose_turns(guests, @half))
   for at, a in group {
     for done, b in group[at + 1..] {
       invariant (score - table_bonus).abs() <= 30_000 * (at + 1) + 10_000 * done

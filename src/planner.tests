@@ -63,7 +63,7 @@ test "of two who are alike, the one who is owed isn't left out while the other p
 
 fn would_practice(room: Room, tally: Tally, groups: [Group], id: PersonId) -> Bool {
   group = groups.first_where(one => one.has(id)) else return false
-  turns = fairness.choose_turns(fairness.guests(room, tally, group), 6m) else panic("no language")
+  turns = fairness.choose_turns(guest_list.of(room, tally, group), 6m) else panic("no language")
   [turns.first, turns.second].any(language => room.people[id].practices.has(language))
 }
 
@@ -223,5 +223,5 @@ test "leveling costs no table, seat, first turn or share of the wait" {
 }
 
 fn has_language(room: Room, group: Group) -> Bool {
-  fairness.choose_turns(fairness.guests(room, Tally {}, group), 6m) is not none
+  fairness.choose_turns(guest_list.of(room, Tally {}, group), 6m) is not none
 }

@@ -1,9 +1,11 @@
 // Turns groups into tables, by giving each a number and its languages.
 import ./fairness
 import ./grouping { Group }
+import ./guest_list
 import ./planner { Planner, can_have_tables, is_wait_shared }
 import ./request { Obstacle, Request }
 import ./room { PersonId, Room, Table, Turns, are_apart, is_pair_or_trio }
+import ./turn_rules
 import ./variety { with_variety }
 
 // If there's an obstacle to the host's request, the tables are as they'd be without it.
@@ -109,7 +111,7 @@ pub fn at_start(planner: Planner, planned: [Table]) -> List<Table> {
 }
 
 pub spec fn is_fair(planner: Planner, table: Table) -> Bool {
-  fairness.is_fair(planner.room, planner.tally, table.members, table.turns, planner.half)
+  turn_rules.is_fair(planner.room, planner.tally, table.members, table.turns, planner.half)
 }
 
 // Makes new tables of the people who are with the host, in the middle of a round.
@@ -186,7 +188,7 @@ pub fn after_leaving(
   members = table.members.filter(id => id != leaver)
   if members.size < 2 { return none }
 
-  guests = fairness.guests(planner.room, planner.tally, members)
+  guests = guest_list.of(planner.room, planner.tally, members)
   turns = if fairness.adapt_turns(guests, table.turns, planner.half) is some(adapted) {
     with_variety(guests, planner.tally, adapted, kept: [table.turns.first, table.turns.second])
   } else {
@@ -210,7 +212,7 @@ fn table_for(planner: Planner, members: Group, number: Size) -> Table {
   claim planner.room.can_use(members, result.turns.first)
     and planner.room.can_use(members, result.turns.second)
 
-  guests = fairness.guests(planner.room, planner.tally, members)
+  guests = guest_list.of(planner.room, planner.tally, members)
   turns = fairness.choose_turns(guests, planner.half) else panic("a planned group has a language")
   Table { number, members, turns: with_variety(guests, planner.tally, turns) }
 }

@@ -1,8 +1,9 @@
 // Varies a table's languages from round to round, without changing whose turn it is.
-import ./fairness { Guest, suitable_languages, suits, takes_turns }
+import ./guest_list { Guest, suitable_languages, suits }
 import ./person { Language }
 import ./room { Turns }
 import ./tally { Tally }
+import ./turn_rules { takes_turns }
 
 // Where other languages would serve just the same learners, uses the one that they've practiced
 // least tonight. Who practices in each half stays as it is, and so does any language that's `kept`.
