@@ -1,5 +1,5 @@
 // Chooses the language for each half of a group's round, as turn_rules says that it must.
-import ./guest_list { Guest, has_helper, suitable_languages, suits }
+import ./guest_list { Guest, suitable_languages, suits }
 import ./person { Language }
 import ./room { Turns }
 import ./scoring { benefit }
@@ -88,14 +88,19 @@ fn other_language(group: [Guest], options: [Language], taken: Language) -> Langu
 // A whole round in this language would bring each of its learners and helpers closer to even.
 // Anyone with nothing to practice here has no turn to lose, so their tally doesn't come into it.
 fn repays(group: [Guest], language: Language, half: Duration) -> Bool {
-  sharing = group.filter(guest => guest.person.practices.any(wanted => suits(group, wanted)))
-  has_helper(sharing, language) and sharing.all(guest => {
-    if guest.practices(language) {
-      guest.account.owed() > half
-    } else {
-      guest.account.owed() < -half and guest.account.practiced_tonight >= half
-    }
+  proved require suits(group, language)
+
+  is_due = group.all(guest => {
+    if guest.practices(language) { return guest.account.owed() > half }
+    (guest.account.owed() < -half and guest.account.practiced_tonight >= half)
+      or not has_turn_to_lose(guest, group)
   })
+
+  is_due and group.any(guest => not guest.practices(language) and has_turn_to_lose(guest, group))
+}
+
+fn has_turn_to_lose(guest: Guest, group: [Guest]) -> Bool {
+  guest.person.practices.any(wanted => suits(group, wanted))
 }
 
 fn returns_favor(group: [Guest], first: Language, second: Language) -> Bool {

@@ -34,7 +34,3 @@ pub fn suitable_languages(group: [Guest]) -> List<Language> {
   anyone = group.first() else return []
   anyone.person.languages().filter(language => suits(group, language))
 }
-
-pub fn has_helper(group: [Guest], language: Language) -> Bool {
-  group.any(guest => not guest.practices(language))
-}

@@ -1,5 +1,5 @@
 // How much good a round would do a group, in points that the planner can compare.
-import ./guest_list { Guest, has_helper }
+import ./guest_list { Guest }
 import ./person { Language }
 import ./room { Turns }
 import ./tally { Account }
@@ -31,7 +31,8 @@ pub fn benefit(group: [Guest], language: Language) -> Int {
   claim 0 <= result <= 3000 * group.size
 
   total = group.sum(guest => if guest.practices(language) { need(guest.account) } else { 0 })
-  if has_helper(group, language) { total } else { total / 3 }
+  has_helper = group.any(guest => not guest.practices(language))
+  if has_helper { total } else { total / 3 }
 }
 
 // What half a round of practice is worth to someone. It's always positive.
