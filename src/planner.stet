@@ -203,11 +203,13 @@ pub fn Planner.due_a_seat(self, ids: [PersonId], tables: [Group]) -> List<Person
         and any table in tables { @room.could_swap_in(id, table, @waited) })
   }
 
-  @waited.filter(id => {
-    ids.has(id)
-      and not tables.any(table => table.has(id))
-      and tables.any(table => @could_swap_in(id, table))
-  })
+  var due = List<PersonId>()
+  for id in @waited {
+    if not ids.has(id) or tables.any(table => table.has(id)) { continue }
+    if tables.any(table => @could_swap_in(id, table)) { due.push(id) }
+  }
+
+  due
 }
 
 fn Planner.could_swap_in(self, id: PersonId, table: Group) -> Bool {
