@@ -42,7 +42,7 @@ test "the language and the roles change at the switch" {
 }
 
 test "a beginner's card says so, while the table is using that language" {
-  room = club("Ben Lee Ana")
+  room = club("Ben* Lee Ana")
   expect board_text(room, 1m).contains(each("Ana helps", "Ben beginner", "Lee practices"))
   expect board_text(room, 6m).contains(each("Ana practices", "Ben helps", "Lee helps"))
 }

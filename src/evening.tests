@@ -396,7 +396,7 @@ fn Evening.groups(self) -> List<List<PersonId>> {
 }
 
 test "a beginner and another learner wait until a speaker makes them a trio" {
-  var evening = started(club("Ben Lee"))
+  var evening = started(club("Ben* Lee"))
   expect evening.phase is :gathering and evening.places().with_host == Set.of([0, 1])
   evening.welcome("Ana: Spanish > English")
   evening.start_or_pause()
@@ -409,12 +409,12 @@ test "a beginner and another learner wait until a speaker makes them a trio" {
 }
 
 test "two speakers take four beginners in two trios" {
-  groups = started(club("Ana Al Ben Bo Bea Bill")).groups()
+  groups = started(club("Ana Al Ben* Bo* Bea* Bill*")).groups()
   expect groups is [[0, _, _], [1, _, _]]
 }
 
 test "the only speaker goes to the beginner, and the other learners pair up" {
-  expect started(club("Ana Ben Lee Liz")).groups() == [[0, 1], [2, 3]]
+  expect started(club("Ana Ben* Lee Liz")).groups() == [[0, 1], [2, 3]]
 }
 
 test "everyone is seated, even if that takes two trios with just the right people" {
@@ -450,7 +450,7 @@ fn Evening.languages(self) -> List<(List<PersonId>, Text, Text)> {
 }
 
 test "a beginner's trio ends when its speaker leaves, and opens again with another" {
-  var evening = started(club("Ben Lee Ana"))
+  var evening = started(club("Ben* Lee Ana"))
   evening.advance(2m)
   evening.check_out(2)
   expect evening.room.tables.is_empty() and evening.room.with_host() == Set.of([0, 1])
@@ -504,7 +504,7 @@ fn one_speaker_for_three() -> Evening {
   var tally = Tally {}
   for id in [1, 2] { tally.accounts[id] = Account { helped: 1h } }
   tally.accounts[3] = Account { practiced: 1h }
-  started(club("Ana Ben Bo Bea"), tally)
+  started(club("Ana Ben* Bo* Bea*"), tally)
 }
 
 test "the wait is shared before debts are repaid" {
@@ -522,7 +522,7 @@ test "the seat that's given up is that of whoever needs it least" {
   neediest = each(1, 2)
   tally.accounts[neediest] = Account { helped: 1h }
   tally.accounts[3] = Account { practiced: 10h }
-  var evening = started(club("Ana Ben Bo Bea"), tally)
+  var evening = started(club("Ana Ben* Bo* Bea*"), tally)
   evening.advance(12m)
   expect evening.groups() == [[0, neediest, 3]]
 }
@@ -638,7 +638,7 @@ test "a request comes before a debt, and its table's time is worked out as at an
 }
 
 test "a request that can't be met is refused, and the earlier one stands" {
-  var evening = started(club("Ana Ben Bo Lee Liz"))
+  var evening = started(club("Ana Ben* Bo* Lee Liz"))
   evening.advance(each(2m, 11m + 30s))
   evening.ask(0, 1)
   announced = evening.upcoming
@@ -648,7 +648,7 @@ test "a request that can't be met is refused, and the earlier one stands" {
 }
 
 test "a request gives way to sharing the wait" {
-  var evening = started(club("Ana Ben Bo Bea Bill"))
+  var evening = started(club("Ana Ben* Bo* Bea* Bill*"))
   evening.ask(0, evening.groups()[0][1])
   expect evening.setback is some(:refused(:due_a_seat(id))) and evening.room.with_host().has(id)
 }

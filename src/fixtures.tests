@@ -44,9 +44,10 @@ pub fn room_of(crowd: [Skills]) -> Room {
   room
 }
 
-// Each speaks one language and practices another, so fewer people match than in a Crowd.
-pub fn sparse_room(edit rng: random.Rng, size: Size) -> Room {
-  count = 3 + rng.below(5)
+// Each speaks one language and practices another, so fewer people match than in a Crowd. The room
+// has three to seven languages, unless the caller says how many.
+pub fn sparse_room(edit rng: random.Rng, size: Size, languages: Size? = none) -> Room {
+  count = languages else (3 + rng.below(5))
   room_with(List.filled_by(size, id => {
     spoken = rng.below(count)
     "P{id}: L{spoken} > L{(spoken + 1 + rng.below(count - 1)) % count}"
@@ -106,16 +107,21 @@ pub fn twins_room(edit rng: random.Rng, size: Size) -> Room {
   room_with(List.filled_by(size, id => "P{id}: {kinds[id]}"))
 }
 
-// The people of the ticket that brought in beginners, from their names with spaces between.
+// Takes names with spaces between. A star marks a beginner in the language that they practice, as
+// in "Ana Ben* Lee".
 pub fn club(names: Str) -> Room {
-  room_with(names.words().map(name => "{name}: {languages_of(name)}"))
+  room_with(names.words().map(word => {
+    name = word.trim_suffix("*")
+    (speaks, practices) = languages_of(name) else panic("{name} isn't in the club")
+    if name == word { "{name}: {speaks} > {practices}" } else { "{name}: {speaks} > > {practices}" }
+  }))
 }
 
-table languages_of(name: Str) -> Str {
-  "Ana" or "Al"  => "Spanish > English"
-  "Lee" or "Liz" => "English > Spanish"
-  "Cy"           => "Polish > English"
-  else           => "English > > Spanish"
+table languages_of(name: Str) -> (Str, Str)? {
+  "Abe" or "Ada" or "Al" or "Ana" => ("Spanish", "English")
+  "Bea" or "Ben" or "Bill" or "Bo" or "Lee" or "Liz" => ("English", "Spanish")
+  "Cy"                            => ("Polish", "English")
+  else                            => none
 }
 
 // Even ids trade Spanish for English, and odd ids the other way around.

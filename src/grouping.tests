@@ -1,5 +1,5 @@
 import random
-import ./fixtures { Crowd, Skills, beginners_room, club, room_of, room_with }
+import ./fixtures { Crowd, Skills, beginners_room, club, room_of, room_with, sparse_room }
 import ./seating_model { fullest, most_seated }
 
 fn groups_of(lines: [Text]) -> List<Group> {
@@ -28,7 +28,7 @@ test "two odd circles that share no language get a trio each" {
 }
 
 test "beginners who couldn't make a pair share a speaker, at several tables if need be" {
-  room = club("Ben Bo Bea Ana Bill Al")
+  room = club("Ben* Bo* Bea* Ana Bill* Al")
   groups = split(room, room.present.keys())
   expect groups.size == 2
   expect groups.all(group => group.size == 3 and group.has(3) != group.has(5))
@@ -95,12 +95,7 @@ test "no seating has more tables, or seats more with one trio" (crowd: Crowd) {
 test "the same holds where few people match" {
   var rng = random.new(1)
   for _ in 0..500 {
-    lines = List.filled_by(5 + rng.below(6), id => {
-      spoken = rng.below(7)
-      "P{id}: L{spoken} > L{(spoken + 1 + rng.below(6)) % 7}"
-    })
-
-    expect_best_split(room_with(lines))
+    expect_best_split(sparse_room(edit rng, 5 + rng.below(6), languages: 7))
   }
 }
 

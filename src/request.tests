@@ -26,7 +26,7 @@ test "the others still get fresh partners" {
 
 test "a third joins them if that's the only seat" {
   expect regrouped(club("Ana Lee Liz"), each(0, 1), 2) == [[0, 1, 2]]
-  expect regrouped(club("Ana Ben Bo Bea"), 0, 3) is [[0, _, 3]]
+  expect regrouped(club("Ana Ben* Bo* Bea*"), 0, 3) is [[0, _, 3]]
 }
 
 test "the third is whoever needs the seat most" {
@@ -36,14 +36,14 @@ test "the third is whoever needs the seat most" {
     tally.accounts[id] = Account { helped: if id == neediest { 1h } else { 20m } }
   }
 
-  expect regrouped(club("Ana Ben Bo Bea"), 0, 3, tally: tally) == [[0, neediest, 3]]
+  expect regrouped(club("Ana Ben* Bo* Bea*"), 0, 3, tally: tally) == [[0, neediest, 3]]
 }
 
 test "two beginners are given a speaker, if there's one to spare" {
-  groups = regrouped(club("Ben Bo Bea Ana Al"), 0, 2)
+  groups = regrouped(club("Ben* Bo* Bea* Ana Al"), 0, 2)
   expect groups == [[0, 2, 3], [1, 4]] or groups == [[0, 2, 4], [1, 3]]
-  expect regrouped(club("Ben Bo Ana Al"), 0, 1) fails :costs_table
-  expect regrouped(club("Ben Bo Lee Liz"), 0, each(1, 2)) fails :no_speaker
+  expect regrouped(club("Ben* Bo* Ana Al"), 0, 1) fails :costs_table
+  expect regrouped(club("Ben* Bo* Lee Liz"), 0, each(1, 2)) fails :no_speaker
 }
 
 test "two with no language to practice together are refused" {
@@ -52,7 +52,7 @@ test "two with no language to practice together are refused" {
 }
 
 test "a request gives way to a table or a seat" {
-  expect regrouped(club("Ana Ben Bo Lee Liz"), 0, 3) fails :costs_table
+  expect regrouped(club("Ana Ben* Bo* Lee Liz"), 0, 3) fails :costs_table
   expect regrouped(
     room_with(["A: Thai, Urdu", "B: > Urdu", "C: > > Thai", "D: > > Thai"]),
     0,
@@ -61,8 +61,8 @@ test "a request gives way to a table or a seat" {
 }
 
 test "whoever waited is their third, and the request gives way if that's not enough" {
-  expect regrouped(club("Ana Ben Bo Bea"), 0, each(1, 2), waited: [3]) is [[0, _, 3]]
-  expect regrouped(club("Ana Ben Bo Bea Bill"), 0, 1, waited: [3, 4]) fails :due_a_seat(3 | 4)
+  expect regrouped(club("Ana Ben* Bo* Bea*"), 0, each(1, 2), waited: [3]) is [[0, _, 3]]
+  expect regrouped(club("Ana Ben* Bo* Bea* Bill*"), 0, 1, waited: [3, 4]) fails :due_a_seat(3 | 4)
 }
 
 test "someone who waited is seated elsewhere, if they could otherwise claim a seat of the two" {

@@ -486,9 +486,9 @@ test "a request is refused if the first pick has checked out by the second" {
 
 test "each rule that a request gives way to is given as the reason" {
   (names, pair, reason) = each(
-    ("Ana Ben Lee Liz", "Ana Lee", "the room would have fewer tables"),
-    ("Lee Liz Ben", "Ben Lee", "a beginner needs a speaker"),
-    ("Ana Ben Bo Bea Bill", "Ana Ben", "waited last round and is due a seat"),
+    ("Ana Ben* Lee Liz", "Ana Lee", "the room would have fewer tables"),
+    ("Lee Liz Ben*", "Ben Lee", "a beginner needs a speaker"),
+    ("Ana Ben* Bo* Bea* Bill*", "Ana Ben", "waited last round and is due a seat"),
   )
   var tally = Tally {}
   tally.accounts[1] = Account { helped: 1h }
