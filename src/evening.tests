@@ -4,9 +4,7 @@ import ./fixtures {
   sparse_room, trios_room, twins_room,
 }
 import ./room { Turns }
-import ./seating_model {
-  can_swap_in, can_talk, every_seating, fullest, is_allowed, may_use, most_seated,
-}
+import ./seating_model { can_swap_in, can_talk, every_seating, fullest, is_allowed, may_use }
 import ./tally { Account }
 
 fn started(take room: Room, take tally: Tally = Tally {}) -> Evening {
@@ -913,7 +911,7 @@ test "whatever happens, no table opens or carries on with a beginner and no spea
   }
 }
 
-test "whatever has happened, a round starts with all the tables and trios that it can have" (
+test "whatever has happened, a round starts with all the tables and seats that it can have" (
   crowd: [Skills; 8],
   steps: List<Step>,
   last_minute: [Step; 3],
@@ -930,9 +928,8 @@ test "whatever has happened, a round starts with all the tables and trios that i
   if evening.phase is :gathering { evening.start_or_pause() } else { evening.skip() }
 
   room = evening.room
-  ids = room.present.keys()
-  expect evening.elapsed == 0s and room.tables.size == most_seated(room, ids, false) / 2
-  expect room.tables.sum(table => table.members.size) >= most_seated(room, ids, true)
+  expect evening.elapsed == 0s
+  expect (room.tables.size, evening.groups().flatten().size) == fullest(room, room.present.keys())
   for table in room.tables.filter(one => one.members.size == 2) {
     for id in room.with_host() { expect not can_talk(room, table.members + [id]) }
   }
