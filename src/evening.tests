@@ -1,17 +1,12 @@
 import random
+import ./evening_fixtures { Step, ask, groups_of, next_groups_of, started, take_step, welcome }
 import ./fixtures {
-  Skill, Skills, beginners_room, club, exchange_room, person_from, person_with, room_of, room_with,
-  sparse_room, trios_room, twins_room,
+  Skill, Skills, beginners_room, club, exchange_room, person_from, room_of, room_with, sparse_room,
+  trios_room, twins_room,
 }
 import ./room { Turns }
 import ./seating_model { can_swap_in, can_talk, every_seating, fullest, is_allowed, may_use }
 import ./tally { Account }
-
-fn started(take room: Room, take tally: Tally = Tally {}) -> Evening {
-  var evening = Evening(room, tally, 12m)
-  evening.start_or_pause()
-  evening
-}
 
 test "a round switches halfway, shows the next tables for a minute, and then opens them" {
   var evening = started(exchange_room(4))
@@ -213,15 +208,13 @@ test "what they've practiced with other partners counts too" {
   expect french > 0
 }
 
-fn Evening.welcome(edit self, line: Str) { @check_in(@register(person_from(line))) }
-
 test "a late arrival waits with the host until there's someone to talk to" {
   var evening = started(exchange_room(2))
   talking = evening.room.tables[0]
   evening.advance(2m)
-  evening.welcome("Ana: Spanish > English")
+  welcome(edit evening, "Ana: Spanish > English")
   expect evening.room.tables == [talking] and evening.room.with_host().keys() == [2]
-  evening.welcome("Ben: English > Spanish")
+  welcome(edit evening, "Ben: English > Spanish")
   expect evening.room.tables is [first, second]
     and first == talking
     and second.number == 2
@@ -231,13 +224,13 @@ test "a late arrival waits with the host until there's someone to talk to" {
 
 test "a table keeps its number when another closes, and the next to open takes the free one" {
   var evening = started(room_with(["Ana: Spanish > English", "Ben: English > Spanish"]))
-  evening.welcome("Al: Spanish > English")
-  evening.welcome("Bo: English > Spanish")
+  welcome(edit evening, "Al: Spanish > English")
+  welcome(edit evening, "Bo: English > Spanish")
   expect evening.numbers() == [(1, [0, 1]), (2, [2, 3])]
   for id in [0, 1] { evening.check_out(id) }
   expect evening.numbers() == [(2, [2, 3])]
-  evening.welcome("Noi: Thai")
-  evening.welcome("Tim: > Thai")
+  welcome(edit evening, "Noi: Thai")
+  welcome(edit evening, "Tim: > Thai")
   expect evening.round == 1 and evening.numbers() == [(1, [4, 5]), (2, [2, 3])]
 }
 
@@ -250,8 +243,8 @@ test "a table that opens after the switch uses the language that it needs most" 
   tally.accounts[3] = Account { helped: 5m }
   var evening = started(exchange_room(2), tally)
   evening.advance(7m)
-  evening.welcome("Ana: Spanish > English")
-  evening.welcome("Ben: English > Spanish")
+  welcome(edit evening, "Ana: Spanish > English")
+  welcome(edit evening, "Ben: English > Spanish")
   expect evening.room.tables[1].turns.second == "Spanish"
 }
 
@@ -260,8 +253,8 @@ test "a table that opens just before the switch saves that language for the whol
   tally.accounts[3] = Account { helped: 30m }
   var evening = started(exchange_room(2), tally)
   evening.advance(6m - 10s)
-  evening.welcome("Ana: Spanish > English")
-  evening.welcome("Ben: English > Spanish")
+  welcome(edit evening, "Ana: Spanish > English")
+  welcome(edit evening, "Ben: English > Spanish")
   evening.advance(6m + 10s)
   expect evening.tally.account(2).practiced == 10s and evening.tally.account(3).practiced == 6m
 }
@@ -301,7 +294,7 @@ test "however and whenever a pair forms, whoever is owed more gets no less of it
 test "someone who comes in the last second is in the next round, and someone who goes isn't" {
   var evening = started(exchange_room(3))
   evening.advance(12m - 1s)
-  evening.welcome("Ana: Spanish > English")
+  welcome(edit evening, "Ana: Spanish > English")
   evening.check_out(0)
   evening.advance(1s)
   expect evening.room.tables.map(table => table.members) == [[1, 2, 3]]
@@ -315,7 +308,7 @@ test "an arrival who matches nobody changes nobody's next table" {
   ]))
   evening.advance(11m + 30s)
   announced = evening.upcoming
-  evening.welcome("Ken: Japanese")
+  welcome(edit evening, "Ken: Japanese")
   expect evening.upcoming == announced
 }
 
@@ -326,9 +319,9 @@ test "announced tables stand while people come and go who share no language with
     var evening = started(sparse_room(edit rng, size))
     evening.advance(11m + 30s)
     announced = try evening.upcoming
-    evening.welcome("Ken: Japanese")
+    welcome(edit evening, "Ken: Japanese")
     expect evening.upcoming is some(tables) and Set.of(tables) == Set.of(announced)
-    evening.welcome("Lu: > Japanese")
+    welcome(edit evening, "Lu: > Japanese")
     expect evening.upcoming is some(more) and announced.all(table => more.has(table))
     evening.check_out(size)
     expect evening.upcoming is some(fewer) and Set.of(fewer) == Set.of(announced)
@@ -374,7 +367,7 @@ test "if they can keep neither language after the switch, they use the one that 
 
 test "someone whose partner leaves goes to whoever is waiting, or else to the host" {
   var evening = started(exchange_room(2))
-  evening.welcome("Ana: Spanish > English")
+  welcome(edit evening, "Ana: Spanish > English")
   evening.check_out(0)
   expect evening.room.tables.map(table => table.members) == [[1, 2]]
   evening.check_out(1)
@@ -389,14 +382,10 @@ test "mending a misspelled language finds someone a table" {
   expect evening.room.with_host().is_empty()
 }
 
-fn Evening.groups(self) -> List<List<PersonId>> {
-  @room.tables.map(table => table.members).sorted()
-}
-
 test "a beginner and another learner wait until a speaker makes them a trio" {
   var evening = started(club("Ben* Lee"))
   expect evening.phase is :gathering and evening.places().with_host == Set.of([0, 1])
-  evening.welcome("Ana: Spanish > English")
+  welcome(edit evening, "Ana: Spanish > English")
   evening.start_or_pause()
   expect evening.room.tables == [
     Table { number: 1, members: [0, 1, 2], turns: Turns { first: "Spanish", second: "English" } },
@@ -407,12 +396,12 @@ test "a beginner and another learner wait until a speaker makes them a trio" {
 }
 
 test "two speakers take four beginners in two trios" {
-  groups = started(club("Ana Al Ben* Bo* Bea* Bill*")).groups()
+  groups = groups_of(started(club("Ana Al Ben* Bo* Bea* Bill*")))
   expect groups is [[0, _, _], [1, _, _]]
 }
 
 test "the only speaker goes to the beginner, and the other learners pair up" {
-  expect started(club("Ana Ben* Lee Liz")).groups() == [[0, 1], [2, 3]]
+  expect groups_of(started(club("Ana Ben* Lee Liz"))) == [[0, 1], [2, 3]]
 }
 
 test "everyone is seated, even if that takes two trios with just the right people" {
@@ -452,7 +441,7 @@ test "a beginner's trio ends when its speaker leaves, and opens again with anoth
   evening.advance(2m)
   evening.check_out(2)
   expect evening.room.tables.is_empty() and evening.room.with_host() == Set.of([0, 1])
-  evening.welcome("Al: Spanish > English")
+  welcome(edit evening, "Al: Spanish > English")
   expect evening.room.tables is [trio]
     and trio.members == [0, 1, 3]
     and Set.of([trio.turns.first, trio.turns.second]) == Set.of(["Spanish", "English"])
@@ -488,8 +477,8 @@ test "late beginners wait with the host until neither has a mark" {
   var evening = started(club("Lee Liz"))
   talking = evening.room.tables[0]
   evening.advance(2m)
-  evening.welcome("Ben: English > > Spanish")
-  evening.welcome("Bo: English > > Spanish")
+  welcome(edit evening, "Ben: English > > Spanish")
+  welcome(edit evening, "Bo: English > > Spanish")
   expect evening.room.tables == [talking]
   evening.amend(3, person_from("Bo: English > Spanish"))
   expect evening.room.tables == [talking]
@@ -508,7 +497,7 @@ fn one_speaker_for_three() -> Evening {
 test "the wait is shared before debts are repaid" {
   var evening = one_speaker_for_three(), waited = Set<PersonId>()
   for _ in 0..6 {
-    expect evening.groups() is [[0, _, _]]
+    expect groups_of(evening) is [[0, _, _]]
     expect evening.room.with_host().size == 1 and evening.room.with_host() != waited
     waited = evening.room.with_host()
     evening.advance(12m)
@@ -522,7 +511,7 @@ test "the seat that's given up is that of whoever needs it least" {
   tally.accounts[3] = Account { practiced: 10h }
   var evening = started(club("Ana Ben* Bo* Bea*"), tally)
   evening.advance(12m)
-  expect evening.groups() == [[0, neediest, 3]]
+  expect groups_of(evening) == [[0, neediest, 3]]
 }
 
 test "the wait is shared even if that costs someone every turn, and then they're named" {
@@ -555,7 +544,7 @@ test "an announced table gives way to someone who waited, and now can swap" {
   expect evening.upcoming is some([table]) and table.members == [0, 1]
   evening.amend(2, person_from("B: > Korean"))
   evening.advance(30s)
-  expect evening.groups() == [[0, 2]]
+  expect groups_of(evening) == [[0, 2]]
 }
 
 test "announced tables also stand where tallies are being leveled" {
@@ -570,7 +559,7 @@ test "announced tables also stand where tallies are being leveled" {
     var evening = started(room, tally)
     evening.advance(23m + 30s)
     announced = try evening.upcoming
-    evening.welcome("Ken: Japanese")
+    welcome(edit evening, "Ken: Japanese")
     expect evening.upcoming is some(tables) and Set.of(tables) == Set.of(announced)
   }
 }
@@ -582,34 +571,28 @@ test "announced tables also stand where the wait is being shared" {
     var evening = started(beginners_room(edit rng, size))
     evening.advance(23m + 30s)
     announced = try evening.upcoming
-    evening.welcome("Ken: Japanese")
+    welcome(edit evening, "Ken: Japanese")
     expect evening.upcoming is some(tables) and Set.of(tables) == Set.of(announced)
   }
-}
-
-fn Evening.ask(edit self, first: PersonId, second: PersonId) { @ask_for(Request { first, second }) }
-
-fn Evening.next_groups(self) -> List<List<PersonId>>? {
-  (try @upcoming).map(table => table.members).sorted()
 }
 
 // Ana and Lee start round 1, and Al and Liz then arrive and open table 2.
 fn two_pairs() -> Evening {
   var evening = started(club("Ana Lee"))
-  evening.welcome("Al: Spanish > English")
-  evening.welcome("Liz: English > Spanish")
+  welcome(edit evening, "Al: Spanish > English")
+  welcome(edit evening, "Liz: English > Spanish")
   evening
 }
 
 test "a request comes before fresh partners, for one round" {
   var evening = two_pairs()
   evening.advance(2m)
-  evening.ask(0, 1)
+  ask(edit evening, 0, 1)
   expect evening.upcoming is none
   evening.advance(10m)
-  expect evening.round == 2 and evening.groups() == [[0, 1], [2, 3]] and evening.request() is none
+  expect evening.round == 2 and groups_of(evening) == [[0, 1], [2, 3]] and evening.request() is none
   evening.advance(12m)
-  expect evening.groups() == [[0, 3], [1, 2]] and evening.setback is none
+  expect groups_of(evening) == [[0, 3], [1, 2]] and evening.setback is none
 }
 
 test "a request comes before a debt, and its table's time is worked out as at any other" {
@@ -626,10 +609,10 @@ test "a request comes before a debt, and its table's time is worked out as at an
     tally,
     12m,
   )
-  expect evening.next_groups() == some([[0, 2], [1, 3]])
-  evening.ask(0, 1)
+  expect next_groups_of(evening) == some([[0, 2], [1, 3]])
+  ask(edit evening, 0, 1)
   evening.start_or_pause()
-  expect evening.groups() == [[0, 1], [2, 3]]
+  expect groups_of(evening) == [[0, 1], [2, 3]]
   expect evening.room.table_of(2)?.turns == Turns { first: "Spanish", second: "Spanish" }
   evening.advance(12m)
   expect evening.tally.account(1) == Account { practiced: 66m, helped: 6m, practiced_tonight: 6m }
@@ -638,36 +621,36 @@ test "a request comes before a debt, and its table's time is worked out as at an
 test "a request that can't be met is refused, and the earlier one stands" {
   var evening = started(club("Ana Ben* Bo* Lee Liz"))
   evening.advance(each(2m, 11m + 30s))
-  evening.ask(0, 1)
+  ask(edit evening, 0, 1)
   announced = evening.upcoming
-  evening.ask(0, 3)
+  ask(edit evening, 0, 3)
   expect evening.setback == :refused(:costs_table) and evening.upcoming == announced
   expect evening.request() == Request { first: 0, second: 1 }
 }
 
 test "a request gives way to sharing the wait" {
   var evening = started(club("Ana Ben* Bo* Bea* Bill*"))
-  evening.ask(0, evening.groups()[0][1])
+  ask(edit evening, 0, groups_of(evening)[0][1])
   expect evening.setback is some(:refused(:due_a_seat(id))) and evening.room.with_host().has(id)
 }
 
 test "a request that an arrival spoils is only dropped if it still can't be met as tables are planned" {
   var evening = started(club("Ana Lee Liz"))
-  evening.ask(0, 1)
-  evening.welcome("Ben: English > > Spanish")
+  ask(edit evening, 0, 1)
+  welcome(edit evening, "Ben: English > > Spanish")
   expect evening.request() is not none and evening.setback is none
   is_mended = each(false, true)
-  if is_mended { evening.welcome("Al: Spanish > English") }
+  if is_mended { welcome(edit evening, "Al: Spanish > English") }
   evening.advance(11m)
   expect evening.setback == if is_mended { none } else { some(:dropped(:costs_table)) }
   evening.advance(1m)
-  expect evening.groups().has([0, 1]) == is_mended
+  expect groups_of(evening).has([0, 1]) == is_mended
 }
 
 test "a new mark in the last minute drops a request that it leaves without a speaker" {
   var evening = started(club("Lee Liz"))
   evening.advance(11m + 30s)
-  evening.ask(0, 1)
+  ask(edit evening, 0, 1)
   evening.amend(0, person_from("Lee: English > > Spanish"))
   expect evening.request() is none and evening.setback == :dropped(:no_speaker)
 }
@@ -675,11 +658,11 @@ test "a new mark in the last minute drops a request that it leaves without a spe
 test "a request in the last minute moves only those it must, and canceling it moves them back" {
   var evening = started(exchange_room(12))
   evening.advance(11m + 30s)
-  evening.welcome("Ana: Spanish > English")
-  evening.welcome("Ben: English > Spanish")
+  welcome(edit evening, "Ana: Spanish > English")
+  welcome(edit evening, "Ben: English > Spanish")
   announced = try evening.upcoming
   for id in each([1], [3], [5, 7, 9]) {
-    evening.ask(0, id)
+    ask(edit evening, 0, id)
     tables = try evening.upcoming
     expect tables.any(table => table.members == [0, id])
     for table in announced {
@@ -694,10 +677,13 @@ test "a request in the last minute moves only those it must, and canceling it mo
 test "replacing a request leaves standing the tables that were announced since" {
   var evening = two_pairs()
   evening.advance(11m + 30s)
-  evening.ask(0, 1)
-  for line in ["Noi: Thai", "Tim: > > Thai", "Nok: Thai", "Tom: > > Thai"] { evening.welcome(line) }
+  ask(edit evening, 0, 1)
+  for line in ["Noi: Thai", "Tim: > > Thai", "Nok: Thai", "Tom: > > Thai"] {
+    welcome(edit evening, line)
+  }
+
   newcomers = (try evening.upcoming).filter(table => table.members.all(id => id >= 4))
-  evening.ask(0, 2)
+  ask(edit evening, 0, 2)
   tables = try evening.upcoming
   expect evening.setback is none and newcomers.size == 2
   for table in newcomers { expect tables.has(table) }
@@ -705,7 +691,7 @@ test "replacing a request leaves standing the tables that were announced since" 
 
 test "canceling an early request in the last minute gives the tables that there would have been" {
   var evening = two_pairs(), unasked = two_pairs()
-  evening.ask(0, 1)
+  ask(edit evening, 0, 1)
   evening.advance(11m + 30s)
   unasked.advance(11m + 30s)
   evening.cancel_request()
@@ -719,9 +705,9 @@ test "announced tables also stand around a request" {
     var evening =
       started(if n % 2 == 0 { beginners_room(edit rng, size) } else { sparse_room(edit rng, size) })
     evening.advance(23m + 30s)
-    evening.ask(0, 1)
+    ask(edit evening, 0, 1)
     before = evening
-    evening.welcome("Ken: Japanese")
+    welcome(edit evening, "Ken: Japanese")
     expect Set.of(try evening.upcoming) == Set.of(try before.upcoming)
     expect evening.request() == before.request()
   }
@@ -738,9 +724,9 @@ fn near_the_end(edit rng: random.Rng) -> Evening {
   })
 
   evening.advance(12m * rng.below(2))
-  if rng.below(4) == 0 { evening.ask(0, 1) }
+  if rng.below(4) == 0 { ask(edit evening, 0, 1) }
   evening.advance(11m + 30s)
-  for _ in 0..rng.below(3) { evening.take_step(:come_or_go(u8(rng.below(10)))) }
+  for _ in 0..rng.below(3) { take_step(edit evening, :come_or_go(u8(rng.below(10)))) }
   evening
 }
 
@@ -754,9 +740,9 @@ test "in a room of up to ten, announced tables without the two stand if the requ
     for _ in 0..6 {
       rng.shuffle(edit ids)
       var evening = copy before
-      evening.ask(ids[0], ids[1])
+      ask(edit evening, ids[0], ids[1])
       others = (try before.upcoming).filter(table => not table.members.any(id => ids[..2].has(id)))
-      usual = try before.next_groups()
+      usual = try next_groups_of(before)
       could_stand = seatings.any(groups => {
         others.all(table => groups.has(table.members))
           and is_allowed(before.room, groups, ids[..2], usual, before.waited)
@@ -778,7 +764,7 @@ test "those whom a request leaves together keep their table, unless it's for one
     if evening.room.tables.is_empty() { continue }
     announced = try evening.upcoming
     asked = evening.room.tables[rng.below(evening.room.tables.size)].members
-    evening.ask(asked[0], asked[1])
+    ask(edit evening, asked[0], asked[1])
     tables = try evening.upcoming
     if evening.setback is not none {
       expect tables == announced
@@ -800,31 +786,6 @@ test "those whom a request leaves together keep their table, unless it's for one
   }
 }
 
-type Step = come_or_go(u8) | amend(u8, Skills) | wait(u8) | start_or_pause | skip | ask(u8, u8)
-
-fn Evening.take_step(edit self, step: Step) {
-  count = @room.people.size
-  match step {
-    :come_or_go(n) => if @room.present.has(n % count) {
-      @check_out(n % count)
-    } else {
-      @check_in(n % count)
-    }
-    :amend(n, skills) => @amend(
-      n % count,
-      person_with("P{n % count}", skills),
-    ) catch :language_in_use {}
-    :wait(n) => @advance(5s * n)
-    :start_or_pause => @start_or_pause()
-    :skip => @skip()
-    :ask(a, b) => if a % count == b % count {
-      @cancel_request()
-    } else {
-      @ask(a % count, b % count)
-    }
-  }
-}
-
 test "whatever happens, the two who were asked for share a table, or the host is told why not" (
   crowd: [Skills; 7],
   steps: List<(Step, u8, u8)>,
@@ -835,14 +796,14 @@ test "whatever happens, the two who were asked for share a table, or the host is
     for action in [Step.ask(a, b), if step is :wait(n) { :wait(n / 2) } else { step }, :skip] {
       round = evening.round
       evening.dismiss_setback()
-      evening.take_step(action)
+      take_step(edit evening, action)
       if action is :ask(x, y) and evening.setback is none {
         promised = if x % 7 == y % 7 { [] } else { [x % 7, y % 7] }
       }
 
       if evening.setback is some(:dropped(_)) { promised.clear() }
       if evening.round != round {
-        expect evening.groups().any(group => promised.all(id => group.has(id)))
+        expect groups_of(evening).any(group => promised.all(id => group.has(id)))
         promised.clear()
       }
 
@@ -865,9 +826,9 @@ test "whatever happens, a round goes on as it would have without any request" (
     // This makes more waits fall within a round.
     action = if step is :wait(n) { Step.wait(n / 8) } else { step }
     round = evening.round
-    evening.take_step(:ask(a, b))
-    evening.take_step(action)
-    if action is not :ask(_, _) { unasked.take_step(action) }
+    take_step(edit evening, :ask(a, b))
+    take_step(edit evening, action)
+    if action is not :ask(_, _) { take_step(edit unasked, action) }
     expect evening.round == unasked.round and evening.elapsed == unasked.elapsed
     if evening.round != round {
       evening.cancel_request()
@@ -885,7 +846,7 @@ test "whatever happens, no two people who could talk are both left with the host
 ) {
   var evening = started(room_of(crowd))
   for step in steps {
-    evening.take_step(step)
+    take_step(edit evening, step)
     if evening.phase is :gathering { continue }
 
     waiting = evening.room.with_host()
@@ -902,7 +863,7 @@ test "whatever happens, no table opens or carries on with a beginner and no spea
   var evening = Evening(room_of(crowd), Tally {}, 12m)
   for step in [Step.start_or_pause] + steps {
     before = evening
-    evening.take_step(step)
+    take_step(edit evening, step)
     is_new_round = evening.round != before.round
     opened = evening.room.tables.filter(table => is_new_round or not before.room.tables.has(table))
     for table in opened + (evening.upcoming else []) {
@@ -917,19 +878,19 @@ test "whatever has happened, a round starts with all the tables and seats that i
   last_minute: [Step; 3],
 ) {
   var evening = started(room_of(crowd))
-  for step in steps { evening.take_step(step) }
+  for step in steps { take_step(edit evening, step) }
 
   // People who come and go after the tables are announced are the hardest to fit in.
   while evening.upcoming is none { evening.skip() }
   for step in last_minute.filter(one => one is :come_or_go(_) | :amend(_, _) | :ask(_, _)) {
-    evening.take_step(step)
+    take_step(edit evening, step)
   }
 
   if evening.phase is :gathering { evening.start_or_pause() } else { evening.skip() }
 
   room = evening.room
   expect evening.elapsed == 0s
-  expect (room.tables.size, evening.groups().flatten().size) == fullest(room, room.present.keys())
+  expect (room.tables.size, groups_of(evening).flatten().size) == fullest(room, room.present.keys())
   for table in room.tables.filter(one => one.members.size == 2) {
     for id in room.with_host() { expect not can_talk(room, table.members + [id]) }
   }
@@ -941,12 +902,12 @@ test "in a room of up to ten, each round starts with as many tables and then sea
     var evening = started(trios_room(edit rng, 6 + rng.below(5)))
     for _ in 0..3 {
       room = evening.room
-      expect (room.tables.size, evening.groups().flatten().size)
+      expect (room.tables.size, groups_of(evening).flatten().size)
         == fullest(room, room.present.keys())
       evening.advance(11m + 30s)
       for _ in 0..rng.below(3) {
         (a, b) = (u8(rng.below(10)), u8(rng.below(10)))
-        evening.take_step(if rng.below(2) == 0 { :come_or_go(a) } else { :ask(a, b) })
+        take_step(edit evening, if rng.below(2) == 0 { :come_or_go(a) } else { :ask(a, b) })
       }
 
       if evening.phase is :gathering { evening.start_or_pause() } else { evening.skip() }
@@ -964,13 +925,13 @@ test "whatever happens, nobody starts two rounds with the host if a swap would s
     round = evening.round
 
     // A longer wait could pass the starts of two rounds.
-    evening.take_step(if step is :wait(n) { :wait(n / 2) } else { step })
+    take_step(edit evening, if step is :wait(n) { :wait(n / 2) } else { step })
     if evening.round == round { continue }
 
     room = evening.room
     others = room.present.keys().filter(id => not waited.has(id))
     for id in room.with_host().intersection(waited) {
-      expect not can_swap_in(room, evening.groups(), id, others)
+      expect not can_swap_in(room, groups_of(evening), id, others)
     }
 
     waited = room.with_host()
@@ -983,7 +944,7 @@ test "from round 2, those missing out are the learners who would end the round w
 ) {
   var evening = started(room_of(crowd))
   for step in steps {
-    evening.take_step(step)
+    take_step(edit evening, step)
     var later = copy evening
     if later.phase is not :running { later.start_or_pause() }
     later.advance(12m - later.elapsed)
@@ -998,9 +959,9 @@ test "the tally agrees with someone who watches the room" (crowd: [Skills; 5], s
   var evening = started(room_of(crowd)), watched = copy evening
   var practiced = List.filled(5, 0s), helped = List.filled(5, 0s)
   for step in steps {
-    evening.take_step(step)
+    take_step(edit evening, step)
     :wait(ticks) = step else {
-      watched.take_step(step)
+      take_step(edit watched, step)
       continue
     }
 
@@ -1073,7 +1034,7 @@ test "whatever happens, a table opens with the least practiced of languages that
   for _ in 0..120 {
     before = evening
     if evening.phase is :gathering or rng.below(10) == 0 {
-      evening.take_step([Step.come_or_go(u8(rng.below(6))), :skip][rng.below(2)])
+      take_step(edit evening, [Step.come_or_go(u8(rng.below(6))), :skip][rng.below(2)])
       if evening.phase is :gathering { evening.start_or_pause() }
     } else {
       for table in evening.room.tables {
