@@ -1,8 +1,9 @@
+// The round clock, and what it counts. Who sits where is tested in evening_*.tests.
 import random
 import ./evening_fixtures { Step, ask, groups_of, next_groups_of, started, take_step, welcome }
 import ./fixtures {
   Skill, Skills, beginners_room, club, exchange_room, person_from, room_of, room_with, sparse_room,
-  trios_room, twins_room,
+  trios_room,
 }
 import ./room { Turns }
 import ./seating_model { can_swap_in, can_talk, every_seating, fullest, is_allowed, may_use }
@@ -291,43 +292,6 @@ test "however and whenever a pair forms, whoever is owed more gets no less of it
   if tally.account(1).owed() > tally.account(0).owed() { expect ben >= ana }
 }
 
-test "someone who comes in the last second is in the next round, and someone who goes isn't" {
-  var evening = started(exchange_room(3))
-  evening.advance(12m - 1s)
-  welcome(edit evening, "Ana: Spanish > English")
-  evening.check_out(0)
-  evening.advance(1s)
-  expect evening.room.tables.map(table => table.members) == [[1, 2, 3]]
-}
-
-test "an arrival who matches nobody changes nobody's next table" {
-  var evening = started(room_with([
-    "P0: Zulu > Irish", "P1: Urdu > Czech", "P2: Zulu > Greek", "P3: Greek > Urdu",
-    "P4: Greek > Thai", "P5: Czech > Greek", "P6: Czech > Urdu", "P7: Zulu > Irish",
-    "P8: Irish > Czech", "P9: Thai > Zulu", "P10: Thai > Urdu", "P11: Czech > Urdu",
-  ]))
-  evening.advance(11m + 30s)
-  announced = evening.upcoming
-  welcome(edit evening, "Ken: Japanese")
-  expect evening.upcoming == announced
-}
-
-test "announced tables stand while people come and go who share no language with them" {
-  var rng = random.new(each(1..=15))
-  for _ in 0..100 {
-    size = 6 + rng.below(15)
-    var evening = started(sparse_room(edit rng, size))
-    evening.advance(11m + 30s)
-    announced = try evening.upcoming
-    welcome(edit evening, "Ken: Japanese")
-    expect evening.upcoming is some(tables) and Set.of(tables) == Set.of(announced)
-    welcome(edit evening, "Lu: > Japanese")
-    expect evening.upcoming is some(more) and announced.all(table => more.has(table))
-    evening.check_out(size)
-    expect evening.upcoming is some(fewer) and Set.of(fewer) == Set.of(announced)
-  }
-}
-
 test "two of a trio carry on when the third leaves" {
   var evening = started(exchange_room(3))
   trio = evening.room.tables[0]
@@ -538,44 +502,6 @@ test "a wait counts though they've been away since, or the clock has stopped" {
   expect evening.round == 2 and evening.room.table_of(3) is not none
 }
 
-test "an announced table gives way to someone who waited, and now can swap" {
-  var evening = started(room_with(["Ken: Japanese, Korean", "A: > Japanese", "B: > Corean"]))
-  evening.advance(11m + 30s)
-  expect evening.upcoming is some([table]) and table.members == [0, 1]
-  evening.amend(2, person_from("B: > Korean"))
-  evening.advance(30s)
-  expect groups_of(evening) == [[0, 2]]
-}
-
-test "announced tables also stand where tallies are being leveled" {
-  var rng = random.new(each(1..=3))
-  for _ in 0..100 {
-    room = twins_room(edit rng, 4 + rng.below(9))
-    var tally = Tally {}
-    for id in room.present {
-      tally.accounts[id] = Account { practiced: 1m * rng.below(600) }
-    }
-
-    var evening = started(room, tally)
-    evening.advance(23m + 30s)
-    announced = try evening.upcoming
-    welcome(edit evening, "Ken: Japanese")
-    expect evening.upcoming is some(tables) and Set.of(tables) == Set.of(announced)
-  }
-}
-
-test "announced tables also stand where the wait is being shared" {
-  var rng = random.new(each(1..=5))
-  for _ in 0..100 {
-    size = 6 + rng.below(15)
-    var evening = started(beginners_room(edit rng, size))
-    evening.advance(23m + 30s)
-    announced = try evening.upcoming
-    welcome(edit evening, "Ken: Japanese")
-    expect evening.upcoming is some(tables) and Set.of(tables) == Set.of(announced)
-  }
-}
-
 // Ana and Lee start round 1, and Al and Liz then arrive and open table 2.
 fn two_pairs() -> Evening {
   var evening = started(club("Ana Lee"))
@@ -696,21 +622,6 @@ test "canceling an early request in the last minute gives the tables that there 
   unasked.advance(11m + 30s)
   evening.cancel_request()
   expect evening.upcoming == unasked.upcoming
-}
-
-test "announced tables also stand around a request" {
-  var rng = random.new(each(1..=5))
-  for n in 0..100 {
-    size = 6 + rng.below(15)
-    var evening =
-      started(if n % 2 == 0 { beginners_room(edit rng, size) } else { sparse_room(edit rng, size) })
-    evening.advance(23m + 30s)
-    ask(edit evening, 0, 1)
-    before = evening
-    welcome(edit evening, "Ken: Japanese")
-    expect Set.of(try evening.upcoming) == Set.of(try before.upcoming)
-    expect evening.request() == before.request()
-  }
 }
 
 // A room of up to ten is in the last minute of round 1 or 2. The host may have asked for two people
