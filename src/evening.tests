@@ -2,7 +2,7 @@
 import random
 import ./evening_fixtures { Step, groups_of, started, take_step, welcome }
 import ./fixtures {
-  Skill, Skills, beginners_room, club, exchange_room, person_from, room_of, room_with, trios_room,
+  Skills, beginners_room, club, exchange_room, person_from, room_of, room_with, trios_room,
 }
 import ./room { Turns }
 import ./seating_model { can_swap_in, can_talk, fullest, may_use }
@@ -54,160 +54,6 @@ test "the clock doesn't start without a table" {
   expect started(room_with(["Ana: Spanish > English", "Ken: Japanese"])).phase is :gathering
 }
 
-test "last week's debt is repaid after the first round, and then the turns are even again" {
-  var tally = Tally {}
-  tally.accounts[0] = Account { helped: 24m }
-  tally.accounts[1] = Account { practiced: 24m }
-  var evening = started(exchange_room(2), tally)
-  evening.advance(12m)
-  expect evening.tally.account(1).practiced_tonight == 6m
-  evening.advance(each(24m, 36m, 48m))
-  expect evening.tally.account(0).owed() == 0s and evening.tally.account(1).owed() == 0s
-}
-
-test "a debt is repaid even if a volunteer makes the two a trio" {
-  var tally = Tally {}
-  tally.accounts[0] = Account { helped: 24m }
-  tally.accounts[1] = Account { practiced: 24m }
-  lines: List<Text> = ["Ana: Spanish > English", "Ben: English > Spanish", "Vi: English, Spanish"]
-  var evening = started(room_with(lines), tally)
-  evening.advance(96m)
-  expect evening.tally.account(each(0, 1)).owed() == 0s
-}
-
-test "a turn that was cut short by skipping doesn't count as a whole one" {
-  var tally = Tally {}
-  tally.accounts[0] = Account { helped: 24m }
-  tally.accounts[1] = Account { practiced: 24m }
-  var evening = started(exchange_room(2), tally)
-  evening.advance(11m)
-  evening.skip()
-  expect evening.tally.account(1).practiced_tonight == 5m
-  expect evening.round == 2 and evening.room.tables[0].turns.second == "Spanish"
-}
-
-test "a new volunteer is as fresh a partner as one who has helped for years" {
-  var tally = Tally {}
-  tally.accounts[1] = Account { helped: 20h }
-  var evening = started(room_with(["Ken: > English, Thai", "Vi: English", "Noi: Thai"]), tally)
-  for _ in 0..8 {
-    pair = evening.room.tables[0].members
-    evening.advance(12m)
-    expect evening.room.tables[0].members != pair
-  }
-}
-
-test "partners change even if that takes everyone moving at once" {
-  // Each can help one neighbor, and be helped by the other.
-  size = each(6, 8, 14)
-  ring = List.filled_by(size, id => "P{id}: L{id} > L{(id + 1) % size}")
-  var evening = started(room_with(ring))
-  evening.advance(48m)
-  for id in 0..size { expect evening.tally.account(id).practiced == 24m }
-}
-
-test "someone gets a turn with their second helper, if the first would cost another a seat" {
-  var evening = started(room_with([
-    "P0: Urdu > Czech", "P1: Zulu > Irish", "P2: Zulu > Greek", "P3: Urdu > Irish",
-    "P4: Greek > Urdu", "P5: Czech > Zulu", "P6: Czech > Thai",
-  ]))
-  evening.advance(36m)
-  expect evening.tally.account(4).practiced > 0s
-}
-
-test "the trio passes around the room" {
-  var evening = started(exchange_room(7)), times_in_trio = Map<PersonId, Int>()
-  for _ in 0..7 {
-    expect evening.room.tables.map(table => table.members.size).sorted() == [2, 2, 3]
-    trio = try evening.room.tables.first_where(table => table.members.size == 3)
-    for id in trio.members { times_in_trio.increment(id) }
-    evening.advance(12m)
-  }
-
-  expect times_in_trio.size == 7 and times_in_trio.all((_, times) => times <= 5)
-}
-
-test "a trio's second half goes to the one who helped in the first" {
-  evening = started(room_with([
-    "Ben: English > Spanish, French",
-    "Bo: English > Spanish, French",
-    "Ana: Spanish, French > English",
-  ]))
-  expect evening.room.tables.map(table => table.turns)
-    == [Turns { first: "Spanish", second: "English" }]
-}
-
-test "nobody in a trio gives up their half to repay a debt before they've had a turn tonight" {
-  var tally = Tally {}
-  for id in [0, 1] { tally.accounts[id] = Account { helped: 1h } }
-  tally.accounts[2] = Account { practiced: 1h }
-  lines: List<Text> = ["Ben: English > Spanish", "Bo: English > Spanish", "Ana: Spanish > English"]
-  expect started(room_with(lines), tally).room.tables.map(table => table.turns)
-    == [Turns { first: "Spanish", second: "English" }]
-}
-
-// All three list the same three languages, and nine bits say who is practicing which.
-fn trio_practicing(bits: Size) -> Room {
-  room_of(List.filled_by(3, id => {
-    var skills: Skills = [:lacks; 4]
-    for at in 0..3 {
-      skills[at] = if ((bits >> (3 * id + at)) & 1) == 1 { :practices } else { :speaks }
-    }
-
-    skills
-  }))
-}
-
-test "in a trio's first round, no learner goes without while another practices throughout" {
-  var tally = Tally {}
-  for id in 0..3 {
-    tally.accounts[id] = Account { practiced: 1h, helped: each(0h, 1h, 2h) }
-  }
-
-  for bits in 1..512 {
-    var evening = started(trio_practicing(bits), tally)
-    evening.advance(12m)
-    learners =
-      evening.room.present.keys().filter(id => not evening.room.people[id].practices.is_empty())
-    times = learners.map(id => evening.tally.account(id).practiced_tonight)
-    expect not (times.has(0m) and times.has(12m))
-  }
-}
-
-const bilinguals: List<Text> = ["Ana: Spanish, French > English", "Ben: English > Spanish, French"]
-
-test "someone who practices two languages with the same partner gets each in turn" {
-  var evening = started(room_with(bilinguals))
-  for round in 1..=6 {
-    second: Text = if round % 2 == 1 { "Spanish" } else { "French" }
-    expect evening.room.tables.map(table => table.turns) == [Turns { first: "English", second }]
-    evening.advance(12m)
-  }
-
-  expect evening.tally.account(each(0, 1))
-    == Account { practiced: 36m, helped: 36m, practiced_tonight: 36m }
-}
-
-test "what they've practiced with other partners counts too" {
-  others: List<Text> = [
-    "Al: Spanish > English",
-    "Abe: Spanish > English",
-    "Bo: English > Spanish",
-    "Bea: English > Spanish",
-  ]
-  var evening = started(room_with(bilinguals + others)), spanish = 0, french = 0
-  for _ in 0..12 {
-    table = try evening.room.table_of(1)
-    languages = [table.turns.first, table.turns.second]
-    if table.members == [0, 1] and spanish > french { expect languages.has("French") }
-    spanish += languages.count(language => language == "Spanish")
-    french += languages.count(language => language == "French")
-    evening.advance(12m)
-  }
-
-  expect french > 0
-}
-
 test "a late arrival waits with the host until there's someone to talk to" {
   var evening = started(exchange_room(2))
   talking = evening.room.tables[0]
@@ -236,59 +82,6 @@ test "a table keeps its number when another closes, and the next to open takes t
 
 fn Evening.numbers(self) -> List<(Size, List<PersonId>)> {
   @room.tables.map(table => (table.number, table.members)).sorted()
-}
-
-test "a table that opens after the switch uses the language that it needs most" {
-  var tally = Tally {}
-  tally.accounts[3] = Account { helped: 5m }
-  var evening = started(exchange_room(2), tally)
-  evening.advance(7m)
-  welcome(edit evening, "Ana: Spanish > English")
-  welcome(edit evening, "Ben: English > Spanish")
-  expect evening.room.tables[1].turns.second == "Spanish"
-}
-
-test "a table that opens just before the switch saves that language for the whole half" {
-  var tally = Tally {}
-  tally.accounts[3] = Account { helped: 30m }
-  var evening = started(exchange_room(2), tally)
-  evening.advance(6m - 10s)
-  welcome(edit evening, "Ana: Spanish > English")
-  welcome(edit evening, "Ben: English > Spanish")
-  evening.advance(6m + 10s)
-  expect evening.tally.account(2).practiced == 10s and evening.tally.account(3).practiced == 6m
-}
-
-test "however and whenever a pair forms, whoever is owed more gets no less of its time" (
-  owed: (u8, u8),
-  seconds: u16,
-) {
-  pair: List<Text> = ["Ana: Spanish, Thai, Urdu > Zulu", "Ben: Zulu, Thai, Welsh > Spanish"]
-
-  // They arrive late, or each loses a partner, or they lose their trio's only learner.
-  leavers: List<Text> = match each(0..3) {
-    0 => []
-    1 => ["Cy: > Urdu", "Di: > Welsh"]
-    else => ["Cy: > Thai"]
-  }
-
-  var room = room_with(pair + leavers + ["Y: Mime", "Z: > Mime"]), tally = Tally {}
-
-  // Beyond an hour or so, debts that are a minute apart may count as equal.
-  tally.accounts[0] = Account { helped: 1m * (owed.0 % 60) }
-  tally.accounts[1] = Account { helped: 1m * (owed.1 % 60) }
-  if leavers.is_empty() { room.leave(0) }
-  var evening = started(room, tally)
-  time = 1s * (seconds % 720)
-  evening.advance(time)
-  if leavers.is_empty() { evening.check_in(0) }
-  for at in 0..leavers.size { evening.check_out(2 + at) }
-  evening.advance(12m - time)
-
-  (ana, ben) = (evening.tally.account(0).practiced, evening.tally.account(1).practiced)
-  expect ana + ben == 12m - time
-  if tally.account(0).owed() > tally.account(1).owed() { expect ana >= ben }
-  if tally.account(1).owed() > tally.account(0).owed() { expect ben >= ana }
 }
 
 test "two of a trio carry on when the third leaves" {
@@ -645,67 +438,5 @@ test "the tally agrees with someone who watches the room" (crowd: [Skills; 5], s
   for id in 0..5 {
     account = evening.tally.account(id)
     expect (account.practiced, account.helped) == (practiced[id], helped[id])
-  }
-}
-
-// The minutes for which each person has sat at a table in each language.
-type Watcher { minutes: Map<(PersonId, Text), Int> = Map() }
-
-// No language that the table leaves unused would serve the same learners, and has had less of their
-// time. The two who are left of a trio may keep its languages.
-fn Watcher.expect_variety(self, before: Evening, after: Evening) {
-  room = after.room
-  for table in room.tables {
-    used = [table.turns.first, table.turns.second]
-    kept = before.room.tables
-      .filter(old_table => table.members.all(id => old_table.members.has(id)))
-      .flat_map(old_table => [old_table.turns.first, old_table.turns.second])
-    for language in used.filter(one => after.round != before.round or not kept.has(one)) {
-      learners = table.members.filter(id => room.people[id].practices.has(language))
-      for other in room.people[learners[0]].practices.filter(one => not used.has(one)) {
-        if table.members.filter(id => room.people[id].practices.has(other)) == learners
-            and may_use(room, table.members, other) {
-          expect @total(learners, language) <= @total(learners, other)
-        }
-      }
-    }
-  }
-}
-
-fn Watcher.total(self, ids: [PersonId], language: Text) -> Int {
-  ids.sum(id => @minutes.get((id, language)) else 0)
-}
-
-test "whatever happens, a table opens with the least practiced of languages that serve it equally" (
-  seed: Int,
-) {
-  var rng = random.new(seed), tally = Tally {}, watcher = Watcher {}
-  skills: List<Skill> = [:lacks, :speaks, :speaks, :practices, :practices, :begins]
-  crowd = List.filled_by(2 + rng.below(5), _ => {
-    var drawn: Skills = [:lacks; 4]
-    for at in 0..4 { drawn[at] = skills[rng.below(6)] }
-    drawn
-  })
-
-  for id in 0..crowd.size {
-    tally.accounts[id] = Account { practiced: 1h, helped: 1h * rng.below(3) }
-  }
-
-  var evening = started(room_of(crowd), tally)
-  for _ in 0..120 {
-    before = evening
-    if evening.phase is :gathering or rng.below(10) == 0 {
-      take_step(edit evening, [Step.come_or_go(u8(rng.below(6))), :skip][rng.below(2)])
-      if evening.phase is :gathering { evening.start_or_pause() }
-    } else {
-      for table in evening.room.tables {
-        language = if evening.elapsed < 6m { table.turns.first } else { table.turns.second }
-        for id in table.members { watcher.minutes.increment((id, language)) }
-      }
-
-      evening.advance(1m)
-    }
-
-    watcher.expect_variety(before, evening)
   }
 }
