@@ -3,9 +3,8 @@ import json
 import random
 import unicode
 import ./evening { Evening }
-import ./fixtures { club, person_from, room_with }
+import ./fixtures { club, room_with }
 import ./keys { Keys }
-import ./person { Person }
 import ./room { PersonId, Room, Table }
 import ./tally { Account, Tally }
 import ./tally_file { Saved }
@@ -19,22 +18,28 @@ const new_ben = "+Ben\renglish\rspanish\r\r"
 
 type Wall { app: App, session: ui.Session }
 
-fn Wall.new(keys: Str) -> Wall {
-  var wall = Wall {
-    app: App { evening: Evening(Room(), Tally {}, 12m), keys: Keys() },
-    session: ui.Session.new((80, 24)),
+// Everyone in the room is here from the start, and then the host types. Those people only have
+// check-in keys if `has_keys` is set, though anyone who is added later gets one.
+fn Wall.new(
+  typed: Str = "",
+  room: Room = Room(),
+  size: (Int, Int) = (80, 24),
+  tally: Tally = Tally {},
+  round_length: Duration = 12m,
+  has_keys: Bool = false,
+) -> Wall {
+  var keys = Keys()
+  if has_keys {
+    for id in room.present { keys.assign(id, room, tally) }
   }
 
-  _ = wall.press(keys)
-  wall
-}
-
-// Everyone in the room is here, though nobody has a key.
-fn Wall.of(room: Room, size: (Int, Int), tally: Tally = Tally {}) -> Wall {
-  Wall {
-    app: App { evening: Evening(room, tally, 12m), keys: Keys() },
+  var wall = Wall {
+    app: App { evening: Evening(room, tally, round_length), keys },
     session: ui.Session.new(size),
   }
+
+  _ = wall.press(typed)
+  wall
 }
 
 // Returns the text on the screen afterward.
@@ -56,12 +61,12 @@ fn Wall.wait(edit self, time: Duration) -> Text {
 }
 
 test "an empty room says how to begin" {
-  var wall = Wall("")
+  var wall = Wall()
   expect wall.press(" ").contains("+ for someone new")
 }
 
 test "someone new is checked in, and their key then checks them out and in" {
-  var wall = Wall("")
+  var wall = Wall()
   expect wall.press(new_ana).contains("With the host:  [a]Ana")
   expect wall.press("a").contains("Not here:  [a]Ana")
   expect wall.press("a").contains("With the host:  [a]Ana")
@@ -76,8 +81,7 @@ test "the first evening in README.md runs as shown" {
 
 test "a round of under four minutes shows the next tables for its last quarter" {
   (length, left) = each((2m, "0:30"), (3m, "0:45"), (4m, "1:00"))
-  var wall = Wall("")
-  wall.app.evening = Evening(Room(), Tally {}, length)
+  var wall = Wall(round_length: length)
   expect not wall.press(new_ana + new_ben + " >").contains("→")
   expect wall.press(">").contains(each("Round 1 · {left} FINISH UP", "Ana → 1"))
 }
@@ -150,7 +154,7 @@ test "a form that's refused says why, and can be mended" {
 }
 
 test "a form with only spaces for a name stays open, and adds nobody" {
-  var wall = Wall("")
+  var wall = Wall()
   expect squeezed(wall.press("+   \rThai\r\r\r")).contains(each("Speaks Thai", "A name is needed."))
   expect not wall.press(escape).contains("New person") and wall.app.evening.room.people.is_empty()
 }
@@ -196,8 +200,7 @@ test "the list marks a beginner's languages, which go below it if their column c
 }
 
 test "a mark in the last minute turns the arrows to the host, and the wall says why the clock stops" {
-  var wall = Wall.of(club("Lee Liz"), (80, 24))
-  _ = wall.press(" ")
+  var wall = Wall(" ", club("Lee Liz"))
   expect wall.wait(11m + 30s).contains("Lee → 1")
   screen = wall.press("=*\r\r\rSpanish\r")
   expect ["Table 1", "0:30 FINISH UP", "Lee → host", "Liz → host"].all(
@@ -239,7 +242,7 @@ test "the list rounds a saved tally to the nearest minute, and gives a volunteer
   })
 
   (room, tally, _) = json.decode_saved<Saved>("\{\"people\":[{entries.join(",")}]}").restore()
-  expect squeezed(Wall.of(room, (80, 24), tally).press("=")).contains(
+  expect squeezed(Wall("", room, (80, 24), tally).press("=")).contains(
     each(
       "Ana Spanish → English 10 10 even",
       "Ben English → Spanish 10 11 owed 1",
@@ -252,15 +255,15 @@ test "the list has tonight's practice beside the total, even on the smallest scr
   var tally = Tally {}
   tally.accounts[0] = Account { practiced: 100m, helped: 100m }
   room = room_with(["Ana de la Cruz y Fernández: Spanish > English", "Ben: English > Spanish"])
-  var wall = Wall.of(room, each((60, 20), (80, 24), (120, 40)), tally)
-  _ = wall.press(" =")
+  var wall = Wall(" =", room, each((60, 20), (80, 24), (120, 40)), tally)
   expect squeezed(wall.wait(8m)).contains(
     each("Practiced Helped Balance Tonight │", "│ Ana de", "102 106 owed 4 2 │", "6 2 ahead 4 6 │")
   )
 }
 
 test "the list's headings stay above their columns when names squeeze out the languages" {
-  screen = Wall.full((60, 20), each(1, 8), 0, has_long_names: true).press("=")
+  room = full_room(each(1, 8), 0, has_long_names: true)
+  screen = Wall(" ", room, (60, 20), has_keys: true).press("=")
   heading = try screen.lines().first_where(line => line.contains("Here"))
   row = try screen.lines().first_where(line => line.contains("yes"))
   expect heading.cut_text("Here").0.char_count() == row.cut_text("yes").0.char_count()
@@ -289,8 +292,7 @@ fn no_practice_line(screen: Str) -> Text? {
 }
 
 test "from round 2, a line above those who aren't here names whoever is missing out" {
-  var wall = Wall.of(club("Ana Lee Cy"), (80, 24))
-  _ = wall.press("+Di\rThai\r\r\rd ")
+  var wall = Wall("+Di\rThai\r\r\rd ", club("Ana Lee Cy"))
   expect no_practice_line(wall.wait(12m - 1s)) is none
   lines = wall.wait(1s).lines().map(line => "{line.trim_end()}")
   expect lines.last_items(3)[..2] == ["No practice yet: Lee", "Not here:  [d]Di"]
@@ -301,8 +303,7 @@ test "from round 2, a line above those who aren't here names whoever is missing 
 
 test "there's no such line for someone who practices nothing" {
   room = room_with(["Ana: Spanish > English", "Lee: English", "Cy: Polish > English"])
-  var wall = Wall.of(room, (80, 24))
-  _ = wall.press(" ")
+  var wall = Wall(" ", room)
   expect no_practice_line(wall.wait(12m)) is none
 }
 
@@ -319,24 +320,10 @@ test "the line has as many names as fit, in the list's order, and counts the res
   )
   var lines = names.split(',').map(name => "{name}: > > Spanish")
   lines.extend(["Y: Thai", "Z: > Thai"])
-  var wall = Wall.of(room_with(lines), (60, 20))
-  _ = wall.press(" ")
+  var wall = Wall(" ", room_with(lines), (60, 20))
   screen = wall.wait(12m)
   expect no_practice_line(screen) == "No practice yet: {expected}"
   expect screen.contains("Table 1") and screen.contains("quit")
-}
-
-// The people of the ticket that brought in requests, with these ones checked in by their keys.
-fn Wall.with_guests(names: Str) -> Wall {
-  var wall = Wall("")
-  for name in ["Ana", "Al", "Ben", "Bo"] {
-    languages = if name.starts_with("A") { "Spanish\rEnglish" } else { "English\rSpanish" }
-    _ = wall.press("+{name}\r{languages}\r\r")
-    _ = wall.toggle(name)
-  }
-
-  _ = wall.toggle(names)
-  wall
 }
 
 // Presses the check-in key of each of these people.
@@ -371,15 +358,16 @@ fn Wall.seating(self) -> Text {
 }
 
 // Ana and Ben start round 1, and Al and Bo then arrive and open table 2.
-fn Wall.two_pairs() -> Wall {
-  var wall = Wall.with_guests("Ana Ben")
+fn two_pairs() -> Wall {
+  var wall = Wall(room: club("Ana Al Ben Bo"), has_keys: true)
+  _ = wall.toggle("Al Bo")
   _ = wall.press(" ")
   _ = wall.toggle("Al Bo")
   wall
 }
 
 test "a request before the clock starts is shown at once, and used up by round 1" {
-  var wall = Wall.with_guests("Ana Al Ben Bo")
+  var wall = Wall(room: club("Ana Al Ben Bo"), has_keys: true)
   expect wall.pick("Bo").contains(each("Picked first: Bo", "& pair up"))
   expect not wall.pick("Ben").contains("Picked")
   screen = wall.press("=")
@@ -395,7 +383,7 @@ test "a request before the clock starts is shown at once, and used up by round 1
 }
 
 test "two who have just met stay together for one more round" {
-  var wall = Wall.two_pairs()
+  var wall = two_pairs()
   _ = wall.wait(2m)
   expect wall.pick("Ana Ben").contains("Next round: Ana with Ben")
   expect not wall.wait(10m).contains("Next round")
@@ -404,30 +392,23 @@ test "two who have just met stay together for one more round" {
   expect wall.app.evening.round == 3 and wall.seating() == "Al Ben, Ana Bo"
 }
 
-// The number that's beside someone's name.
-fn arrow(screen: Str, name: Str) -> Text {
-  rest = screen.cut_text("]{name} → ").1 else panic("there's no arrow")
-  "{rest.first_bytes(1)}"
-}
-
 test "a request in the last minute turns the arrows at once, and the round carries on" {
-  var wall = Wall.two_pairs()
-  first = wall.wait(11m + 30s)
-  expect arrow(first, "Ana") == arrow(first, "Bo")
+  var wall = two_pairs()
+  _ = wall.wait(11m + 30s)
+  expect wall.arrows("Ana") == wall.arrows("Bo")
   before = wall.app.evening
   screen = wall.pick("Ana Ben")
-  expect arrow(screen, "Ana") == arrow(screen, "Ben") and arrow(screen, "Al") == arrow(screen, "Bo")
-  expect arrow(screen, "Ana") != arrow(screen, "Al")
+  expect wall.arrows("Ana Al") == wall.arrows("Ben Bo") and wall.arrows("Ana") != wall.arrows("Al")
   expect wall.app.evening.room == before.room and screen.contains("Round 1 · 0:30")
+  name = each("Ana", "Al", "Ben", "Bo")
+  arrow = wall.arrows(name)
   next = wall.wait(30s)
-  expect next.contains("Round 2")
-  for name in ["Ana", "Al", "Ben", "Bo"] {
-    expect place_on_screen(above_desk(next), "]{name}") == arrow(screen, name)
-  }
+  expect next.contains("Round 2") and place_on_screen(above_desk(next), "]{name}") == arrow
 }
 
 test "a third joins the two, and someone who isn't here is refused until the next key" {
-  var wall = Wall.with_guests("Ana Ben Bo")
+  var wall = Wall(room: club("Ana Al Ben Bo"), has_keys: true)
+  _ = wall.toggle("Al")
   _ = wall.pick("Ana Ben")
   refusal = "That request was refused because Al isn't here."
   _ = wall.pick(each("Al", "Al Al", "Bo Al"))
@@ -439,7 +420,7 @@ test "a third joins the two, and someone who isn't here is refused until the nex
 }
 
 test "a new request replaces the last, closing the list forgets a pick, and two on one cancel" {
-  var wall = Wall.two_pairs()
+  var wall = two_pairs()
   _ = wall.wait(2m)
   replaced = wall.pick("Ana Ben Al Ben")
   expect replaced.contains("Next round: Al with Ben") and replaced.count("Next round") == 1
@@ -453,7 +434,7 @@ test "a new request replaces the last, closing the list forgets a pick, and two 
 }
 
 test "leaving the list for the form or to confirm a check-out forgets a pick" {
-  var wall = Wall(new_ana + new_ben + "+Al\rSpanish\rEnglish\r\r+Bo\rEnglish\rSpanish\r\r ")
+  var wall = Wall(" ", club("Ana Ben Al Bo"), has_keys: true)
   expect wall.pick("Ana").contains("Picked first: Ana")
   _ = wall.press(each("+", "*", "b"))
   _ = wall.press(escape)
@@ -463,7 +444,7 @@ test "leaving the list for the form or to confirm a check-out forgets a pick" {
 }
 
 test "a request is dropped for good when one of the two checks out" {
-  var wall = Wall.with_guests("Ana Al Ben Bo")
+  var wall = Wall(room: club("Ana Al Ben Bo"), has_keys: true)
   is_started = each(false, true)
   if is_started { _ = wall.press(" ") }
   _ = wall.pick("Ana Ben")
@@ -478,7 +459,7 @@ test "a request is dropped for good when one of the two checks out" {
 }
 
 test "a request is refused if the first pick has checked out by the second" {
-  var wall = Wall.with_guests("Ana Al Ben Bo")
+  var wall = Wall(room: club("Ana Al Ben Bo"), has_keys: true)
   _ = wall.pick("Ana")
   _ = wall.toggle("Ana")
   expect wall.pick("Ben").contains("refused because Ana isn't here.")
@@ -492,8 +473,7 @@ test "each rule that a request gives way to is given as the reason" {
   )
   var tally = Tally {}
   tally.accounts[1] = Account { helped: 1h }
-  var wall = Wall.of(club(names), (60, 20), tally)
-  _ = wall.press(" ")
+  var wall = Wall(" ", club(names), (60, 20), tally)
   expect squeezed(wall.pick(pair)).contains("{reason}.")
 }
 
@@ -503,12 +483,11 @@ test "so are a missing language and someone else's seat" {
     ("B C", "the two have no language to practice together"),
     ("A B", "someone else would lose their seat"),
   )
-  expect squeezed(Wall.of(room, (60, 20)).pick(pair)).contains("refused because {reason}.")
+  expect squeezed(Wall("", room, (60, 20)).pick(pair)).contains("refused because {reason}.")
 }
 
 test "a request that's dropped as the arrows appear is explained, whatever the host is doing" {
-  var wall = Wall.of(club("Lee Liz"), (60, 20))
-  _ = wall.press(" ")
+  var wall = Wall(" ", club("Lee Liz"), (60, 20))
   _ = wall.pick("Lee Liz")
   expect wall.press("*\r\r\rSpanish\r" + each("", "=", "+")).contains("Next round: Lee with Liz")
   expect wall.wait(each(11m, 13m))
@@ -517,7 +496,7 @@ test "a request that's dropped as the arrows appear is explained, whatever the h
 }
 
 test "the smallest screen has room for a request, a refusal, a pick, the tables and the help" {
-  var wall = Wall.full((60, 20), 3, 1, has_long_names: true)
+  var wall = Wall(" ", full_room(3, 1, has_long_names: true), (60, 20), has_keys: true)
   wall.app.evening.check_out(wall.id_of("P6 de la Cruz y Fernández."))
   screen = wall.press("=" + down + "&" + down + "&&" + down.repeat(5) + "&")
   expect squeezed(screen).contains(
@@ -550,25 +529,16 @@ test "any keys can be pressed on a screen of any size" (columns: u8, rows: u8, c
   }
 }
 
-// A round has begun, with this many tables and this many people with the host. With long names,
-// there's a trio too. Each name ends in a dot, so that none is the start of another.
-fn Wall.full(
-  size: (Int, Int),
-  tables: Size,
-  unmatched: Size,
-  has_long_names: Bool = false,
-) -> Wall {
+// It has this many tables, and this many people with the host. With long names, there's a trio too.
+// Each name ends in a dot, so that none is the start of another.
+fn full_room(tables: Size, unmatched: Size, has_long_names: Bool = false) -> Room {
   surname = if has_long_names { " de la Cruz y Fernández" } else { "" }
   var lines = List.filled_by(2 * tables + if has_long_names { 1 } else { 0 }, id => {
     "P{id}{surname}.: " + if id % 2 == 0 { "Spanish > English" } else { "English > Spanish" }
   })
 
   for id in 0..unmatched { lines.push("H{id}{surname}.: Mime") }
-
-  var app = App { evening: Evening(room_with(lines), Tally {}, 12m), keys: Keys() }
-  for id in 0..lines.size { app.keys.assign(id, app.evening.room, app.evening.tally) }
-  app.evening.start_or_pause()
-  Wall { app, session: ui.Session.new(size) }
+  room_with(lines)
 }
 
 // The part of the screen that's above the host's desk.
@@ -578,7 +548,7 @@ fn above_desk(screen: Str) -> Str {
 
 test "the tally list leaves room for the tables, the host's table and the help" {
   (size, tables) = each(((100, 30), 3), ((120, 40), 8), ((80, 24), 3))
-  screen = Wall.full(size, tables, 1).press("=")
+  screen = Wall(" ", full_room(tables, 1), size, has_keys: true).press("=")
   for number in 1..=tables { expect above_desk(screen).contains("Table {number} ") }
   expect above_desk(screen).contains("With the host:  [h]H0.") and not screen.contains("page")
   expect screen.contains("Practiced")
@@ -611,7 +581,8 @@ fn place_among(tables: [Table], id: PersonId) -> Text {
 test "everyone finds their own place, and their next, whatever the screen, the crowd and the desk" {
   size = each((60, 20), (80, 24), (100, 30), (120, 40), (200, 50))
   (tables, unmatched) = each((0, 3), (1, 0), (3, 1), (8, 1), (20, 4), (2, 40))
-  var wall = Wall.full(size, tables, unmatched, has_long_names: each(false, true))
+  crowd = full_room(tables, unmatched, has_long_names: each(false, true))
+  var wall = Wall(" ", crowd, size, has_keys: true)
   (keys, last_help) =
     each(("", "quit"), (">>", "quit"), ("=", "close"), ("+", "cancel"), ("=&{down}&", "close"))
   _ = wall.press(" " + keys)
@@ -637,14 +608,6 @@ test "everyone finds their own place, and their next, whatever the screen, the c
   }
 
   expect unseen.is_empty()
-}
-
-// These people are added in this order, and the host skips to the last minute of round 1.
-fn Wall.in_last_minute(people: [Person], size: (Int, Int)) -> Wall {
-  var wall = Wall.of(Room(), size)
-  for person in people { wall.app.check_in_or_out(wall.app.evening.register(person)) }
-  _ = wall.press(" >>")
-  wall
 }
 
 // Reads the name that follows someone's key, and the word that follows its arrow.
@@ -673,11 +636,11 @@ test "a long name or language hides nobody's next table on the smallest screen" 
     "Bo: Spanish > Portuguese",
     "Rui: Spanish > Portuguese",
   ]
-  people = each(signers, neighbors).map(line => person_from(line))
-  var wall = Wall.in_last_minute(people, (60, 20))
+  room = room_with(each(signers, neighbors))
+  var wall = Wall(" >>", room, (60, 20), has_keys: true)
   screen = wall.press("")
   expect wall.press(">").contains("Round 2")
-  for id in 0..people.size {
+  for id in room.present {
     expect wall.tag_of(screen, id)?.1 == "{(try wall.app.evening.room.table_of(id)).number}"
   }
 }
@@ -698,15 +661,16 @@ test "in the last minute everyone can read where they go, however long the names
 ) {
   var rng = random.new(seed)
   languages = List.filled_by(4, at => drawn_word(edit rng, "L{at}"))
-  people = List.filled_by(2 + rng.below(8), id => {
+  lines = List.filled_by(2 + rng.below(8), id => {
     spoken = rng.below(4)
     practiced = (spoken + 1 + rng.below(3)) % 4
-    Person(drawn_word(edit rng, "P{id}"), languages[spoken], languages[practiced])
+    name = drawn_word(edit rng, "P{id}")
+    "{name}: {languages[spoken]} > {languages[practiced]}"
   })
 
-  pair = [Person("Y", "Thai", ""), Person("Z", "", "Thai")]
+  pair: List<Text> = ["Y: Thai", "Z: > Thai"]
   size = each((60, 20), (60 + rng.below(100), 20 + rng.below(30)))
-  var wall = Wall.in_last_minute(people + pair, size)
+  var wall = Wall(" >>", room_with(lines + pair), size, has_keys: true)
   _ = wall.press(each("", "="))
   evening = wall.app.evening
   var unseen = copy evening.room.present
@@ -745,7 +709,7 @@ test "a request in the last minute leaves an announced pair of others at their t
     "Ed: English > Polish",
     "Flo: Spanish > English",
   ]
-  var wall = Wall.in_last_minute(lines.map(line => person_from(line)), (80, 24))
+  var wall = Wall(" >>", room_with(lines), has_keys: true)
   expect wall.app.evening.room.with_host().keys() == [wall.id_of("Ed")]
   expect wall.arrows("Al Bo Cy Di Ed Flo") == "host 1 1 2 2 1"
   _ = wall.pick("Al Flo")
@@ -753,7 +717,7 @@ test "a request in the last minute leaves an announced pair of others at their t
 }
 
 test "two pairs whom a request keeps together stay at their tables" {
-  var wall = Wall.two_pairs()
+  var wall = two_pairs()
   _ = wall.wait(11m + 30s)
   expect wall.arrows("Ana Al") == wall.arrows("Bo Ben")
   _ = wall.pick("Ana Ben")
@@ -771,21 +735,17 @@ test "two pairs whom a request keeps together stay at their tables" {
 // Where the wall sends each of these people, with spaces between.
 fn Wall.arrows(edit self, names: Str) -> Text {
   screen = @press("")
-  names.words()
-    .map(name => (@tag_of(above_desk(screen), @id_of(name)) else panic("there's no arrow")).1)
-    .join(" ")
+  destinations = names.words().map(name => {
+    (shown, destination) = @tag_of(above_desk(screen), @id_of(name)) else panic("there's no arrow")
+    expect shown == name
+    destination
+  })
+
+  destinations.join(" ")
 }
 
 test "replacing a request in the last minute goes back to the tables from before it" {
-  people = "Abe Ada Al Ana Bea Ben Bill Bo".words().map(name => {
-    if name.starts_with("A") {
-      Person(name, "Spanish", "English")
-    } else {
-      Person(name, "English", "Spanish")
-    }
-  })
-
-  var wall = Wall.in_last_minute(people, (80, 24))
+  var wall = Wall(" >>", club("Abe Ada Al Ana Bea Ben Bill Bo"), has_keys: true)
   expect wall.arrows("Abe Ada Al Ana") == wall.arrows("Bill Bo Bea Ben")
   _ = wall.pick("Abe Bo")
   expect wall.arrows("Abe Ada Al Ana") == wall.arrows("Bo Bill Bea Ben")
