@@ -1,63 +1,14 @@
-// A Session runs the view with no terminal.
+// The clock on the wall and the host's keys. The rest of the screen is tested in view_*.tests.
 import json
 import random
 import unicode
-import ./evening { Evening }
 import ./fixtures { club, room_with }
-import ./keys { Keys }
-import ./room { PersonId, Room, Table }
+import ./room { PersonId, Table }
 import ./tally { Account, Tally }
 import ./tally_file { Saved }
-
-const escape = "\x1b"
-const backspace = "\x7f"
-const down = "\x1b[B"
-const home = "\x1b[H"
-const new_ana = "+Ana\rspanish\renglish\r\r"
-const new_ben = "+Ben\renglish\rspanish\r\r"
-
-type Wall { app: App, session: ui.Session }
-
-// Everyone in the room is here from the start, and then the host types. Those people only have
-// check-in keys if `has_keys` is set, though anyone who is added later gets one.
-fn Wall.new(
-  typed: Str = "",
-  room: Room = Room(),
-  size: (Int, Int) = (80, 24),
-  tally: Tally = Tally {},
-  round_length: Duration = 12m,
-  has_keys: Bool = false,
-) -> Wall {
-  var keys = Keys()
-  if has_keys {
-    for id in room.present { keys.assign(id, room, tally) }
-  }
-
-  var wall = Wall {
-    app: App { evening: Evening(room, tally, round_length), keys },
-    session: ui.Session.new(size),
-  }
-
-  _ = wall.press(typed)
-  wall
-}
-
-// Returns the text on the screen afterward.
-fn Wall.press(edit self, keys: Str) -> Text {
-  @session.send_keys(keys, uses_alt: false)
-  @session.render((edit provider) => with ui.View = edit provider { show(edit @app) }).text()
-}
-
-// The program doesn't run at all for this long.
-fn Wall.freeze(edit self, time: Duration) -> Text {
-  @session.advance(time)
-  @press("")
-}
-
-// The program keeps running, though to save work it's only drawn every 30 seconds.
-fn Wall.wait(edit self, time: Duration) -> Text {
-  for _ in 0..time / 30s { _ = @freeze(30s) }
-  @freeze(time % 30s)
+import ./view_fixtures {
+  Wall, above_desk, backspace, down, escape, full_room, new_ana, new_ben, new_mei, place_on_screen,
+  squeezed,
 }
 
 test "an empty room says how to begin" {
@@ -168,11 +119,6 @@ test "commas from other keyboards separate languages in both lines of the form" 
   expect wall.press("+Lu\r中文，English\rEnglish\r\r")
     .contains("English can be spoken or practiced, but not both.")
 }
-
-const new_mei = "+Mei\rEnglish\rFrench\rspanish\r"
-
-// The screen's text, with one space for each gap or line break.
-fn squeezed(screen: Str) -> Text { screen.words().list().join(" ") }
 
 test "a beginner's language is on both lines of the form, and stays practiced without the mark" {
   var wall = Wall(new_mei)
@@ -324,37 +270,6 @@ test "the line has as many names as fit, in the list's order, and counts the res
   screen = wall.wait(12m)
   expect no_practice_line(screen) == "No practice yet: {expected}"
   expect screen.contains("Table 1") and screen.contains("quit")
-}
-
-// Presses the check-in key of each of these people.
-fn Wall.toggle(edit self, names: Str) -> Text {
-  @press(
-    names.words().map(name => "{@app.keys.key_of(@id_of(name)) else panic("no key")}").join("")
-  )
-}
-
-fn Wall.id_of(self, name: Str) -> PersonId {
-  @app.evening.room.find(name) else panic("no such name")
-}
-
-// Presses & on each of these people, and leaves the list open.
-fn Wall.pick(edit self, names: Str) -> Text {
-  var keys: Text = if @app.desk is :idle { "=" } else { "" }
-  for name in names.words() {
-    row = @app.evening.room.by_name().find(@id_of(name)) else panic("they're not listed")
-    keys.add("{home}{down.repeat(row)}&")
-  }
-
-  @press(keys)
-}
-
-// Who the wall has at each table, as in "Al Bo, Ana Ben".
-fn Wall.seating(self) -> Text {
-  groups = @app.evening.places().tables.map(table => {
-    table.members.map(id => @app.evening.room.people[id].name).sorted().join(" ")
-  })
-
-  groups.sorted().join(", ")
 }
 
 // Ana and Ben start round 1, and Al and Bo then arrive and open table 2.
@@ -529,23 +444,6 @@ test "any keys can be pressed on a screen of any size" (columns: u8, rows: u8, c
   }
 }
 
-// It has this many tables, and this many people with the host. With long names, there's a trio too.
-// Each name ends in a dot, so that none is the start of another.
-fn full_room(tables: Size, unmatched: Size, has_long_names: Bool = false) -> Room {
-  surname = if has_long_names { " de la Cruz y Fernández" } else { "" }
-  var lines = List.filled_by(2 * tables + if has_long_names { 1 } else { 0 }, id => {
-    "P{id}{surname}.: " + if id % 2 == 0 { "Spanish > English" } else { "English > Spanish" }
-  })
-
-  for id in 0..unmatched { lines.push("H{id}{surname}.: Mime") }
-  room_with(lines)
-}
-
-// The part of the screen that's above the host's desk.
-fn above_desk(screen: Str) -> Str {
-  screen.cut_text("Tally, in minutes").0.cut_text("Next round:").0
-}
-
 test "the tally list leaves room for the tables, the host's table and the help" {
   (size, tables) = each(((100, 30), 3), ((120, 40), 8), ((80, 24), 3))
   screen = Wall(" ", full_room(tables, 1), size, has_keys: true).press("=")
@@ -554,23 +452,6 @@ test "the tally list leaves room for the tables, the host's table and the help" 
   expect screen.contains("Practiced")
     and screen.lines().last() is some(help)
     and help.contains("close")
-}
-
-// Reads the screen as a guest would, to find the number of their table, or else "host".
-fn place_on_screen(screen: Str, name: Str) -> Text? {
-  lines = screen.lines()
-  at = try lines.find_where(line => line.contains(name))
-  left = lines[at].cut_text(name).0
-  if left.starts_with("With the host:") { return "host" }
-
-  heading = if left.starts_with("│") {
-    borders = try lines[..at].last_where(line => line.starts_with("╭"))
-    try borders.split_text("Table ").get(left.count("│") / 2 + 1)
-  } else {
-    try left.split_text("Table ").last()
-  }
-
-  "{try heading.words().first()}"
 }
 
 fn place_among(tables: [Table], id: PersonId) -> Text {
@@ -608,13 +489,6 @@ test "everyone finds their own place, and their next, whatever the screen, the c
   }
 
   expect unseen.is_empty()
-}
-
-// Reads the name that follows someone's key, and the word that follows its arrow.
-fn Wall.tag_of(self, screen: Str, id: PersonId) -> (Text, Text)? {
-  rest = try screen.cut_text("[{try @app.keys.key_of(id)}]").1
-  (name, after_arrow) = rest.cut('\n').0.cut('[').0.cut_text(" → ")
-  ("{name}", "{try (try after_arrow).words().first()}")
 }
 
 test "a long name or language hides nobody's next table on the smallest screen" {
@@ -730,18 +604,6 @@ test "two pairs whom a request keeps together stay at their tables" {
   }
 
   expect wall.seating() == "Al Bo, Ana Ben"
-}
-
-// Where the wall sends each of these people, with spaces between.
-fn Wall.arrows(edit self, names: Str) -> Text {
-  screen = @press("")
-  destinations = names.words().map(name => {
-    (shown, destination) = @tag_of(above_desk(screen), @id_of(name)) else panic("there's no arrow")
-    expect shown == name
-    destination
-  })
-
-  destinations.join(" ")
 }
 
 test "replacing a request in the last minute goes back to the tables from before it" {
