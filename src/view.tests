@@ -1,14 +1,11 @@
 // The clock on the wall and the host's keys. The rest of the screen is tested in view_*.tests.
-import json
 import random
 import unicode
 import ./fixtures { club, room_with }
 import ./room { PersonId, Table }
-import ./tally { Account, Tally }
-import ./tally_file { Saved }
+import ./tally { Account }
 import ./view_fixtures {
-  Wall, above_desk, backspace, down, escape, full_room, new_ana, new_ben, new_mei, place_on_screen,
-  squeezed,
+  Wall, above_desk, down, escape, full_room, new_ana, new_ben, place_on_screen, squeezed,
 }
 
 test "an empty room says how to begin" {
@@ -73,164 +70,11 @@ test "an evening goes as it would have without its long freezes, whatever is typ
   }
 }
 
-test "typing in the form triggers no keys, and the clock and the tables carry on" {
-  var wall = Wall(new_ana + new_ben + " +a b>")
-  expect wall.wait(1m).contains(each("5:00 until", "Table 1", "a b>"))
-  expect wall.app.evening.room.present.size == 2
-}
-
-test "a form that's filled in during a round leaves the table and the clock as they were" {
-  var wall = Wall(new_ana + new_ben + " ")
-  _ = wall.wait(each(1m, 7m, 11m + 30s))
-  before = wall.app.evening
-  (keys, outcome) = each(
-    ("+Cy\renglish\rspanish\r\r", "With the host:  [c]Cy"),
-    ("+Cy\rthai\r\r\r+Di\r\rthai\r\r", "Table 2"),
-    ("=*bel\r, welsh\r, thai\r\r", "[a]Anabel"),
-    ("=*bel\r\r\renglish\r", "[a]Anabel"),
-    ("=*\rh\r\r\r", "Their table is using a language"),
-  )
-  expect wall.press(keys).contains(outcome)
-  after = wall.app.evening
-  expect after.room.tables[0] == before.room.tables[0]
-  expect after.phase is :running and after.elapsed == before.elapsed
-}
-
-test "a form that's refused says why, and can be mended" {
-  var wall = Wall(new_ana)
-  expect wall.press(new_ana).contains("Someone has that name already")
-  expect wall.press("\t B\r\r\r\r").contains("[n]Ana B")
-  expect wall.press("+Cy\r\r\r\r").contains("At least one language")
-  expect not wall.press(escape).contains("Cy")
-}
-
-test "a form with only spaces for a name stays open, and adds nobody" {
-  var wall = Wall()
-  expect squeezed(wall.press("+   \rThai\r\r\r")).contains(each("Speaks Thai", "A name is needed."))
-  expect not wall.press(escape).contains("New person") and wall.app.evening.room.people.is_empty()
-}
-
-test "commas from other keyboards separate languages in both lines of the form" {
-  var wall = Wall(new_ana)
-  expect wall.press("+Mei\r中文，English\rSpanish، French、Thai\r\r").contains("Table 1")
-  mei = wall.app.evening.room.people[1]
-  expect mei.speaks == ["中文", "English"] and mei.practices == ["Spanish", "French", "Thai"]
-  expect wall.press(" ").contains("ENGLISH then Spanish")
-  expect wall.press("+Lu\r中文，English\rEnglish\r\r")
-    .contains("English can be spoken or practiced, but not both.")
-}
-
-test "a beginner's language is on both lines of the form, and stays practiced without the mark" {
-  var wall = Wall(new_mei)
-  expect squeezed(wall.press("=*"))
-    .contains(each("Practices French, Spanish │", "Beginner in Spanish │"))
-  expect wall.press("\r\r\r" + backspace.repeat("Spanish".size) + "English\r")
-    .contains("English can be spoken or practiced, but not both.")
-  expect wall.app.evening.room.people[0].beginner_in == ["Spanish"]
-
-  _ = wall.press(backspace.repeat("English".size) + "\r")
-  mei = wall.app.evening.room.people[0]
-  expect mei.practices == ["French", "Spanish"] and mei.beginner_in.is_empty()
-}
-
-test "the list marks a beginner's languages, which go below it if their column cuts them short" {
-  var wall = Wall(new_ana + new_mei + "=")
-  (size, expected) = each(
-    ((60, 20), "│ Mei: English → French, Spanish (beginner)"),
-    ((80, 24), "│ Mei: English → French, Spanish (beginner)"),
-    ((100, 30), "Mei  yes  English → French, Spanish (beginner)"),
-  )
-  wall.session.resize(size)
-  screen = wall.press(down)
-  expect screen.contains(expected) and screen.count("(beginner)") == 1
-}
-
-test "a mark in the last minute turns the arrows to the host, and the wall says why the clock stops" {
-  var wall = Wall(" ", club("Lee Liz"))
-  expect wall.wait(11m + 30s).contains("Lee → 1")
-  screen = wall.press("=*\r\r\rSpanish\r")
-  expect ["Table 1", "0:30 FINISH UP", "Lee → host", "Liz → host"].all(
-    text => screen.contains(text)
-  )
-  _ = wall.wait(30s)
-  expect squeezed(wall.press(" "))
-    .contains(each("WELCOME", "With the host: Lee Liz", "A beginner needs a speaker."))
-  expect wall.press("=*\r\r\r" + backspace.repeat("Spanish".size) + "\r ").contains("Round 2")
-}
-
-test "the smallest screen has room for the whole form, a refusal and the tables" {
-  var wall = Wall(new_ana + new_ben + " ")
-  wall.session.resize((60, 20))
-  expect wall.press("+Mei\rThai\r\rThai\r")
-    .contains(each("Table 1", "Name", "Beginner in", "but not both.", "Enter goes on", "cancel"))
-}
-
 test "someone at a table is checked out only after Enter" {
   var wall = Wall(new_ana + new_ben + " ")
   expect wall.press("aaa").contains("Is Ana leaving?")
   expect wall.press(escape).contains("Table 1")
   expect wall.press("a\r").contains("With the host:  [b]Ben")
-}
-
-test "the tally shows what each person is owed" {
-  var wall = Wall(new_ana + new_ben + " =")
-  text = squeezed(wall.wait(8m))
-  expect text.contains("[a] Ana yes Spanish → English 6 2 ahead 4")
-  expect text.contains("[b] Ben yes English → Spanish 2 6 owed 4")
-}
-
-test "the list rounds a saved tally to the nearest minute, and gives a volunteer no balance" {
-  ana = `"name":"Ana","speaks":["Spanish"],"practices":["English"],"practiced_seconds":600`
-  ben = `"name":"Ben","speaks":["English"],"practices":["Spanish"],"practiced_seconds":600`
-  vi = `"name":"Vi","speaks":["English"],"practiced_seconds":0`
-  entries = [(ana, 629), (ben, 630), (vi, 3600)].map(((start, helped)) => {
-    "\{{start},\"helped_seconds\":{helped}}"
-  })
-
-  (room, tally, _) = json.decode_saved<Saved>("\{\"people\":[{entries.join(",")}]}").restore()
-  expect squeezed(Wall("", room, (80, 24), tally).press("=")).contains(
-    each(
-      "Ana Spanish → English 10 10 even",
-      "Ben English → Spanish 10 11 owed 1",
-      "Vi English → 0 60 volunteer",
-    )
-  )
-}
-
-test "the list has tonight's practice beside the total, even on the smallest screen" {
-  var tally = Tally {}
-  tally.accounts[0] = Account { practiced: 100m, helped: 100m }
-  room = room_with(["Ana de la Cruz y Fernández: Spanish > English", "Ben: English > Spanish"])
-  var wall = Wall(" =", room, each((60, 20), (80, 24), (120, 40)), tally)
-  expect squeezed(wall.wait(8m)).contains(
-    each("Practiced Helped Balance Tonight │", "│ Ana de", "102 106 owed 4 2 │", "6 2 ahead 4 6 │")
-  )
-}
-
-test "the list's headings stay above their columns when names squeeze out the languages" {
-  room = full_room(each(1, 8), 0, has_long_names: true)
-  screen = Wall(" ", room, (60, 20), has_keys: true).press("=")
-  heading = try screen.lines().first_where(line => line.contains("Here"))
-  row = try screen.lines().first_where(line => line.contains("yes"))
-  expect heading.cut_text("Here").0.char_count() == row.cut_text("yes").0.char_count()
-}
-
-test "someone can be checked out and have their details changed from the list" {
-  var wall = Wall(new_ben + new_ana + "=" + down + "\r")
-  expect wall.press("*").contains("Change details")
-  expect wall.press("ny\r, welsh\r\r\r").contains("Not here:  [b]Benny")
-  expect wall.app.evening.room.people[0].speaks == ["English", "Welsh"]
-}
-
-test "a table that a change of details leaves with no learner stays, and its people chat" {
-  var wall = Wall("+Ana\rEnglish\rSpanish\r\r+Ben\rSpanish\r\r\r ")
-  expect wall.wait(1m).contains("Ana practices")
-  before = wall.app.evening
-  _ = wall.press("=*\r, Spanish\r" + backspace.repeat("Spanish".size) + "\r\r")
-  expect wall.app.evening.room.people[0].speaks == ["English", "Spanish"]
-  expect wall.wait(each(1m, 6m)).contains(each("SPANISH no switch", "Ana chats", "Ben chats"))
-  expect wall.app.evening.room.tables == before.room.tables
-  expect wall.app.evening.tally.accounts == before.tally.accounts
 }
 
 fn no_practice_line(screen: Str) -> Text? {
@@ -285,16 +129,6 @@ test "any keys can be pressed on a screen of any size" (columns: u8, rows: u8, c
     wall.session.send_event(events[choice % events.size])
     _ = wall.wait(1s * choice)
   }
-}
-
-test "the tally list leaves room for the tables, the host's table and the help" {
-  (size, tables) = each(((100, 30), 3), ((120, 40), 8), ((80, 24), 3))
-  screen = Wall(" ", full_room(tables, 1), size, has_keys: true).press("=")
-  for number in 1..=tables { expect above_desk(screen).contains("Table {number} ") }
-  expect above_desk(screen).contains("With the host:  [h]H0.") and not screen.contains("page")
-  expect screen.contains("Practiced")
-    and screen.lines().last() is some(help)
-    and help.contains("close")
 }
 
 fn place_among(tables: [Table], id: PersonId) -> Text {
