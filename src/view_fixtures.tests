@@ -4,7 +4,7 @@ import ./app { App }
 import ./evening { Evening }
 import ./fixtures { room_with }
 import ./keys { Keys }
-import ./room { PersonId, Room, Table }
+import ./room { PersonId, Room }
 import ./tally { Tally }
 import ./view
 
