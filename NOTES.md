@@ -6,7 +6,7 @@
 3. A late arrival never breaks up a conversation in progress, and a change of details never alters an open table.
 4. A round starts with as many tables as the languages allow. Whoever is left over joins a trio, even in an even room, and is with the host only if no pair can take them. With up to ten people here, no seating with as many tables has more seats, however many trios that takes.
 5. The tally counts the time that each person really spent practicing and helping, and it's still there next week.
-6. Two partners who can help each other, in languages that they may use, each get half the round. One gives up their half only to repay a debt: they're ahead by more than half a round, the other is owed more than half a round, and they've already had a turn tonight.
+6. Two partners who can help each other, in languages that they may use, each get half the round. One gives up their half only to repay a debt: they're ahead by more than half a round, the other is owed more than half a round, and they've already practiced for half a round tonight.
 7. Other things being equal, everyone gets a fresh partner, and a scarce helper goes to whoever has had less practice.
 8. The tally never gains time from a stretch of more than 30 seconds in which the program wasn't running, whatever the cause. The clock carries on from where it stood. The stretch is measured from the last tick, and there are five a second, so one that's within 0.2 seconds of the limit may count as over it.
 9. A trio takes turns as fairly as its languages allow. If it switches, the other half goes to someone who helped in the first, if the trio has a language that such a person practices. It repays a debt only if the terms of rule 6 hold for everyone who has something to practice there.
@@ -48,12 +48,9 @@ Whatever someone misses because of this order, the tally carries what they're ow
 
 ### Coming and going
 - A late arrival doesn't join a pair as its third until the next round. They sit with the host, or start a new table with someone else who is waiting.
-- Checking out someone who is at a table has to be confirmed.
 - When someone leaves a trio, the other two carry on if they have a language that they may use, changing at once if they must. They keep the trio's languages where they can, but if one of them would then have no turn, that one gets the other half, at once if it has begun. Someone left alone, or with no language, joins the host, or anyone who is waiting and matches.
 - People who share a table and stay together keep it, unless it's been announced for a table that stands. An announced pair that gains a third still stands, unless that third is one of the two who were asked for.
 - If a round would have no tables, the clock stops until the host starts it again. While it can't start and a beginner is here, the screen says that a beginner needs a speaker.
-- There are 62 check-in keys. After that, an arrival takes the key of the absent person who has gone longest without a table, and anyone without one is checked in from the list.
-- Who is present isn't saved, so the host checks people in again after a restart.
 
 ### The wait and leveling
 - The wait goes by who was with the host at the moment when the last round started, even if they've had a table or been away since, or the clock has stopped. Of the possible swaps, the one that's best by the other aims is made. The wait has no say in tables that open during a round, and is forgotten when the program ends.
@@ -70,7 +67,6 @@ Whatever someone misses because of this order, the tally carries what they're ow
 ### The tally
 - Someone is owed the time that they've helped, less the time that they've practiced. Learners with no speaker at their table help each other, so that time counts as both.
 - Time with the host, in a pause, suspended by Ctrl-Z or skipped isn't counted, and nor is time at a table where a change of details has left nobody practicing. The host's table has no set language.
-- A damaged tally, or one that another clock is using, stops the program from starting. If a save fails, the evening goes on with a warning, and a tally that's still unsaved at the end is printed.
 
 ### The wall
 - The next tables are shown for the last minute, or the last quarter of a round that's under four minutes.

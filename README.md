@@ -1,34 +1,54 @@
 # Language Table Round Clock
 
-A wall clock for a language exchange evening, in a full-screen terminal. It pairs whoever is here, calls the language switch halfway through each round, and shows everyone their next table for the last minute. It favors fresh partners and people who have had little practice, and keeps a tally so that this week's unfairness is repaired next week. Of two people with the same languages, the one who is owed more gets the better seat until they're about level, however far from even both are.
+This is a wall clock for a language exchange evening, and it fills a terminal's screen. The host checks people in as they arrive, and the clock seats them in pairs and trios for timed rounds. It calls the change of language halfway through each round, and shows everyone their next table for the last minute. It favors fresh partners and people who have had little practice, and it keeps a tally so that this week's unfairness is repaired next week.
 
-With up to ten people here, a round starts with as many tables as any seating has, and then as many seats. With more than ten, the planner can now and then miss a seat that takes several trios.
-
-A seat comes before a turn: nobody who matches is sent to the host so that someone else can practice. In a very small room, someone may therefore help all evening. The tally carries what they're owed.
-
-Where several languages would serve a table's learners equally, it uses the one that they've practiced least tonight.
-
-Someone who is marked as a beginner in a language is only seated in it with a speaker, and two beginners may share one. Whoever started a round with the host is given a seat in the next, if they can simply take that of someone who didn't. That too comes before turns. From round 2 on, the line "No practice yet" names anyone who is missing out, so that the host can step in.
-
-The host can ask for two people to sit together in the next round. That comes before fresh partners and debts, and a third may join them. It gives way if they have no language that they may use, if it would cost a table or a seat, or if it would keep the wait from being shared. Whenever a request is refused or dropped, the screen says why until the next key. A request is used up when its round starts, and isn't saved.
+## Your first evening
+Build the program and start it, in a terminal of 80 columns by 24 rows.
 
     stet build
-    tmp/main                                  # rounds of 12 minutes, with the tally in ./language-table
-    tmp/main --minutes 20 --folder thursdays
+    tmp/main
+
+1. Add Ana, who speaks Spanish and practices English. Type `+`, `Ana`, Enter, `Spanish`, Enter, `English`, Enter, Enter. The last Enter leaves "Beginner in" empty.
+2. Add Ben, who does the reverse. Type `+`, `Ben`, Enter, `English`, Enter, `Spanish`, Enter, Enter.
+3. Press Space to start the clock.
+
+Below the large digits, the wall now says this.
+
+```
+                   Round 1 · 6:00 NEW ROUND · FIND YOUR TABLE
+╭ Table 1 ─────────────────────────────────────────────────────────────────────╮
+│ ENGLISH then Spanish                                                         │
+│ [a]Ana practices                                                             │
+│ [b]Ben helps                                                                 │
+╰──────────────────────────────────────────────────────────────────────────────╯
+```
+
+The two talk in English for six minutes, and then the bell rings for Spanish. Rounds follow each other until you press Esc and then Enter. Next week you only need to press `a` and `b` to check them in.
+
+## Running an evening
+Rounds last 12 minutes, and the tally is kept in the folder ./language-table. You can choose both, as in `tmp/main --minutes 20 --folder thursdays`.
 
 | Key | What it does |
 |-|-|
-| `+` | Adds someone new, with the languages that they speak, practice and are a beginner in, and checks them in |
-| A letter or a digit | Checks a person in or out. Their key is shown beside their name, as in `[a]Ana` |
-| Space | Starts, pauses or resumes the clock. Rounds follow each other by themselves |
-| `>` | Skips ahead to the switch, then to the last minute, then to the next round |
-| `=` | Lists everyone, their tally and their practice tonight. There, Enter checks someone in or out, and `*` changes their details |
-| `&`, in that list | On one person and then on another, asks for them to sit together next round, in place of any earlier request. Twice on the same person cancels the request |
-| Esc, then Enter | Ends the evening |
+| `+` | Adds someone new, and checks them in. Put commas between their languages. A language under "Beginner in" is one that they can only practice with a speaker. |
+| A letter or a digit | Checks a person in or out. Their key is shown beside their name, as in `[a]Ana`. If they're at a table, you're asked to confirm. |
+| Space | Starts, pauses or resumes the clock. |
+| `>` | Skips ahead to the switch, then to the last minute, and then to the next round. |
+| `=` | Lists everyone, with their tally and their practice tonight. There, Enter checks someone in or out, and `*` changes their details. |
+| `&`, in that list | Asks for two people to sit together next round, when you press it on one and then on the other. That replaces any earlier request, and pressing it twice on one person cancels the request. |
+| Esc, then Enter | Ends the evening. |
 
-The tally is saved in the folder's tally.json every five seconds, and at the end. To forget someone, delete their entry while the clock isn't running.
+Anyone who can't be given a table sits with you. If a request is refused or dropped, the wall says why until your next key. A request is used up when its round starts. [NOTES.md](NOTES.md) has the rules for who sits where.
 
-If the program doesn't run for more than 30 seconds at a stretch, whatever the cause, none of that stretch is counted, and the clock carries on from where it stood. A freeze of 30 seconds or less counts as talk, unless it's by Ctrl-Z, which always stops the clock.
+## Limits that a host should know
+- Seating people comes before taking turns, so in a very small room someone may help all evening. The line "No practice yet" names anyone who is missing out, so that you can step in.
+- With more than ten people here, the clock can now and then miss a seat that takes several trios, or refuse a request that could have been met.
+- The screen has to be at least 60 columns by 20 rows.
+- There are 62 check-in keys. After that, an arrival takes the key of the absent person who has gone longest without a table, and you check in anyone without one from the list.
+- The tally is saved in the folder's tally.json every five seconds, and at the end. Who is here and any request aren't saved, so check people in again after a restart.
+- To forget someone, delete their entry from tally.json once the program has ended. A pause isn't enough, since the next save puts the entry back.
+- The program won't start if the tally is damaged, or if another clock is using it. If a save fails, the evening goes on with a warning, and a tally that's still unsaved at the end is printed.
+- If the computer freezes or sleeps for more than 30 seconds, the clock waits for it. A shorter freeze counts as talk, but Ctrl-Z always stops the clock.
 
 ## What's proved
 The numbers are those of the rules in NOTES.md. `stet prove --list-claims` lists the claims.
