@@ -51,40 +51,29 @@ Anyone who can't be given a table sits with you. If a request is refused or drop
 - If the computer freezes or sleeps for more than 30 seconds, the clock waits for it. A shorter freeze counts as talk, but Ctrl-Z always stops the clock.
 
 ## What's proved
-The numbers are those of the rules in NOTES.md. `stet prove --list-claims` lists the claims.
+The proofs cover the seating, the clock and the tally inside the program. The numbers below are those of the rules in NOTES.md, and `stet prove --list-claims` lists the claims themselves.
 
-The proofs are about the seating, the clock and the tally inside the program. Their links to the outside are only tested: which key does what, getting people's details from the form and the file, reading the real time, and drawing the wall, with its arrows and messages.
-
-- **One place each (1).** Everyone here is in one pair or trio, or with the host, and nobody who has left has a place. The same holds of the next round's tables. Only a check-in or a check-out changes who is here, and only for that person.
-- **Listed languages (2).** Everyone at a table lists the languages that it uses, even after a change of details. When a table opens, someone there is practicing each of them.
-- **A beginner has a speaker (10).** No table is announced, opens, or carries on after someone leaves it, in a language that has a beginner there and no speaker. Marking someone as a beginner later can still leave their open table without one.
-- **The wait is shared (11).** Nobody starts two rounds running with the host, if they could take the seat of someone who didn't wait and that table would still have a language. That the swap costs no table or seat, and who gives up theirs, are only tested.
-- **A request is met, or the host is told why not (12).** Unless the host cancels or replaces it, the two share a table in the next round, or the request is refused or dropped with a reason. A refusal leaves any earlier request and the next tables as they were. The proofs would allow refusing or dropping every request, so it's only tested that the reason is true.
-- **A request leaves the round alone (13).** Making, replacing or canceling one changes nothing in the open tables, the clock or the tally. That it has no say in tables that open later in the round is only tested.
-- **Nothing is broken up (3).** Checking someone in, adding someone or changing their details never changes an open table, or moves or stops the clock. New details change nobody else's. A check-out leaves the other tables as they were, and time passing changes no table before the round ends.
-- **Time is counted as it's spent (5).** You're credited with practice while your table uses a language that you're learning. You're credited with help while someone else there is practicing, if you speak the language or nobody there does. The languages switch at halfway. Only the running clock changes anyone's times. Counting the instant in which one round ends and the next begins is only tested.
-- **A long freeze isn't counted (8).** A freeze of more than 30 seconds changes neither the clock nor the tally. A shorter one within a running round is counted in full, unless it's by Ctrl-Z.
-- **The times come back (5).** If a saved tally is accepted at the next start, it has as many people, in the same order, each with the same practice and help. The tally only starts afresh if there's no file. It's only tested that the tally gets saved and accepted, and that names, languages, beginners' marks, keys and meetings come back.
-- **Each of a pair gets a turn (6).** If you could practice with your partner, one of the two halves is in a language that you're learning, unless you're repaying a debt. That also holds for two who are left of a trio. If the third leaves after the switch, and only one of the two had the first half, the other gets the rest on the same terms.
-- **A trio takes turns (9).** If a trio switches, the second half goes to someone who helped in the first, if any such person has a language to practice there. If it doesn't switch, everyone who could practice there does, unless they're repaying a debt. With two halves for three people, one may still go without, and which one is only tested.
-- **Planning the next round doesn't crash the clock, with some gaps.** Every table that's planned can be opened, and moving the clock on, through the last minute and into the next round, can't crash the program. That proof leaves out the graph library that finds pairs, the depth of its searches, and some arithmetic on round and table numbers. It's only tested that planning ends soon, and that nothing crashes at a key, or while drawing or saving.
-
-In the two rules on turns, you're "repaying a debt" only if you're ahead by more than half a round, you've practiced for half a round tonight, and each learner at your table is owed more than half a round. Both rules are for tables that open before the switch, unless they say otherwise, and go by people's details and tally at that moment. At a table that opens late, a turn is only what's left of its half, which may be seconds.
-
-## What's checked as it runs
-Each table is still checked against rules 1 and 2 as it opens, though that's proved to pass. The graph library's matching is only used to choose among pairs that are known to be good. The people, keys and round numbers in tally.json are checked as they're read.
+- **Everyone here has one place (1),** now and in the next round's tables, and nobody who has left has one. Only a check-in or a check-out changes who is here.
+- **A table only uses languages that everyone there lists (2).** When it opens, someone there is practicing each of them.
+- **Nothing is broken up (3).** An arrival or a change of details never changes an open table or the clock, and a check-out leaves the other tables alone.
+- **Time is counted as it's spent (5),** within each round and only while the clock runs. If a saved tally is accepted at the next start, everyone's times come back.
+- **Pairs and trios take turns (6 and 9).** At a table that opens before the switch, each of a pair who could practice gets a half, unless they're repaying a debt. A trio that switches gives the second half to someone who helped in the first, if any of them could practice there. In a trio that doesn't switch, only someone who is repaying a debt gives up a turn.
+- **A freeze of more than 30 seconds changes neither the clock nor the tally (8).**
+- **A beginner has a speaker (10)** at every table that's announced, opens, or carries on after someone leaves it.
+- **The wait is shared (11).** Nobody starts two rounds running with the host when a simple swap would seat them.
+- **A request is met, or else it's refused or dropped with a reason (12),** unless the host cancels or replaces it. It doesn't change the open tables, the clock or the tally (13).
+- **Moving the clock on, and planning the next round as it does so, can't crash the program.** That leaves out the graph library that finds pairs, the depth of the searches, and some arithmetic on round and table numbers.
 
 ## What's only tested
-- **As many tables and seats as can be (4).** The proofs would allow a planner that left everyone with the host. In generated rooms of up to ten, the start of each round is compared with a search of every seating, even after people have come, gone or been asked for in the last minute. In a larger room, where seating everyone takes several trios, the planner may miss a way to. Its method for those missed a seat in about 1 in 1,000 rooms of 6 to 22, in a one-off trial where a few people spoke several languages for many beginners.
-- **Fresh partners and scarce helpers (7),** and repaid debts, by examples, generated rooms and simulated seasons. The planner looks for a good seating, which may not be the best.
-- **Two who are alike stay about level (14),** in generated seasons of three to six rounds a week, and that this costs no table, seat or share of the wait, and leaves no more people without a first turn. In a one-off trial of 4,000 rooms for 40 weeks, a gap kept growing in three, all with two rounds a week, as rule 14 allows. Partners repeat somewhat more while a wide gap is being closed.
-- **Nobody helps all evening needlessly.** In 2,000 generated rooms of up to ten with no beginners, someone goes without practice only if their turn would cost a table or a seat. That does happen, since a seat comes before a turn. In other rooms, sharing the wait can also cost someone every turn, as an example in NOTES.md shows.
-- **A request costs no table or seat (4), and isn't refused needlessly.** With up to ten people here, every seating is tried before it's refused, and that's compared with a separate search in generated rooms of up to eight. In a larger room, the planner tries at most four tables for the two, and can miss a seating as above.
-- **A request in the last minute moves few people.** In generated rooms of up to ten, the announced tables that have neither of the two stand whenever some seating allows it, and people who stay together keep their table unless it's for one that stands.
-- **A second language comes up.** In generated evenings, each table opens with the least practiced of the languages that serve it equally. It's proved only that this choice doesn't change who practices in each half.
-- **Announced tables stand** while unrelated people come and go, unless the new plan finds a seat that the last one missed, and a pair that forms mid-round gives its longer turn to whoever is owed more.
-- **The screen.** On screens from 60 by 20 to 200 by 50, with the form or the tally list open too, everyone's name is found under their own place, and the help for the keys is shown. The word beside a name on a card says what the tally is counting for them, and whether they're a beginner.
-- **The arrows (15).** With generated names and languages of up to 80 columns, everyone's key, arrow and destination are found in the last minute, and whatever is cut short keeps ten columns.
-- **The request on the wall.** Its line, the first pick and the reasons all fit at 60 by 20.
-- **Who is missing out.** "No practice yet" names just the learners who would end the round with none, and the list shows tonight's minutes and the beginners' marks.
-- The keys, the bell and saving, including after a signal, a power loss or a full disk. test/run.stet takes 101 guests through the built program, and then 101 more, of whom 90 are beginners, with a request in each room.
+The proofs would allow a planner that left everyone with the host and refused every request. So how good the seating is rests on examples, generated rooms and simulated seasons.
+
+- **A round has as many tables and seats as it can (4).** In generated rooms of up to ten, it's compared with a search of every seating. In a one-off trial, the method for larger rooms missed a seat in about 1 room in 1,000, where a few people spoke several languages for many beginners.
+- **A request costs no table or seat, and isn't refused needlessly,** which is compared with such a search in rooms of up to eight. Tests also check that its reason is true, that it moves few people in the last minute, and that it has no say in tables that open later in the round.
+- **Partners are fresh, scarce helpers are shared and debts are repaid (7).** The planner looks for a good seating, which may not be the best. In generated rooms of up to ten with no beginners, someone goes without practice only if their turn would cost a table or a seat.
+- **Two who are alike stay about level (14),** in seasons of three to six rounds a week. Partners repeat somewhat more while a wide gap is being closed.
+- **The finer choices follow NOTES.md.** They include which announced tables stand, who gives up a seat to share the wait, who goes without in a trio, and which of several equal languages comes up.
+- **The wall shows everyone their place and their arrow (15),** on screens from 60 by 20 to 200 by 50, and names those who are missing out.
+- **The keys, the form, the real time, the bell and saving work,** including after a signal, a power loss or a full disk. So do the instant between two rounds, and getting names, languages, marks, keys and meetings back from the file.
+- **Planning ends soon, and nothing crashes at a key or while drawing or saving.** test/run.stet takes two rooms of 101 guests through the built program.
+
+Run `stet prove` to check the proofs, and `stet test --scripts` to run the tests. [AGENTS.md](AGENTS.md) says where things are in the code.
