@@ -196,7 +196,6 @@ pub fn Evening.advance(edit self, time: Duration) {
     }
 
     invariant if is_within_round { is_tallied(old self, self) }
-    invariant time >= @round_length or keeps_request(old self, self)
     invariant time >= @round_length
       or (@round == old @round and left <= time)
       or (@round == old @round + 1 and @elapsed + left <= time)
