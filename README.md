@@ -48,7 +48,7 @@ Anyone who can't be given a table sits with you. If a request is refused or drop
 - The tally is saved in the folder's tally.json every five seconds, and at the end. Who is here and any request aren't saved, so check people in again after a restart.
 - To forget someone, delete their entry from tally.json once the program has ended. A pause isn't enough, since the next save puts the entry back.
 - The program won't start if the tally is damaged, or if another clock is using it. If a save fails, the evening goes on with a warning, and a tally that's still unsaved at the end is printed.
-- If the computer freezes or sleeps for more than 30 seconds, the clock waits for it. A shorter freeze counts as talk, but Ctrl-Z always stops the clock.
+- If the computer freezes or sleeps for more than 30 seconds, that time isn't counted, and the clock carries on from where it stood. A shorter freeze counts as talk, but Ctrl-Z always stops the clock.
 
 ## What's proved
 The proofs cover the seating, the clock and the tally inside the program. The numbers below are those of the rules in NOTES.md, and `stet prove --list-claims` lists the claims themselves.
@@ -57,9 +57,9 @@ The proofs cover the seating, the clock and the tally inside the program. The nu
 - **A table only uses languages that everyone there lists (2).** When it opens, someone there is practicing each of them.
 - **Nothing is broken up (3).** An arrival or a change of details never changes an open table or the clock, and a check-out leaves the other tables alone.
 - **Time is counted as it's spent (5),** within each round and only while the clock runs. If a saved tally is accepted at the next start, everyone's times come back.
-- **Pairs and trios take turns (6 and 9).** At a table that opens before the switch, each of a pair who could practice gets a half, unless they're repaying a debt. A trio that switches gives the second half to someone who helped in the first, if any of them could practice there. In a trio that doesn't switch, only someone who is repaying a debt gives up a turn.
+- **Pairs and trios take turns (6 and 9),** at a table that opens before the switch, going by their details and tally at that moment. Each of a pair who could practice gets a half, or what's left of it. If a trio switches, the second half goes to someone who helped in the first, if any of them could practice there. If it doesn't, everyone who could practice there does. The only exception is for someone who is repaying a debt.
 - **A freeze of more than 30 seconds changes neither the clock nor the tally (8).**
-- **A beginner has a speaker (10)** at every table that's announced, opens, or carries on after someone leaves it.
+- **A beginner has a speaker (10)** at every table that's announced, opens, or carries on after someone leaves it. A mark that's added later can still leave an open table without one.
 - **The wait is shared (11).** Nobody starts two rounds running with the host when a simple swap would seat them.
 - **A request is met, or else it's refused or dropped with a reason (12),** unless the host cancels or replaces it. It doesn't change the open tables, the clock or the tally (13).
 - **Moving the clock on, and planning the next round as it does so, can't crash the program.** That leaves out the graph library that finds pairs, the depth of the searches, and some arithmetic on round and table numbers.
