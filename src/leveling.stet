@@ -109,7 +109,7 @@ fn Planner.repair(self, trade: Trade, outlook: Outlook) -> Repair? {
   Trade { one, other } = trade
   gap = @owed(one.id) - @owed(other.id)
   if_kept = gap + @debt_change(one.from, one.id) - @debt_change(other.from, other.id)
-  if @is_about_level(if_kept) or @can_wait(trade, if_kept) { return none }
+  if @is_about_level(if_kept) or @can_put_off(trade, if_kept) { return none }
 
   if_traded = gap + @debt_change(one.to, one.id) - @debt_change(other.to, other.id)
   narrowing = if_kept - if_traded.abs()
@@ -122,9 +122,9 @@ fn Planner.round_length(self) -> Duration { 2 * @half }
 
 fn Planner.is_about_level(self, gap: Duration) -> Bool { gap <= level_rounds * @round_length() }
 
-// A wide gap only has to close by a round each evening. Once it has, the rest can wait for a trade
+// A wide gap only has to close by a round each evening. Once it has, the rest is left to a trade
 // that leaves partners no less fresh.
-fn Planner.can_wait(self, trade: Trade, gap: Duration) -> Bool {
+fn Planner.can_put_off(self, trade: Trade, gap: Duration) -> Bool {
   proved require trade.is_sound(@room)
 
   at_start =
